@@ -1,0 +1,38 @@
+// The instruction set of a register machine. Only the Builder writes it, so every operand is in
+// range and every scope is closed, and there's no need for a verifier.
+
+import ./operators { Operator }
+import ./values { Value }
+
+internal type Slot = u32  // The number of a register.
+internal type Address = u32
+
+internal const input_slot: Slot = 0
+
+// The register that an instruction writes comes first.
+internal type Instruction =
+  | load(Slot, u32)  // An index into `constants`.
+  | move(Slot, Slot)
+  | calculate(Slot, Operator, Slot, Slot)
+  | equal(Slot, Slot, Slot)
+  | is_omitted(Slot, Slot)
+  | size(Slot, Slot)
+  | item(Slot, Slot, Slot)
+  | push(Slot, Slot)
+  | jump(Address)
+  | jump_unless(Slot, Address)
+  | jump_back(Address)  // No other instruction goes backward, so loops are metered here.
+  | trap(Trap)
+
+// An instruction that a task can't carry out alone, and hands to the machine.
+internal type Trap = raise(Slot) | finish(Slot)
+
+internal data Code {
+  name: Frozen<Text>,
+  register_count: u32 = 1,
+  instructions: List<Instruction> = [],
+  constants: List<Value> = [],
+}
+
+// A finished script. It's cheap to copy, and any number of tasks and machines can run it at once.
+pub type Script { internal code: Frozen<Code> }

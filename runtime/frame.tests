@@ -1,0 +1,76 @@
+import ./builder { BuildError, Register, build }
+import ./bytecode { Script }
+
+fn frame_for(script: Script, input: Value) -> Frame {
+  var frame = Frame { code: script.code }
+  frame.load(script.code, input)
+  frame
+}
+
+fn evaluate(script: Script, input: Value) -> Text {
+  var frame = frame_for(script, input)
+  :trap(:finish(slot) | :raise(slot)) = frame.run(1000) else panic("the script only computes")
+  "{frame.registers[slot]}"
+}
+
+test "each operator reaches its instruction" {
+  script = build("operators", (s, n) => {
+    two = s.number(2)
+    s.list([
+      s.add(n, two),
+      s.subtract(n, two),
+      s.multiply(n, two),
+      s.divide(n, two),
+      s.less(two, n),
+      s.equal(n, two),
+      s.is_omitted(n),
+    ])
+  })
+
+  expect evaluate(script, :number(9)) == "[11, 7, 18, 4, 1, 0, 0]"
+  expect evaluate(script, :nothing) fails :wrong_type
+}
+
+test "a loop sees the items that its list began with" {
+  script = build("double", (s, list) => {
+    s.for_each(list, (pass, item) => pass.push(list, item))
+    list
+  })
+
+  expect evaluate(script, Value.of_list([:number(1), :number(2)])) == "[1, 2, 1, 2]"
+  expect evaluate(script, Value.of_list([])) == "[]"
+}
+
+test "only the chosen branch runs" {
+  script = build(
+    "stock",
+    (s, count) => s.choose(count, yes => yes.string("in stock"), no => no.give_up("sold out")),
+  )
+  expect evaluate(script, :number(3)) == "in stock"
+  expect evaluate(script, :number(0)) == "<gave up: sold out>"
+}
+
+test "a long loop stops after each slice, and then carries on" {
+  script = build("sum", (s, count) => {
+    total = s.number(0)
+    s.repeat(count, (pass, index) => pass.assign(total, pass.add(total, index)))
+    total
+  })
+
+  var frame = frame_for(script, :number(10))
+  expect frame.run(4) == :slice_used and frame.run(4) == :slice_used
+  expect frame.run(4) is :trap(:finish(slot)) and frame.registers[slot] == :number(45)
+}
+
+test "another script's register is refused" {
+  var leaked = List<Register>()
+  _ = build("one", (_, input) => {
+    leaked.push(input)
+    input
+  })
+
+  expect build("two", (s, input) => s.add(input, leaked[0])) fails BuildError {
+    script: "two",
+    mistake: :foreign_register,
+  }
+}
