@@ -1,0 +1,20 @@
+// How a deadline is inherited. Every deadline below a page's own comes from this module.
+
+// A length of simulated time.
+pub type Span = Duration where it >= 0s
+
+// A reading of the simulated clock, which is the time since the machine was made.
+pub type Time = Duration where it >= 0s
+
+// Returns the deadline of a task, a group or a cleanup that begins now, under `inherited`.
+internal fn narrowed(inherited: Time, now: Time, timeout: Span?) -> Time {
+  // No timeout extends a deadline.
+  claim result <= inherited
+
+  // The timeout is honored, and no time is taken away without cause.
+  claim if timeout is some(span) { result - now <= span }
+  claim result == inherited or (timeout is some(span) and result - now == span)
+
+  span = timeout else return inherited
+  min(inherited, now + span)
+}
