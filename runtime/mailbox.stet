@@ -1,0 +1,86 @@
+// Everything that the machine says to its host. Only this module can queue an event, and it knows
+// which requests are open, so nothing else can cancel a request twice.
+
+import ./chains { TaskId }
+import ./deadlines { Time }
+import ./reports { PageId, Report }
+import ./values { Reason, Value }
+
+// Names a request, in the machine that made it. It's never reused.
+pub type RequestId { internal readonly task: TaskId, serial: Int }
+
+RequestId is Equal
+
+pub data Request {
+  id: RequestId,
+  page: PageId,
+  service: Frozen<Text>,
+  argument: Value,
+  deadline: Time,  // The request is canceled when the clock reaches this.
+}
+
+pub type Event =
+  | request(Request)           // Begin this work, and then call `answer` or `refuse`.
+  | cancel(RequestId, Reason)  // Stop that work, since nothing is waiting for it.
+  | finished(Report)           // This is the last event of its page.
+
+// A task has at most one request open, and `open` has its serial number.
+internal type Mailbox { events: Deque<Event> = Deque(), open: List<Int?> = [], issued: Int = 0 }
+  // A request that has been answered or canceled is never open again.
+  claim every method {
+    every id: RequestId {
+      if (old self).has_closed(id) { @has_closed(id) }
+    }
+  }
+
+internal fn Mailbox.new() -> Mailbox { Mailbox {} }
+
+internal fn Mailbox.is_open(self, id: RequestId) -> Bool {
+  id.serial <= @issued and id.task < @open.size and @open[id.task] == id.serial
+}
+
+spec fn Mailbox.has_closed(self, id: RequestId) -> Bool {
+  id.serial <= @issued and not @is_open(id)
+}
+
+internal fn Mailbox.send(
+  edit self,
+  task: TaskId,
+  page: PageId,
+  take service: Frozen<Text>,
+  take argument: Value,
+  deadline: Time,
+) -> RequestId {
+  claim @is_open(result) and not (old self).is_open(result)
+
+  if task >= @open.size { @open.grow_to(Int(task) + 1, none) }
+  @issued += 1
+  @open[task] = @issued
+  id = RequestId { task, serial: @issued }
+  @events.push_back(:request(Request { id, page, service, argument, deadline }))
+  id
+}
+
+// Returns false if the request wasn't open.
+internal fn Mailbox.close(edit self, id: RequestId) -> Bool {
+  claim result == (old self).is_open(id)
+  claim if result { @has_closed(id) }
+  claim every other: RequestId { other == id or @is_open(other) == (old self).is_open(other) }
+
+  if not @is_open(id) { return false }
+  @open[id.task] = none
+  true
+}
+
+internal fn Mailbox.cancel(edit self, id: RequestId, reason: Reason) {
+  // The host is told once if the request was open, and otherwise not at all.
+  claim @events.size == old @events.size + Int((old self).is_open(id))
+  claim if (old self).is_open(id) {
+    @has_closed(id) and @events.last() is some(:cancel(canceled, _)) and canceled == id
+  }
+
+  if @close(id) { @events.push_back(:cancel(id, reason)) }
+}
+
+internal fn Mailbox.report(edit self, take report: Report) { @events.push_back(:finished(report)) }
+internal fn Mailbox.next_event(edit self) -> Event? { @events.pop_front() }
