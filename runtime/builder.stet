@@ -1,7 +1,8 @@
 // Builds a script by calls. Each call adds instructions, and nothing runs until a Machine starts
 // the script. A block is a closure, which is called once, to add its own instructions.
 
-import ./bytecode { Address, Code, Instruction, Script, Slot, input_slot }
+import ./bytecode { Address, Code, Instruction, Script, Slot, SpanIndex, input_slot }
+import ./deadlines { Span }
 import ./operators { Operator }
 import ./values { Value }
 
@@ -170,7 +171,23 @@ pub fn Builder.give_up(edit self, message: Str) -> ignorable Register {
   @new_register()
 }
 
+// Waits. Each fails with `:timed_out` at the deadline.
+
+// Asks the host for something, and gives its answer.
+pub fn Builder.request(edit self, service: Str, argument: Register) -> ignorable Register {
+  (index, source) = (u32(@code.services.size), @slot_of(argument))
+  @code.services.push(Frozen.of(copy service))
+  @produce(target => :trap(:request(target, index, source)))
+}
+
+pub fn Builder.sleep(edit self, span: Span) { @emit(:trap(:sleep(@add_span(span)))) }
+
 // Emitting instructions
+
+fn Builder.add_span(edit self, span: Span) -> SpanIndex {
+  @code.spans.push(span)
+  u32(@code.spans.size - 1)
+}
 
 fn Builder.calculate(edit self, operator: Operator, a: Register, b: Register) -> Register {
   (left, right) = (@slot_of(a), @slot_of(b))

@@ -1,11 +1,13 @@
 // The instruction set of a register machine. Only the Builder writes it, so every operand is in
 // range and every scope is closed, and there's no need for a verifier.
 
+import ./deadlines { Span }
 import ./operators { Operator }
 import ./values { Value }
 
 internal type Slot = u32  // The number of a register.
 internal type Address = u32
+internal type SpanIndex = u32
 
 internal const input_slot: Slot = 0
 
@@ -25,13 +27,19 @@ internal type Instruction =
   | trap(Trap)
 
 // An instruction that a task can't carry out alone, and hands to the machine.
-internal type Trap = raise(Slot) | finish(Slot)
+internal type Trap =
+  | request(Slot, u32, Slot)  // An index into `services`, and the argument.
+  | sleep(SpanIndex)
+  | raise(Slot)   // Fails if the register holds an omission.
+  | finish(Slot)  // This is always a script's last instruction.
 
 internal data Code {
   name: Frozen<Text>,
   register_count: u32 = 1,
   instructions: List<Instruction> = [],
   constants: List<Value> = [],
+  services: List<Frozen<Text>> = [],
+  spans: List<Span> = [],
 }
 
 // A finished script. It's cheap to copy, and any number of tasks and machines can run it at once.

@@ -8,7 +8,7 @@ internal data Frame {
   code: Frozen<Code>,
   registers: List<Value> = [],
   next: Address = 0,
-  passes: u32 = 0,  // Loop passes since the task last used up a slice.
+  passes: Int = 0,  // Loop passes since the machine last gave the task a slice.
 }
 
 internal type Stop = trap(Trap) | slice_used
@@ -50,10 +50,7 @@ internal fn Frame.run(edit self, passes_per_slice: u32) -> Stop fails Fault {
       :jump_back(address) => {
         @next = address
         @passes += 1
-        if @passes >= passes_per_slice {
-          @passes = 0
-          return :slice_used
-        }
+        if @passes >= passes_per_slice { return :slice_used }
       }
       :trap(trap) => return :trap(trap)
     }

@@ -58,7 +58,11 @@ test "a long loop stops after each slice, and then carries on" {
   })
 
   var frame = frame_for(script, :number(10))
-  expect frame.run(4) == :slice_used and frame.run(4) == :slice_used
+  for _ in 0..2 {
+    expect frame.run(4) == :slice_used
+    frame.passes = 0
+  }
+
   expect frame.run(4) is :trap(:finish(slot)) and frame.registers[slot] == :number(45)
 }
 

@@ -1,0 +1,177 @@
+// The machine: what the host calls, and the scheduler.
+//
+// Each call from the host runs the ready tasks, in the order that they became ready, until all of
+// them are waiting. Nothing here is recursive, so the tree of tasks can be any depth.
+
+part scopes, waits
+
+import idmap { Id, IdMap }
+
+import ./bytecode { Address, Code, Script, Slot, Trap }
+import ./chains { TaskId }
+import ./deadlines { Span, Time }
+import ./frame { Frame }
+import ./mailbox { Event, Mailbox, RequestId }
+import ./reports { Outcome, PageId, Report }
+import ./timers { Timers }
+import ./values { Reason, Value }
+
+// Computing takes no simulated time, except that a task sleeps for `slice_time` after each slice of
+// loop passes. So an endless loop lets the other tasks run, and meets its deadline as they do.
+pub data Options { passes_per_slice: u32 = 10_000, slice_time: Duration = 100us }
+  where passes_per_slice > 0 and slice_time > 0s
+
+// A copy would cancel the same requests again, so it's unique.
+pub unique type Machine {
+  options: Options,
+  pages: IdMap<Page> = IdMap.new(),
+  tasks: List<Task> = [],
+  vacant: List<TaskId> = [],
+  ready: Deque<TaskId> = Deque(),
+  timers: Timers = Timers.new(),
+  mailbox: Mailbox = Mailbox.new(),
+  timed_out: Frozen<Reason> = Frozen.of(Reason.timed_out),  // Shared, to save an allocation.
+}
+
+type Page { root: TaskId }
+
+// A finished task keeps the memory of its lists, for the next one to use.
+type Task { frame: Frame, page: Id<Page>, scopes: List<Scope> = [], state: State = :finished }
+
+type State =
+  | ready  // It's in the queue, or running.
+  | sleeping
+  | overdue  // It's in a sleep that its deadline will end.
+  | requesting(RequestId, Slot)
+  | finished
+
+pub fn Machine.new(options: Options = Options {}) -> Machine { Machine { options } }
+
+// Starts a page, whose report will be ready within `timeout`, cleanups included.
+pub fn Machine.start(
+  edit self,
+  script: Script,
+  take input: Value,
+  timeout: Span,
+) -> ignorable PageId {
+  page = @pages.add(Page { root: 0 })
+  root = @add_task(script.code, input, page, @now() + timeout)
+  @pages.at(page).root = root
+  @run_ready_tasks()
+  PageId { number: page.number() }
+}
+
+// Returns false, and does nothing, if the request has already been answered or canceled. An answer
+// that's an omission fails the request, for that reason.
+pub fn Machine.answer(edit self, request: RequestId, take value: Value) -> ignorable Bool {
+  if not @mailbox.close(request) { return false }
+  @receive(request.task, value)
+  @run_ready_tasks()
+  true
+}
+
+// Like `answer`, but fails the request with `:refused(message)`.
+pub fn Machine.refuse(edit self, request: RequestId, message: Str) -> ignorable Bool {
+  @answer(request, Value.of_reason(:refused(message)))
+}
+
+// Cancels a page, which reports once its cleanups are over. Returns false if it has finished.
+pub fn Machine.cancel(edit self, page: PageId) -> ignorable Bool {
+  root = @pages.get(Id.from_number(page.number))?.root else return false
+  @abandon(root, 0, Frozen.of(Reason.canceled_by_host))
+  @run_ready_tasks()
+  true
+}
+
+// Moves the clock forward. Each sleep and deadline up to and including `time` ends at its own time.
+pub fn Machine.advance_to(edit self, time: Time) {
+  require time >= @now()
+
+  while @timers.advance_toward(time) {
+    // Tasks that share a deadline all time out, before one's failure can cancel the others.
+    while @timers.due_task() is some(task) { @end_timed_wait(task) }
+    @run_ready_tasks()
+  }
+}
+
+// Takes the oldest event. Any call that changes the machine may add some.
+pub fn Machine.next_event(edit self) -> Event? { @mailbox.next_event() }
+
+// Returns when to call `advance_to` if no answer comes first, or none once every page has finished.
+// It's always after `now`. It may be the time of a wait that has since ended, and then nothing
+// happens.
+pub fn Machine.next_wake(self) -> Time? { @timers.next_wake() }
+
+pub fn Machine.now(self) -> Time { @timers.now }
+
+// Returns how many tasks have started and not finished.
+pub fn Machine.task_count(self) -> Int { @tasks.size - @vacant.size }
+
+fn Machine.run_ready_tasks(edit self) {
+  while @ready.pop_front() is some(id) {
+    while @tasks[id].state is :ready {
+      stop = @tasks[id].frame.run(@options.passes_per_slice) catch fault {
+        @raise(id, Frozen.of(Reason.fault(fault)))
+        continue
+      }
+
+      match stop {
+        :trap(trap) => @handle(id, trap)
+        :slice_used => @pause(id)
+      }
+    }
+  }
+}
+
+fn Machine.handle(edit self, id: TaskId, trap: Trap) {
+  match trap {
+    :request(target, service, argument) => @request(id, target, service, argument)
+    :sleep(span) => @sleep(id, @tasks[id].frame.code.spans[span])
+    :raise(source) => if @tasks[id].frame.registers[source] is :omitted(reason) {
+      @raise(id, reason)
+    }
+    :finish(source) => @finish(id, source)
+  }
+}
+
+fn Machine.add_task(
+  edit self,
+  take code: Frozen<Code>,
+  take input: Value,
+  page: Id<Page>,
+  deadline: Time,
+) -> TaskId {
+  id = @vacant.pop() else {
+    @tasks.push(Task { frame: Frame { code }, page })
+    u32(@tasks.size - 1)
+  }
+
+  edit task = @tasks[id]
+  task.page = page
+  task.scopes.push(Scope { deadline, exit: u32(code.instructions.size - 1) })
+  task.frame.load(code, input)
+  @wake(id)
+  id
+}
+
+fn Machine.finish(edit self, id: TaskId, source: Slot) {
+  edit task = @tasks[id]
+  scope = task.pop_scope()
+  value = take scope.verdict else replace(edit task.frame.registers[source], :nothing)
+  task.frame.registers.clear()
+  task.state = :finished
+  page = task.page
+  @vacant.push(id)
+  @finish_page(page, value)
+}
+
+fn Machine.finish_page(edit self, id: Id<Page>, take value: Value) {
+  _ = @pages.remove(id)
+  outcome: Outcome = if value is :omitted(reason) {
+    :failed(reason.value)
+  } else {
+    :succeeded(value)
+  }
+
+  @mailbox.report(Report { page: PageId { number: id.number() }, outcome, finished_at: @now() })
+}

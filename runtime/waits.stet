@@ -1,0 +1,75 @@
+// Sleeps and host requests.
+//
+// These are the only places where time passes, and each has a timer that's no later than its
+// scope's deadline. That's all that enforces deadlines: a group needs no timer, since its children
+// end in time. At its deadline a task may still compute, to put together what has arrived, but
+// can't wait.
+
+part of machine
+
+fn Machine.request(edit self, id: TaskId, target: Slot, service: u32, argument: Slot) {
+  edit task = @tasks[id]
+  deadline = task.top().deadline
+  if @timers.now >= deadline { return @raise(id, @timed_out) }
+
+  page = PageId { number: task.page.number() }
+  request = @mailbox.send(
+    id,
+    page,
+    task.frame.code.services[service],
+    task.frame.registers[argument],
+    deadline,
+  )
+  task.state = :requesting(request, target)
+  @timers.set(id, deadline)
+}
+
+fn Machine.receive(edit self, id: TaskId, take answer: Value) {
+  :requesting(_, target) = @tasks[id].state else panic("an open request has a task waiting for it")
+  @timers.clear(id)
+  @wake(id)
+  if answer is :omitted(reason) { return @raise(id, reason) }
+  @tasks[id].frame.registers[target] = answer
+}
+
+fn Machine.sleep(edit self, id: TaskId, span: Span) {
+  if span == 0s { return }
+  edit task = @tasks[id]
+  time_left = task.top().deadline - @timers.now
+  if time_left <= 0s { return @raise(id, @timed_out) }
+
+  task.state = if span <= time_left { :sleeping } else { :overdue }
+  @timers.set(id, @timers.now + min(span, time_left))
+}
+
+// A task only gets a new slice if it has the time to pay for it. Otherwise a loop that caught its
+// own timeout could go on forever at the deadline.
+fn Machine.pause(edit self, id: TaskId) {
+  @sleep(id, @options.slice_time)
+  if @tasks[id].state is :sleeping { @tasks[id].frame.passes = 0 }
+}
+
+fn Machine.end_timed_wait(edit self, id: TaskId) {
+  has_timed_out = @tasks[id].state is not :sleeping
+  @interrupt(id, :timed_out)
+  if has_timed_out { @raise(id, @timed_out) }
+}
+
+// Ends a task's sleep or request, if it's in one. This is the only way to leave a request without
+// its answer.
+fn Machine.interrupt(edit self, id: TaskId, reason: Reason) {
+  match @tasks[id].state {
+    :requesting(request, _) => @mailbox.cancel(request, reason)
+    :sleeping | :overdue => {}
+    :ready => return
+    :finished => panic("nothing refers to a finished task")
+  }
+
+  @timers.clear(id)
+  @wake(id)
+}
+
+fn Machine.wake(edit self, id: TaskId) {
+  @tasks[id].state = :ready
+  @ready.push_back(id)
+}

@@ -1,0 +1,76 @@
+// A host for tests, which logs what the machine tells it.
+//
+// The service "echo" answers with its argument after that many milliseconds, and "down" refuses
+// after that many. Any other never answers.
+
+import pagetasks { Machine, Request, Script, Time }
+
+pub type Host {
+  pub machine: Machine = Machine.new(),
+  pub log: List<Text> = [],
+  pub open: List<(Request, Time?)> = [],
+}
+
+pub fn Host.new() -> Host { Host {} }
+
+// Runs one page to its end, and returns the log.
+pub fn play(script: Script, timeout: Duration = 100ms) -> List<Text> {
+  var host = Host.new()
+  host.machine.start(script, :nothing, timeout)
+  host.run_until(timeout)
+  expect host.machine.task_count() == 0
+    and host.machine.next_wake() is none
+    and host.open.is_empty()
+  host.log
+}
+
+// A script that makes one request.
+pub fn fetch(name: Str, service: Str, delay_ms: Int = 0) -> Script {
+  pagetasks.script(name, (s, _) => s.request(service, s.number(delay_ms))) catch e { panic("{e}") }
+}
+
+pub fn Host.run_until(edit self, end: Time) {
+  loop {
+    @read_events()
+    if @open.find_where(((_, due)) => due == @machine.now()) is some(position) {
+      (request, _) = @open.remove(position)
+      was_open = if request.service.value == "down" {
+        @machine.refuse(request.id, "down")
+      } else {
+        @machine.answer(request.id, request.argument)
+      }
+
+      expect was_open
+    } else if @machine.now() < end {
+      var next = min(end, @machine.next_wake() else end)
+      for (_, due) in @open { next = min(next, due else end) }
+      @machine.advance_to(next)
+    } else {
+      return
+    }
+  }
+}
+
+fn Host.read_events(edit self) {
+  now = @machine.now()
+  while @machine.next_event() is some(event) {
+    match event {
+      :request(request) => {
+        :number(delay_ms) = request.argument else panic("a test's argument is a delay")
+        service = request.service.value
+        @log.push("{now.ms()} ask {service} {delay_ms} by {request.deadline.ms()}")
+        @open.push((request, if service is "echo" | "down" { now + delay_ms * 1ms } else { none }))
+      }
+      :cancel(id, reason) => {
+        position =
+          @open.find_where(entry => entry.0.id == id) else panic("only an open request is canceled")
+        (request, _) = @open.remove(position)
+        @log.push("{now.ms()} cancel {request.service.value} {request.argument} ({reason})")
+      }
+      :finished(report) => {
+        expect @open.all(entry => entry.0.page != report.page)
+        @log.push("{report.finished_at.ms()} page {report.outcome}")
+      }
+    }
+  }
+}

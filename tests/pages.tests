@@ -1,0 +1,90 @@
+import pagetasks { Machine, Options, script }
+
+import ./host { Host, fetch, play }
+
+test "an answer resumes the script that asked" {
+  page = script("page", (s, _) => {
+    first = s.request("echo", s.number(10))
+    s.sleep(5ms)
+    s.request("echo", s.add(first, first))
+  })
+
+  expect play(page) == ["0 ask echo 10 by 100", "15 ask echo 20 by 100", "35 page 20"]
+}
+
+test "a refusal or a fault fails the page" {
+  expect play(fetch("page", "down", 7)) == ["0 ask down 7 by 100", "7 page failed (refused: down)"]
+  faulty = script("page", (s, _) => s.divide(s.number(1), s.number(0)))
+  expect play(faulty) == ["0 page failed (script fault: division by zero)"]
+}
+
+test "a request is canceled at the deadline, even if its answer is due then" {
+  expect play(fetch("page", "echo", 100))
+    == ["0 ask echo 100 by 100", "100 cancel echo 100 (timed out)", "100 page failed (timed out)"]
+}
+
+test "nothing is asked once the deadline has come" {
+  expect play(fetch("page", "echo"), 0s) == ["0 page failed (timed out)"]
+}
+
+test "a sleep may end at the deadline, but no later" {
+  page = script("page", (s, input) => {
+    s.sleep(100ms)
+    s.sleep(0s)
+    input
+  })
+
+  expect play(page, 100ms) == ["100 page nothing"]
+  expect play(page, 99ms) == ["99 page failed (timed out)"]
+  expect play(page, 0s) == ["0 page failed (timed out)"]
+}
+
+test "a stale id can't reach the page that took its place" {
+  var host = Host.new()
+  first = host.machine.start(fetch("first", "silent"), :nothing, 1s)
+  host.run_until(5ms)
+  stale = host.open[0].0.id
+  expect host.machine.cancel(first)
+  host.machine.start(fetch("second", "echo", 10), :nothing, 1s)
+  expect not host.machine.answer(stale, :number(1))
+  expect not host.machine.refuse(stale, "late")
+  expect not host.machine.cancel(first)
+  host.run_until(2s)
+  expect host.log == [
+    "0 ask silent 0 by 1000",
+    "5 cancel silent 0 (canceled by the host)",
+    "5 page failed (canceled by the host)",
+    "5 ask echo 10 by 1005",
+    "15 page 10",
+  ]
+}
+
+test "an endless loop times out" {
+  page = script("page", (s, input) => {
+    s.repeat_while(top => top.number(1), _ => {})
+    input
+  })
+
+  expect play(page, 1ms) == ["1 page failed (timed out)"]
+}
+
+test "each slice of a loop takes simulated time" {
+  page = script("page", (s, count) => {
+    s.repeat(count, (_, _) => {})
+    count
+  })
+
+  var machine = Machine.new(Options { passes_per_slice: 10, slice_time: 1ms })
+  machine.start(page, :number(35), 1s)
+  machine.advance_to(1h)
+  expect machine.next_event() is some(:finished(report)) and report.finished_at == 3ms
+}
+
+test "the longest timeout works, even late in the machine's life" {
+  longest = Duration.from_ms(Int.max_value())
+  var host = Host.new()
+  host.run_until(1h)
+  host.machine.start(fetch("page", "silent"), :nothing, longest)
+  host.run_until(longest)
+  expect host.log.last() == "{longest.ms()} page failed (timed out)"
+}
