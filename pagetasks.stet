@@ -7,6 +7,7 @@ import ./runtime/bytecode
 import ./runtime/deadlines
 import ./runtime/machine
 import ./runtime/mailbox
+import ./runtime/policies
 import ./runtime/reports
 import ./runtime/values
 
@@ -17,6 +18,7 @@ pub type Fault = values.Fault
 pub type Script = bytecode.Script
 pub type Builder = builder.Builder
 pub type Register = builder.Register
+pub type Need = policies.Need
 pub type BuildError = builder.BuildError
 pub type Mistake = builder.Mistake
 

@@ -1,18 +1,29 @@
 // Builds a script by calls. Each call adds instructions, and nothing runs until a Machine starts
 // the script. A block is a closure, which is called once, to add its own instructions.
 
-import ./bytecode { Address, Code, Instruction, Script, Slot, SpanIndex, input_slot }
+part blocks
+
+import ./bytecode {
+  Address, ChildPlan, Code, GroupPlan, Instruction, Script, Slot, SpanIndex, input_slot,
+}
 import ./deadlines { Span }
 import ./operators { Operator }
+import ./policies { Need, Policy }
 import ./values { Value }
 
 // A variable of one script. It holds `:nothing` until the call that made it has run.
 pub type Register { slot: Slot, script_name: Frozen<Text> }
 
-pub type Builder { code: Code, mistake: Mistake? = none }
+pub type Builder {
+  code: Code,
+  depth: u32 = 0,            // How many scopes are open, apart from the task's own.
+  group: OpenGroup? = none,  // The group that `start` would add to.
+  mistake: Mistake? = none,
+}
 
-pub table Mistake  | description: Str {
-  foreign_register | "uses a register of another script"
+pub table Mistake     | description: Str {
+  foreign_register    | "uses a register of another script"
+  start_outside_group | "starts a task outside a group"
 }
 
 pub data BuildError { script: Text, mistake: Mistake }

@@ -3,6 +3,7 @@
 
 import ./deadlines { Span }
 import ./operators { Operator }
+import ./policies { Need, Policy }
 import ./values { Value }
 
 internal type Slot = u32  // The number of a register.
@@ -30,6 +31,9 @@ internal type Instruction =
 internal type Trap =
   | request(Slot, u32, Slot)  // An index into `services`, and the argument.
   | sleep(SpanIndex)
+  | open_group(u32, Address)  // An index into `groups`, and the address of its `join`.
+  | start(u32, Slot)          // An index into `children`, and the input.
+  | join(Slot)
   | raise(Slot)   // Fails if the register holds an omission.
   | finish(Slot)  // This is always a script's last instruction.
 
@@ -40,7 +44,14 @@ internal data Code {
   constants: List<Value> = [],
   services: List<Frozen<Text>> = [],
   spans: List<Span> = [],
+  groups: List<GroupPlan> = [],
+  children: List<ChildPlan> = [],
 }
+
+internal data GroupPlan { policy: Policy, timeout: Span? }
+
+// `depth` is where the child's group is in its parent's stack of scopes.
+internal data ChildPlan { code: Frozen<Code>, depth: u32, need: Need, timeout: Span? }
 
 // A finished script. It's cheap to copy, and any number of tasks and machines can run it at once.
 pub type Script { internal code: Frozen<Code> }

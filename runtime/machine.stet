@@ -3,15 +3,16 @@
 // Each call from the host runs the ready tasks, in the order that they became ready, until all of
 // them are waiting. Nothing here is recursive, so the tree of tasks can be any depth.
 
-part scopes, waits
+part groups, scopes, waits
 
 import idmap { Id, IdMap }
 
-import ./bytecode { Address, Code, Script, Slot, Trap }
-import ./chains { TaskId }
-import ./deadlines { Span, Time }
+import ./bytecode { Address, Code, GroupPlan, Script, Slot, Trap }
+import ./chains { Chain, Links, TaskId, no_task }
+import ./deadlines { Span, Time, narrowed }
 import ./frame { Frame }
 import ./mailbox { Event, Mailbox, RequestId }
+import ./policies { Need, Policy, ruling }
 import ./reports { Outcome, PageId, Report }
 import ./timers { Timers }
 import ./values { Reason, Value }
@@ -28,6 +29,8 @@ pub unique type Machine {
   tasks: List<Task> = [],
   vacant: List<TaskId> = [],
   ready: Deque<TaskId> = Deque(),
+  siblings: Links = Links.new(),
+  to_cancel: Deque<Chain> = Deque(),  // This is empty except while a cancellation spreads.
   timers: Timers = Timers.new(),
   mailbox: Mailbox = Mailbox.new(),
   timed_out: Frozen<Reason> = Frozen.of(Reason.timed_out),  // Shared, to save an allocation.
@@ -36,13 +39,20 @@ pub unique type Machine {
 type Page { root: TaskId }
 
 // A finished task keeps the memory of its lists, for the next one to use.
-type Task { frame: Frame, page: Id<Page>, scopes: List<Scope> = [], state: State = :finished }
+type Task {
+  frame: Frame,
+  page: Id<Page>,
+  membership: Membership? = none,  // A page's root is in no group.
+  scopes: List<Scope> = [],
+  state: State = :finished,
+}
 
 type State =
   | ready  // It's in the queue, or running.
   | sleeping
   | overdue  // It's in a sleep that its deadline will end.
   | requesting(RequestId, Slot)
+  | joining
   | finished
 
 pub fn Machine.new(options: Options = Options {}) -> Machine { Machine { options } }
@@ -55,7 +65,7 @@ pub fn Machine.start(
   timeout: Span,
 ) -> ignorable PageId {
   page = @pages.add(Page { root: 0 })
-  root = @add_task(script.code, input, page, @now() + timeout)
+  root = @add_task(script.code, input, page, @now() + timeout, none)
   @pages.at(page).root = root
   @run_ready_tasks()
   PageId { number: page.number() }
@@ -78,7 +88,7 @@ pub fn Machine.refuse(edit self, request: RequestId, message: Str) -> ignorable 
 // Cancels a page, which reports once its cleanups are over. Returns false if it has finished.
 pub fn Machine.cancel(edit self, page: PageId) -> ignorable Bool {
   root = @pages.get(Id.from_number(page.number))?.root else return false
-  @abandon(root, 0, Frozen.of(Reason.canceled_by_host))
+  @cancel_from(root, 0, Frozen.of(Reason.canceled_by_host))
   @run_ready_tasks()
   true
 }
@@ -127,6 +137,9 @@ fn Machine.handle(edit self, id: TaskId, trap: Trap) {
   match trap {
     :request(target, service, argument) => @request(id, target, service, argument)
     :sleep(span) => @sleep(id, @tasks[id].frame.code.spans[span])
+    :open_group(plan, exit) => @open_group(id, plan, exit)
+    :start(plan, input) => @start_child(id, plan, input)
+    :join(target) => @join(id, target)
     :raise(source) => if @tasks[id].frame.registers[source] is :omitted(reason) {
       @raise(id, reason)
     }
@@ -140,6 +153,7 @@ fn Machine.add_task(
   take input: Value,
   page: Id<Page>,
   deadline: Time,
+  membership: Membership?,
 ) -> TaskId {
   id = @vacant.pop() else {
     @tasks.push(Task { frame: Frame { code }, page })
@@ -148,7 +162,8 @@ fn Machine.add_task(
 
   edit task = @tasks[id]
   task.page = page
-  task.scopes.push(Scope { deadline, exit: u32(code.instructions.size - 1) })
+  task.membership = membership
+  task.scopes.push(Scope { kind: :task, deadline, exit: u32(code.instructions.size - 1) })
   task.frame.load(code, input)
   @wake(id)
   id
@@ -160,9 +175,11 @@ fn Machine.finish(edit self, id: TaskId, source: Slot) {
   value = take scope.verdict else replace(edit task.frame.registers[source], :nothing)
   task.frame.registers.clear()
   task.state = :finished
-  page = task.page
   @vacant.push(id)
-  @finish_page(page, value)
+  match @tasks[id].membership {
+    some(membership) => @finish_child(id, membership, value)
+    none => @finish_page(@tasks[id].page, value)
+  }
 }
 
 fn Machine.finish_page(edit self, id: Id<Page>, take value: Value) {

@@ -6,26 +6,78 @@
 
 part of machine
 
+type ScopeKind = task | group(Policy)
+
 type Scope {
+  kind: ScopeKind,
   deadline: Time,
   exit: Address,  // The instruction that closes it.
   verdict: Value? = none,
+  children: Chain = Chain {},  // A group's unfinished children.
+  results: List<Value> = [],   // A place for each child that a group has started.
 }
 
 fn Task.top(self) -> edit Scope { @scopes[@scopes.size - 1] }
-fn Task.pop_scope(edit self) -> Scope { @scopes.pop() else panic("a scope is closed only once") }
+
+fn Task.pop_scope(edit self) -> Scope {
+  // A group never finishes while one of its children is still running.
+  require @top().children.is_empty()
+
+  @scopes.pop() else panic("a scope is closed only once")
+}
+
+// Gives a task that isn't waiting the result of a request, or of the scope that it has just closed.
+fn Machine.deliver(edit self, id: TaskId, target: Slot, take value: Value) {
+  edit task = @tasks[id]
+  if task.top().verdict is not none {
+    task.frame.next = task.top().exit
+  } else if value is :omitted(reason) {
+    @raise(id, reason)
+  } else {
+    task.frame.registers[target] = value
+  }
+}
 
 // Fails the top scope of a task that isn't waiting.
 fn Machine.raise(edit self, id: TaskId, take reason: Frozen<Reason>) {
   edit task = @tasks[id]
   task.frame.next = task.top().exit
-  task.top().verdict = :omitted(reason)
+  :group(policy) = task.top().kind else {
+    task.top().verdict = :omitted(reason)
+    return
+  }
+
+  depth = task.scopes.size - 1
+  if reason.value is not :timed_out {
+    @decide_group(id, depth, :omitted(reason), :parent_failed)
+  } else if not policy.survives_late_body {
+    @decide_group(id, depth, :omitted(reason), :timed_out)
+  }
 }
 
-// Cancels a task's scopes from `depth` up.
+// Cancels a task's scopes from `depth` up, the tasks in `to_cancel`, and all that's below them.
+// None of them runs until all have been told. It visits no other task.
+fn Machine.cancel_from(edit self, id: TaskId, depth: Int, reason: Frozen<Reason>) {
+  @abandon(id, depth, reason)
+  while @to_cancel.pop_front() is some(children) {
+    var child = children.first
+    while child != no_task {
+      @abandon(child, 0, reason)
+      child = @siblings.after(child)
+    }
+  }
+}
+
+// Cancels one task's scopes from `depth` up, and adds their children to `to_cancel`.
 fn Machine.abandon(edit self, id: TaskId, depth: Int, reason: Frozen<Reason>) {
   edit task = @tasks[id]
-  for edit scope in task.scopes[depth..] { scope.verdict = :omitted(reason) }
+  for edit scope in task.scopes[depth..] {
+    // All that's inside a scope with a verdict has been canceled, so no subtree is walked twice.
+    if scope.verdict is not none { return }
+    scope.verdict = :omitted(reason)
+    if not scope.children.is_empty() { @to_cancel.push_back(scope.children) }
+  }
+
   task.frame.next = task.top().exit
   @interrupt(id, reason.value)
 }

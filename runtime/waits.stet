@@ -28,8 +28,7 @@ fn Machine.receive(edit self, id: TaskId, take answer: Value) {
   :requesting(_, target) = @tasks[id].state else panic("an open request has a task waiting for it")
   @timers.clear(id)
   @wake(id)
-  if answer is :omitted(reason) { return @raise(id, reason) }
-  @tasks[id].frame.registers[target] = answer
+  @deliver(id, target, answer)
 }
 
 fn Machine.sleep(edit self, id: TaskId, span: Span) {
@@ -61,7 +60,7 @@ fn Machine.interrupt(edit self, id: TaskId, reason: Reason) {
   match @tasks[id].state {
     :requesting(request, _) => @mailbox.cancel(request, reason)
     :sleeping | :overdue => {}
-    :ready => return
+    :ready | :joining => return
     :finished => panic("nothing refers to a finished task")
   }
 

@@ -1,0 +1,76 @@
+// The Builder's blocks that open a scope. A timeout can only shorten the deadline that's inherited.
+
+part of builder
+
+type OpenGroup { policy: Policy, depth: u32 }
+
+// A group that waits for every child, and gives their results as a list, in the order that they
+// were started. Its children are required unless they say otherwise.
+pub fn Builder.all(edit self, body: fn(edit Builder), timeout: Span? = none) -> ignorable Register {
+  @add_group(:all, timeout, body)
+}
+
+// A group that gives its first success, and cancels the other children and the rest of its body. It
+// fails if none succeeds. Its children are optional unless they say otherwise.
+pub fn Builder.first(
+  edit self,
+  body: fn(edit Builder),
+  timeout: Span? = none,
+) -> ignorable Register {
+  @add_group(:first, timeout, body)
+}
+
+// A group that gives a list of whatever has arrived by its deadline, with an omission in the place
+// of each missing result. Its children are optional unless they say otherwise.
+pub fn Builder.gather(
+  edit self,
+  body: fn(edit Builder),
+  timeout: Span? = none,
+) -> ignorable Register {
+  @add_group(:gather, timeout, body)
+}
+
+// Starts a child in the innermost group. It first runs when its parent next waits.
+pub fn Builder.start(
+  edit self,
+  script: Script,
+  input: Register,
+  need: Need? = none,
+  timeout: Span? = none,
+) {
+  group = @group else {
+    @mistake = :start_outside_group
+    return
+  }
+
+  @emit(:trap(:start(u32(@code.children.size), @slot_of(input))))
+  @code.children.push(ChildPlan {
+    code: script.code,
+    depth: group.depth,
+    need: need else group.policy.default_need,
+    timeout,
+  })
+}
+
+fn Builder.add_group(
+  edit self,
+  policy: Policy,
+  timeout: Span?,
+  body: fn(edit Builder),
+) -> Register {
+  index = u32(@code.groups.size)
+  @code.groups.push(GroupPlan { policy, timeout })
+  opening = @leave_gap()
+  @nest(1, OpenGroup { policy, depth: @depth + 1 }, body)
+  @fill_gap(opening, :trap(:open_group(index, @here())))
+  @produce(target => :trap(:join(target)))
+}
+
+// Adds a block that runs with more scopes open, and whose children join `group`.
+fn Builder.nest(edit self, scopes: u32, group: OpenGroup?, body: fn(edit Builder)) {
+  outer = replace(edit @group, group)
+  @depth += scopes
+  body(edit self)
+  @depth -= scopes
+  @group = outer
+}

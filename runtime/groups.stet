@@ -1,0 +1,89 @@
+// Groups: starting children, hearing how they ended, and waiting for the last of them.
+
+part of machine
+
+// A child's place in its group, which is the scope at `depth` in `parent`.
+type Membership { parent: TaskId, depth: u32, position: u32, need: Need }
+
+fn Machine.open_group(edit self, id: TaskId, index: u32, exit: Address) {
+  edit task = @tasks[id]
+  GroupPlan { policy, timeout } = task.frame.code.groups[index]
+  deadline = narrowed(task.top().deadline, @timers.now, timeout)
+  task.scopes.push(Scope { kind: :group(policy), deadline, exit })
+}
+
+fn Machine.start_child(edit self, id: TaskId, index: u32, source: Slot) {
+  edit task = @tasks[id]
+  plan = copy task.frame.code.children[index]
+  input = copy task.frame.registers[source]
+  page = task.page
+  edit group = task.scopes[plan.depth]
+  membership = Membership {
+    parent: id,
+    depth: plan.depth,
+    position: u32(group.results.size),
+    need: plan.need,
+  }
+
+  deadline = narrowed(group.deadline, @timers.now, plan.timeout)
+  group.results.push(:nothing)
+
+  child = @add_task(take plan.code, input, page, deadline, membership)
+  @siblings.append(edit @tasks[id].scopes[membership.depth].children, child)
+
+  // Otherwise nested retry loops would multiply their passes at the deadline, where nothing waits.
+  if deadline <= @timers.now { @raise(child, @timed_out) }
+}
+
+fn Machine.finish_child(edit self, child: TaskId, membership: Membership, take value: Value) {
+  Membership { parent, depth, position, need } = membership
+  edit group = @tasks[parent].scopes[depth]
+  :group(policy) = group.kind else panic("a group stays open while it has a child")
+  @siblings.remove(edit group.children, child)
+  if group.verdict is none {
+    match ruling(policy, need, value is not :omitted(_)) {
+      :carry_on => group.results[position] = value
+      :win => @decide_group(parent, depth, value, :lost_race)
+      :fail_group => @decide_group(parent, depth, value, :sibling_failed)
+    }
+  }
+
+  if @tasks[parent].state is :joining and @tasks[parent].top().children.is_empty() { @wake(parent) }
+}
+
+// Ends a group early, and cancels both its children and what's left of its body.
+fn Machine.decide_group(
+  edit self,
+  id: TaskId,
+  depth: Int,
+  take verdict: Value,
+  take reason: Reason,
+) {
+  edit group = @tasks[id].scopes[depth]
+  group.verdict = verdict
+  @to_cancel.push_back(group.children)
+  @cancel_from(id, depth + 1, Frozen.of(reason))
+}
+
+fn Machine.join(edit self, id: TaskId, target: Slot) {
+  edit task = @tasks[id]
+  if not task.top().children.is_empty() {
+    // The last child wakes this task, which then joins again.
+    task.frame.next = task.top().exit
+    task.state = :joining
+    return
+  }
+
+  group = task.pop_scope()
+  value: Value = if group.verdict is some(verdict) {
+    verdict
+  } else if group.kind is not :group(:first) {
+    Value.of_list(take group.results)
+  } else if @timers.now >= group.deadline {
+    :omitted(@timed_out)
+  } else {
+    Value.of_reason(:no_success)
+  }
+
+  @deliver(id, target, value)
+}

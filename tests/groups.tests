@@ -1,0 +1,170 @@
+import pagetasks { BuildError, Builder, Need, Register, Script, script }
+
+import ./host { Host, fetch, play }
+
+type Kind = all | first | gather
+
+fn group_of(name: Str, kind: Kind, children: [(Script, Need?)], timeout: Duration = 1h) -> Script {
+  script(name, (s, input) => open(edit s, kind, timeout, g => {
+    for (child, need) in children { g.start(child, input, need) }
+  }))
+}
+
+fn open(edit s: Builder, kind: Kind, timeout: Duration, body: fn(edit Builder)) -> Register {
+  match kind {
+    :all => s.all(body, timeout)
+    :first => s.first(body, timeout)
+    :gather => s.gather(body, timeout)
+  }
+}
+
+// The log, without the requests.
+fn endings(page: Script) -> List<Text> { play(page).filter(line => not line.contains(" ask ")) }
+
+test "all asks at once, and keeps the order of starting" {
+  page = group_of("page", :all, [(fetch("a", "echo", 30), none), (fetch("b", "echo", 10), none)])
+  expect play(page) == ["0 ask echo 30 by 100", "0 ask echo 10 by 100", "30 page [30, 10]"]
+}
+
+test "a required failure cancels its siblings and their children, in any group" {
+  inner = group_of("inner", :gather, [(fetch("c", "echo", 50), none)])
+  page = group_of("page", each(Kind.first, :all, :gather), [
+    (inner, :optional),
+    (fetch("a", "down", 5), :required),
+    (fetch("b", "echo", 20), :required),
+  ])
+  expect endings(page) == [
+    "5 cancel echo 20 (canceled: a required task failed)",
+    "5 cancel echo 50 (canceled: a required task failed)",
+    "5 page failed (refused: down)",
+  ]
+}
+
+test "an optional failure cancels nothing, in any group" {
+  kind = each(Kind.first, :all, :gather)
+  page =
+    group_of("page", kind, [(fetch("a", "down", 5), :optional), (fetch("b", "echo", 20), none)])
+  expect endings(page)
+    == [if kind == :first { "20 page 20" } else { "20 page [<refused: down>, 20]" }]
+}
+
+test "first cancels the losers" {
+  page = group_of("page", :first, [
+    (fetch("a", "echo", 30), :required),
+    (fetch("b", "echo", 10), none),
+    (fetch("c", "down", 1), none),
+  ])
+  expect endings(page)
+    == ["10 cancel echo 30 (canceled: another task succeeded first)", "10 page 10"]
+}
+
+test "first fails if nothing succeeds" {
+  expect endings(group_of("page", :first, [(fetch("a", "down", 3), none)]))
+    == ["3 page failed (no alternative succeeded)"]
+  expect endings(group_of("page", :first, [(fetch("a", "silent"), none)])).last()
+    == "100 page failed (timed out)"
+}
+
+test "an empty group ends at once" {
+  expect endings(group_of("page", each(:all, :gather), [])) == ["0 page []"]
+  expect endings(group_of("page", :first, [])) == ["0 page failed (no alternative succeeded)"]
+}
+
+test "at the deadline, gather keeps what has arrived and all fails" {
+  children: List<(Script, Need?)> = [(fetch("a", "silent"), none), (fetch("b", "echo", 10), none)]
+  expect endings(group_of("page", :gather, children, 40ms))
+    == ["40 cancel silent 0 (timed out)", "40 page [<timed out>, 10]"]
+  expect endings(group_of("page", :all, children, 40ms))
+    == ["40 cancel silent 0 (timed out)", "40 page failed (timed out)"]
+}
+
+test "partial results reach the host through groups that share the page's deadline" {
+  inner = group_of("inner", :gather, [(fetch("a", "silent"), none), (fetch("b", "echo", 10), none)])
+  expect endings(group_of("page", :all, [(inner, :required)])).last()
+    == "100 page [[<timed out>, 10]]"
+}
+
+test "a child's timeout can shorten its deadline, and can't extend it" {
+  leaf = fetch("leaf", "silent")
+  patient = group_of("patient", :all, [(leaf, none)], 1h)
+  page = script(
+    "page",
+    (s, input) => s.gather(g => {
+      g.start(patient, input, timeout: 1h)
+      g.start(patient, input, timeout: 15ms)
+    }, timeout: 60ms),
+  )
+
+  expect play(page) == [
+    "0 ask silent 0 by 60",
+    "0 ask silent 0 by 15",
+    "15 cancel silent 0 (timed out)",
+    "60 cancel silent 0 (timed out)",
+    "60 page [<timed out>, <timed out>]",
+  ]
+}
+
+fn staggered(kind: Kind, primary_ms: Int, pause: Duration) -> Script {
+  script("page", (s, input) => open(edit s, kind, 1h, g => {
+    g.start(fetch("primary", "echo", primary_ms), input)
+    g.sleep(pause)
+    g.start(fetch("backup", "echo", 5), input)
+  }))
+}
+
+test "a hedged request only asks the backup if the primary is slow" {
+  expect play(staggered(:first, 10, 20ms)) == ["0 ask echo 10 by 100", "10 page 10"]
+  expect play(staggered(:first, 50, 20ms)).last() == "25 page 5"
+}
+
+test "a body that times out loses nothing that gather has, and fails all" {
+  expect endings(staggered(:gather, 10, 1h)) == ["100 page [10]"]
+  expect endings(staggered(:all, 10, 1h)) == ["100 page failed (timed out)"]
+}
+
+test "a body's failure cancels the group's children" {
+  kind = each(Kind.first, :all, :gather)
+  page = script("page", (s, input) => open(edit s, kind, 1h, g => {
+    g.start(fetch("a", "silent"), input)
+    g.sleep(3ms)
+    g.give_up("no cart")
+  }))
+
+  expect endings(page)
+    == ["3 cancel silent 0 (canceled: the group's body failed)", "3 page failed (gave up: no cart)"]
+}
+
+test "a child that's canceled before it runs asks for nothing" {
+  broken = script("broken", (s, _) => s.give_up("no"))
+  page = group_of("page", :all, [(broken, none), (fetch("a", "echo", 1), none)])
+  expect play(page) == ["0 page failed (gave up: no)"]
+}
+
+test "canceling a page leaves the others alone" {
+  page = group_of("page", :all, [(fetch("a", "echo", 10), none)])
+  var host = Host.new()
+  ids = List.filled_by(3, _ => host.machine.start(page, :nothing, 1s))
+  host.machine.cancel(ids[1])
+  host.run_until(1s)
+  expect host.log[3..] == [
+    "0 cancel echo 10 (canceled by the host)",
+    "0 page failed (canceled by the host)",
+    "10 page [10]",
+    "10 page [10]",
+  ]
+}
+
+test "cancellation reaches the bottom of a deep tree" {
+  var page = fetch("leaf", "silent")
+  for _ in 0..50_000 { page = group_of("level", :all, [(page, none)]) }
+  race = group_of("page", :first, [(page, none), (fetch("quick", "echo", 1), none)])
+  expect endings(race) == ["1 cancel silent 0 (canceled: another task succeeded first)", "1 page 1"]
+}
+
+test "a task can't be started outside a group" {
+  expect script("page", (s, input) => {
+    s.all(_ => {})
+    s.start(fetch("a", "echo"), input)
+    input
+  }) fails BuildError { mistake: :start_outside_group, .. }
+}
