@@ -33,6 +33,9 @@ pub type RequestId = mailbox.RequestId
 pub type PageId = reports.PageId
 pub type Report = reports.Report
 pub type Outcome = reports.Outcome
+pub type Omission = reports.Omission
+pub type Missing = reports.Missing
+pub type TaskPath = reports.TaskPath
 
 // Builds a script. `body` is given the script's input, and returns its result. A result that's an
 // omission fails the task, for that reason. Reports use the name, so give each script its own.

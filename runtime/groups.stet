@@ -6,6 +6,7 @@ part of machine
 type Membership { parent: TaskId, depth: u32, position: u32, need: Need }
 
 fn Machine.open_group(edit self, id: TaskId, index: u32, exit: Address) {
+  if @tasks[id].path is none { @tasks[id].path = Frozen.of(@path_of(id)) }
   edit task = @tasks[id]
   GroupPlan { policy, timeout } = task.frame.code.groups[index]
   deadline = narrowed(task.top().deadline, @timers.now, timeout)
@@ -36,6 +37,8 @@ fn Machine.start_child(edit self, id: TaskId, index: u32, source: Slot) {
 }
 
 fn Machine.finish_child(edit self, child: TaskId, membership: Membership, take value: Value) {
+  if value is :omitted(reason) { @record_omission(child, :task_result, reason.value) }
+
   Membership { parent, depth, position, need } = membership
   edit group = @tasks[parent].scopes[depth]
   :group(policy) = group.kind else panic("a group stays open while it has a child")

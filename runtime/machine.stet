@@ -13,7 +13,7 @@ import ./deadlines { Span, Time, narrowed }
 import ./frame { Frame }
 import ./mailbox { Event, Mailbox, RequestId }
 import ./policies { Need, Policy, ruling }
-import ./reports { Outcome, PageId, Report }
+import ./reports { Missing, Omission, Outcome, PageId, Report, TaskPath }
 import ./timers { Timers }
 import ./values { Reason, Value }
 
@@ -36,13 +36,14 @@ pub unique type Machine {
   timed_out: Frozen<Reason> = Frozen.of(Reason.timed_out),  // Shared, to save an allocation.
 }
 
-type Page { root: TaskId }
+type Page { root: TaskId, omissions: List<Omission> = [] }
 
 // A finished task keeps the memory of its lists, for the next one to use.
 type Task {
   frame: Frame,
   page: Id<Page>,
   membership: Membership? = none,  // A page's root is in no group.
+  path: Frozen<TaskPath>? = none,  // For its children to share, once it has opened a group.
   scopes: List<Scope> = [],
   state: State = :finished,
 }
@@ -174,6 +175,7 @@ fn Machine.finish(edit self, id: TaskId, source: Slot) {
   scope = task.pop_scope()
   value = take scope.verdict else replace(edit task.frame.registers[source], :nothing)
   task.frame.registers.clear()
+  task.path = none
   task.state = :finished
   @vacant.push(id)
   match @tasks[id].membership {
@@ -183,12 +185,34 @@ fn Machine.finish(edit self, id: TaskId, source: Slot) {
 }
 
 fn Machine.finish_page(edit self, id: Id<Page>, take value: Value) {
-  _ = @pages.remove(id)
+  page = @pages.remove(id) else panic("a page finishes only once")
   outcome: Outcome = if value is :omitted(reason) {
     :failed(reason.value)
   } else {
     :succeeded(value)
   }
 
-  @mailbox.report(Report { page: PageId { number: id.number() }, outcome, finished_at: @now() })
+  @mailbox.report(Report {
+    page: PageId { number: id.number() },
+    outcome,
+    omissions: take page.omissions,
+    finished_at: @now(),
+  })
+}
+
+fn Machine.record_omission(edit self, id: TaskId, missing: Missing, take reason: Reason) {
+  omission = Omission { task: @path_of(id), missing, reason, at: @now() }
+  @pages.at(@tasks[id].page).omissions.push(omission)
+}
+
+fn Machine.path_of(self, id: TaskId) -> TaskPath {
+  script = @tasks[id].frame.code.name
+  match @tasks[id].membership {
+    some(member) => TaskPath {
+      script,
+      position: member.position,
+      parent: @tasks[member.parent].path,
+    }
+    none => TaskPath { script, position: 0, parent: none }
+  }
 }

@@ -10,7 +10,42 @@ PageId is Equal
 
 pub type Outcome = succeeded(Value) | failed(Reason)
 
-pub data Report { page: PageId, outcome: Outcome, finished_at: Time }
+pub data Report {
+  page: PageId,
+  outcome: Outcome,
+  omissions: List<Omission>,  // In the order that they happened, even if a script recovered.
+  finished_at: Time,
+}
+
+pub data Omission { task: TaskPath, missing: Missing, reason: Reason, at: Time }
+
+pub table Missing | prefix: Str {
+  task_result     | ""                         // A child task failed or was canceled.
+  rest_of_group   | "the rest of a group in "  // A body timed out, and its group carried on.
+}
+
+// Where a task is in its page. `position` is its place in its group, from 0. Tasks share their
+// ancestors' paths, so recording an omission costs the same at any depth.
+pub data TaskPath { script: Frozen<Text>, position: u32, parent: Frozen<TaskPath>? }
+
+// Prints as in "page/extras[2]/reviews[0]".
+pub TaskPath is Shown {
+  fn text(self) -> Text {
+    var steps = List<Text>(), path = copy self
+    while path.parent is some(parent) {
+      steps.push("{path.script.value}[{path.position}]")
+      path = parent.value
+    }
+
+    steps.push(path.script.value)
+    steps.reverse()
+    steps.join("/")
+  }
+}
+
+pub Omission is Shown {
+  fn text(self) -> Text { "{@missing.prefix}{@task} ({@reason})" }
+}
 
 pub Outcome is Shown {
   fn text(self) -> Text {

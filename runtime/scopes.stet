@@ -50,7 +50,9 @@ fn Machine.raise(edit self, id: TaskId, take reason: Frozen<Reason>) {
   depth = task.scopes.size - 1
   if reason.value is not :timed_out {
     @decide_group(id, depth, :omitted(reason), :parent_failed)
-  } else if not policy.survives_late_body {
+  } else if policy.survives_late_body {
+    @record_omission(id, :rest_of_group, :timed_out)
+  } else {
     @decide_group(id, depth, :omitted(reason), :timed_out)
   }
 }

@@ -1,6 +1,6 @@
 import pagetasks { BuildError, Builder, Need, Register, Script, script }
 
-import ./host { Host, fetch, play }
+import ./host { Host, fetch, omissions_of, play }
 
 type Kind = all | first | gather
 
@@ -167,4 +167,44 @@ test "a task can't be started outside a group" {
     s.start(fetch("a", "echo"), input)
     input
   }) fails BuildError { mistake: :start_outside_group, .. }
+}
+
+test "each missing result is reported, even if the script drops its group's list" {
+  bundle = group_of("bundle", :all, [(fetch("a", "silent"), none), (fetch("b", "down", 5), none)])
+  race = group_of("race", :first, [(fetch("c", "echo", 7), none), (fetch("d", "echo", 9), none)])
+  page = script("page", (s, input) => {
+    s.gather(g => {
+      for child in [fetch("slow", "silent"), bundle, race] { g.start(child, input) }
+    })
+
+    input
+  })
+
+  expect omissions_of(page) == [
+    "5 page/bundle[1]/b[1] (refused: down)",
+    "5 page/bundle[1]/a[0] (canceled: a required task failed)",
+    "5 page/bundle[1] (refused: down)",
+    "7 page/race[2]/d[1] (canceled: another task succeeded first)",
+    "100 page/slow[0] (timed out)",
+  ]
+}
+
+test "a body that didn't get to start every child is reported" {
+  expect omissions_of(staggered(:gather, 10, 1h)) == ["100 the rest of a group in page (timed out)"]
+  expect omissions_of(staggered(:gather, 10, 1ms)).is_empty()
+}
+
+test "required tasks that share a deadline are each reported as timed out" {
+  page = group_of("page", :all, [(fetch("a", "silent"), none), (fetch("b", "silent"), none)])
+  expect omissions_of(page) == ["100 page/a[0] (timed out)", "100 page/b[1] (timed out)"]
+}
+
+test "a task whose result is an omission can't win a race" {
+  hollow = script("hollow", (s, input) => {
+    results = s.gather(g => g.start(fetch("a", "down", 1), input))
+    s.item(results, s.number(0))
+  })
+
+  page = group_of("page", :first, [(hollow, none), (fetch("b", "echo", 9), none)])
+  expect endings(page) == ["9 page 9"]
 }

@@ -3,25 +3,32 @@
 // The service "echo" answers with its argument after that many milliseconds, and "down" refuses
 // after that many. Any other never answers.
 
-import pagetasks { Machine, Request, Script, Time }
+import pagetasks { Machine, Omission, Request, Script, Time }
 
 pub type Host {
   pub machine: Machine = Machine.new(),
   pub log: List<Text> = [],
+  pub omissions: List<Omission> = [],
   pub open: List<(Request, Time?)> = [],
 }
 
 pub fn Host.new() -> Host { Host {} }
 
 // Runs one page to its end, and returns the log.
-pub fn play(script: Script, timeout: Duration = 100ms) -> List<Text> {
+pub fn play(script: Script, timeout: Duration = 100ms) -> List<Text> { serve(script, timeout).log }
+
+pub fn omissions_of(script: Script) -> List<Text> {
+  serve(script, 100ms).omissions.map(omission => "{omission.at.ms()} {omission}")
+}
+
+fn serve(script: Script, timeout: Duration) -> Host {
   var host = Host.new()
   host.machine.start(script, :nothing, timeout)
   host.run_until(timeout)
   expect host.machine.task_count() == 0
     and host.machine.next_wake() is none
     and host.open.is_empty()
-  host.log
+  host
 }
 
 // A script that makes one request.
@@ -70,6 +77,7 @@ fn Host.read_events(edit self) {
       :finished(report) => {
         expect @open.all(entry => entry.0.page != report.page)
         @log.push("{report.finished_at.ms()} page {report.outcome}")
+        @omissions.extend(report.omissions)
       }
     }
   }
