@@ -52,6 +52,26 @@ pub fn Builder.start(
   })
 }
 
+// Gives the result of `body`, or an omission if that fails or times out. It can't stop a
+// cancellation. A task that `body` starts in an outer group has that group's deadline.
+pub fn Builder.attempt(
+  edit self,
+  body: fn(edit Builder) -> Register,
+  timeout: Span? = none,
+) -> ignorable Register {
+  (outcome, index) = (@new_register(), u32(@code.timeouts.size))
+  @code.timeouts.push(timeout)
+  opening = @leave_gap()
+  @nest(1, @group, inner => {
+    value = body(edit inner)
+    inner.assign(outcome, value)
+  })
+
+  @fill_gap(opening, :trap(:open_attempt(index, @here())))
+  @emit(:trap(:close_attempt(outcome.slot)))
+  outcome
+}
+
 fn Builder.add_group(
   edit self,
   policy: Policy,

@@ -177,10 +177,12 @@ pub fn Builder.for_each(edit self, list: Register, body: fn(edit Builder, Regist
 
 // Fails with `:gave_up`. The register is never set, and is there so that a block can end with this.
 pub fn Builder.give_up(edit self, message: Str) -> ignorable Register {
-  failure = @constant(Value.of_reason(:gave_up(message)))
-  @emit(:trap(:raise(failure.slot)))
+  @fail_if_omitted(@constant(Value.of_reason(:gave_up(message))))
   @new_register()
 }
+
+// If the value is an omission, fails for the same reason.
+pub fn Builder.fail_if_omitted(edit self, value: Register) { @emit(:trap(:raise(@slot_of(value)))) }
 
 // Waits. Each fails with `:timed_out` at the deadline.
 

@@ -34,6 +34,8 @@ internal type Trap =
   | open_group(u32, Address)  // An index into `groups`, and the address of its `join`.
   | start(u32, Slot)          // An index into `children`, and the input.
   | join(Slot)
+  | open_attempt(u32, Address)  // An index into `timeouts`, and the address of its `close_attempt`.
+  | close_attempt(Slot)
   | raise(Slot)   // Fails if the register holds an omission.
   | finish(Slot)  // This is always a script's last instruction.
 
@@ -44,6 +46,7 @@ internal data Code {
   constants: List<Value> = [],
   services: List<Frozen<Text>> = [],
   spans: List<Span> = [],
+  timeouts: List<Span?> = [],
   groups: List<GroupPlan> = [],
   children: List<ChildPlan> = [],
 }

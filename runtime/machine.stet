@@ -3,7 +3,7 @@
 // Each call from the host runs the ready tasks, in the order that they became ready, until all of
 // them are waiting. Nothing here is recursive, so the tree of tasks can be any depth.
 
-part groups, scopes, waits
+part groups, recovery, scopes, waits
 
 import idmap { Id, IdMap }
 
@@ -141,6 +141,8 @@ fn Machine.handle(edit self, id: TaskId, trap: Trap) {
     :open_group(plan, exit) => @open_group(id, plan, exit)
     :start(plan, input) => @start_child(id, plan, input)
     :join(target) => @join(id, target)
+    :open_attempt(timeout, exit) => @open_attempt(id, @tasks[id].frame.code.timeouts[timeout], exit)
+    :close_attempt(target) => @close_attempt(id, target)
     :raise(source) => if @tasks[id].frame.registers[source] is :omitted(reason) {
       @raise(id, reason)
     }

@@ -6,7 +6,7 @@
 
 part of machine
 
-type ScopeKind = task | group(Policy)
+type ScopeKind = task | group(Policy) | attempt
 
 type Scope {
   kind: ScopeKind,
