@@ -72,6 +72,34 @@ pub fn Builder.attempt(
   outcome
 }
 
+// Gives the result of `body`, and runs `cleanup` however that ends. The cleanup is passed that
+// result, or an omission that says why there's none.
+//
+// No cancellation interrupts the cleanup, but it times out after `budget`. So that it has that long
+// before the deadline, `body` times out `budget` early. A cleanup's failure is reported to the
+// host, and doesn't change the result. To start tasks, either block has to open a group of its own.
+pub fn Builder.with_cleanup(
+  edit self,
+  budget: Span,
+  body: fn(edit Builder) -> Register,
+  cleanup: fn(edit Builder, Register),
+) -> ignorable Register {
+  (output, outcome, span) = (@new_register(), @new_register(), @add_span(budget))
+  opening = @leave_gap()
+  @nest(1, none, inner => {
+    value = body(edit inner)
+    inner.assign(output, value)
+    inner.assign(outcome, value)
+  })
+
+  cleanup_opening = @leave_gap()
+  @nest(2, none, inner => cleanup(edit inner, outcome))
+  @fill_gap(opening, :trap(:open_guarded(span, cleanup_opening)))
+  @fill_gap(cleanup_opening, :trap(:open_cleanup(outcome.slot, span, @here())))
+  @emit(:trap(:close_cleanup(output.slot)))
+  output
+}
+
 fn Builder.add_group(
   edit self,
   policy: Policy,

@@ -23,7 +23,7 @@ pub type Builder {
 
 pub table Mistake     | description: Str {
   foreign_register    | "uses a register of another script"
-  start_outside_group | "starts a task outside a group"
+  start_outside_group | "starts a task outside a group, or one that could outlive a cleanup"
 }
 
 pub data BuildError { script: Text, mistake: Mistake }

@@ -36,6 +36,9 @@ internal type Trap =
   | join(Slot)
   | open_attempt(u32, Address)  // An index into `timeouts`, and the address of its `close_attempt`.
   | close_attempt(Slot)
+  | open_guarded(SpanIndex, Address)        // The cleanup's budget, and its `open_cleanup`.
+  | open_cleanup(Slot, SpanIndex, Address)  // The budget again, and its `close_cleanup`.
+  | close_cleanup(Slot)
   | raise(Slot)   // Fails if the register holds an omission.
   | finish(Slot)  // This is always a script's last instruction.
 

@@ -18,3 +18,15 @@ internal fn narrowed(inherited: Time, now: Time, timeout: Span?) -> Time {
   span = timeout else return inherited
   min(inherited, now + span)
 }
+
+// Returns the deadline of work that has to leave `budget` for its cleanup.
+internal fn leaving_room(inherited: Time, now: Time, budget: Span) -> Time {
+  require now <= inherited
+
+  claim now <= result <= inherited
+
+  // The cleanup is left its budget, or all the time that there is.
+  claim inherited - result == min(budget, inherited - now)
+
+  max(now, inherited - budget)
+}

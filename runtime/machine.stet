@@ -7,9 +7,9 @@ part groups, recovery, scopes, waits
 
 import idmap { Id, IdMap }
 
-import ./bytecode { Address, Code, GroupPlan, Script, Slot, Trap }
+import ./bytecode { Address, Code, GroupPlan, Script, Slot, SpanIndex, Trap }
 import ./chains { Chain, Links, TaskId, no_task }
-import ./deadlines { Span, Time, narrowed }
+import ./deadlines { Span, Time, leaving_room, narrowed }
 import ./frame { Frame }
 import ./mailbox { Event, Mailbox, RequestId }
 import ./policies { Need, Policy, ruling }
@@ -143,6 +143,9 @@ fn Machine.handle(edit self, id: TaskId, trap: Trap) {
     :join(target) => @join(id, target)
     :open_attempt(timeout, exit) => @open_attempt(id, @tasks[id].frame.code.timeouts[timeout], exit)
     :close_attempt(target) => @close_attempt(id, target)
+    :open_guarded(budget, exit) => @open_guarded(id, budget, exit)
+    :open_cleanup(outcome, budget, exit) => @open_cleanup(id, outcome, budget, exit)
+    :close_cleanup(target) => @close_cleanup(id, target)
     :raise(source) => if @tasks[id].frame.registers[source] is :omitted(reason) {
       @raise(id, reason)
     }

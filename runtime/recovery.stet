@@ -17,3 +17,26 @@ fn Machine.close_attempt(edit self, id: TaskId, target: Slot) {
     task.frame.registers[target] = failure
   }
 }
+
+fn Machine.open_guarded(edit self, id: TaskId, budget: SpanIndex, exit: Address) {
+  edit task = @tasks[id]
+  deadline = leaving_room(task.top().deadline, @timers.now, task.frame.code.spans[budget])
+  task.scopes.push(Scope { kind: :guarded, deadline, exit })
+}
+
+fn Machine.open_cleanup(edit self, id: TaskId, outcome: Slot, budget: SpanIndex, exit: Address) {
+  edit task = @tasks[id]
+  if task.top().verdict is some(failure) { task.frame.registers[outcome] = failure }
+
+  // The cleanup uses the time that the guarded scope held back.
+  inherited = task.scopes[task.scopes.size - 2].deadline
+  deadline = narrowed(inherited, @timers.now, task.frame.code.spans[budget])
+  task.scopes.push(Scope { kind: :cleanup, deadline, exit })
+}
+
+fn Machine.close_cleanup(edit self, id: TaskId, target: Slot) {
+  cleanup = @tasks[id].pop_scope()
+  guarded = @tasks[id].pop_scope()
+  if cleanup.verdict is some(:omitted(reason)) { @record_omission(id, :cleanup, reason.value) }
+  if guarded.verdict is some(failure) { @deliver(id, target, failure) }
+}

@@ -6,7 +6,12 @@
 
 part of machine
 
-type ScopeKind = task | group(Policy) | attempt
+type ScopeKind =
+  | task
+  | group(Policy)
+  | attempt
+  | guarded  // Work that has a cleanup. It stays open under the cleanup, to keep its verdict.
+  | cleanup
 
 type Scope {
   kind: ScopeKind,
@@ -74,6 +79,9 @@ fn Machine.cancel_from(edit self, id: TaskId, depth: Int, reason: Frozen<Reason>
 fn Machine.abandon(edit self, id: TaskId, depth: Int, reason: Frozen<Reason>) {
   edit task = @tasks[id]
   for edit scope in task.scopes[depth..] {
+    // The task will find the verdicts below its cleanup when that's over.
+    if scope.kind is :cleanup { return }
+
     // All that's inside a scope with a verdict has been canceled, so no subtree is walked twice.
     if scope.verdict is not none { return }
     scope.verdict = :omitted(reason)
