@@ -1,0 +1,220 @@
+// A slow, plain account of what a page should do, with no bytecode, scheduler or timers.
+//
+// It works out each step's ending by recursion. A group is tried once to find what decides it, and
+// then again with the rest canceled at that time. It borrows only the package's data types.
+
+import pagetasks { Need, Reason, Value }
+
+// Times are in milliseconds.
+pub type Plan =
+  | ask(Text, Int)
+  | sleep(Int)
+  | sequence(List<Plan>)
+  | attempt(Plan, Int)
+  | with_cleanup(Plan, Plan, Int)
+  | group(Kind, List<Step>, Int)
+
+pub type Kind = all | first | gather
+pub type Step = start(Plan, Need, Int) | run(Plan)
+pub data Cancel { at: Int, reason: Reason }
+
+// The model doesn't know the order of things that happen at the same time, so it says when that
+// could matter.
+pub data Prediction { lines: List<Text> = [], reasons_tie: Bool = false, actions_tie: Bool = false }
+
+data Context { path: Text, now: Int, deadline: Int, cancel: Cancel }
+data Ending { at: Int, value: Value }
+data Decision { step: Int, ending: Ending, reason: Reason }
+
+const no_cancel = Cancel { at: Int.max_value(), reason: :canceled_by_host }
+
+// The children of a body that times out are canceled as "timed out". A timeout can be caught and a
+// cancellation can't, so the model keeps them apart until it prints them.
+const late_body = Reason.gave_up("late body")
+
+fn failure(at: Int, reason: Reason) -> Ending { Ending { at, value: :omitted(Frozen.of(reason)) } }
+
+fn Context.limited(self, timeout: Int) -> Context {
+  Context { ..self, deadline: min(@deadline, @now + timeout) }
+}
+
+pub fn Prediction.add_page(edit self, plan: Plan, now: Int, timeout: Int, cancel_at: Int) {
+  cancel = Cancel { at: cancel_at, reason: :canceled_by_host }
+  ending = @run(plan, Context { path: "task", now, deadline: now + timeout, cancel })
+  outcome = if ending.value is :omitted(reason) {
+    "failed ({reason.value})"
+  } else {
+    "{ending.value}"
+  }
+
+  @lines.push("{ending.at} page {outcome}")
+  @lines = @lines.map(line => line.replace("{late_body}", "timed out"))
+}
+
+fn Prediction.run(edit self, plan: Plan, context: Context) -> Ending {
+  Context { now, deadline, cancel, .. } = context
+  if cancel.at < now { return failure(now, cancel.reason) }
+  if cancel.at == now and now < deadline { @actions_tie = true }
+
+  ending = match plan {
+    :ask(service, delay) => @ask(service, delay, context)
+    :sleep(delay) if now + delay <= min(deadline, cancel.at) => Ending {
+      at: now + delay,
+      value: :nothing,
+    }
+    :sleep(_) if deadline <= cancel.at => failure(deadline, :timed_out)
+    :sleep(_) => return failure(cancel.at, cancel.reason)
+    :sequence(plans) => @sequence(plans, context)
+    :attempt(body, timeout) => {
+      tried = @run(body, context.limited(timeout))
+      if was_canceled(tried, cancel) {
+        tried
+      } else {
+        Ending { at: tried.at, value: Value.of_list([tried.value]) }
+      }
+    }
+    :with_cleanup(body, cleanup, budget) => {
+      work = @run(body, Context { ..context, deadline: max(now, deadline - budget) })
+      cleaned =
+        @run(cleanup, Context { ..context, now: work.at, cancel: no_cancel }.limited(budget))
+      @note_omission("a cleanup in {context.path}", cleaned)
+      Ending { at: cleaned.at, value: work.value }
+    }
+    :group(kind, steps, timeout) => @group(kind, steps, context.limited(timeout))
+  }
+
+  if cancel.at == ending.at and not was_canceled(ending, cancel) { @reasons_tie = true }
+
+  if cancel.at < ending.at { failure(ending.at, cancel.reason) } else { ending }
+}
+
+fn was_canceled(ending: Ending, cancel: Cancel) -> Bool {
+  ending.at >= cancel.at and ending == failure(ending.at, cancel.reason)
+}
+
+fn Prediction.note_omission(edit self, what: Str, ending: Ending) {
+  if ending.value is :omitted(reason) { @lines.push("{ending.at} {what} ({reason.value})") }
+}
+
+fn Prediction.ask(edit self, service: Str, delay: Int, context: Context) -> Ending {
+  Context { now, deadline, cancel, .. } = context
+  if now == deadline { return failure(now, :timed_out) }
+
+  @lines.push("{now} ask {service} {delay} by {deadline}")
+  due = now + delay
+  if service != "silent" and due < deadline and due <= cancel.at {
+    if due == cancel.at { @actions_tie = true }
+    return if service == "down" {
+      failure(due, :refused("down"))
+    } else {
+      Ending { at: due, value: :number(delay) }
+    }
+  }
+
+  (at, reason) = if deadline <= cancel.at {
+    (deadline, Reason.timed_out)
+  } else {
+    (cancel.at, cancel.reason)
+  }
+
+  @lines.push("{at} cancel {service} {delay} ({reason})")
+  failure(at, reason)
+}
+
+fn Prediction.sequence(edit self, plans: [Plan], context: Context) -> Ending {
+  var ending = Ending { at: context.now, value: :nothing }
+  for plan in plans {
+    ending = @run(plan, Context { ..context, now: ending.at })
+    if ending.value is :omitted(_) { break }
+  }
+
+  ending
+}
+
+fn Prediction.group(edit self, kind: Kind, steps: [Step], context: Context) -> Ending {
+  var rehearsal = Prediction {}
+  (_, decisions) = rehearsal.steps(kind, steps, context, none)
+  if decisions.min_by(each => each.ending.at) is some(decision)
+      and decision.ending.at < context.cancel.at {
+    cancel = Cancel { at: decision.ending.at, reason: decision.reason }
+    for other in decisions {
+      if other.step == decision.step or other.ending.at != decision.ending.at { continue }
+      @reasons_tie = true
+
+      // The other one may come first, and cancel this one.
+      var swapped = Prediction {}
+      _ = swapped.steps(kind, steps, Context { ..context, cancel }, other.step)
+      if swapped.actions_tie or other.ending != decision.ending { @actions_tie = true }
+    }
+
+    (last, _) = @steps(kind, steps, Context { ..context, cancel }, decision.step)
+    return Ending { at: last.at, value: decision.ending.value }
+  }
+
+  // The group would be decided just as it's canceled.
+  if decisions.any(each => not was_canceled(each.ending, context.cancel)) { @actions_tie = true }
+
+  (ending, _) = @steps(kind, steps, context, none)
+  if kind != :first or was_canceled(ending, context.cancel) { return ending }
+  failure(ending.at, if ending.at == context.deadline { :timed_out } else { :no_success })
+}
+
+// Returns the list of results, once all have ended, and each ending that could decide the group.
+fn Prediction.steps(
+  edit self,
+  kind: Kind,
+  steps: [Step],
+  context: Context,
+  decider: Int?,
+) -> (Ending, List<Decision>) {
+  var now = context.now, end = context.now, results = List<Value>(), decisions = List<Decision>()
+  var is_canceled = false
+  for step, action in steps {
+    here = Context {
+      ..context,
+      now,
+      cancel: if decider == step { no_cancel } else { context.cancel },
+    }
+
+    match action {
+      :start(plan, need, timeout) => {
+        if now == context.cancel.at { @reasons_tie = true }
+        child = Context { ..here, path: "{context.path}/task[{results.size}]" }.limited(timeout)
+        ending = if child.deadline == now { failure(now, :timed_out) } else { @run(plan, child) }
+        @note_omission(child.path, ending)
+        results.push(ending.value)
+        if was_canceled(ending, here.cancel) { is_canceled = true }
+        end = max(end, ending.at)
+        if ending.value is :omitted(_) {
+          if need == :required {
+            decisions.push(Decision { step, ending, reason: :sibling_failed })
+          }
+        } else if kind == :first {
+          decisions.push(Decision { step, ending, reason: :lost_race })
+        }
+      }
+      :run(plan) => {
+        ending = @run(plan, here)
+        now = ending.at
+        :omitted(reason) = ending.value else continue
+        if was_canceled(ending, here.cancel) {
+          is_canceled = true
+        } else if reason.value != :timed_out {
+          decisions.push(Decision { step, ending, reason: :parent_failed })
+        } else if kind == :all {
+          decisions.push(Decision { step, ending, reason: late_body })
+        } else {
+          @note_omission("the rest of a group in {context.path}", ending)
+        }
+
+        break
+      }
+    }
+  }
+
+  if is_canceled {
+    return (failure(max(end, now), context.cancel.reason), decisions)
+  }
+
+  (Ending { at: max(end, now), value: Value.of_list(results) }, decisions)
+}

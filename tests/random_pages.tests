@@ -1,0 +1,127 @@
+import random { Rng }
+
+import pagetasks { Builder, Register, Script, script }
+
+import ./host { Host }
+import ./model { Kind, Plan, Prediction, Step }
+
+// Delays are below `scale`, so a small one makes many ties.
+fn random_plan(edit rng: Rng, depth: Int, scale: Int) -> Plan {
+  (delay, timeout) = (rng.below(scale), rng.below(4 * scale))
+  match rng.below(if depth == 0 { 4 } else { 16 }) {
+    0 | 1 => :ask("echo", delay)
+    2 => :ask(if rng.below(2) == 0 { "down" } else { "silent" }, delay)
+    3 => :sleep(delay)
+    4 | 5 => :sequence(List.filled_by(2, _ => random_plan(edit rng, depth - 1, scale)))
+    6 | 7 => :attempt(random_plan(edit rng, depth - 1, scale), timeout)
+    8..=10 => {
+      body = random_plan(edit rng, depth - 1, scale)
+      :with_cleanup(body, random_plan(edit rng, depth - 1, scale), delay)
+    }
+    else => {
+      steps = List.filled_by(rng.below(5), _ => random_step(edit rng, depth - 1, scale))
+      :group([Kind.first, :all, :gather][rng.below(3)], steps, timeout)
+    }
+  }
+}
+
+fn random_step(edit rng: Rng, depth: Int, scale: Int) -> Step {
+  plan = random_plan(edit rng, depth, scale)
+  match rng.below(5) {
+    0 => :run(plan)
+    1 => :start(plan, :required, rng.below(6 * scale))
+    else => :start(plan, :optional, rng.below(6 * scale))
+  }
+}
+
+fn compile(plan: Plan) -> Script {
+  script("task", (s, input) => emit(edit s, plan, input)) catch e { panic("{e}") }
+}
+
+fn emit(edit s: Builder, plan: Plan, input: Register) -> Register {
+  match plan {
+    :ask(service, delay) => s.request(service, s.number(delay))
+    :sleep(delay) => {
+      s.sleep(delay * 1ms)
+      input
+    }
+    :sequence(plans) => plans.map(each => emit(edit s, each, input)).last() else input
+    :attempt(body, timeout) =>
+      s.list([s.attempt(inner => emit(edit inner, body, input), timeout * 1ms)])
+    :with_cleanup(body, cleanup, budget) => s.with_cleanup(
+      budget * 1ms,
+      inner => emit(edit inner, body, input),
+      (inner, _) => { _ = emit(edit inner, cleanup, input) },
+    )
+    :group(:all, steps, timeout) => s.all(g => emit_steps(edit g, steps, input), timeout * 1ms)
+    :group(:first, steps, timeout) => s.first(g => emit_steps(edit g, steps, input), timeout * 1ms)
+    :group(:gather, steps, timeout) =>
+      s.gather(g => emit_steps(edit g, steps, input), timeout * 1ms)
+  }
+}
+
+fn emit_steps(edit s: Builder, steps: [Step], input: Register) {
+  for step in steps {
+    match step {
+      :start(plan, need, timeout) => s.start(compile(plan), input, need, timeout * 1ms)
+      :run(plan) => _ = emit(edit s, plan, input)
+    }
+  }
+}
+
+// Runs three overlapping pages, cancels the first, and checks the rules that hold in any order.
+// The Host checks that each abandoned request is canceled once, before its page reports.
+fn run_round(edit host: Host, edit rng: Rng, scale: Int) -> Prediction {
+  host.log.clear()
+  host.omissions.clear()
+  (begin, timeout) = (host.machine.now().ms(), rng.below(5 * scale))
+  cancel_at = begin + 2 + rng.below(2 * scale)
+  var prediction = Prediction {}
+  pages = List.filled_by(3, index => {
+    host.run_until((begin + index) * 1ms)
+    plan = random_plan(edit rng, 4, scale)
+    prediction.add_page(
+      plan,
+      begin + index,
+      timeout + 2 - index,
+      if index == 0 { cancel_at } else { Int.max_value() },
+    )
+    host.machine.start(compile(plan), :nothing, (timeout + 2 - index) * 1ms)
+  })
+
+  deadline = begin + 2 + timeout
+  host.run_until(min(cancel_at, deadline) * 1ms)
+  host.machine.cancel(pages[0])
+  host.run_until(deadline * 1ms)
+  expect host.log.count(line => line.contains(" page ")) == 3
+  expect host.machine.task_count() == 0
+    and host.machine.next_wake() is none
+    and host.open.is_empty()
+  prediction
+}
+
+fn without_reasons(lines: [Text]) -> List<Text> {
+  lines
+    .filter(line => not line.contains(" task") or line.contains(" cancel "))
+    .map(line => copy line.cut('(').0.cut('<').0)
+    .sorted()
+}
+
+test "random pages do what the model says" (seed: u64) {
+  set_time_limit(120s)
+  var rng = random.new(seed), host = Host.new(), exact_rounds = 0
+  for round in 0..60 {
+    prediction = run_round(edit host, edit rng, [3, 30, 1000][round % 3])
+    if prediction.actions_tie { continue }
+
+    lines = host.log + host.omissions.map(omission => "{omission.at.ms()} {omission}")
+    if prediction.reasons_tie {
+      expect without_reasons(lines) == without_reasons(prediction.lines)
+    } else {
+      expect lines.sorted() == prediction.lines.sorted()
+      exact_rounds += 1
+    }
+  }
+
+  expect exact_rounds >= 10
+}
