@@ -1,0 +1,143 @@
+// Times the machine on large loads, and panics if one gives the wrong counts, or if canceling a
+// page gets much slower when there are a million other tasks.
+
+import pagetasks { Machine, Script, script }
+
+const million = 1_000_000
+
+data Counts { requests: Int = 0, cancels: Int = 0, omissions: Int = 0, reports: Int = 0 }
+
+// Reads every event. Only the service "quick" answers.
+fn Counts.drain(edit self, edit machine: Machine) {
+  while machine.next_event() is some(event) {
+    match event {
+      :request(request) => {
+        @requests += 1
+        if request.service.value == "quick" { machine.answer(request.id, :number(1)) }
+      }
+      :cancel(_, _) => @cancels += 1
+      :finished(report) => {
+        @reports += 1
+        @omissions += report.omissions.size
+      }
+    }
+  }
+}
+
+fn Counts.check(self, requests: Int, cancels: Int, omissions: Int, reports: Int) {
+  if self != (Counts { requests, cancels, omissions, reports }) { panic("wrong counts: {self}") }
+}
+
+fn measure(label: Str, count: Int, work: fn()) -> ignorable Duration {
+  start = Clock.monotonic()
+  work()
+  elapsed = Clock.monotonic() - start
+  Console.print("{label}: {elapsed.micros() * 1000 / count} ns")
+  elapsed
+}
+
+fn fetch(service: Str) -> Script { script(service, (s, input) => s.request(service, input)) }
+
+// Starts as many children as its input says.
+fn fan_out(child: Script) -> Script {
+  script(
+    "fan",
+    (s, count) => s.gather(group => group.repeat(count, (pass, _) => pass.start(child, count))),
+  )
+}
+
+fn storefront_pages() {
+  (quick, silent) = (fetch("quick"), fetch("silent"))
+  page = script("page", (s, input) => s.all(group => {
+    group.start(quick, input)
+    group.start(quick, input)
+    group.start(silent, input, :optional, 10ms)
+  }))
+
+  var machine = Machine.new(), counts = Counts {}
+  measure("a page of three requests, one timing out, among 1,000 pages", million, () => {
+    for _ in 0..million {
+      machine.start(page, :nothing, 200ms)
+      counts.drain(edit machine)
+      machine.advance_to(machine.now() + 10us)
+    }
+
+    machine.advance_to(1h)
+    counts.drain(edit machine)
+  })
+
+  counts.check(3 * million, million, million, million)
+}
+
+fn cancel_small_pages(edit machine: Machine, page: Script, label: Str) -> Duration {
+  var counts = Counts {}
+  elapsed = measure("starting and canceling a page of 4 tasks, {label}", million, () => {
+    for _ in 0..million {
+      id = machine.start(page, :number(3), 1s)
+      machine.cancel(id)
+      counts.drain(edit machine)
+    }
+  })
+
+  counts.check(3 * million, 3 * million, 3 * million, million)
+  elapsed
+}
+
+fn wide_group() {
+  page = fan_out(fetch("silent"))
+  var machine = Machine.new(), counts = Counts {}
+  alone = cancel_small_pages(edit machine, page, "alone")
+  measure("starting each of a million children", million, () => {
+    machine.start(page, :number(million), 2s)
+    machine.advance_to(1s)
+    counts.drain(edit machine)
+  })
+
+  crowded = cancel_small_pages(edit machine, page, "beside those")
+  if crowded > alone * 20 { panic("canceling pays for tasks that it doesn't affect") }
+
+  measure("timing each of them out", million, () => {
+    machine.advance_to(2s)
+    counts.drain(edit machine)
+  })
+
+  counts.check(million, million, million, 1)
+}
+
+fn deep_tree() {
+  depth = 200_000
+  var page = fetch("silent"), machine = Machine.new(), counts = Counts {}
+  for _ in 0..depth { page = fan_out(page) }
+  id = machine.start(page, :number(1), 1s)
+  measure("canceling each level of a tree 200,000 deep", depth, () => {
+    machine.cancel(id)
+    counts.drain(edit machine)
+  })
+
+  counts.check(1, 1, depth, 1)
+}
+
+fn arithmetic() {
+  passes = 50 * million
+  sum = script("sum", (s, count) => {
+    total = s.number(0)
+    s.repeat(count, (pass, index) => pass.assign(total, pass.add(total, index)))
+    total
+  })
+
+  var machine = Machine.new()
+  measure("a loop pass of six instructions", passes, () => {
+    machine.start(sum, :number(passes), 1h)
+    machine.advance_to(1h)
+  })
+
+  some(:finished(report)) = machine.next_event() else panic("the loop didn't finish")
+  if report.outcome != :succeeded(:number(passes * (passes - 1) / 2)) { panic("wrong sum") }
+}
+
+fn main() {
+  storefront_pages()
+  wide_group()
+  deep_tree()
+  arithmetic()
+}
