@@ -46,6 +46,7 @@ type Task {
   path: Frozen<TaskPath>? = none,  // For its children to share, once it has opened a group.
   scopes: List<Scope> = [],
   state: State = :finished,
+  slice_began: Time = 0s,
 }
 
 type State =
@@ -120,6 +121,7 @@ pub fn Machine.task_count(self) -> Int { @tasks.size - @vacant.size }
 
 fn Machine.run_ready_tasks(edit self) {
   while @ready.pop_front() is some(id) {
+    @tasks[id].renew_slice(@timers.now)
     while @tasks[id].state is :ready {
       stop = @tasks[id].frame.run(@options.passes_per_slice) catch fault {
         @raise(id, Frozen.of(Reason.fault(fault)))
@@ -128,10 +130,18 @@ fn Machine.run_ready_tasks(edit self) {
 
       match stop {
         :trap(trap) => @handle(id, trap)
-        :slice_used => @pause(id)
+        :slice_used => @sleep(id, @options.slice_time)
       }
     }
   }
+}
+
+// A task only gets a new slice once the clock has moved. Otherwise a loop that caught its own
+// timeout could go on forever at the deadline.
+fn Task.renew_slice(edit self, now: Time) {
+  if now == @slice_began { return }
+  @slice_began = now
+  @frame.passes = 0
 }
 
 fn Machine.handle(edit self, id: TaskId, trap: Trap) {

@@ -41,13 +41,6 @@ fn Machine.sleep(edit self, id: TaskId, span: Span) {
   @timers.set(id, @timers.now + min(span, time_left))
 }
 
-// A task only gets a new slice if it has the time to pay for it. Otherwise a loop that caught its
-// own timeout could go on forever at the deadline.
-fn Machine.pause(edit self, id: TaskId) {
-  @sleep(id, @options.slice_time)
-  if @tasks[id].state is :sleeping { @tasks[id].frame.passes = 0 }
-}
-
 fn Machine.end_timed_wait(edit self, id: TaskId) {
   has_timed_out = @tasks[id].state is not :sleeping
   @interrupt(id, :timed_out)

@@ -1,4 +1,4 @@
-import pagetasks { BuildError, Builder, Need, Register, Script, script }
+import pagetasks { BuildError, Builder, Machine, Need, Options, Register, Script, script }
 
 import ./host { Host, fetch, omissions_of, play }
 
@@ -207,4 +207,22 @@ test "a task whose result is an omission can't win a race" {
 
   page = group_of("page", :first, [(hollow, none), (fetch("b", "echo", 9), none)])
   expect endings(page) == ["9 page 9"]
+}
+
+test "loop passes before a wait don't count against the loop that runs at the deadline" {
+  silent = fetch("a", "silent")
+  page = script("page", (s, input) => {
+    results = s.gather(g => g.repeat(g.number(6), (pass, _) => pass.start(silent, input)))
+    missing = s.number(0)
+    s.for_each(
+      results,
+      (pass, item) => pass.assign(missing, pass.add(missing, pass.is_omitted(item))),
+    )
+    missing
+  })
+
+  var host = Host { machine: Machine.new(Options { passes_per_slice: 10 }) }
+  host.machine.start(page, :nothing, 100ms)
+  host.run_until(100ms)
+  expect host.log.last() == "100 page 6"
 }
