@@ -45,3 +45,12 @@ test "pushing onto a list leaves its copies alone" {
   expect size_of(original) == 1 and item_of(longer, :number(1)) == :number(5)
   expect item_of(longer, :number(each(-1, 2))) fails :no_such_item
 }
+
+test "an operand of the wrong type is a fault" {
+  var text = Value.of_text("tea")
+  expect calculate(:less, :number(1), text) fails :wrong_type
+  expect size_of(text) fails :wrong_type
+  expect item_of(text, :number(0)) fails :wrong_type
+  expect item_of(Value.of_list([:nothing]), text) fails :wrong_type
+  expect push_onto(edit text, :nothing) fails :wrong_type
+}
