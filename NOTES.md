@@ -14,3 +14,18 @@
 5. Every abandoned host request is canceled exactly once, and no other request is canceled.
 6. Canceling costs only the tasks affected, and never skips or interrupts a cleanup.
 7. The host is told the reason for every result that's missing.
+
+## Other rules
+- At its deadline a task can still compute, for one slice of loop passes, so partial results reach the host through groups that share the deadline. A wait, or a child that's started then, times out at once.
+- A sleep that ends exactly at the deadline succeeds.
+- Tasks run in the order that they became ready, so a tie in a `first` goes to the one that was woken first. A child first runs when its parent next waits.
+- A task's failure reaches its group once the task's own cleanups are over. If it's canceled before then, the cancellation is the reason that's reported.
+- Every task below a canceled one is given the same reason, and the losers of a `first` count as omissions.
+- A success in a `first` cancels even the required children.
+- A task whose result is an omission has failed, for that reason.
+- When a group is decided, the rest of its body is skipped. When a body fails, so does its group, except that a timeout in the body of a `first` or a `gather` only ends the body, and is reported.
+- A cleanup whose block begins with less time than its budget still runs, with the time that's left.
+- A cleanup's failure is reported as an omission, and doesn't change the task's result.
+- A request that's canceled before the host has read it still gives both events, in order.
+- A script can only start scripts that were built before it, so there's no recursion.
+- A register from another script is refused when the script is built. That goes by the scripts' names, so it may be missed if they have the same one.
