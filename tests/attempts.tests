@@ -81,3 +81,22 @@ test "an extra that spins, and catches its own timeout, can't hold up the page" 
 
   expect play(page, 2ms) == ["0 ask echo 1 by 2", "2 page [<timed out>, 1]"]
 }
+
+test "a child that's started inside an attempt has its group's deadline, and outlives the attempt" {
+  page = script(
+    "page",
+    (s, input) => s.all(g => {
+      g.attempt(a => {
+        a.start(fetch("a", "echo", 30), input)
+        a.request("silent", a.number(0))
+      }, timeout: 10ms)
+    }, timeout: 60ms),
+  )
+
+  expect play(page) == [
+    "0 ask silent 0 by 10",
+    "0 ask echo 30 by 60",
+    "10 cancel silent 0 (timed out)",
+    "30 page [30]",
+  ]
+}

@@ -117,3 +117,25 @@ test "a cleanup can't add a child to a group that may have been canceled" {
     g.with_cleanup(1ms, _ => input, (cleanup, _) => cleanup.start(fetch("a", "echo"), input))
   })) fails BuildError { mistake: :start_outside_group, .. }
 }
+
+test "the work before a cleanup can't start a child that would outlive the cleanup" {
+  expect script("page", (s, input) => s.all(g => {
+    g.with_cleanup(
+      1ms,
+      body => body.attempt(a => {
+        a.start(fetch("a", "echo"), input)
+        input
+      }),
+      (_, _) => {},
+    )
+  })) fails BuildError { mistake: :start_outside_group, .. }
+}
+
+test "a group can start children again once a cleanup's block is over" {
+  page = script("page", (s, input) => s.all(g => {
+    g.with_cleanup(1ms, _ => input, (_, _) => {})
+    g.start(fetch("a", "echo", 5), input)
+  }))
+
+  expect play(page) == ["0 ask echo 5 by 100", "5 page [5]"]
+}

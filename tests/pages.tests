@@ -88,3 +88,16 @@ test "the longest timeout works, even late in the machine's life" {
   host.run_until(longest)
   expect host.log.last() == "{longest.ms()} page failed (timed out)"
 }
+
+test "a task doesn't pay for the passes of the one whose place it took" {
+  page = script("page", (s, count) => {
+    s.repeat(count, (_, _) => {})
+    count
+  })
+
+  var machine = Machine.new(Options { passes_per_slice: 10, slice_time: 1ms })
+  for _ in 0..3 {
+    machine.start(page, :number(9), 1s)
+    expect machine.next_event() is some(:finished(report)) and report.finished_at == 0s
+  }
+}
