@@ -5,6 +5,7 @@
 - **How short is a short cleanup?** As short as its script says. The machine sets no limit of its own, other than the deadline.
 - **Does a group that needs all results need its optional ones?** Here it waits for them until the deadline, and then goes on without them.
 - **Is an answer at the very moment of the deadline on time?** Here it's late, since moving the clock to the deadline cancels the request.
+- **Should a page have a limit on its tasks?** Here it has none. Each task gets its own slices of loop passes, so a page that keeps 10,000 busy children at once takes 10,000 times the real time of one. Sharing one slice among them would let a spinning extra starve the required tasks.
 
 ## Rules that always hold
 1. A page is finished by its deadline, cleanups included, even if no service ever answers.
@@ -17,6 +18,7 @@
 
 ## Other rules
 - At its deadline a task can still compute, for one slice of loop passes, so partial results reach the host through groups that share the deadline. A wait, or a child that's started then, times out at once.
+- A task whose children have used up its slice sleeps at its next loop pass, or before it opens its next group.
 - A sleep that ends exactly at the deadline succeeds.
 - Tasks run in the order that they became ready, so a tie in a `first` goes to the one that was woken first. A child first runs when its parent next waits.
 - A task's failure reaches its group once the task's own cleanups are over. If it's canceled before then, the cancellation is the reason that's reported.

@@ -63,7 +63,7 @@ demo/main.stet adds a hedged request, a cleanup, and a host whose services take 
 | `add`, `subtract`, `multiply`, `divide`, `less`, `equal`, `is_omitted` | Arithmetic and tests. A fault, such as an overflow, fails only the task. |
 | `when`, `choose`, `repeat`, `repeat_while`, `for_each` | Branches and loops. |
 
-`timeout` and `need` can be left out. Computing takes no simulated time, except that 10,000 loop passes in a row cost a task 100us (see `Options`), so an endless loop times out too. There's no limit on a script's memory or on how many tasks it starts, so run only scripts that you trust.
+`timeout` and `need` can be left out. Computing takes no simulated time, except that 10,000 loop passes in a row cost a task 100us (see `Options`), so an endless loop times out too. A child that ends at the time that it started adds its passes, and one more, to its parent's. But tasks that run side by side each get their own 10,000, and there's no limit on a script's memory or on how many tasks it starts, so run only scripts that you trust.
 
 ## The host
 One Machine runs any number of pages. Call `start`, `answer`, `refuse`, `cancel` or `advance_to`, and then read `next_event` until it gives none. An answer that comes too late is ignored, and the call returns false. To follow a real clock, advance to the present before each call, and wait no later than `next_wake`. A negative timeout, or moving the clock backward, panics.

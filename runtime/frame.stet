@@ -8,7 +8,7 @@ internal data Frame {
   code: Frozen<Code>,
   registers: List<Value> = [],
   next: Address = 0,
-  passes: Int = 0,  // Loop passes since the machine last gave the task a slice.
+  passes: Int = 0,  // What the task has used of its slice, in loop passes.
 }
 
 internal type Stop = trap(Trap) | slice_used

@@ -3,9 +3,16 @@
 part of machine
 
 // A child's place in its group, which is the scope at `depth` in `parent`.
-type Membership { parent: TaskId, depth: u32, position: u32, need: Need }
+type Membership { parent: TaskId, depth: u32, position: u32, need: Need, started_at: Time }
 
 fn Machine.open_group(edit self, id: TaskId, index: u32, exit: Address) {
+  // Earlier children may have used up the slice, and a script with no loop is metered only here. At
+  // the deadline there's no need, since new children don't run.
+  if @tasks[id].frame.passes >= @options.passes_per_slice and @now() < @tasks[id].top().deadline {
+    @tasks[id].frame.next -= 1
+    return @sleep(id, @options.slice_time)
+  }
+
   if @tasks[id].path is none { @tasks[id].path = Frozen.of(@path_of(id)) }
   edit task = @tasks[id]
   GroupPlan { policy, timeout } = task.frame.code.groups[index]
@@ -24,6 +31,7 @@ fn Machine.start_child(edit self, id: TaskId, index: u32, source: Slot) {
     depth: plan.depth,
     position: u32(group.results.size),
     need: plan.need,
+    started_at: @timers.now,
   }
 
   deadline = narrowed(group.deadline, @timers.now, plan.timeout)
@@ -39,7 +47,14 @@ fn Machine.start_child(edit self, id: TaskId, index: u32, source: Slot) {
 fn Machine.finish_child(edit self, child: TaskId, membership: Membership, take value: Value) {
   if value is :omitted(reason) { @record_omission(child, :task_result, reason.value) }
 
-  Membership { parent, depth, position, need } = membership
+  Membership { parent, depth, position, need, started_at } = membership
+
+  // A child that took no time is paid for by its parent, or else loops in nested tasks would
+  // multiply their slices while the clock stood still.
+  if started_at == @now() {
+    @tasks[parent].frame.passes += @tasks[child].frame.passes + 1
+  }
+
   edit group = @tasks[parent].scopes[depth]
   :group(policy) = group.kind else panic("a group stays open while it has a child")
   @siblings.remove(edit group.children, child)

@@ -1,0 +1,84 @@
+// No script that runs its children one after another can keep the clock from moving.
+
+import pagetasks { Machine, Options, Report, Script, script }
+
+import ./host { Host, fetch, play }
+
+fn count_to(passes: Int) -> Script {
+  script("count", (s, input) => {
+    s.repeat(s.number(passes), (_, _) => {})
+    input
+  })
+}
+
+fn repeat_child(child: Script, passes: Int) -> Script {
+  script("repeat", (s, input) => {
+    s.repeat(s.number(passes), (pass, _) => { pass.all(g => g.start(child, input)) })
+    input
+  })
+}
+
+// Here a slice is 10 passes, and takes 1ms.
+fn report_of(page: Script) -> Report {
+  var machine = Machine.new(Options { passes_per_slice: 10, slice_time: 1ms })
+  machine.start(page, :nothing, 100ms)
+  machine.advance_to(100ms)
+  some(:finished(report)) = machine.next_event() else panic("a page finishes by its deadline")
+  report
+}
+
+test "an endless loop times out promptly, even if its children do the looping" {
+  var page = count_to(9000)
+  for _ in 0..each(1, 3) { page = repeat_child(page, Int.max_value()) }
+  expect play(page, 1ms) == ["1 page failed (timed out)"]
+}
+
+test "a child that takes no time costs its parent its passes, and one more" {
+  // With the parent's own pass, 8 makes a slice each time, 3 every second time and 0 every fifth.
+  (passes, elapsed) = each((8, 20ms), (3, 10ms), (0, 4ms))
+  expect report_of(repeat_child(count_to(passes), 20)).finished_at == elapsed
+}
+
+test "a tree of tasks that has no loop times out too" {
+  var page = count_to(0)
+  for _ in 0..60 {
+    page = script("twice", (s, input) => {
+      s.all(g => g.start(page, input))
+      s.all(g => g.start(page, input))
+    })
+  }
+
+  expect report_of(page).outcome == :failed(:timed_out)
+}
+
+test "a group that has to wait for a slice still runs, once" {
+  page = script("page", (s, input) => {
+    s.all(g => g.start(count_to(9), input))
+    s.all(g => g.start(fetch("a", "echo", 5), input))
+  })
+
+  var host = Host { machine: Machine.new(Options { passes_per_slice: 10, slice_time: 1ms }) }
+  host.machine.start(page, :nothing, 100ms)
+  host.run_until(100ms)
+  expect host.log == ["1 ask echo 5 by 100", "6 page [5]"]
+}
+
+test "an extra that spins until the deadline leaves its parent a whole slice there" {
+  page = script("page", (s, input) => {
+    results = s.gather(g => g.start(count_to(Int.max_value()), input))
+    s.repeat(s.number(9), (_, _) => {})
+    results
+  })
+
+  expect "{report_of(page).outcome}" == "[<timed out>]"
+}
+
+test "at the deadline, a task that has used its slice can still open a group" {
+  page = script("page", (s, input) => {
+    s.sleep(100ms)
+    s.gather(g => g.repeat(g.number(6), (pass, _) => pass.start(count_to(0), input)))
+    s.size_of(s.gather(g => g.start(count_to(0), input)))
+  })
+
+  expect report_of(page).outcome == :succeeded(:number(1))
+}
