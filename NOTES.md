@@ -21,6 +21,7 @@
 - A task whose children have used up its slice sleeps at its next loop pass, or before it opens its next group.
 - A sleep that ends exactly at the deadline succeeds.
 - Tasks run in the order that they became ready, so a tie in a `first` goes to the one that was woken first. A child first runs when its parent next waits.
+- Sleeps and deadlines that end at the same time all end before any task runs, in the order that the waits began. A cancellation wakes the task that it starts from, and then each level below it, with children in the order that they were started.
 - A task's failure reaches its group once the task's own cleanups are over. If it's canceled before then, the cancellation is the reason that's reported.
 - Every task below a canceled one is given the same reason, and the losers of a `first` count as omissions.
 - A success in a `first` cancels even the required children.

@@ -15,7 +15,7 @@ pub type Plan =
   | group(Kind, List<Step>, Int)
 
 pub type Kind = all | first | gather
-pub type Step = start(Plan, Need, Int) | run(Plan)
+pub type Step = start(Plan, Need, Int) | run(Plan) | attempt(List<Step>, Int)
 pub data Cancel { at: Int, reason: Reason }
 
 // The model doesn't know the order of things that happen at the same time, so it says when that
@@ -25,6 +25,21 @@ pub data Prediction { lines: List<Text> = [], reasons_tie: Bool = false, actions
 data Context { path: Text, now: Int, deadline: Int, cancel: Cancel }
 data Ending { at: Int, value: Value }
 data Decision { step: Int, ending: Ending, reason: Reason }
+
+// How far a group's body has got. Its steps are numbered as they run, and `decider` is the one that
+// decides the group, and so isn't canceled.
+data Body {
+  kind: Kind,
+  context: Context,
+  decider: Int?,
+  now: Int,
+  end: Int,  // When the last child so far ends.
+  step: Int = 0,
+  results: List<Value> = [],
+  decisions: List<Decision> = [],
+  is_canceled: Bool = false,  // The body or a child was canceled.
+  is_stopped: Bool = false,   // The body was.
+}
 
 const no_cancel = Cancel { at: Int.max_value(), reason: :canceled_by_host }
 
@@ -167,54 +182,63 @@ fn Prediction.steps(
   context: Context,
   decider: Int?,
 ) -> (Ending, List<Decision>) {
-  var now = context.now, end = context.now, results = List<Value>(), decisions = List<Decision>()
-  var is_canceled = false
-  for step, action in steps {
-    here = Context {
-      ..context,
-      now,
-      cancel: if decider == step { no_cancel } else { context.cancel },
+  var body = Body { kind, context, decider, now: context.now, end: context.now }
+  if @run_steps(edit body, steps, context.deadline) is some(reason) {
+    (step, ending) = (body.step, failure(body.now, reason))
+    if reason != :timed_out {
+      body.decisions.push(Decision { step, ending, reason: :parent_failed })
+    } else if kind == :all {
+      body.decisions.push(Decision { step, ending, reason: late_body })
+    } else {
+      @note_omission("the rest of a group in {context.path}", ending)
     }
+  }
 
+  at = max(body.end, body.now)
+  if body.is_canceled { return (failure(at, context.cancel.reason), body.decisions) }
+
+  (Ending { at, value: Value.of_list(body.results) }, body.decisions)
+}
+
+// Returns the failure that stopped the steps, if they weren't canceled.
+fn Prediction.run_steps(edit self, edit body: Body, steps: [Step], deadline: Int) -> Reason? {
+  for action in steps {
+    if body.is_stopped { break }
+    body.step += 1
+    cancel = if body.decider == body.step { no_cancel } else { body.context.cancel }
+    here = Context { ..body.context, now: body.now, cancel }
     match action {
-      :start(plan, need, timeout) => {
-        if now == context.cancel.at { @reasons_tie = true }
-        child = Context { ..here, path: "{context.path}/task[{results.size}]" }.limited(timeout)
-        ending = if child.deadline == now { failure(now, :timed_out) } else { @run(plan, child) }
-        @note_omission(child.path, ending)
-        results.push(ending.value)
-        if was_canceled(ending, here.cancel) { is_canceled = true }
-        end = max(end, ending.at)
-        if ending.value is :omitted(_) {
-          if need == :required {
-            decisions.push(Decision { step, ending, reason: :sibling_failed })
-          }
-        } else if kind == :first {
-          decisions.push(Decision { step, ending, reason: :lost_race })
-        }
-      }
+      :start(plan, need, timeout) => @start(edit body, plan, need, here.limited(timeout))
+      :attempt(inner, timeout) =>
+        _ = @run_steps(edit body, inner, min(deadline, body.now + timeout))
       :run(plan) => {
-        ending = @run(plan, here)
-        now = ending.at
+        ending = @run(plan, Context { ..here, deadline })
+        body.now = ending.at
         :omitted(reason) = ending.value else continue
-        if was_canceled(ending, here.cancel) {
-          is_canceled = true
-        } else if reason.value != :timed_out {
-          decisions.push(Decision { step, ending, reason: :parent_failed })
-        } else if kind == :all {
-          decisions.push(Decision { step, ending, reason: late_body })
-        } else {
-          @note_omission("the rest of a group in {context.path}", ending)
-        }
-
-        break
+        if not was_canceled(ending, cancel) { return reason.value }
+        body.is_canceled = true
+        body.is_stopped = true
       }
     }
   }
 
-  if is_canceled {
-    return (failure(max(end, now), context.cancel.reason), decisions)
-  }
+  none
+}
 
-  (Ending { at: max(end, now), value: Value.of_list(results) }, decisions)
+fn Prediction.start(edit self, edit body: Body, plan: Plan, need: Need, context: Context) {
+  (step, now) = (body.step, body.now)
+  if now == body.context.cancel.at { @reasons_tie = true }
+  child = Context { ..context, path: "{context.path}/task[{body.results.size}]" }
+  ending = if child.deadline == now { failure(now, :timed_out) } else { @run(plan, child) }
+  @note_omission(child.path, ending)
+  body.results.push(ending.value)
+  if was_canceled(ending, context.cancel) { body.is_canceled = true }
+  body.end = max(body.end, ending.at)
+  if ending.value is :omitted(_) {
+    if need == :required {
+      body.decisions.push(Decision { step, ending, reason: :sibling_failed })
+    }
+  } else if body.kind == :first {
+    body.decisions.push(Decision { step, ending, reason: :lost_race })
+  }
 }

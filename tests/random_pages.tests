@@ -4,6 +4,7 @@ import pagetasks { Builder, Register, Script, script }
 
 import ./host { Host }
 import ./model { Kind, Plan, Prediction, Step }
+import ./stepper { Stepper }
 
 // Delays are below `scale`, so a small one makes many ties.
 fn random_plan(edit rng: Rng, depth: Int, scale: Int) -> Plan {
@@ -26,6 +27,11 @@ fn random_plan(edit rng: Rng, depth: Int, scale: Int) -> Plan {
 }
 
 fn random_step(edit rng: Rng, depth: Int, scale: Int) -> Step {
+  if rng.below(8) == 0 {
+    steps = List.filled_by(1 + rng.below(3), _ => random_step(edit rng, depth, scale))
+    return :attempt(steps, rng.below(2 * scale))
+  }
+
   plan = random_plan(edit rng, depth, scale)
   match rng.below(5) {
     0 => :run(plan)
@@ -65,20 +71,25 @@ fn emit_steps(edit s: Builder, steps: [Step], input: Register) {
     match step {
       :start(plan, need, timeout) => s.start(compile(plan), input, need, timeout * 1ms)
       :run(plan) => _ = emit(edit s, plan, input)
+      :attempt(inner_steps, timeout) => s.attempt(inner => {
+        emit_steps(edit inner, inner_steps, input)
+        input
+      }, timeout * 1ms)
     }
   }
 }
 
-// Runs three overlapping pages, cancels the first, and checks the rules that hold in any order.
+// Runs three overlapping pages, cancels the first, and checks every event against the Stepper.
 // The Host checks that each abandoned request is canceled once, before its page reports.
 fn run_round(edit host: Host, edit rng: Rng, scale: Int) -> Prediction {
   host.log.clear()
   host.omissions.clear()
   (begin, timeout) = (host.machine.now().ms(), rng.below(5 * scale))
   cancel_at = begin + 2 + rng.below(2 * scale)
-  var prediction = Prediction {}
+  var prediction = Prediction {}, stepper = Stepper.new(begin)
   pages = List.filled_by(3, index => {
     host.run_until((begin + index) * 1ms)
+    stepper.run_until(begin + index)
     plan = random_plan(edit rng, 4, scale)
     prediction.add_page(
       plan,
@@ -86,6 +97,7 @@ fn run_round(edit host: Host, edit rng: Rng, scale: Int) -> Prediction {
       timeout + 2 - index,
       if index == 0 { cancel_at } else { Int.max_value() },
     )
+    stepper.start(plan, timeout + 2 - index)
     host.machine.start(compile(plan), :nothing, (timeout + 2 - index) * 1ms)
   })
 
@@ -93,6 +105,11 @@ fn run_round(edit host: Host, edit rng: Rng, scale: Int) -> Prediction {
   host.run_until(min(cancel_at, deadline) * 1ms)
   host.machine.cancel(pages[0])
   host.run_until(deadline * 1ms)
+  stepper.run_until(min(cancel_at, deadline))
+  stepper.cancel_first_page()
+  stepper.run_until(deadline)
+  expect host.log == stepper.log
+  expect host.omissions.map(omission => "{omission.at.ms()} {omission}") == stepper.omissions
   expect host.log.count(line => line.contains(" page ")) == 3
   expect host.machine.task_count() == 0
     and host.machine.next_wake() is none
@@ -107,7 +124,7 @@ fn without_reasons(lines: [Text]) -> List<Text> {
     .sorted()
 }
 
-test "random pages do what the model says" (seed: u64) {
+test "random pages do what both models say" (seed: u64) {
   set_time_limit(120s)
   var rng = random.new(seed), host = Host.new(), exact_rounds = 0
   for round in 0..60 {
