@@ -32,6 +32,8 @@ pub unique type Machine {
   ready: Deque<TaskId> = Deque(),
   siblings: Links = Links.new(),
   to_cancel: Deque<Chain> = Deque(),  // This is empty except while a cancellation spreads.
+  // The tasks and scopes that cancellations have visited, for tests to count.
+  cancel_steps: Int = 0,
   timers: Timers = Timers.new(),
   mailbox: Mailbox = Mailbox.new(),
   timed_out: Frozen<Reason> = Frozen.of(Reason.timed_out),  // Shared, to save an allocation.

@@ -77,8 +77,11 @@ fn Machine.cancel_from(edit self, id: TaskId, depth: Int, reason: Frozen<Reason>
 
 // Cancels one task's scopes from `depth` up, and adds their children to `to_cancel`.
 fn Machine.abandon(edit self, id: TaskId, depth: Int, reason: Frozen<Reason>) {
+  @cancel_steps += 1
   edit task = @tasks[id]
   for edit scope in task.scopes[depth..] {
+    @cancel_steps += 1
+
     // The task will find the verdicts below its cleanup when that's over.
     if scope.kind is :cleanup { return }
 
