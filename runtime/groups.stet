@@ -5,6 +5,10 @@ part of machine
 // A child's place in its group, which is the scope at `depth` in `parent`.
 type Membership { parent: TaskId, depth: u32, position: u32, need: Need, started_at: Time }
 
+spec fn group_name(parent: TaskId, depth: Int) -> ChainName {
+  ChainName { major: parent, minor: depth }
+}
+
 fn Machine.open_group(edit self, id: TaskId, index: u32, exit: Address) {
   // Earlier children may have used up the slice, and a script with no loop is metered only here. At
   // the deadline there's no need, since new children don't run.
@@ -38,7 +42,11 @@ fn Machine.start_child(edit self, id: TaskId, index: u32, source: Slot) {
   group.results.push(:nothing)
 
   child = @add_task(take plan.code, input, page, deadline, membership)
-  @siblings.append(edit @tasks[id].scopes[membership.depth].children, child)
+  @siblings.append(
+    proof_only(group_name(id, membership.depth)),
+    edit @tasks[id].scopes[membership.depth].children,
+    child,
+  )
 
   // Otherwise nested retry loops would multiply their passes at the deadline, where nothing waits.
   if deadline <= @timers.now { @raise(child, @timed_out) }
@@ -57,7 +65,7 @@ fn Machine.finish_child(edit self, child: TaskId, membership: Membership, take v
 
   edit group = @tasks[parent].scopes[depth]
   :group(policy) = group.kind else panic("a group stays open while it has a child")
-  @siblings.remove(edit group.children, child)
+  @siblings.remove(proof_only(group_name(parent, depth)), edit group.children, child)
   if group.verdict is none {
     match ruling(policy, need, value is not :omitted(_)) {
       :carry_on => group.results[position] = value

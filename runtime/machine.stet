@@ -8,7 +8,7 @@ part groups, recovery, scopes, waits
 import idmap { Id, IdMap }
 
 import ./bytecode { Address, Code, GroupPlan, Script, Slot, SpanIndex, Trap }
-import ./chains { Chain, Links, TaskId, no_task }
+import ./chains { Chain, ChainName, Links, TaskId, no_task }
 import ./deadlines { Span, Time, leaving_room, narrowed }
 import ./frame { Frame }
 import ./mailbox { Event, Mailbox, RequestId }
