@@ -9,7 +9,7 @@ spec fn group_name(parent: TaskId, depth: Int) -> ChainName {
   ChainName { major: parent, minor: depth }
 }
 
-fn Machine.open_group(edit self, id: TaskId, index: u32, exit: Address) {
+fn Scheduler.open_group(edit self, id: TaskId, index: u32, exit: Address) {
   // Earlier children may have used up the slice, and a script with no loop is metered only here. At
   // the deadline there's no need, since new children don't run.
   if @tasks[id].frame.passes >= @options.passes_per_slice and @now() < @tasks[id].top().deadline {
@@ -24,7 +24,7 @@ fn Machine.open_group(edit self, id: TaskId, index: u32, exit: Address) {
   task.scopes.push(Scope { kind: :group(policy), deadline, exit })
 }
 
-fn Machine.start_child(edit self, id: TaskId, index: u32, source: Slot) {
+fn Scheduler.start_child(edit self, id: TaskId, index: u32, source: Slot) {
   edit task = @tasks[id]
   plan = copy task.frame.code.children[index]
   input = copy task.frame.registers[source]
@@ -52,7 +52,7 @@ fn Machine.start_child(edit self, id: TaskId, index: u32, source: Slot) {
   if deadline <= @timers.now { @raise(child, @timed_out) }
 }
 
-fn Machine.finish_child(edit self, child: TaskId, membership: Membership, take value: Value) {
+fn Scheduler.finish_child(edit self, child: TaskId, membership: Membership, take value: Value) {
   if value is :omitted(reason) { @record_omission(child, :task_result, reason.value) }
 
   Membership { parent, depth, position, need, started_at } = membership
@@ -78,7 +78,7 @@ fn Machine.finish_child(edit self, child: TaskId, membership: Membership, take v
 }
 
 // Ends a group early, and cancels both its children and what's left of its body.
-fn Machine.decide_group(
+fn Scheduler.decide_group(
   edit self,
   id: TaskId,
   depth: Int,
@@ -91,7 +91,7 @@ fn Machine.decide_group(
   @cancel_from(id, depth + 1, Frozen.of(reason))
 }
 
-fn Machine.join(edit self, id: TaskId, target: Slot) {
+fn Scheduler.join(edit self, id: TaskId, target: Slot) {
   edit task = @tasks[id]
   if not task.top().children.is_empty() {
     // The last child wakes this task, which then joins again.

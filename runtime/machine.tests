@@ -45,9 +45,9 @@ fn race_against(loser: Script) -> Script {
 }
 
 fn Machine.cost_of_cancel(edit self, page: PageId) -> Int {
-  before = @cancel_steps
+  before = @scheduler.cancel_steps
   expect @cancel(page)
-  @cancel_steps - before
+  @scheduler.cancel_steps - before
 }
 
 test "canceling visits each affected task and scope once" {
@@ -80,7 +80,7 @@ test "deciding a group doesn't visit its task's siblings or ancestors" {
     1h,
   )
   machine.advance_to(1ms)
-  expect machine.cancel_steps == 3 and machine.task_count() == 2 * size + 1
+  expect machine.scheduler.cancel_steps == 3 and machine.task_count() == 2 * size + 1
 }
 
 test "canceling again doesn't visit the tasks that are still cleaning up" {
@@ -135,5 +135,5 @@ test "a required failure that climbs a deep tree visits only the siblings on its
   var machine = Machine.new()
   machine.start(script, :nothing, 1h)
   machine.advance_to(1ms)
-  expect machine.cancel_steps == 3 * size and machine.task_count() == 0
+  expect machine.scheduler.cancel_steps == 3 * size and machine.task_count() == 0
 }

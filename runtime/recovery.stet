@@ -2,13 +2,13 @@
 
 part of machine
 
-fn Machine.open_attempt(edit self, id: TaskId, timeout: Span?, exit: Address) {
+fn Scheduler.open_attempt(edit self, id: TaskId, timeout: Span?, exit: Address) {
   edit task = @tasks[id]
   deadline = narrowed(task.top().deadline, @timers.now, timeout)
   task.scopes.push(Scope { kind: :attempt, deadline, exit })
 }
 
-fn Machine.close_attempt(edit self, id: TaskId, target: Slot) {
+fn Scheduler.close_attempt(edit self, id: TaskId, target: Slot) {
   edit task = @tasks[id]
   attempt = task.pop_scope()
   if task.top().verdict is not none {
@@ -18,13 +18,13 @@ fn Machine.close_attempt(edit self, id: TaskId, target: Slot) {
   }
 }
 
-fn Machine.open_guarded(edit self, id: TaskId, budget: SpanIndex, exit: Address) {
+fn Scheduler.open_guarded(edit self, id: TaskId, budget: SpanIndex, exit: Address) {
   edit task = @tasks[id]
   deadline = leaving_room(task.top().deadline, @timers.now, task.frame.code.spans[budget])
   task.scopes.push(Scope { kind: :guarded, deadline, exit })
 }
 
-fn Machine.open_cleanup(edit self, id: TaskId, outcome: Slot, budget: SpanIndex, exit: Address) {
+fn Scheduler.open_cleanup(edit self, id: TaskId, outcome: Slot, budget: SpanIndex, exit: Address) {
   edit task = @tasks[id]
   if task.top().verdict is some(failure) { task.frame.registers[outcome] = failure }
 
@@ -34,7 +34,7 @@ fn Machine.open_cleanup(edit self, id: TaskId, outcome: Slot, budget: SpanIndex,
   task.scopes.push(Scope { kind: :cleanup, deadline, exit })
 }
 
-fn Machine.close_cleanup(edit self, id: TaskId, target: Slot) {
+fn Scheduler.close_cleanup(edit self, id: TaskId, target: Slot) {
   cleanup = @tasks[id].pop_scope()
   guarded = @tasks[id].pop_scope()
   if cleanup.verdict is some(:omitted(reason)) { @record_omission(id, :cleanup, reason.value) }

@@ -32,7 +32,7 @@ fn Task.pop_scope(edit self) -> Scope {
 }
 
 // Gives a task that isn't waiting the result of a request, or of the scope that it has just closed.
-fn Machine.deliver(edit self, id: TaskId, target: Slot, take value: Value) {
+fn Scheduler.deliver(edit self, id: TaskId, target: Slot, take value: Value) {
   edit task = @tasks[id]
   if task.top().verdict is not none {
     task.frame.next = task.top().exit
@@ -44,7 +44,7 @@ fn Machine.deliver(edit self, id: TaskId, target: Slot, take value: Value) {
 }
 
 // Fails the top scope of a task that isn't waiting.
-fn Machine.raise(edit self, id: TaskId, take reason: Frozen<Reason>) {
+fn Scheduler.raise(edit self, id: TaskId, take reason: Frozen<Reason>) {
   edit task = @tasks[id]
   task.frame.next = task.top().exit
   :group(policy) = task.top().kind else {
@@ -64,7 +64,7 @@ fn Machine.raise(edit self, id: TaskId, take reason: Frozen<Reason>) {
 
 // Cancels a task's scopes from `depth` up, the tasks in `to_cancel`, and all that's below them.
 // None of them runs until all have been told. It visits no other task.
-fn Machine.cancel_from(edit self, id: TaskId, depth: Int, reason: Frozen<Reason>) {
+fn Scheduler.cancel_from(edit self, id: TaskId, depth: Int, reason: Frozen<Reason>) {
   @abandon(id, depth, reason)
   while @to_cancel.pop_front() is some(children) {
     var child = children.first
@@ -76,7 +76,7 @@ fn Machine.cancel_from(edit self, id: TaskId, depth: Int, reason: Frozen<Reason>
 }
 
 // Cancels one task's scopes from `depth` up, and adds their children to `to_cancel`.
-fn Machine.abandon(edit self, id: TaskId, depth: Int, reason: Frozen<Reason>) {
+fn Scheduler.abandon(edit self, id: TaskId, depth: Int, reason: Frozen<Reason>) {
   @cancel_steps += 1
   edit task = @tasks[id]
   for edit scope in task.scopes[depth..] {

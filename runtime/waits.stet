@@ -7,7 +7,7 @@
 
 part of machine
 
-fn Machine.request(edit self, id: TaskId, target: Slot, service: u32, argument: Slot) {
+fn Scheduler.request(edit self, id: TaskId, target: Slot, service: u32, argument: Slot) {
   edit task = @tasks[id]
   deadline = task.top().deadline
   if @timers.now >= deadline { return @raise(id, @timed_out) }
@@ -24,14 +24,18 @@ fn Machine.request(edit self, id: TaskId, target: Slot, service: u32, argument: 
   @timers.set(id, deadline)
 }
 
-fn Machine.receive(edit self, id: TaskId, take answer: Value) {
+// Returns false if the request wasn't open.
+fn Scheduler.receive(edit self, request: RequestId, take answer: Value) -> Bool {
+  if not @mailbox.close(request) { return false }
+  id = request.task
   :requesting(_, target) = @tasks[id].state else panic("an open request has a task waiting for it")
   @timers.clear(id)
   @wake(id)
   @deliver(id, target, answer)
+  true
 }
 
-fn Machine.sleep(edit self, id: TaskId, span: Span) {
+fn Scheduler.sleep(edit self, id: TaskId, span: Span) {
   if span == 0s { return }
   edit task = @tasks[id]
   time_left = task.top().deadline - @timers.now
@@ -41,7 +45,7 @@ fn Machine.sleep(edit self, id: TaskId, span: Span) {
   @timers.set(id, @timers.now + min(span, time_left))
 }
 
-fn Machine.end_timed_wait(edit self, id: TaskId) {
+fn Scheduler.end_timed_wait(edit self, id: TaskId) {
   has_timed_out = @tasks[id].state is not :sleeping
   @interrupt(id, :timed_out)
   if has_timed_out { @raise(id, @timed_out) }
@@ -49,7 +53,7 @@ fn Machine.end_timed_wait(edit self, id: TaskId) {
 
 // Ends a task's sleep or request, if it's in one. This is the only way to leave a request without
 // its answer.
-fn Machine.interrupt(edit self, id: TaskId, reason: Reason) {
+fn Scheduler.interrupt(edit self, id: TaskId, reason: Reason) {
   match @tasks[id].state {
     :requesting(request, _) => @mailbox.cancel(request, reason)
     :sleeping | :overdue => {}
@@ -61,7 +65,7 @@ fn Machine.interrupt(edit self, id: TaskId, reason: Reason) {
   @wake(id)
 }
 
-fn Machine.wake(edit self, id: TaskId) {
+fn Scheduler.wake(edit self, id: TaskId) {
   @tasks[id].state = :ready
   @ready.push_back(id)
 }

@@ -1,0 +1,164 @@
+// The scheduler, which starts, runs and finishes tasks.
+//
+// Each call from the host runs the ready tasks, in the order that they became ready, until all of
+// them are waiting. Nothing here is recursive, so the tree of tasks can be any depth.
+
+part of machine
+
+type Scheduler {
+  options: Options,
+  pages: IdMap<Page> = IdMap.new(),
+  tasks: List<Task> = [],
+  vacant: List<TaskId> = [],
+  ready: Deque<TaskId> = Deque(),
+  siblings: Links = Links.new(),
+  to_cancel: Deque<Chain> = Deque(),  // This is empty except while a cancellation spreads.
+  // The tasks and scopes that cancellations have visited, for tests to count.
+  cancel_steps: Int = 0,
+  timers: Timers = Timers.new(),
+  mailbox: Mailbox = Mailbox.new(),
+  timed_out: Frozen<Reason> = Frozen.of(Reason.timed_out),  // Shared, to save an allocation.
+}
+
+type Page { root: TaskId, omissions: List<Omission> = [] }
+
+// A finished task keeps the memory of its lists, for the next one to use.
+type Task {
+  frame: Frame,
+  page: Id<Page>,
+  membership: Membership? = none,  // A page's root is in no group.
+  path: Frozen<TaskPath>? = none,  // For its children to share, once it has opened a group.
+  scopes: List<Scope> = [],
+  state: State = :finished,
+  slice_began: Time = 0s,
+}
+
+type State =
+  | ready  // It's in the queue, or running.
+  | sleeping
+  | overdue  // It's in a sleep that its deadline will end.
+  | requesting(RequestId, Slot)
+  | joining
+  | finished
+
+fn Scheduler.now(self) -> Time { @timers.now }
+
+fn Scheduler.add_page(edit self, script: Script, take input: Value, timeout: Span) -> PageId {
+  page = @pages.add(Page { root: 0 })
+  root = @add_task(script.code, input, page, @now() + timeout, none)
+  @pages.at(page).root = root
+  PageId { number: page.number() }
+}
+
+fn Scheduler.run_ready_tasks(edit self) {
+  while @ready.pop_front() is some(id) {
+    @tasks[id].renew_slice(@timers.now)
+    while @tasks[id].state is :ready {
+      stop = @tasks[id].frame.run(@options.passes_per_slice) catch fault {
+        @raise(id, Frozen.of(Reason.fault(fault)))
+        continue
+      }
+
+      match stop {
+        :trap(trap) => @handle(id, trap)
+        :slice_used => @sleep(id, @options.slice_time)
+      }
+    }
+  }
+}
+
+// A task only gets a new slice once the clock has moved. Otherwise a loop that caught its own
+// timeout could go on forever at the deadline.
+fn Task.renew_slice(edit self, now: Time) {
+  if now == @slice_began { return }
+  @slice_began = now
+  @frame.passes = 0
+}
+
+fn Scheduler.handle(edit self, id: TaskId, trap: Trap) {
+  match trap {
+    :request(target, service, argument) => @request(id, target, service, argument)
+    :sleep(span) => @sleep(id, @tasks[id].frame.code.spans[span])
+    :open_group(plan, exit) => @open_group(id, plan, exit)
+    :start(plan, input) => @start_child(id, plan, input)
+    :join(target) => @join(id, target)
+    :open_attempt(timeout, exit) => @open_attempt(id, @tasks[id].frame.code.timeouts[timeout], exit)
+    :close_attempt(target) => @close_attempt(id, target)
+    :open_guarded(budget, exit) => @open_guarded(id, budget, exit)
+    :open_cleanup(outcome, budget, exit) => @open_cleanup(id, outcome, budget, exit)
+    :close_cleanup(target) => @close_cleanup(id, target)
+    :raise(source) => if @tasks[id].frame.registers[source] is :omitted(reason) {
+      @raise(id, reason)
+    }
+    :finish(source) => @finish(id, source)
+  }
+}
+
+fn Scheduler.add_task(
+  edit self,
+  take code: Frozen<Code>,
+  take input: Value,
+  page: Id<Page>,
+  deadline: Time,
+  membership: Membership?,
+) -> TaskId {
+  id = @vacant.pop() else {
+    @tasks.push(Task { frame: Frame { code }, page })
+    u32(@tasks.size - 1)
+  }
+
+  edit task = @tasks[id]
+  task.page = page
+  task.membership = membership
+  task.scopes.push(Scope { kind: :task, deadline, exit: u32(code.instructions.size - 1) })
+  task.frame.load(code, input)
+  @wake(id)
+  id
+}
+
+fn Scheduler.finish(edit self, id: TaskId, source: Slot) {
+  edit task = @tasks[id]
+  scope = task.pop_scope()
+  value = take scope.verdict else replace(edit task.frame.registers[source], :nothing)
+  task.frame.registers.clear()
+  task.path = none
+  task.state = :finished
+  @vacant.push(id)
+  match @tasks[id].membership {
+    some(membership) => @finish_child(id, membership, value)
+    none => @finish_page(@tasks[id].page, value)
+  }
+}
+
+fn Scheduler.finish_page(edit self, id: Id<Page>, take value: Value) {
+  page = @pages.remove(id) else panic("a page finishes only once")
+  outcome: Outcome = if value is :omitted(reason) {
+    :failed(reason.value)
+  } else {
+    :succeeded(value)
+  }
+
+  @mailbox.report(Report {
+    page: PageId { number: id.number() },
+    outcome,
+    omissions: take page.omissions,
+    finished_at: @now(),
+  })
+}
+
+fn Scheduler.record_omission(edit self, id: TaskId, missing: Missing, take reason: Reason) {
+  omission = Omission { task: @path_of(id), missing, reason, at: @now() }
+  @pages.at(@tasks[id].page).omissions.push(omission)
+}
+
+fn Scheduler.path_of(self, id: TaskId) -> TaskPath {
+  script = @tasks[id].frame.code.name
+  match @tasks[id].membership {
+    some(member) => TaskPath {
+      script,
+      position: member.position,
+      parent: @tasks[member.parent].path,
+    }
+    none => TaskPath { script, position: 0, parent: none }
+  }
+}
