@@ -90,11 +90,14 @@ internal fn Links.new() -> Links {
 
 // Returns `no_task` at the end of the chain.
 internal fn Links.after(self, task: TaskId) -> TaskId {
-  proved require @name_of(task) is not none
-  claim result == no_task
+  claim @name_of(task) is none
+    or result == no_task
     or (@name_of(result) == @name_of(task) and @rank_of(result) > @rank_of(task))
   claim every other: TaskId {
-    if other != task and @name_of(other) == @name_of(task) and @rank_of(other) >= @rank_of(task) {
+    if other != task
+        and @name_of(task) is not none
+        and @name_of(other) == @name_of(task)
+        and @rank_of(other) >= @rank_of(task) {
       result != no_task and @rank_of(other) >= @rank_of(result)
     }
   }

@@ -5,11 +5,10 @@ part of machine
 // A child's place in its group, which is the scope at `depth` in `parent`.
 type Membership { parent: TaskId, depth: u32, position: u32, need: Need, started_at: Time }
 
-spec fn group_name(parent: TaskId, depth: Int) -> ChainName {
-  ChainName { major: parent, minor: depth }
-}
-
 fn Scheduler.open_group(edit self, id: TaskId, index: u32, exit: Address) {
+  proved require @is_sound() and @is_ready(id)
+  claim @is_sound()
+
   // Earlier children may have used up the slice, and a script with no loop is metered only here. At
   // the deadline there's no need, since new children don't run.
   if @tasks[id].frame.passes >= @options.passes_per_slice and @now() < @tasks[id].top().deadline {
@@ -25,6 +24,9 @@ fn Scheduler.open_group(edit self, id: TaskId, index: u32, exit: Address) {
 }
 
 fn Scheduler.start_child(edit self, id: TaskId, index: u32, source: Slot) {
+  proved require @is_sound() and @is_ready(id)
+  claim @is_sound()
+
   edit task = @tasks[id]
   plan = copy task.frame.code.children[index]
   input = copy task.frame.registers[source]
@@ -48,11 +50,35 @@ fn Scheduler.start_child(edit self, id: TaskId, index: u32, source: Slot) {
     child,
   )
 
+  prove @vacancies_are_sound()
+  prove @scopes_are_sound()
+  prove @waits_are_sound()
+  prove @children_are_sound()
+  prove @chains_are_sound()
+
   // Otherwise nested retry loops would multiply their passes at the deadline, where nothing waits.
   if deadline <= @timers.now { @raise(child, @timed_out) }
 }
 
+fn Scheduler.leave_group(edit self, child: TaskId, parent: TaskId, depth: Int) {
+  proved require @has_scope(parent, depth) and @siblings.name_of(child) == group_name(parent, depth)
+  proved require @siblings.has_ends(
+    group_name(parent, depth),
+    @tasks[parent].scopes[depth].children,
+  )
+
+  @siblings.remove(
+    proof_only(group_name(parent, depth)),
+    edit @tasks[parent].scopes[depth].children,
+    child,
+  )
+  if @tasks[parent].state is :joining and @tasks[parent].top().children.is_empty() { @wake(parent) }
+}
+
 fn Scheduler.finish_child(edit self, child: TaskId, membership: Membership, take value: Value) {
+  proved require @is_sound()
+  claim @is_sound()
+
   if value is :omitted(reason) { @record_omission(child, :task_result, reason.value) }
 
   Membership { parent, depth, position, need, started_at } = membership
@@ -65,7 +91,6 @@ fn Scheduler.finish_child(edit self, child: TaskId, membership: Membership, take
 
   edit group = @tasks[parent].scopes[depth]
   :group(policy) = group.kind else panic("a group stays open while it has a child")
-  @siblings.remove(proof_only(group_name(parent, depth)), edit group.children, child)
   if group.verdict is none {
     match ruling(policy, need, value is not :omitted(_)) {
       :carry_on => group.results[position] = value
@@ -73,8 +98,6 @@ fn Scheduler.finish_child(edit self, child: TaskId, membership: Membership, take
       :fail_group => @decide_group(parent, depth, value, :sibling_failed)
     }
   }
-
-  if @tasks[parent].state is :joining and @tasks[parent].top().children.is_empty() { @wake(parent) }
 }
 
 // Ends a group early, and cancels both its children and what's left of its body.
@@ -85,6 +108,9 @@ fn Scheduler.decide_group(
   take verdict: Value,
   take reason: Reason,
 ) {
+  proved require @is_sound()
+  claim @is_sound()
+
   edit group = @tasks[id].scopes[depth]
   group.verdict = verdict
   @to_cancel.push_back(group.children)
@@ -92,6 +118,9 @@ fn Scheduler.decide_group(
 }
 
 fn Scheduler.join(edit self, id: TaskId, target: Slot) {
+  proved require @is_sound() and @is_ready(id)
+  claim @is_sound()
+
   edit task = @tasks[id]
   if not task.top().children.is_empty() {
     // The last child wakes this task, which then joins again.
@@ -100,7 +129,7 @@ fn Scheduler.join(edit self, id: TaskId, target: Slot) {
     return
   }
 
-  group = task.pop_scope()
+  group = task.close_scope()
   value: Value = if group.verdict is some(verdict) {
     verdict
   } else if group.kind is not :group(:first) {

@@ -1,6 +1,6 @@
 // The machine, as its host sees it.
 
-part groups, recovery, scheduler, scopes, waits
+part groups, invariants, recovery, scheduler, scopes, waits
 
 import idmap { Id, IdMap }
 
@@ -22,6 +22,7 @@ pub data Options { passes_per_slice: u32 = 10_000, slice_time: Duration = 100us 
 
 // A copy would cancel the same requests again, so it's unique.
 pub unique type Machine { scheduler: Scheduler }
+  claim @scheduler.is_sound()
 
 pub fn Machine.new(options: Options = Options {}) -> Machine {
   Machine { scheduler: Scheduler { options } }
@@ -66,8 +67,15 @@ pub fn Machine.advance_to(edit self, time: Time) {
 
   edit scheduler = @scheduler
   while scheduler.timers.advance_toward(time) {
+    invariant scheduler.is_sound()
+
     // Tasks that share a deadline all time out, before one's failure can cancel the others.
-    while scheduler.timers.due_task() is some(task) { scheduler.end_timed_wait(task) }
+    while scheduler.timers.due_task() is some(task) {
+      invariant scheduler.is_sound()
+
+      scheduler.end_timed_wait(task)
+    }
+
     scheduler.run_ready_tasks()
   }
 }

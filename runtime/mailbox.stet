@@ -26,6 +26,10 @@ pub type Event =
 
 // A task has at most one request open, and `open` has its serial number.
 internal type Mailbox { events: Deque<Event> = Deque(), open: List<Int?> = [], issued: Int = 0 }
+  claim every slot in @open {
+    if slot is some(serial) { serial <= @issued }
+  }
+
   // A request that has been answered or canceled is never open again.
   claim every method {
     every id: RequestId {
@@ -37,6 +41,11 @@ internal fn Mailbox.new() -> Mailbox { Mailbox {} }
 
 internal fn Mailbox.is_open(self, id: RequestId) -> Bool {
   id.serial <= @issued and id.task < @open.size and @open[id.task] == id.serial
+}
+
+// The request that a task has open.
+internal spec fn Mailbox.request_of(self, task: TaskId) -> RequestId? {
+  if task < @open.size and @open[task] is some(serial) { RequestId { task, serial } } else { none }
 }
 
 spec fn Mailbox.has_closed(self, id: RequestId) -> Bool {
@@ -51,6 +60,13 @@ internal fn Mailbox.send(
   take argument: Value,
   deadline: Time,
 ) -> RequestId {
+  // Otherwise the task's earlier request would be forgotten, and never canceled.
+  proved require @request_of(task) is none
+  claim @request_of(task) == result
+  claim every other: TaskId {
+    other == task or @request_of(other) == (old self).request_of(other)
+  }
+
   claim @is_open(result) and not (old self).is_open(result)
 
   if task >= @open.size { @open.grow_to(Int(task) + 1, none) }

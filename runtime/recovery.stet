@@ -3,14 +3,20 @@
 part of machine
 
 fn Scheduler.open_attempt(edit self, id: TaskId, timeout: Span?, exit: Address) {
+  proved require @is_sound() and @is_ready(id)
+  claim @is_sound()
+
   edit task = @tasks[id]
   deadline = narrowed(task.top().deadline, @timers.now, timeout)
   task.scopes.push(Scope { kind: :attempt, deadline, exit })
 }
 
 fn Scheduler.close_attempt(edit self, id: TaskId, target: Slot) {
+  proved require @is_sound() and @is_ready(id)
+  claim @is_sound()
+
   edit task = @tasks[id]
-  attempt = task.pop_scope()
+  attempt = task.close_scope()
   if task.top().verdict is not none {
     task.frame.next = task.top().exit
   } else if attempt.verdict is some(failure) {
@@ -19,12 +25,18 @@ fn Scheduler.close_attempt(edit self, id: TaskId, target: Slot) {
 }
 
 fn Scheduler.open_guarded(edit self, id: TaskId, budget: SpanIndex, exit: Address) {
+  proved require @is_sound() and @is_ready(id)
+  claim @is_sound()
+
   edit task = @tasks[id]
   deadline = leaving_room(task.top().deadline, @timers.now, task.frame.code.spans[budget])
   task.scopes.push(Scope { kind: :guarded, deadline, exit })
 }
 
 fn Scheduler.open_cleanup(edit self, id: TaskId, outcome: Slot, budget: SpanIndex, exit: Address) {
+  proved require @is_sound() and @is_ready(id)
+  claim @is_sound()
+
   edit task = @tasks[id]
   if task.top().verdict is some(failure) { task.frame.registers[outcome] = failure }
 
@@ -35,8 +47,11 @@ fn Scheduler.open_cleanup(edit self, id: TaskId, outcome: Slot, budget: SpanInde
 }
 
 fn Scheduler.close_cleanup(edit self, id: TaskId, target: Slot) {
-  cleanup = @tasks[id].pop_scope()
-  guarded = @tasks[id].pop_scope()
+  proved require @is_sound() and @is_ready(id)
+  claim @is_sound()
+
+  cleanup = @tasks[id].close_scope()
+  guarded = @tasks[id].close_scope()
   if cleanup.verdict is some(:omitted(reason)) { @record_omission(id, :cleanup, reason.value) }
   if guarded.verdict is some(failure) { @deliver(id, target, failure) }
 }

@@ -44,6 +44,9 @@ type State =
 fn Scheduler.now(self) -> Time { @timers.now }
 
 fn Scheduler.add_page(edit self, script: Script, take input: Value, timeout: Span) -> PageId {
+  proved require @is_sound()
+  claim @is_sound()
+
   page = @pages.add(Page { root: 0 })
   root = @add_task(script.code, input, page, @now() + timeout, none)
   @pages.at(page).root = root
@@ -51,9 +54,16 @@ fn Scheduler.add_page(edit self, script: Script, take input: Value, timeout: Spa
 }
 
 fn Scheduler.run_ready_tasks(edit self) {
+  proved require @is_sound()
+  claim @is_sound()
+
   while @ready.pop_front() is some(id) {
+    invariant @is_sound()
+
     @tasks[id].renew_slice(@timers.now)
     while @tasks[id].state is :ready {
+      invariant @is_sound()
+
       stop = @tasks[id].frame.run(@options.passes_per_slice) catch fault {
         @raise(id, Frozen.of(Reason.fault(fault)))
         continue
@@ -76,6 +86,9 @@ fn Task.renew_slice(edit self, now: Time) {
 }
 
 fn Scheduler.handle(edit self, id: TaskId, trap: Trap) {
+  proved require @is_sound() and @is_ready(id)
+  claim @is_sound()
+
   match trap {
     :request(target, service, argument) => @request(id, target, service, argument)
     :sleep(span) => @sleep(id, @tasks[id].frame.code.spans[span])
@@ -94,7 +107,7 @@ fn Scheduler.handle(edit self, id: TaskId, trap: Trap) {
   }
 }
 
-fn Scheduler.add_task(
+inline fn Scheduler.add_task(
   edit self,
   take code: Frozen<Code>,
   take input: Value,
@@ -103,6 +116,7 @@ fn Scheduler.add_task(
   membership: Membership?,
 ) -> TaskId {
   id = @vacant.pop() else {
+    if @tasks.size == no_task { panic("a machine has room for {no_task} tasks") }
     @tasks.push(Task { frame: Frame { code }, page })
     u32(@tasks.size - 1)
   }
@@ -117,7 +131,11 @@ fn Scheduler.add_task(
 }
 
 fn Scheduler.finish(edit self, id: TaskId, source: Slot) {
+  proved require @is_sound() and @is_ready(id)
+  claim @is_sound()
+
   edit task = @tasks[id]
+  if task.scopes.size != 1 { panic("a script closes each scope that it opens") }
   scope = task.pop_scope()
   value = take scope.verdict else replace(edit task.frame.registers[source], :nothing)
   task.frame.registers.clear()
@@ -125,7 +143,15 @@ fn Scheduler.finish(edit self, id: TaskId, source: Slot) {
   task.state = :finished
   @vacant.push(id)
   match @tasks[id].membership {
-    some(membership) => @finish_child(id, membership, value)
+    some(membership) => {
+      @leave_group(id, membership.parent, membership.depth)
+      prove @vacancies_are_sound()
+      prove @scopes_are_sound()
+      prove @waits_are_sound()
+      prove @children_are_sound()
+      prove @chains_are_sound()
+      @finish_child(id, membership, value)
+    }
     none => @finish_page(@tasks[id].page, value)
   }
 }

@@ -31,8 +31,18 @@ fn Task.pop_scope(edit self) -> Scope {
   @scopes.pop() else panic("a scope is closed only once")
 }
 
+// Closes a scope other than the task's own.
+fn Task.close_scope(edit self) -> Scope {
+  require @scopes.size > 1
+
+  @pop_scope()
+}
+
 // Gives a task that isn't waiting the result of a request, or of the scope that it has just closed.
 fn Scheduler.deliver(edit self, id: TaskId, target: Slot, take value: Value) {
+  proved require @is_sound() and @is_ready(id)
+  claim @is_sound()
+
   edit task = @tasks[id]
   if task.top().verdict is not none {
     task.frame.next = task.top().exit
@@ -45,6 +55,9 @@ fn Scheduler.deliver(edit self, id: TaskId, target: Slot, take value: Value) {
 
 // Fails the top scope of a task that isn't waiting.
 fn Scheduler.raise(edit self, id: TaskId, take reason: Frozen<Reason>) {
+  proved require @is_sound() and @is_ready(id)
+  claim @is_sound()
+
   edit task = @tasks[id]
   task.frame.next = task.top().exit
   :group(policy) = task.top().kind else {
@@ -65,10 +78,17 @@ fn Scheduler.raise(edit self, id: TaskId, take reason: Frozen<Reason>) {
 // Cancels a task's scopes from `depth` up, the tasks in `to_cancel`, and all that's below them.
 // None of them runs until all have been told. It visits no other task.
 fn Scheduler.cancel_from(edit self, id: TaskId, depth: Int, reason: Frozen<Reason>) {
+  proved require @is_sound()
+  claim @is_sound()
+
   @abandon(id, depth, reason)
   while @to_cancel.pop_front() is some(children) {
+    invariant @is_sound()
+
     var child = children.first
     while child != no_task {
+      invariant @is_sound()
+
       @abandon(child, 0, reason)
       child = @siblings.after(child)
     }
@@ -77,6 +97,9 @@ fn Scheduler.cancel_from(edit self, id: TaskId, depth: Int, reason: Frozen<Reaso
 
 // Cancels one task's scopes from `depth` up, and adds their children to `to_cancel`.
 fn Scheduler.abandon(edit self, id: TaskId, depth: Int, reason: Frozen<Reason>) {
+  proved require @is_sound()
+  claim @is_sound()
+
   @cancel_steps += 1
   edit task = @tasks[id]
   for edit scope in task.scopes[depth..] {

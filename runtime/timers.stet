@@ -169,7 +169,10 @@ fn Timers.split_first_bucket(edit self) {
   }
 }
 
-inline fn Timers.file(edit self, task: TaskId, time: Time) {
+fn Timers.file(edit self, task: TaskId, time: Time) {
+  proved require @is_bucket_sound(bucket_of(time, @base))
+  proved require @links.name_of(task) is none and task != no_task
+
   index = bucket_for(time, @base)
   edit bucket = @buckets[index]
   bucket.earliest = if bucket.tasks.is_empty() { time } else { min(bucket.earliest, time) }

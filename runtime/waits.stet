@@ -8,6 +8,9 @@
 part of machine
 
 fn Scheduler.request(edit self, id: TaskId, target: Slot, service: u32, argument: Slot) {
+  proved require @is_sound() and @is_ready(id)
+  claim @is_sound()
+
   edit task = @tasks[id]
   deadline = task.top().deadline
   if @timers.now >= deadline { return @raise(id, @timed_out) }
@@ -26,6 +29,9 @@ fn Scheduler.request(edit self, id: TaskId, target: Slot, service: u32, argument
 
 // Returns false if the request wasn't open.
 fn Scheduler.receive(edit self, request: RequestId, take answer: Value) -> Bool {
+  proved require @is_sound()
+  claim @is_sound()
+
   if not @mailbox.close(request) { return false }
   id = request.task
   :requesting(_, target) = @tasks[id].state else panic("an open request has a task waiting for it")
@@ -36,6 +42,9 @@ fn Scheduler.receive(edit self, request: RequestId, take answer: Value) -> Bool 
 }
 
 fn Scheduler.sleep(edit self, id: TaskId, span: Span) {
+  proved require @is_sound() and @is_ready(id)
+  claim @is_sound()
+
   if span == 0s { return }
   edit task = @tasks[id]
   time_left = task.top().deadline - @timers.now
@@ -46,6 +55,9 @@ fn Scheduler.sleep(edit self, id: TaskId, span: Span) {
 }
 
 fn Scheduler.end_timed_wait(edit self, id: TaskId) {
+  proved require @is_sound() and @is_waiting(id)
+  claim @is_sound()
+
   has_timed_out = @tasks[id].state is not :sleeping
   @interrupt(id, :timed_out)
   if has_timed_out { @raise(id, @timed_out) }
@@ -53,7 +65,7 @@ fn Scheduler.end_timed_wait(edit self, id: TaskId) {
 
 // Ends a task's sleep or request, if it's in one. This is the only way to leave a request without
 // its answer.
-fn Scheduler.interrupt(edit self, id: TaskId, reason: Reason) {
+inline fn Scheduler.interrupt(edit self, id: TaskId, reason: Reason) {
   match @tasks[id].state {
     :requesting(request, _) => @mailbox.cancel(request, reason)
     :sleeping | :overdue => {}
