@@ -53,6 +53,12 @@ spec fn Scheduler.awaited_by(self, id: TaskId) -> RequestId? {
   if id < @tasks.size and @tasks[id].state is :requesting(request, _) { request } else { none }
 }
 
+spec fn Scheduler.has_abandoned(self, request: RequestId) -> Bool {
+  @mailbox.was_sent(request)
+    and not @mailbox.answered.has(request)
+    and @awaited_by(request.task) != request
+}
+
 spec fn Scheduler.is_waiting(self, id: TaskId) -> Bool {
   id < @tasks.size and @tasks[id].state is (:sleeping | :overdue | :requesting(_, _))
 }

@@ -24,6 +24,16 @@ pub data Options { passes_per_slice: u32 = 10_000, slice_time: Duration = 100us 
 pub unique type Machine { scheduler: Scheduler }
   claim @scheduler.is_sound()
 
+  // Every abandoned request has been canceled exactly once, and no other has been canceled.
+  claim every id: RequestId {
+    @scheduler.mailbox.cancels_of(id) == Int(@scheduler.has_abandoned(id))
+  }
+
+  // Only the host's answer lets a task leave a request without abandoning it.
+  claim every pub method except [answer, refuse] {
+    @scheduler.mailbox.answered == old @scheduler.mailbox.answered
+  }
+
 pub fn Machine.new(options: Options = Options {}) -> Machine {
   Machine { scheduler: Scheduler { options } }
 }
@@ -43,6 +53,11 @@ pub fn Machine.start(
 // Returns false, and does nothing, if the request has already been answered or canceled. An answer
 // that's an omission fails the request, for that reason.
 pub fn Machine.answer(edit self, request: RequestId, take value: Value) -> ignorable Bool {
+  claim result == (old @scheduler.awaited_by(request.task) == request)
+  claim @scheduler.mailbox.answered
+    == old @scheduler.mailbox.answered + if result { [request] } else { [] }
+  claim result or identical(self, old self)
+
   if not @scheduler.receive(request, value) { return false }
   @scheduler.run_ready_tasks()
   true
@@ -50,6 +65,10 @@ pub fn Machine.answer(edit self, request: RequestId, take value: Value) -> ignor
 
 // Like `answer`, but fails the request with `:refused(message)`.
 pub fn Machine.refuse(edit self, request: RequestId, message: Str) -> ignorable Bool {
+  claim result == (old @scheduler.awaited_by(request.task) == request)
+  claim @scheduler.mailbox.answered
+    == old @scheduler.mailbox.answered + if result { [request] } else { [] }
+
   @answer(request, Value.of_reason(:refused(message)))
 }
 
@@ -81,7 +100,12 @@ pub fn Machine.advance_to(edit self, time: Time) {
 }
 
 // Takes the oldest event. Any call that changes the machine may add some.
-pub fn Machine.next_event(edit self) -> Event? { @scheduler.mailbox.next_event() }
+pub fn Machine.next_event(edit self) -> Event? {
+  claim identical(result, (old @scheduler.mailbox).history().get(old @scheduler.mailbox.taken.size))
+  claim @scheduler.mailbox.taken.size == old @scheduler.mailbox.taken.size + Int(result is not none)
+
+  @scheduler.mailbox.next_event()
+}
 
 // Returns when to call `advance_to` if no answer comes first, or none once every page has finished.
 // It's always after `now`. It may be the time of a wait that has since ended, and then nothing

@@ -25,7 +25,25 @@ pub type Event =
   | finished(Report)           // This is the last event of its page.
 
 // A task has at most one request open, and `open` has its serial number.
-internal type Mailbox { events: Deque<Event> = Deque(), open: List<Int?> = [], issued: Int = 0 }
+internal type Mailbox {
+  events: Deque<Event> = Deque(),
+  open: List<Int?> = [],
+  issued: Int = 0,
+  // What `next_event` has returned.
+  internal readonly taken: ProofOnly<List<Event>> = proof_only([]),
+  internal readonly answered: ProofOnly<List<RequestId>> = proof_only([]),
+}
+  // A request that's neither open nor answered has been canceled once, and no other has been.
+  claim every id: RequestId {
+    @cancels_of(id) == Int(@was_sent(id) and not @is_open(id) and not @answered.has(id))
+  }
+  claim every id: RequestId {
+    if @was_sent(id) { id.serial <= @issued }
+  }
+  claim every id: RequestId {
+    if @is_open(id) { @was_sent(id) }
+  }
+  claim every id in @answered { @has_closed(id) }
   claim every slot in @open {
     if slot is some(serial) { serial <= @issued }
   }
@@ -41,6 +59,17 @@ internal fn Mailbox.new() -> Mailbox { Mailbox {} }
 
 internal fn Mailbox.is_open(self, id: RequestId) -> Bool {
   id.serial <= @issued and id.task < @open.size and @open[id.task] == id.serial
+}
+
+// Every event that the host has taken, or has yet to take.
+internal spec fn Mailbox.history(self) -> [Event] { @taken + @events.items() }
+
+internal spec fn Mailbox.was_sent(self, id: RequestId) -> Bool {
+  @history().count(event => event is :request(request) and request.id == id) > 0
+}
+
+internal spec fn Mailbox.cancels_of(self, id: RequestId) -> Int {
+  @history().count(event => event is :cancel(canceled, _) and canceled == id)
 }
 
 // The request that a task has open.
@@ -77,14 +106,16 @@ internal fn Mailbox.send(
   id
 }
 
-// Returns false if the request wasn't open.
+// Closes a request that the host has answered. Returns false if it wasn't open.
 internal fn Mailbox.close(edit self, id: RequestId) -> Bool {
   claim result == (old self).is_open(id)
   claim if result { @has_closed(id) }
+  claim @answered == if result { old @answered + [id] } else { old @answered }
   claim every other: RequestId { other == id or @is_open(other) == (old self).is_open(other) }
 
   if not @is_open(id) { return false }
   @open[id.task] = none
+  @answered = proof_only(@answered + [id])
   true
 }
 
@@ -95,8 +126,19 @@ internal fn Mailbox.cancel(edit self, id: RequestId, reason: Reason) {
     @has_closed(id) and @events.last() is some(:cancel(canceled, _)) and canceled == id
   }
 
-  if @close(id) { @events.push_back(:cancel(id, reason)) }
+  if not @is_open(id) { return }
+  @open[id.task] = none
+  @events.push_back(:cancel(id, reason))
 }
 
 internal fn Mailbox.report(edit self, take report: Report) { @events.push_back(:finished(report)) }
-internal fn Mailbox.next_event(edit self) -> Event? { @events.pop_front() }
+
+internal fn Mailbox.next_event(edit self) -> Event? {
+  claim identical(@history(), (old self).history())
+  claim identical(result, @history().get(old @taken.size))
+  claim @taken.size == old @taken.size + Int(result is not none)
+
+  event = try @events.pop_front()
+  @taken = proof_only(@taken + [event])
+  event
+}

@@ -31,6 +31,8 @@ fn Scheduler.request(edit self, id: TaskId, target: Slot, service: u32, argument
 fn Scheduler.receive(edit self, request: RequestId, take answer: Value) -> Bool {
   proved require @is_sound()
   claim @is_sound()
+  claim @mailbox.answered
+    == if result { old @mailbox.answered + [request] } else { old @mailbox.answered }
 
   if not @mailbox.close(request) { return false }
   id = request.task
