@@ -55,6 +55,9 @@ fn Scheduler.start_child(edit self, id: TaskId, index: u32, source: Slot) {
   prove @waits_are_sound()
   prove @children_are_sound()
   prove @chains_are_sound()
+  prove @queue_is_sound()
+  prove @pages_are_sound()
+  prove @promises_are_kept()
 
   // Otherwise nested retry loops would multiply their passes at the deadline, where nothing waits.
   if deadline <= @timers.now { @raise(child, @timed_out) }

@@ -4,6 +4,9 @@
 
 part of machine
 
+spec data Serial { value: Int = 0 }
+spec data Promise { page: Id<Page>, deadline: Time }
+
 spec fn Scheduler.is_sound(self) -> Bool {
   @timers.is_sound()
     and @tasks.size <= no_task
@@ -12,7 +15,13 @@ spec fn Scheduler.is_sound(self) -> Bool {
     and @waits_are_sound()
     and @children_are_sound()
     and @chains_are_sound()
+    and @queue_is_sound()
+    and @pages_are_sound()
+    and @promises_are_kept()
 }
+
+// No task can run until the host makes its next call.
+spec fn Scheduler.is_idle(self) -> Bool { @running is none and @ready.size == 0 }
 
 spec fn Scheduler.is_live(self, id: TaskId) -> Bool {
   id < @tasks.size and @tasks[id].state is not :finished
@@ -31,8 +40,9 @@ spec fn Scheduler.vacancies_are_sound(self) -> Bool {
 }
 
 spec fn Scheduler.scopes_are_sound(self) -> Bool {
-  every task in @tasks {
-    (task.scopes.size == 0) == (task.state is :finished)
+  @births.value >= 0 and every task in @tasks {
+    0 <= task.birth.value <= @births.value
+      and (task.scopes.size == 0) == (task.state is :finished)
       and (task.state is not :joining
         or task.scopes[task.scopes.size - 1].children.first != no_task)
       and every scope in task.scopes { scope.deadline <= task.scopes[0].deadline }
@@ -42,10 +52,11 @@ spec fn Scheduler.scopes_are_sound(self) -> Bool {
 // A request is open only while its task waits for it, and each wait has a timer that ends it by the
 // task's deadline.
 spec fn Scheduler.waits_are_sound(self) -> Bool {
-  (every id: TaskId { @mailbox.request_of(id) == @awaited_by(id) })
+  @settled_at <= @timers.now
+    and (every id: TaskId { @mailbox.request_of(id) == @awaited_by(id) })
     and (every id: TaskId { (@timers.time_of(id) is not none) == @is_waiting(id) })
     and every id: TaskId {
-      if @timers.time_of(id) is some(time) { time <= @deadline_of(id, 0) }
+      if @timers.time_of(id) is some(time) { @settled_at < time <= @deadline_of(id, 0) }
     }
 }
 
@@ -82,6 +93,8 @@ spec fn Scheduler.children_are_sound(self) -> Bool {
     if @group_of(id) is some(member) {
       @has_scope(member.parent, member.depth)
         and @deadline_of(id, 0) <= @deadline_of(member.parent, member.depth)
+        and @tasks[id].page == @tasks[member.parent].page
+        and @tasks[id].birth.value > @tasks[member.parent].birth.value
     }
   }
 }
@@ -106,4 +119,55 @@ spec fn Scheduler.chains_are_sound(self) -> Bool {
 
 spec fn group_name(parent: TaskId, depth: Int) -> ChainName {
   ChainName { major: parent, minor: depth }
+}
+
+spec fn Scheduler.queue_is_sound(self) -> Bool {
+  every id: TaskId {
+    if @is_ready(id) { @running == id or @ready.items().has(id) }
+  }
+}
+
+// The pages are those whose roots haven't finished, and none is past its deadline.
+spec fn Scheduler.pages_are_sound(self) -> Bool {
+  (every page: Id<Page> {
+    if @root_of(page) is some(root) {
+      @is_live(root)
+        and @group_of(root) is none
+        and @tasks[root].page == page
+        and @timers.now <= @deadline_of(root, 0)
+    }
+  })
+    and every id: TaskId {
+      if @is_live(id) and @group_of(id) is none { @root_of(@tasks[id].page) == id }
+    }
+}
+
+spec fn Scheduler.root_of(self, page: Id<Page>) -> TaskId? { @pages.get(page)?.root }
+
+spec fn Scheduler.promises_are_kept(self) -> Bool {
+  every promise in @promises {
+    @has_kept(promise)
+      or (@root_of(promise.page) is some(root) and @deadline_of(root, 0) == promise.deadline)
+  }
+}
+
+spec fn Scheduler.has_kept(self, promise: Promise) -> Bool {
+  @mailbox.has_reported(PageId { number: promise.page.number() }, promise.deadline)
+}
+
+// A task that can't run is waiting for a timer, or for a child, which is younger and is due no
+// later.
+proof fn has_a_timer_by_its_deadline(scheduler: Scheduler, id: TaskId) {
+  require scheduler.is_sound(), scheduler.is_idle(), scheduler.is_live(id)
+  decreases scheduler.births.value - scheduler.tasks[id].birth.value
+  claim any waiter: TaskId {
+    scheduler.timers.time_of(waiter) is some(time) and time <= scheduler.deadline_of(id, 0)
+  }
+
+  task = scheduler.tasks[id]
+  if task.state is :joining {
+    has_a_timer_by_its_deadline(scheduler, task.scopes[task.scopes.size - 1].children.first)
+  } else {
+    prove scheduler.timers.time_of(id) is not none
+  }
 }

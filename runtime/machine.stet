@@ -1,6 +1,6 @@
 // The machine, as its host sees it.
 
-part groups, invariants, recovery, scheduler, scopes, waits
+part groups, invariants, recovery, rules, scheduler, scopes, waits
 
 import idmap { Id, IdMap }
 
@@ -23,11 +23,11 @@ pub data Options { passes_per_slice: u32 = 10_000, slice_time: Duration = 100us 
 // A copy would cancel the same requests again, so it's unique.
 pub unique type Machine { scheduler: Scheduler }
   claim @scheduler.is_sound()
+    and @scheduler.is_idle()
+    and @scheduler.settled_at == @scheduler.timers.now
 
-  // Every abandoned request has been canceled exactly once, and no other has been canceled.
-  claim every id: RequestId {
-    @scheduler.mailbox.cancels_of(id) == Int(@scheduler.has_abandoned(id))
-  }
+  // No page's deadline is changed or forgotten.
+  claim every pub method except [start] { @scheduler.promises == old @scheduler.promises }
 
   // Only the host's answer lets a task leave a request without abandoning it.
   claim every pub method except [answer, refuse] {
@@ -45,6 +45,10 @@ pub fn Machine.start(
   take input: Value,
   timeout: Span,
 ) -> ignorable PageId {
+  claim @scheduler.promises
+    == old @scheduler.promises
+      + [Promise { page: Id.from_number(result.number), deadline: old @now() + timeout }]
+
   page = @scheduler.add_page(script, input, timeout)
   @scheduler.run_ready_tasks()
   page
@@ -83,10 +87,11 @@ pub fn Machine.cancel(edit self, page: PageId) -> ignorable Bool {
 // Moves the clock forward. Each sleep and deadline up to and including `time` ends at its own time.
 pub fn Machine.advance_to(edit self, time: Time) {
   require time >= @now()
+  claim @now() == time
 
   edit scheduler = @scheduler
-  while scheduler.timers.advance_toward(time) {
-    invariant scheduler.is_sound()
+  while scheduler.move_clock_toward(time) {
+    invariant scheduler.is_sound() and scheduler.is_idle()
 
     // Tasks that share a deadline all time out, before one's failure can cancel the others.
     while scheduler.timers.due_task() is some(task) {

@@ -44,6 +44,13 @@ internal type Mailbox {
     if @is_open(id) { @was_sent(id) }
   }
   claim every id in @answered { @has_closed(id) }
+  claim every method {
+    every page: PageId {
+      every time: Time {
+        if (old self).has_reported(page, time) { @has_reported(page, time) }
+      }
+    }
+  }
   claim every slot in @open {
     if slot is some(serial) { serial <= @issued }
   }
@@ -70,6 +77,14 @@ internal spec fn Mailbox.was_sent(self, id: RequestId) -> Bool {
 
 internal spec fn Mailbox.cancels_of(self, id: RequestId) -> Int {
   @history().count(event => event is :cancel(canceled, _) and canceled == id)
+}
+
+// Whether there's a report that the page finished at or before `time`.
+internal spec fn Mailbox.has_reported(self, page: PageId, time: Time) -> Bool {
+  opaque
+  @history().count(
+    event => event is :finished(report) and report.page == page and report.finished_at <= time
+  ) > 0
 }
 
 // The request that a task has open.
@@ -131,7 +146,13 @@ internal fn Mailbox.cancel(edit self, id: RequestId, reason: Reason) {
   @events.push_back(:cancel(id, reason))
 }
 
-internal fn Mailbox.report(edit self, take report: Report) { @events.push_back(:finished(report)) }
+internal fn Mailbox.report(edit self, take report: Report) {
+  claim every time: Time {
+    if time >= old report.finished_at { @has_reported(old report.page, time) }
+  }
+
+  @events.push_back(:finished(report))
+}
 
 internal fn Mailbox.next_event(edit self) -> Event? {
   claim identical(@history(), (old self).history())

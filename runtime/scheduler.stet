@@ -18,6 +18,12 @@ type Scheduler {
   timers: Timers = Timers.new(),
   mailbox: Mailbox = Mailbox.new(),
   timed_out: Frozen<Reason> = Frozen.of(Reason.timed_out),  // Shared, to save an allocation.
+
+  // The rest are for proofs.
+  running: ProofOnly<TaskId?> = proof_only(none),
+  births: ProofOnly<Serial> = proof_only(Serial {}),
+  settled_at: ProofOnly<Time> = proof_only(0s),  // Every wait that was due by then has ended.
+  promises: ProofOnly<List<Promise>> = proof_only([]),  // One for each page that was ever started.
 }
 
 type Page { root: TaskId, omissions: List<Omission> = [] }
@@ -31,6 +37,7 @@ type Task {
   scopes: List<Scope> = [],
   state: State = :finished,
   slice_began: Time = 0s,
+  birth: ProofOnly<Serial> = proof_only(Serial {}),
 }
 
 type State =
@@ -46,20 +53,24 @@ fn Scheduler.now(self) -> Time { @timers.now }
 fn Scheduler.add_page(edit self, script: Script, take input: Value, timeout: Span) -> PageId {
   proved require @is_sound()
   claim @is_sound()
+  claim @promises
+    == old @promises + [Promise { page: Id.from_number(result.number), deadline: @now() + timeout }]
 
   page = @pages.add(Page { root: 0 })
   root = @add_task(script.code, input, page, @now() + timeout, none)
   @pages.at(page).root = root
+  @promises = proof_only(@promises + [Promise { page, deadline: @now() + timeout }])
   PageId { number: page.number() }
 }
 
 fn Scheduler.run_ready_tasks(edit self) {
-  proved require @is_sound()
-  claim @is_sound()
+  proved require @is_sound() and @running is none
+  claim @is_sound() and @is_idle()
 
   while @ready.pop_front() is some(id) {
-    invariant @is_sound()
+    invariant @is_sound() and @running is none
 
+    @running = proof_only(id)
     @tasks[id].renew_slice(@timers.now)
     while @tasks[id].state is :ready {
       invariant @is_sound()
@@ -74,6 +85,8 @@ fn Scheduler.run_ready_tasks(edit self) {
         :slice_used => @sleep(id, @options.slice_time)
       }
     }
+
+    @running = proof_only(none)
   }
 }
 
@@ -122,6 +135,8 @@ inline fn Scheduler.add_task(
   }
 
   edit task = @tasks[id]
+  @births = proof_only(Serial { value: @births.value + 1 })
+  task.birth = proof_only(@births)
   task.page = page
   task.membership = membership
   task.scopes.push(Scope { kind: :task, deadline, exit: u32(code.instructions.size - 1) })
@@ -150,6 +165,9 @@ fn Scheduler.finish(edit self, id: TaskId, source: Slot) {
       prove @waits_are_sound()
       prove @children_are_sound()
       prove @chains_are_sound()
+      prove @queue_is_sound()
+      prove @pages_are_sound()
+      prove @promises_are_kept()
       @finish_child(id, membership, value)
     }
     none => @finish_page(@tasks[id].page, value)

@@ -56,6 +56,26 @@ fn Scheduler.sleep(edit self, id: TaskId, span: Span) {
   @timers.set(id, @timers.now + min(span, time_left))
 }
 
+// Moves the clock to the next timer and returns true, or to `limit` if none is due by then.
+fn Scheduler.move_clock_toward(edit self, limit: Time) -> Bool {
+  proved require @is_sound() and @is_idle()
+  claim @is_sound() and (result or @settled_at == @now() == limit)
+
+  prove every id: TaskId {
+    if @is_live(id) {
+      any waiter: TaskId {
+        @timers.time_of(waiter) is some(time) and time <= @deadline_of(id, 0)
+      }
+    }
+  } by {
+    if @is_live(id) { has_a_timer_by_its_deadline(self, id) }
+  }
+
+  if @timers.advance_toward(limit) { return true }
+  @settled_at = proof_only(limit)
+  false
+}
+
 fn Scheduler.end_timed_wait(edit self, id: TaskId) {
   proved require @is_sound() and @is_waiting(id)
   claim @is_sound()
