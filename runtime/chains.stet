@@ -41,6 +41,12 @@ internal spec fn Links.rank_of(self, task: TaskId) -> Int {
   if @seats.get(task) is some(seat) { seat.rank } else { 0 }
 }
 
+internal spec fn Links.is_at_or_after(self, task: TaskId, other: TaskId) -> Bool {
+  @name_of(task) is not none
+    and @name_of(task) == @name_of(other)
+    and @rank_of(task) >= @rank_of(other)
+}
+
 spec fn Links.link_of(self, task: TaskId) -> Link { @links.get(task) else Link {} }
 
 spec fn Links.is_linked(self, task: TaskId) -> Bool {
@@ -90,15 +96,13 @@ internal fn Links.new() -> Links {
 
 // Returns `no_task` at the end of the chain.
 internal fn Links.after(self, task: TaskId) -> TaskId {
-  claim @name_of(task) is none
-    or result == no_task
-    or (@name_of(result) == @name_of(task) and @rank_of(result) > @rank_of(task))
+  proved require @name_of(task) is not none
+  claim result == no_task or (result != task and @is_at_or_after(result, task))
+
+  // It skips no task.
   claim every other: TaskId {
-    if other != task
-        and @name_of(task) is not none
-        and @name_of(other) == @name_of(task)
-        and @rank_of(other) >= @rank_of(task) {
-      result != no_task and @rank_of(other) >= @rank_of(result)
+    if other != task and @is_at_or_after(other, task) {
+      result != no_task and @is_at_or_after(other, result)
     }
   }
 

@@ -20,7 +20,7 @@ fn Scheduler.open_group(edit self, id: TaskId, index: u32, exit: Address) {
   edit task = @tasks[id]
   GroupPlan { policy, timeout } = task.frame.code.groups[index]
   deadline = narrowed(task.top().deadline, @timers.now, timeout)
-  task.scopes.push(Scope { kind: :group(policy), deadline, exit })
+  task.open_scope(:group(policy), deadline, exit)
 }
 
 fn Scheduler.start_child(edit self, id: TaskId, index: u32, source: Slot) {
@@ -32,6 +32,10 @@ fn Scheduler.start_child(edit self, id: TaskId, index: u32, source: Slot) {
   input = copy task.frame.registers[source]
   page = task.page
   edit group = task.scopes[plan.depth]
+  if group.kind is not :group(_) or group.verdict is not none {
+    panic("a child starts in an undecided group")
+  }
+
   membership = Membership {
     parent: id,
     depth: plan.depth,
@@ -58,6 +62,7 @@ fn Scheduler.start_child(edit self, id: TaskId, index: u32, source: Slot) {
   prove @queue_is_sound()
   prove @pages_are_sound()
   prove @promises_are_kept()
+  prove @has_spread()
 
   // Otherwise nested retry loops would multiply their passes at the deadline, where nothing waits.
   if deadline <= @timers.now { @raise(child, @timed_out) }
@@ -111,8 +116,8 @@ fn Scheduler.decide_group(
   take verdict: Value,
   take reason: Reason,
 ) {
-  proved require @is_sound()
-  claim @is_sound()
+  proved require @is_sound() and @has_scope(id, depth)
+  claim @is_sound() and @has_verdict(id, depth)
 
   edit group = @tasks[id].scopes[depth]
   group.verdict = verdict

@@ -7,7 +7,10 @@ part of machine
 spec data Serial { value: Int = 0 }
 spec data Promise { page: Id<Page>, deadline: Time }
 
-spec fn Scheduler.is_sound(self) -> Bool {
+spec fn Scheduler.is_sound(self) -> Bool { @is_well_formed() and @has_spread() }
+
+// This much holds even while a cancellation spreads.
+spec fn Scheduler.is_well_formed(self) -> Bool {
   @timers.is_sound()
     and @tasks.size <= no_task
     and @vacancies_are_sound()
@@ -45,7 +48,11 @@ spec fn Scheduler.scopes_are_sound(self) -> Bool {
       and (task.scopes.size == 0) == (task.state is :finished)
       and (task.state is not :joining
         or task.scopes[task.scopes.size - 1].children.first != no_task)
-      and every scope in task.scopes { scope.deadline <= task.scopes[0].deadline }
+      and (task.scopes.size == 0 or task.scopes[0].kind is :task)
+      and every scope in task.scopes {
+        (scope.kind is :group(_) or scope.children.first == no_task)
+          and scope.deadline <= task.scopes[0].deadline
+      }
   }
 }
 

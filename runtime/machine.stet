@@ -1,6 +1,6 @@
 // The machine, as its host sees it.
 
-part groups, invariants, recovery, rules, scheduler, scopes, waits
+part groups, invariants, recovery, rules, scheduler, scopes, spreading, waits
 
 import idmap { Id, IdMap }
 

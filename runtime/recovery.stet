@@ -8,7 +8,7 @@ fn Scheduler.open_attempt(edit self, id: TaskId, timeout: Span?, exit: Address) 
 
   edit task = @tasks[id]
   deadline = narrowed(task.top().deadline, @timers.now, timeout)
-  task.scopes.push(Scope { kind: :attempt, deadline, exit })
+  task.open_scope(:attempt, deadline, exit)
 }
 
 fn Scheduler.close_attempt(edit self, id: TaskId, target: Slot) {
@@ -30,7 +30,7 @@ fn Scheduler.open_guarded(edit self, id: TaskId, budget: SpanIndex, exit: Addres
 
   edit task = @tasks[id]
   deadline = leaving_room(task.top().deadline, @timers.now, task.frame.code.spans[budget])
-  task.scopes.push(Scope { kind: :guarded, deadline, exit })
+  task.open_scope(:guarded, deadline, exit)
 }
 
 fn Scheduler.open_cleanup(edit self, id: TaskId, outcome: Slot, budget: SpanIndex, exit: Address) {
@@ -43,7 +43,7 @@ fn Scheduler.open_cleanup(edit self, id: TaskId, outcome: Slot, budget: SpanInde
   // The cleanup uses the time that the guarded scope held back.
   inherited = task.scopes[task.scopes.size - 2].deadline
   deadline = narrowed(inherited, @timers.now, task.frame.code.spans[budget])
-  task.scopes.push(Scope { kind: :cleanup, deadline, exit })
+  task.open_scope(:cleanup, deadline, exit)
 }
 
 fn Scheduler.close_cleanup(edit self, id: TaskId, target: Slot) {

@@ -168,6 +168,7 @@ fn Scheduler.finish(edit self, id: TaskId, source: Slot) {
       prove @queue_is_sound()
       prove @pages_are_sound()
       prove @promises_are_kept()
+      prove @has_spread()
       @finish_child(id, membership, value)
     }
     none => @finish_page(@tasks[id].page, value)

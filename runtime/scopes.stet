@@ -31,6 +31,13 @@ fn Task.pop_scope(edit self) -> Scope {
   @scopes.pop() else panic("a scope is closed only once")
 }
 
+fn Task.open_scope(edit self, kind: ScopeKind, deadline: Time, exit: Address) {
+  // Only a cleanup begins in a scope that has ended.
+  require kind is :cleanup or @top().verdict is none
+
+  @scopes.push(Scope { kind, deadline, exit })
+}
+
 // Closes a scope other than the task's own.
 fn Task.close_scope(edit self) -> Scope {
   require @scopes.size > 1
@@ -78,18 +85,47 @@ fn Scheduler.raise(edit self, id: TaskId, take reason: Frozen<Reason>) {
 // Cancels a task's scopes from `depth` up, the tasks in `to_cancel`, and all that's below them.
 // None of them runs until all have been told. It visits no other task.
 fn Scheduler.cancel_from(edit self, id: TaskId, depth: Int, reason: Frozen<Reason>) {
-  proved require @is_sound()
-  claim @is_sound()
+  proved require @is_well_formed() and @has_only_decided_groups_to_cancel()
+  proved require if depth == 0 { @is_live(id) } else { @has_verdict(id, depth - 1) }
+  proved require every other: TaskId {
+    if @is_untold(other) { @is_to_be_canceled(other) }
+  }
+
+  proved require @has_spread_except_at(id, depth)
+  claim @is_sound() and @has_reached(id, depth)
+  claim @has_same_tree_as(old self) and @has_canceled_only_below(old self, id, depth)
 
   @abandon(id, depth, reason)
   while @to_cancel.pop_front() is some(children) {
-    invariant @is_sound()
+    invariant @is_well_formed() and @has_only_decided_groups_to_cancel() and @has_reached(id, depth)
+    invariant @has_same_tree_as(old self) and @has_canceled_only_below(old self, id, depth)
+    invariant every other: TaskId { @has_spread_within(other) }
+    invariant every other: TaskId {
+      if @is_untold(other) { @is_to_be_canceled(other) }
+    }
 
     var child = children.first
-    while child != no_task {
-      invariant @is_sound()
+    prove every other: TaskId {
+      if @chain_around(other) == children { @siblings.is_at_or_after(other, child) }
+    }
 
+    while child != no_task {
+      invariant @is_well_formed()
+        and @has_only_decided_groups_to_cancel()
+        and @has_reached(id, depth)
+      invariant @has_same_tree_as(old self) and @has_canceled_only_below(old self, id, depth)
+      invariant every other: TaskId { @has_spread_within(other) }
+      invariant child == no_task or @is_in_decided_group(child)
+      invariant every other: TaskId {
+        if @is_untold(other) {
+          @is_to_be_canceled(other) or @siblings.is_at_or_after(other, child)
+        }
+      }
+
+      spec before = self
       @abandon(child, 0, reason)
+      proof cancellations_add_up(old self, before, self, id, depth, child)
+      prove @is_in_decided_group(child)
       child = @siblings.after(child)
     }
   }
@@ -97,13 +133,37 @@ fn Scheduler.cancel_from(edit self, id: TaskId, depth: Int, reason: Frozen<Reaso
 
 // Cancels one task's scopes from `depth` up, and adds their children to `to_cancel`.
 fn Scheduler.abandon(edit self, id: TaskId, depth: Int, reason: Frozen<Reason>) {
-  proved require @is_sound()
-  claim @is_sound()
+  proved require @is_well_formed() and @has_only_decided_groups_to_cancel()
+  proved require if depth == 0 { @is_live(id) } else { @has_verdict(id, depth - 1) }
+  proved require @has_spread_except_at(id, depth)
+  claim @is_well_formed() and @has_only_decided_groups_to_cancel() and @has_reached(id, depth)
+  claim @has_same_tree_as(old self) and @has_canceled_only_below(old self, id, depth)
+  claim every other: TaskId { @has_spread_within(other) }
+  claim every other: TaskId {
+    if @is_untold(other) and not @is_to_be_canceled(other) {
+      (old self).is_untold(other) and not (old self).is_to_be_canceled(other)
+    }
+  }
 
   @cancel_steps += 1
-  edit task = @tasks[id]
-  for edit scope in task.scopes[depth..] {
+  for level in depth..@tasks[id].scopes.size {
+    invariant @is_well_formed() and @has_only_decided_groups_to_cancel()
+    invariant @has_same_tree_as(old self) and @has_canceled_only_below(old self, id, depth)
+    invariant @has_spread_except_at(id, level)
+    invariant if level == depth {
+      depth == 0 or @has_verdict(id, depth - 1)
+    } else {
+      @has_verdict(id, depth) and @has_verdict(id, level - 1)
+    }
+
+    invariant every other: TaskId {
+      if @is_untold(other) and not @is_to_be_canceled(other) {
+        (old self).is_untold(other) and not (old self).is_to_be_canceled(other)
+      }
+    }
+
     @cancel_steps += 1
+    edit scope = @tasks[id].scopes[level]
 
     // The task will find the verdicts below its cleanup when that's over.
     if scope.kind is :cleanup { return }
@@ -114,6 +174,6 @@ fn Scheduler.abandon(edit self, id: TaskId, depth: Int, reason: Frozen<Reason>) 
     if not scope.children.is_empty() { @to_cancel.push_back(scope.children) }
   }
 
-  task.frame.next = task.top().exit
+  @tasks[id].frame.next = @tasks[id].top().exit
   @interrupt(id, reason.value)
 }

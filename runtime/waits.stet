@@ -7,12 +7,19 @@
 
 part of machine
 
+fn Task.wait_limit(self) -> Time {
+  // A task goes straight to the end of a scope that has a verdict.
+  require @top().verdict is none
+
+  @top().deadline
+}
+
 fn Scheduler.request(edit self, id: TaskId, target: Slot, service: u32, argument: Slot) {
   proved require @is_sound() and @is_ready(id)
   claim @is_sound()
 
   edit task = @tasks[id]
-  deadline = task.top().deadline
+  deadline = task.wait_limit()
   if @timers.now >= deadline { return @raise(id, @timed_out) }
 
   page = PageId { number: task.page.number() }
@@ -49,7 +56,7 @@ fn Scheduler.sleep(edit self, id: TaskId, span: Span) {
 
   if span == 0s { return }
   edit task = @tasks[id]
-  time_left = task.top().deadline - @timers.now
+  time_left = task.wait_limit() - @timers.now
   if time_left <= 0s { return @raise(id, @timed_out) }
 
   task.state = if span <= time_left { :sleeping } else { :overdue }
