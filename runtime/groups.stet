@@ -86,6 +86,21 @@ fn Scheduler.leave_group(edit self, child: TaskId, parent: TaskId, depth: Int) {
 fn Scheduler.finish_child(edit self, child: TaskId, membership: Membership, take value: Value) {
   proved require @is_sound()
   claim @is_sound()
+  claim every other: TaskId { @is_live(other) == (old self).is_live(other) }
+  claim if old value is :omitted(reason) {
+    @omissions_of((old @tasks)[child].page).last() is some(omission)
+      and omission.reason == reason.value
+  }
+
+  claim if old value is :omitted(_) and membership.need == :required {
+    @has_verdict(membership.parent, membership.depth)
+  }
+
+  claim if old value is :omitted(_) and membership.need == :optional {
+    identical(@mailbox, old @mailbox) and every id: TaskId {
+      every depth: Int { @has_verdict(id, depth) == (old self).has_verdict(id, depth) }
+    }
+  }
 
   if value is :omitted(reason) { @record_omission(child, :task_result, reason.value) }
 
@@ -118,6 +133,7 @@ fn Scheduler.decide_group(
 ) {
   proved require @is_sound() and @has_scope(id, depth)
   claim @is_sound() and @has_verdict(id, depth)
+  claim every other: TaskId { @is_live(other) == (old self).is_live(other) }
 
   edit group = @tasks[id].scopes[depth]
   group.verdict = verdict

@@ -178,3 +178,18 @@ proof fn has_a_timer_by_its_deadline(scheduler: Scheduler, id: TaskId) {
     prove scheduler.timers.time_of(id) is not none
   }
 }
+
+// Why a task that's about to finish has no result.
+spec fn Scheduler.failure_of(self, id: TaskId, source: Slot) -> Reason? {
+  task = try @tasks.get(id)
+  value = try (task.scopes.first()?.verdict else task.frame.registers.get(source))
+  if value is :omitted(reason) { reason.value } else { none }
+}
+
+spec fn Scheduler.is_child_of(self, id: TaskId, parent: TaskId, depth: Int) -> Bool {
+  @group_of(id) is some(member) and member.parent == parent and member.depth == depth
+}
+
+spec fn Scheduler.omissions_of(self, id: Id<Page>) -> [Omission] {
+  if @pages.get(id) is some(page) { page.omissions } else { [] }
+}

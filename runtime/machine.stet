@@ -78,6 +78,8 @@ pub fn Machine.refuse(edit self, request: RequestId, message: Str) -> ignorable 
 
 // Cancels a page, which reports once its cleanups are over. Returns false if it has finished.
 pub fn Machine.cancel(edit self, page: PageId) -> ignorable Bool {
+  claim result == ((old @scheduler).root_of(Id.from_number(page.number)) is not none)
+
   root = @scheduler.pages.get(Id.from_number(page.number))?.root else return false
   @scheduler.cancel_from(root, 0, Frozen.of(Reason.canceled_by_host))
   @scheduler.run_ready_tasks()

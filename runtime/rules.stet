@@ -53,6 +53,26 @@ pub proof fn no_child_extends_a_deadline(machine: Machine, id: TaskId, depth: In
   }
 }
 
+// Rules 4 and 5. The children of a group that has been decided or canceled are all canceled.
+pub proof fn cancellation_reaches_every_child(machine: Machine, id: TaskId) {
+  scheduler = machine.scheduler
+  claim if scheduler.is_in_decided_group(id) { scheduler.has_verdict(id, 0) }
+}
+
+// Rules 4 and 5. Outside a cleanup, nothing in a canceled scope goes on, or has a request open.
+pub proof fn canceled_work_has_stopped(machine: Machine, id: TaskId, depth: Int) {
+  scheduler = machine.scheduler
+
+  require scheduler.has_verdict(id, depth)
+  require every inner: Int { inner <= depth or not scheduler.is_cleanup(id, inner) }
+  decreases scheduler.tasks[id].scopes.size - depth
+
+  claim every inner in depth..scheduler.tasks[id].scopes.size { scheduler.has_verdict(id, inner) }
+  claim not scheduler.is_waiting(id) and scheduler.mailbox.request_of(id) is none
+
+  if scheduler.has_scope(id, depth + 1) { canceled_work_has_stopped(machine, id, depth + 1) }
+}
+
 // Rule 5. Every abandoned request has been canceled exactly once, and no other has been canceled.
 pub proof fn abandoned_requests_are_canceled_once(machine: Machine, request: RequestId) {
   scheduler = machine.scheduler

@@ -147,7 +147,28 @@ inline fn Scheduler.add_task(
 
 fn Scheduler.finish(edit self, id: TaskId, source: Slot) {
   proved require @is_sound() and @is_ready(id)
-  claim @is_sound()
+  claim @is_sound() and not @is_live(id)
+
+  // Rule 4. A required task's failure cancels its siblings, and an optional one's cancels nothing.
+  claim if (old self).failure_of(id, source) is not none
+      and (old self).group_of(id) is some(member) {
+    match member.need {
+      :required => every other: TaskId {
+        if @is_child_of(other, member.parent, member.depth) { @has_verdict(other, 0) }
+      }
+      :optional => identical(@mailbox, old @mailbox) and every other: TaskId {
+        every depth: Int {
+          other == id or @has_verdict(other, depth) == (old self).has_verdict(other, depth)
+        }
+      }
+    }
+  }
+
+  // Rule 7. A child that has no result adds its reason to the page's omissions.
+  claim if (old self).failure_of(id, source) is some(reason)
+      and (old self).group_of(id) is not none {
+    @omissions_of((old @tasks)[id].page).last() is some(omission) and omission.reason == reason
+  }
 
   edit task = @tasks[id]
   if task.scopes.size != 1 { panic("a script closes each scope that it opens") }
