@@ -27,6 +27,10 @@ fn Scheduler.start_child(edit self, id: TaskId, index: u32, source: Slot) {
   proved require @is_sound() and @is_ready(id)
   claim @is_sound()
 
+  // The child is as the script asked, and has its group's deadline, whatever scope it's started in.
+  claim (old @tasks)[id].frame.code.children.get(index) is some(asked)
+    and @has_just_started(id, asked)
+
   edit task = @tasks[id]
   plan = copy task.frame.code.children[index]
   input = copy task.frame.registers[source]
@@ -56,6 +60,7 @@ fn Scheduler.start_child(edit self, id: TaskId, index: u32, source: Slot) {
 
   prove @vacancies_are_sound()
   prove @scopes_are_sound()
+  prove @deadlines_are_nested()
   prove @waits_are_sound()
   prove @children_are_sound()
   prove @chains_are_sound()
@@ -65,7 +70,7 @@ fn Scheduler.start_child(edit self, id: TaskId, index: u32, source: Slot) {
   prove @has_spread()
 
   // Otherwise nested retry loops would multiply their passes at the deadline, where nothing waits.
-  if deadline <= @timers.now { @raise(child, @timed_out) }
+  if deadline <= @timers.now { @tasks[child].fail_top_scope(@timed_out) }
 }
 
 fn Scheduler.leave_group(edit self, child: TaskId, parent: TaskId, depth: Int) {

@@ -15,6 +15,7 @@ spec fn Scheduler.is_well_formed(self) -> Bool {
     and @tasks.size <= no_task
     and @vacancies_are_sound()
     and @scopes_are_sound()
+    and @deadlines_are_nested()
     and @waits_are_sound()
     and @children_are_sound()
     and @chains_are_sound()
@@ -56,14 +57,29 @@ spec fn Scheduler.scopes_are_sound(self) -> Bool {
   }
 }
 
+// A cleanup may use the time that the scope below it held back. No other scope outlasts the one
+// below.
+spec fn Scheduler.deadlines_are_nested(self) -> Bool {
+  every id: TaskId {
+    every depth: Int {
+      if depth > 0 and @has_scope(id, depth) {
+        @deadline_of(id, depth)
+          <= @deadline_of(id, if @is_cleanup(id, depth) { depth - 2 } else { depth - 1 })
+      }
+    }
+  }
+}
+
 // A request is open only while its task waits for it, and each wait has a timer that ends it by the
-// task's deadline.
+// deadline of the scope that it's in.
 spec fn Scheduler.waits_are_sound(self) -> Bool {
   @settled_at <= @timers.now
     and (every id: TaskId { @mailbox.request_of(id) == @awaited_by(id) })
     and (every id: TaskId { (@timers.time_of(id) is not none) == @is_waiting(id) })
     and every id: TaskId {
-      if @timers.time_of(id) is some(time) { @settled_at < time <= @deadline_of(id, 0) }
+      if @timers.time_of(id) is some(time) {
+        @settled_at < time <= @deadline_of(id, @tasks[id].scopes.size - 1)
+      }
     }
 }
 
@@ -192,4 +208,12 @@ spec fn Scheduler.is_child_of(self, id: TaskId, parent: TaskId, depth: Int) -> B
 
 spec fn Scheduler.omissions_of(self, id: Id<Page>) -> [Omission] {
   if @pages.get(id) is some(page) { page.omissions } else { [] }
+}
+
+spec fn Scheduler.has_just_started(self, parent: TaskId, plan: ChildPlan) -> Bool {
+  if not @has_scope(parent, plan.depth) { return false }
+  group = @tasks[parent].scopes[plan.depth]
+  @group_of(group.children.last) is some(member)
+    and member.need == plan.need
+    and @deadline_of(group.children.last, 0) == narrowed(group.deadline, @timers.now, plan.timeout)
 }

@@ -4,7 +4,7 @@ part groups, invariants, recovery, rules, scheduler, scopes, spreading, waits
 
 import idmap { Id, IdMap }
 
-import ./bytecode { Address, Code, GroupPlan, Script, Slot, SpanIndex, Trap }
+import ./bytecode { Address, ChildPlan, Code, GroupPlan, Script, Slot, SpanIndex, Trap }
 import ./chains { Chain, ChainName, Links, TaskId, no_task }
 import ./deadlines { Span, Time, leaving_room, narrowed }
 import ./frame { Frame }

@@ -183,6 +183,7 @@ fn Scheduler.finish(edit self, id: TaskId, source: Slot) {
       @leave_group(id, membership.parent, membership.depth)
       prove @vacancies_are_sound()
       prove @scopes_are_sound()
+      prove @deadlines_are_nested()
       prove @waits_are_sound()
       prove @children_are_sound()
       prove @chains_are_sound()

@@ -45,6 +45,12 @@ fn Task.close_scope(edit self) -> Scope {
   @pop_scope()
 }
 
+// Fails a scope that isn't a group, and so has nothing to cancel.
+fn Task.fail_top_scope(edit self, take reason: Frozen<Reason>) {
+  @top().verdict = :omitted(reason)
+  @frame.next = @top().exit
+}
+
 // Gives a task that isn't waiting the result of a request, or of the scope that it has just closed.
 fn Scheduler.deliver(edit self, id: TaskId, target: Slot, take value: Value) {
   proved require @is_sound() and @is_ready(id)
@@ -66,12 +72,8 @@ fn Scheduler.raise(edit self, id: TaskId, take reason: Frozen<Reason>) {
   claim @is_sound()
 
   edit task = @tasks[id]
+  :group(policy) = task.top().kind else return task.fail_top_scope(reason)
   task.frame.next = task.top().exit
-  :group(policy) = task.top().kind else {
-    task.top().verdict = :omitted(reason)
-    return
-  }
-
   depth = task.scopes.size - 1
   if reason.value is not :timed_out {
     @decide_group(id, depth, :omitted(reason), :parent_failed)

@@ -90,6 +90,7 @@ spec fn Scheduler.has_same_tree_as(self, earlier: Scheduler) -> Bool {
 
 spec fn keeps(scope: Scope, earlier: Scope) -> Bool {
   scope.kind == earlier.kind
+    and scope.deadline == earlier.deadline
     and scope.children == earlier.children
     and (earlier.verdict is none or identical(scope.verdict, earlier.verdict))
 }
