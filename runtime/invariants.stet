@@ -190,8 +190,6 @@ proof fn has_a_timer_by_its_deadline(scheduler: Scheduler, id: TaskId) {
   task = scheduler.tasks[id]
   if task.state is :joining {
     has_a_timer_by_its_deadline(scheduler, task.scopes[task.scopes.size - 1].children.first)
-  } else {
-    prove scheduler.timers.time_of(id) is not none
   }
 }
 

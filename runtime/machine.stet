@@ -93,6 +93,7 @@ pub fn Machine.advance_to(edit self, time: Time) {
 
   edit scheduler = @scheduler
   while scheduler.move_clock_toward(time) {
+    // The clock only moves while no task can run.
     invariant scheduler.is_sound() and scheduler.is_idle()
 
     // Tasks that share a deadline all time out, before one's failure can cancel the others.

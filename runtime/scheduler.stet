@@ -187,10 +187,7 @@ fn Scheduler.finish(edit self, id: TaskId, source: Slot) {
       prove @waits_are_sound()
       prove @children_are_sound()
       prove @chains_are_sound()
-      prove @queue_is_sound()
       prove @pages_are_sound()
-      prove @promises_are_kept()
-      prove @has_spread()
       @finish_child(id, membership, value)
     }
     none => @finish_page(@tasks[id].page, value)

@@ -115,8 +115,6 @@ fn Scheduler.cancel_from(edit self, id: TaskId, depth: Int, reason: Frozen<Reaso
       invariant @is_well_formed()
         and @has_only_decided_groups_to_cancel()
         and @has_reached(id, depth)
-      invariant @has_same_tree_as(old self) and @has_canceled_only_below(old self, id, depth)
-      invariant every other: TaskId { @has_spread_within(other) }
       invariant child == no_task or @is_in_decided_group(child)
       invariant every other: TaskId {
         if @is_untold(other) {

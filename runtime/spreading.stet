@@ -137,14 +137,4 @@ proof fn cancellations_add_up(
   require last.has_same_tree_as(middle), last.has_canceled_only_below(middle, child, 0)
   require middle.is_in_decided_group(child)
   claim last.has_same_tree_as(first) and last.has_canceled_only_below(first, origin, from)
-
-  prove every id: TaskId {
-    every depth: Int {
-      if middle.has_verdict(id, depth) { last.has_verdict(id, depth) }
-    }
-  }
-
-  prove every id: TaskId {
-    if middle.is_in_decided_group(id) { last.is_in_decided_group(id) }
-  }
 }

@@ -118,7 +118,6 @@ internal fn Timers.advance_toward(edit self, limit: Time) -> Bool {
 
   while @next_wake() is some(time) and time <= limit {
     invariant @is_sound() and old @now <= @now <= limit
-    invariant every task: TaskId { @time_of(task) == (old self).time_of(task) }
 
     @now = time
     if @due_task() is not none { return true }
@@ -154,7 +153,6 @@ fn Timers.split_first_bucket(edit self) {
       and @buckets[index].tasks.first == no_task
       and @buckets[index].tasks.last == no_task
     invariant every other in 0..64 { other == index or @is_bucket_sound(other) }
-    invariant every task: TaskId { @time_of(task) == (old self).time_of(task) }
     invariant every task: TaskId {
       if @links.name_of(task) == bucket_name(index) {
         task < @times.size and @times[task] >= @now and bucket_of(@times[task], @base) < index

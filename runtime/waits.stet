@@ -89,6 +89,9 @@ fn Scheduler.end_timed_wait(edit self, id: TaskId) {
 
   has_timed_out = @tasks[id].state is not :sleeping
   @interrupt(id, :timed_out)
+
+  // Without this, the proof needs a much longer search.
+  prove @waits_are_sound() and @promises_are_kept() and @queue_is_sound()
   if has_timed_out { @raise(id, @timed_out) }
 }
 
