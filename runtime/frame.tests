@@ -41,6 +41,15 @@ test "a loop sees the items that its list began with" {
   expect evaluate(script, Value.of_list([])) == "[]"
 }
 
+test "a loop keeps the count that it began with" {
+  script = build("double", (s, count) => {
+    s.repeat(count, (pass, _) => pass.assign(count, pass.add(count, pass.number(1))))
+    count
+  })
+
+  expect evaluate(script, :number(3)) == "6"
+}
+
 test "only the chosen branch runs" {
   script = build(
     "stock",
@@ -77,4 +86,14 @@ test "another script's register is refused" {
     script: "two",
     mistake: :foreign_register,
   }
+}
+
+test "a register that a script doesn't have is refused, even from one with the same name" {
+  var leaked = List<Register>()
+  _ = build("one", (s, input) => {
+    leaked.push(s.number(1))
+    input
+  })
+
+  expect build("one", (_, _) => leaked[0]) fails BuildError { mistake: :foreign_register, .. }
 }

@@ -112,6 +112,19 @@ test "a cleanup can undo only after a failure, and can't change the result" {
   expect play(page).last() == ending
 }
 
+test "a cleanup is passed the result of the work" {
+  page = script(
+    "page",
+    (s, _) => s.with_cleanup(
+      10ms,
+      body => body.request("echo", body.number(5)),
+      (cleanup, held) => { cleanup.request("echo", held) },
+    ),
+  )
+
+  expect play(page) == ["0 ask echo 5 by 90", "5 ask echo 5 by 15", "10 page 5"]
+}
+
 test "a cleanup can't add a child to a group that may have been canceled" {
   expect script("page", (s, input) => s.all(g => {
     g.with_cleanup(1ms, _ => input, (cleanup, _) => cleanup.start(fetch("a", "echo"), input))

@@ -64,8 +64,14 @@ test "a group that has to wait for a slice still runs, once" {
 }
 
 test "an extra that spins until the deadline leaves its parent a whole slice there" {
+  // After a pause until the deadline, the parent runs there before its child does.
+  pause = each(0s, 100ms)
   page = script("page", (s, input) => {
-    results = s.gather(g => g.start(count_to(Int.max_value()), input))
+    results = s.gather(g => {
+      g.start(count_to(Int.max_value()), input)
+      g.sleep(pause)
+    })
+
     s.repeat(s.number(9), (_, _) => {})
     results
   })
