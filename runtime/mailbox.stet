@@ -44,6 +44,9 @@ internal type Mailbox {
     if @is_open(id) { @was_sent(id) }
   }
   claim every id in @answered { @has_closed(id) }
+
+  // Events are only ever added at the end.
+  claim every method { (old self).history().is_prefix_of(@history()) }
   claim every method {
     every page: PageId {
       every time: Time {

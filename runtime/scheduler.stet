@@ -21,7 +21,7 @@ type Scheduler {
 
   // The rest are for proofs.
   running: ProofOnly<TaskId?> = proof_only(none),
-  births: ProofOnly<Serial> = proof_only(Serial {}),
+  births: ProofOnly<Serial> = proof_only(Serial {}),  // How many tasks have ever started.
   settled_at: ProofOnly<Time> = proof_only(0s),  // Every wait that was due by then has ended.
   promises: ProofOnly<List<Promise>> = proof_only([]),  // One for each page that was ever started.
 }
@@ -120,7 +120,7 @@ fn Scheduler.handle(edit self, id: TaskId, trap: Trap) {
   }
 }
 
-inline fn Scheduler.add_task(
+fn Scheduler.add_task(
   edit self,
   take code: Frozen<Code>,
   take input: Value,

@@ -96,7 +96,7 @@ fn Scheduler.end_timed_wait(edit self, id: TaskId) {
 }
 
 // Ends a task's sleep or request, if it's in one. This is the only way to leave a request without
-// its answer.
+// its answer. It's inline so that its callers prove that a waiting task has a timer.
 inline fn Scheduler.interrupt(edit self, id: TaskId, reason: Reason) {
   match @tasks[id].state {
     :requesting(request, _) => @mailbox.cancel(request, reason)
