@@ -5,7 +5,7 @@
 - **How short is a short cleanup?** As short as its script says. The machine sets no limit of its own, other than the deadline.
 - **Does a group that needs all results need its optional ones?** Here it waits for them until the deadline, and then goes on without them.
 - **Is an answer at the very moment of the deadline on time?** Here it's late, since moving the clock to the deadline cancels the request.
-- **Should a page have a limit on its tasks?** Here it has none. Each task gets its own slices of loop passes, so a page that keeps 10,000 busy children at once takes 10,000 times the real time of one. Sharing one slice among them would let a spinning extra starve the required tasks.
+- **Should a page have a limit on its tasks?** Here it has none. Each task gets its own slices of loop passes, so a page that keeps 10,000 busy children at once takes 10,000 times the real time of one. An endless loop that starts such children in one group takes about 6 seconds to reach a timeout of 1ms. Sharing one slice among them would let a spinning extra starve the required tasks.
 
 ## Rules that always hold
 1. A page is finished by its deadline, cleanups included, even if no service ever answers.

@@ -63,7 +63,7 @@ demo/main.stet adds a hedged request, a cleanup, and a host whose services take 
 | `add`, `subtract`, `multiply`, `divide`, `less`, `equal`, `is_omitted` | Arithmetic and tests. A fault, such as an overflow, fails only the task. |
 | `when`, `choose`, `repeat`, `repeat_while`, `for_each` | Branches and loops. |
 
-`timeout` and `need` can be left out. Computing takes no simulated time, except that 10,000 loop passes in a row cost a task 100us (see `Options`), so an endless loop times out too. A child that ends at the time that it started adds its passes, and one more, to its parent's. But tasks that run side by side each get their own 10,000, and there's no limit on a script's memory or on how many tasks it starts, so run only scripts that you trust.
+`timeout` and `need` can be left out. Computing takes no simulated time, except that 10,000 loop passes in a row cost a task 100us (see `Options`), so an endless loop times out too. A child that ends at the time that it started adds its passes, and one more, to its parent's. But tasks that run side by side each get their own 10,000, and there's no limit on a script's memory or on how many tasks it starts. A loop that keeps starting busy children without waiting for them can hold the machine for seconds, so run only scripts that you trust.
 
 ## The host
 One Machine runs any number of pages. Call `start`, `answer`, `refuse`, `cancel` or `advance_to`, and then read `next_event` until it gives none. An answer that comes too late is ignored, and the call returns false. To follow a real clock, advance to the present before each call, and wait no later than `next_wake`. A negative timeout, or moving the clock backward, panics.
@@ -75,15 +75,22 @@ Canceling takes constant time for each task and scope that it affects. These tim
 |-|-|
 | A page of three requests, one of which times out | 0.8 us |
 | Starting and canceling a page of four tasks, alone or beside a million waiting tasks | 0.9 us |
-| Starting a million children, and timing them out | 0.9 s, and 460 MB |
+| Starting a million children, and timing them out | 0.9 s, and 470 MB |
 | An arithmetic instruction | 3 ns |
 
 ## What's proved, and what's tested
-Proved:
-- The two functions that work out an inner deadline never give one later than the deadline that they're passed. They honor a timeout exactly, and leave a cleanup its budget, or all the time that there is.
-- The table that groups consult says that a required failure fails any group, that an optional one fails none, and that a success ends only a `first`.
-- Canceling an open request adds one event, which is its cancel, and canceling any other adds none. A request that's been answered or canceled is never open again.
+The proofs cover any scripts and any series of calls from the host, as long as each call returns. That it does, with no panic and no endless run, is only tested. runtime/rules.stet has the main claims, and the numbers here are those of the rules in NOTES.md.
 
-Checked as the machine runs: no group closes while it has an unfinished child.
+| Rule | Proved | Only tested |
+|-|-|-|
+| 1. On time | Once the clock reaches a page's deadline, the page has reported, with a time that's no later. `next_wake` is never after an unfinished page's deadline. | That the report has the right result, comes no sooner than it should, and is the page's last event. That loops use up simulated time. |
+| 2. Nothing left running | While a task is unfinished, its group is open, and its parent and its page's root task are unfinished. | That the Builder refuses a child that could outlive a cleanup. |
+| 3. Deadlines | A child starts with its group's deadline, or its own timeout if that ends sooner. Nothing in it ever has a later one than its group or its parent, and no wait outlasts the block that it's in. The arithmetic honors a timeout exactly, and leaves a cleanup its budget, or all the time that there is. | That each group, attempt and cleanup is given the timeout or budget that its script asked for. |
+| 4. Required and optional | When a required child ends in failure, all of its siblings are canceled. When an optional one does, nothing is. A cancellation reaches every task and block below it, other than cleanups. | That `cancel`, a win in a `first` and a body's failure each begin a cancellation, and with the right reason. The default needs. |
+| 5. Requests | A request that the host hasn't answered, and that its task no longer waits for, has exactly one cancel event. No other has any. Canceled work has no request open, outside its cleanups. `next_event` gives each event once, in order. An answer is accepted just when a task is waiting for it. | What's in a request, and that its answer reaches the script. |
+| 6. Canceling | As a cancellation spreads, it never cancels a cleanup, or anything that isn't inside a block that has already ended. | That every cleanup runs. The cost: the tasks and blocks that are visited are counted exactly on seven shapes of page, and real times are compared on one. |
+| 7. Omissions | When a child ends without a result, its reason is added to its page's omissions. | That those reach the report, with the right task and time, and the omissions for cleanups and late bodies. |
 
-Only tested: that the machine uses those parts correctly, so that pages finish on time, cancellation reaches the right tasks, cleanups run, every abandoned request is canceled, and every omission is reported. Besides examples, random overlapping pages are compared with a plain model. Where the order of simultaneous events could change what happens, they're checked only for finishing on time, leaving nothing running and canceling each request once. The interpreter, the timers and the cost of canceling are also only tested.
+Checked as the machine runs, with a panic if not: that bytecode closes each block that it opens, closes none that has an unfinished child, starts a child only in an undecided group, and in a block that has ended, doesn't sleep, make a request or open any block but a cleanup. The Builder should make nothing else, but it and the interpreter are only tested.
+
+Besides examples, random overlapping pages are compared with two plain models. One follows the order in NOTES.md, and has to match every event and omission, in order, in every round. The other knows nothing of that order, and is compared as far as ties allow. The random pages have no loops, so slices are tested only by examples.
