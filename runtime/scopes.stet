@@ -149,6 +149,8 @@ fn Scheduler.abandon(edit self, id: TaskId, depth: Int, reason: Frozen<Reason>) 
   for level in depth..@tasks[id].scopes.size {
     invariant @is_well_formed() and @has_only_decided_groups_to_cancel()
     invariant @has_same_tree_as(old self) and @has_canceled_only_below(old self, id, depth)
+
+    // The cancellation has got as far as `level`.
     invariant @has_spread_except_at(id, level)
     invariant if level == depth {
       depth == 0 or @has_verdict(id, depth - 1)
