@@ -1,4 +1,4 @@
-import pagetasks { BuildError, Script, script }
+import pagetasks { BuildError, Machine, Options, Script, script }
 
 import ./host { Host, fetch, omissions_of, play }
 
@@ -151,4 +151,25 @@ test "a group can start children again once a cleanup's block is over" {
   }))
 
   expect play(page) == ["0 ask echo 5 by 100", "5 page [5]"]
+}
+
+test "work that spins until it times out leaves its cleanup the whole budget" {
+  page = script(
+    "page",
+    (s, input) => s.with_cleanup(
+      1ms,
+      body => {
+        body.repeat_while(top => top.number(1), _ => {})
+        input
+      },
+      (cleanup, _) => { cleanup.all(g => g.start(fetch("release", "echo"), input)) },
+    ),
+  )
+
+  var host = Host { machine: Machine.new(Options { slice_time: each(1ms, 100us) }) }
+  host.machine.start(page, :nothing, 3ms)
+  host.run_until(2ms)
+  expect host.log.first() == "2 ask echo 0 by 3"
+  host.run_until(3ms)
+  expect host.omissions.is_empty()
 }
