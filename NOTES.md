@@ -19,6 +19,7 @@
 ## Other rules
 - At its deadline a task can still compute, for one slice of loop passes, so partial results reach the host through groups that share the deadline. A wait, or a child that's started then, times out at once.
 - A task whose children have used up its slice sleeps at its next loop pass, or before it opens its next group.
+- A cleanup begins with a whole slice, whatever ran before it. Its passes are added to its task's when it ends, and if that slice is then used up, the task sleeps it off in what's left of the budget.
 - A sleep that ends exactly at the deadline succeeds.
 - Tasks run in the order that they became ready, so a tie in a `first` goes to the one that was woken first. A child first runs when its parent next waits.
 - Sleeps and deadlines that end at the same time all end before any task runs, in the order that the waits began. A cancellation wakes the task that it starts from, and then each level below it, with children in the order that they were started.

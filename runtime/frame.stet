@@ -9,6 +9,8 @@ internal data Frame {
   registers: List<Value> = [],
   next: Address = 0,
   passes: Int = 0,  // What the task has used of its slice, in loop passes.
+  // Each cleanup has a slice of its own, so this keeps the passes outside each one that's open.
+  outer_passes: List<Int> = [],
 }
 
 internal type Stop = trap(Trap) | slice_used
@@ -21,6 +23,25 @@ internal fn Frame.load(edit self, take code: Frozen<Code>, take input: Value) {
   @code = code
   @next = 0
   @passes = 0
+}
+
+internal fn Frame.renew_slices(edit self) {
+  @passes = 0
+  for edit passes in @outer_passes { passes = 0 }
+}
+
+// Adds passes to the slice that was in use when `cleanups` were open.
+internal fn Frame.charge(edit self, cleanups: u32, passes: Int) {
+  if cleanups == @outer_passes.size { @passes += passes } else { @outer_passes[cleanups] += passes }
+}
+
+internal fn Frame.begin_cleanup_slice(edit self) { @outer_passes.push(replace(edit @passes, 0)) }
+
+// Adds the cleanup's passes to the slice outside it, and returns them.
+internal fn Frame.end_cleanup_slice(edit self) -> Int {
+  used = @passes
+  @passes += @outer_passes.pop() else panic("a cleanup ends only once")
+  used
 }
 
 internal fn Frame.run(edit self, passes_per_slice: u32) -> Stop fails Fault {

@@ -3,7 +3,14 @@
 part of machine
 
 // A child's place in its group, which is the scope at `depth` in `parent`.
-type Membership { parent: TaskId, depth: u32, position: u32, need: Need, started_at: Time }
+type Membership {
+  parent: TaskId,
+  depth: u32,
+  position: u32,
+  need: Need,
+  started_at: Time,
+  cleanups: u32,  // How many of the parent's cleanups the group is inside.
+}
 
 fn Scheduler.open_group(edit self, id: TaskId, index: u32, exit: Address) {
   proved require @is_sound() and @is_ready(id)
@@ -11,7 +18,7 @@ fn Scheduler.open_group(edit self, id: TaskId, index: u32, exit: Address) {
 
   // Earlier children may have used up the slice, and a script with no loop is metered only here. At
   // the deadline there's no need, since new children don't run.
-  if @tasks[id].frame.passes >= @options.passes_per_slice and @now() < @tasks[id].top().deadline {
+  if @has_used_slice(id) and @now() < @tasks[id].top().deadline {
     @tasks[id].frame.next -= 1
     return @sleep(id, @options.slice_time)
   }
@@ -46,6 +53,7 @@ fn Scheduler.start_child(edit self, id: TaskId, index: u32, source: Slot) {
     position: u32(group.results.size),
     need: plan.need,
     started_at: @timers.now,
+    cleanups: u32(task.frame.outer_passes.size),
   }
 
   deadline = narrowed(group.deadline, @timers.now, plan.timeout)
@@ -109,12 +117,12 @@ fn Scheduler.finish_child(edit self, child: TaskId, membership: Membership, take
 
   if value is :omitted(reason) { @record_omission(child, :task_result, reason.value) }
 
-  Membership { parent, depth, position, need, started_at } = membership
+  Membership { parent, depth, position, need, started_at, cleanups } = membership
 
   // A child that took no time is paid for by its parent, or else loops in nested tasks would
   // multiply their slices while the clock stood still.
   if started_at == @now() {
-    @tasks[parent].frame.passes += @tasks[child].frame.passes + 1
+    @tasks[parent].frame.charge(cleanups, @tasks[child].frame.passes + 1)
   }
 
   edit group = @tasks[parent].scopes[depth]

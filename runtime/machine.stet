@@ -16,7 +16,7 @@ import ./values { Reason, Value }
 
 // Computing takes no simulated time, except that a task sleeps for `slice_time` after each slice of
 // loop passes. So an endless loop lets the other tasks run, and meets its deadline as they do. A
-// child that takes no time adds its passes to its parent's.
+// child that takes no time adds its passes to its parent's. A cleanup begins with a whole slice.
 pub data Options { passes_per_slice: u32 = 10_000, slice_time: Duration = 100us }
   where passes_per_slice > 0 and slice_time > 0s
 

@@ -39,11 +39,14 @@ fn Scheduler.open_cleanup(edit self, id: TaskId, outcome: Slot, budget: SpanInde
 
   edit task = @tasks[id]
   if task.top().verdict is some(failure) { task.frame.registers[outcome] = failure }
+  task.begin_cleanup(@timers.now, task.frame.code.spans[budget], exit)
+}
 
+fn Task.begin_cleanup(edit self, now: Time, budget: Span, exit: Address) {
   // The cleanup uses the time that the guarded scope held back.
-  inherited = task.scopes[task.scopes.size - 2].deadline
-  deadline = narrowed(inherited, @timers.now, task.frame.code.spans[budget])
-  task.open_scope(:cleanup, deadline, exit)
+  inherited = @scopes[@scopes.size - 2].deadline
+  @open_scope(:cleanup, narrowed(inherited, now, budget), exit)
+  @frame.begin_cleanup_slice()
 }
 
 fn Scheduler.close_cleanup(edit self, id: TaskId, target: Slot) {
@@ -51,7 +54,25 @@ fn Scheduler.close_cleanup(edit self, id: TaskId, target: Slot) {
   claim @is_sound()
 
   cleanup = @tasks[id].close_scope()
-  guarded = @tasks[id].close_scope()
+  passes = @tasks[id].frame.end_cleanup_slice()
   if cleanup.verdict is some(:omitted(reason)) { @record_omission(id, :cleanup, reason.value) }
+
+  // Without this, cleanups in nested tasks would multiply their slices while the clock stood still.
+  time_left = cleanup.deadline - @now()
+  if passes > 0 and @has_used_slice(id) and time_left > 0s {
+    return @rest_after_cleanup(id, min(@options.slice_time, time_left), cleanup.exit)
+  }
+
+  guarded = @tasks[id].close_scope()
   if guarded.verdict is some(failure) { @deliver(id, target, failure) }
+}
+
+// Sleeps in a cleanup of its own, since the real one may have failed. `exit` then closes this too.
+fn Scheduler.rest_after_cleanup(edit self, id: TaskId, span: Span, exit: Address) {
+  proved require @is_sound() and @is_ready(id)
+  claim @is_sound()
+
+  @tasks[id].begin_cleanup(@timers.now, span, exit)
+  @tasks[id].frame.next = exit
+  @sleep(id, span)
 }

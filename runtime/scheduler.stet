@@ -95,7 +95,11 @@ fn Scheduler.run_ready_tasks(edit self) {
 fn Task.renew_slice(edit self, now: Time) {
   if now == @slice_began { return }
   @slice_began = now
-  @frame.passes = 0
+  @frame.renew_slices()
+}
+
+fn Scheduler.has_used_slice(self, id: TaskId) -> Bool {
+  @tasks[id].frame.passes >= @options.passes_per_slice
 }
 
 fn Scheduler.handle(edit self, id: TaskId, trap: Trap) {

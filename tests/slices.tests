@@ -88,3 +88,48 @@ test "at the deadline, a task that has used its slice can still open a group" {
 
   expect report_of(page).outcome == :succeeded(:number(1))
 }
+
+test "a tree of tasks times out even if it grows only in cleanups, and even if they fail" {
+  should_fail = each(false, true)
+  var page = count_to(0)
+  for _ in 0..60 {
+    page = script("twice", (s, input) => {
+      for _ in 0..2 {
+        s.with_cleanup(
+          1h,
+          _ => input,
+          (cleanup, _) => {
+            cleanup.all(g => g.start(page, input))
+            if should_fail { cleanup.give_up("no") }
+          },
+        )
+      }
+
+      input
+    })
+  }
+
+  expect report_of(page).finished_at == 100ms
+}
+
+test "a cleanup that uses up its task's slice sleeps it off afterward, within its budget" {
+  (passes, budget, elapsed) = each((4, 5ms, 0s), (5, 5ms, 1ms), (5, 200us, 200us), (9, 0s, 0s))
+  report = report_of(script("page", (s, input) => {
+    s.repeat(s.number(5), (_, _) => {})
+    s.with_cleanup(budget, _ => input, (c, _) => c.repeat(c.number(passes), (_, _) => {}))
+  }))
+
+  expect report.finished_at == elapsed
+  expect report.outcome == :succeeded(:nothing) and report.omissions.is_empty()
+}
+
+test "passes before a cleanup are forgotten once it has waited" {
+  page = script("page", (s, input) => {
+    s.repeat(s.number(9), (_, _) => {})
+    s.with_cleanup(5ms, _ => input, (cleanup, _) => cleanup.sleep(2ms))
+    s.repeat(s.number(9), (_, _) => {})
+    input
+  })
+
+  expect report_of(page).finished_at == 2ms
+}
