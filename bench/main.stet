@@ -135,9 +135,41 @@ fn arithmetic() {
   if report.outcome != :succeeded(:number(passes * (passes - 1) / 2)) { panic("wrong sum") }
 }
 
+// Builds a list in a loop, by an attempt for each item.
+fn collect(label: Str, should_give_list: Bool) -> Duration {
+  size = 100_000
+  page = script("collect", (s, count) => {
+    items = s.list([])
+    s.repeat(count, (pass, index) => {
+      pass.attempt(body => {
+        body.push(items, index)
+        if should_give_list { items } else { index }
+      })
+    })
+
+    s.size_of(items)
+  })
+
+  var machine = Machine.new()
+  elapsed = measure("pushing an item in an attempt that gives {label}", size, () => {
+    machine.start(page, :number(size), 1h)
+    machine.advance_to(1h)
+  })
+
+  some(:finished(report)) = machine.next_event() else panic("the loop didn't finish")
+  if report.outcome != :succeeded(:number(size)) { panic("wrong size") }
+  elapsed
+}
+
+fn long_list() {
+  plain = collect("a number", false)
+  if collect("the list", true) > plain * 100 { panic("each push copies the list") }
+}
+
 fn main() {
   storefront_pages()
   wide_group()
   deep_tree()
   arithmetic()
+  long_list()
 }
