@@ -1,6 +1,7 @@
-// What canceling costs, counted in the tasks and scopes that it visits. Each test tries two sizes.
+// What the machine's work costs. Canceling is counted in the tasks and scopes that it visits, at
+// two sizes.
 
-import ./builder { build }
+import ./builder { Builder, Register, build }
 
 fn waiter() -> Script { build("waiter", (s, input) => s.request("silent", input)) }
 
@@ -136,4 +137,38 @@ test "a required failure that climbs a deep tree visits only the siblings on its
   machine.start(script, :nothing, 1h)
   machine.advance_to(1ms)
   expect machine.scheduler.cancel_steps == 3 * size and machine.task_count() == 0
+}
+
+type Block = attempt | with_cleanup | if_true | if_false
+
+// Nests the blocks, each of which gives `items`. The innermost waits 1ms, and then pushes an item.
+fn push_inside(edit s: Builder, blocks: [Block], items: Register) -> Register {
+  block = blocks.first() else {
+    s.sleep(1ms)
+    s.push(items, s.number(0))
+    return items
+  }
+
+  rest = blocks[1..]
+  match block {
+    :attempt => s.attempt(inner => push_inside(edit inner, rest, items))
+    :with_cleanup =>
+      s.with_cleanup(1ms, inner => push_inside(edit inner, rest, items), (_, _) => {})
+    :if_true => s.choose(s.number(1), inner => push_inside(edit inner, rest, items), _ => items)
+    :if_false => s.choose(s.number(0), _ => items, inner => push_inside(edit inner, rest, items))
+  }
+}
+
+test "no block's result from an earlier pass shares a list that's about to be pushed onto" {
+  blocks = List.filled_by(each(1, 2, 3), _ => each(Block.all))
+  script = build("collect", (s, _) => {
+    items = s.list([])
+    s.repeat(s.number(3), (pass, _) => pass.assign(items, push_inside(edit pass, blocks, items)))
+    items
+  })
+
+  var machine = Machine.new()
+  machine.start(script, :nothing, 1h)
+  machine.advance_to(2ms)
+  expect machine.scheduler.tasks[0].frame.registers.count(value => value is :list(_)) == 1
 }
