@@ -31,5 +31,6 @@
 - A cleanup whose block begins with less time than its budget still runs, with the time that's left.
 - A cleanup's failure is reported as an omission, and doesn't change the task's result.
 - A request that's canceled before the host has read it still gives both events, in order.
+- `push` changes only the register that it's given, so it first copies a list that anything else still holds. That includes a finished block's result, which is emptied when the block begins again.
 - A script can only start scripts that were built before it, so there's no recursion.
 - A register from another script is refused when the script is built. That goes by the scripts' names, so it may be missed if they have the same one.

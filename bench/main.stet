@@ -1,5 +1,5 @@
-// Times the machine on large loads, and panics if one gives the wrong counts, or if canceling a
-// page gets much slower when there are a million other tasks.
+// Times the machine on large loads, and panics if one gives the wrong counts, if canceling a page
+// gets much slower when there are a million other tasks, or if each push copies its list.
 
 import pagetasks { Machine, Script, script }
 

@@ -59,7 +59,7 @@ pub fn Builder.attempt(
   body: fn(edit Builder) -> Register,
   timeout: Span? = none,
 ) -> ignorable Register {
-  (outcome, index) = (@new_register(), u32(@code.timeouts.size))
+  (outcome, index) = (@new_block_result(), u32(@code.timeouts.size))
   @code.timeouts.push(timeout)
   opening = @leave_gap()
   @nest(1, @group, inner => {
@@ -84,7 +84,7 @@ pub fn Builder.with_cleanup(
   body: fn(edit Builder) -> Register,
   cleanup: fn(edit Builder, Register),
 ) -> ignorable Register {
-  (output, outcome, span) = (@new_register(), @new_register(), @add_span(budget))
+  (output, outcome, span) = (@new_block_result(), @new_block_result(), @add_span(budget))
   opening = @leave_gap()
   @nest(1, none, inner => {
     value = body(edit inner)

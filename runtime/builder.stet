@@ -107,6 +107,7 @@ pub fn Builder.item(edit self, list: Register, position: Register) -> Register {
   @produce(target => :item(target, source, index))
 }
 
+// This first copies the list, if another register, a task or the host still holds it.
 pub fn Builder.push(edit self, list: Register, item: Register) {
   @emit(:push(@slot_of(list), @slot_of(item)))
 }
@@ -127,7 +128,7 @@ pub fn Builder.choose(
   if_true: fn(edit Builder) -> Register,
   if_false: fn(edit Builder) -> Register,
 ) -> Register {
-  chosen = @new_register()
+  chosen = @new_block_result()
   var exit: Address = 0
   @when(condition, branch => {
     value = if_true(edit branch)
@@ -218,6 +219,10 @@ fn Builder.new_register(edit self) -> Register {
   @code.register_count += 1
   Register { slot: @code.register_count - 1, script_name: @code.name }
 }
+
+// The register is emptied as its block begins. If it kept a list from a loop's last pass, a push in
+// the block would have to copy that list.
+fn Builder.new_block_result(edit self) -> Register { @constant(:nothing) }
 
 // Every register that a caller passes in goes through here.
 fn Builder.slot_of(edit self, register: Register) -> Slot {
