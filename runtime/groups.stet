@@ -97,13 +97,10 @@ fn Scheduler.leave_group(edit self, child: TaskId, parent: TaskId, depth: Int) {
 }
 
 fn Scheduler.finish_child(edit self, child: TaskId, membership: Membership, take value: Value) {
-  proved require @is_sound()
+  proved require @is_sound() and child < @tasks.size
   claim @is_sound()
   claim every other: TaskId { @is_live(other) == (old self).is_live(other) }
-  claim if old value is :omitted(reason) {
-    @omissions_of((old @tasks)[child].page).last() is some(omission)
-      and omission.reason == reason.value
-  }
+  claim @has_recorded(old self, (old @tasks)[child].page, reason_in(old value))
 
   claim if old value is :omitted(_) and membership.need == :required {
     @has_verdict(membership.parent, membership.depth)

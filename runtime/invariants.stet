@@ -197,6 +197,10 @@ proof fn has_a_timer_by_its_deadline(scheduler: Scheduler, id: TaskId) {
 spec fn Scheduler.failure_of(self, id: TaskId, source: Slot) -> Reason? {
   task = try @tasks.get(id)
   value = try (task.scopes.first()?.verdict else task.frame.registers.get(source))
+  reason_in(value)
+}
+
+spec fn reason_in(value: Value) -> Reason? {
   if value is :omitted(reason) { reason.value } else { none }
 }
 
@@ -206,6 +210,17 @@ spec fn Scheduler.is_child_of(self, id: TaskId, parent: TaskId, depth: Int) -> B
 
 spec fn Scheduler.omissions_of(self, id: Id<Page>) -> [Omission] {
   if @pages.get(id) is some(page) { page.omissions } else { [] }
+}
+
+// The page has the omissions that it had `earlier`, and one more if a child has just failed.
+spec fn Scheduler.has_recorded(self, earlier: Scheduler, page: Id<Page>, failure: Reason?) -> Bool {
+  (before, after) = (earlier.omissions_of(page), @omissions_of(page))
+  reason = failure else return identical(after, before)
+  after.last() is some(added)
+    and identical(after, before + [added])
+    and added.missing == :task_result
+    and added.reason == reason
+    and added.at == @now()
 }
 
 spec fn Scheduler.has_just_started(self, parent: TaskId, plan: ChildPlan) -> Bool {

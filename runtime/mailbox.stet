@@ -150,6 +150,7 @@ internal fn Mailbox.cancel(edit self, id: RequestId, reason: Reason) {
 }
 
 internal fn Mailbox.report(edit self, take report: Report) {
+  claim identical(@history(), (old self).history() + [Event.finished(old report)])
   claim every time: Time {
     if time >= old report.finished_at { @has_reported(old report.page, time) }
   }

@@ -168,10 +168,18 @@ fn Scheduler.finish(edit self, id: TaskId, source: Slot) {
     }
   }
 
-  // Rule 7. A child that has no result adds its reason to the page's omissions.
-  claim if (old self).failure_of(id, source) is some(reason)
-      and (old self).group_of(id) is not none {
-    @omissions_of((old @tasks)[id].page).last() is some(omission) and omission.reason == reason
+  // Rule 7. A child that has no result adds one omission to its page's, and any other adds none.
+  claim if (old self).group_of(id) is not none {
+    @has_recorded(old self, (old @tasks)[id].page, (old self).failure_of(id, source))
+  }
+
+  // Rule 7. A root's report has all of its page's omissions, and says whether and why it failed.
+  claim if (old self).group_of(id) is none {
+    @mailbox.history().last() is some(:finished(report))
+      and report.page.number == (old @tasks)[id].page.number()
+      and identical(report.omissions, (old self).omissions_of((old @tasks)[id].page))
+      and (if report.outcome is :failed(reason) { reason } else { none })
+        == (old self).failure_of(id, source)
   }
 
   edit task = @tasks[id]
