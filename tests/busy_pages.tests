@@ -7,11 +7,13 @@ import pagetasks { Builder, Machine, Options, Register, Script, script }
 
 import ./host { Host }
 
-// Writes random blocks, whose requests all go to `service`.
-type Writer { rng: Rng, service: Text }
+// Writes random blocks, whose requests all go to `service`. In `holds`, a task counts the cleanups
+// that it has yet to begin.
+type Writer { rng: Rng, service: Text, holds: Register? = none }
 
 fn Writer.task(edit self, depth: Int) -> Script {
-  script("task", (s, _) => @block(edit s, depth)) catch e { panic("{e}") }
+  var child = Writer { rng: random.new(u64(@rng.below(1_000_000))), service: @service }
+  script("task", (s, _) => child.block(edit s, depth)) catch e { panic("{e}") }
 }
 
 fn Writer.block(edit self, edit s: Builder, depth: Int) -> ignorable Register {
@@ -31,15 +33,25 @@ fn Writer.step(edit self, edit s: Builder, depth: Int) {
     13 => s.all(g => @group(edit g, depth - 1))
     14 => s.first(g => @group(edit g, depth - 1))
     15 => s.gather(g => @group(edit g, depth - 1), span)
-    else => {
-      var tidier = Writer { rng: random.new(u64(@rng.below(1_000_000))), service: @service }
-      s.with_cleanup(
-        span,
-        body => @block(edit body, depth - 1),
-        (cleanup, _) => { tidier.block(edit cleanup, depth - 1) },
-      )
-    }
+    else => @hold(edit s, depth - 1, span)
   }
+}
+
+fn Writer.hold(edit self, edit s: Builder, depth: Int, budget: Duration) {
+  var tidier = Writer { ..self, rng: random.new(u64(@rng.below(1_000_000))) }
+  @count_holds(edit s, 1)
+  s.with_cleanup(
+    budget,
+    body => @block(edit body, depth),
+    (cleanup, _) => {
+      tidier.count_holds(edit cleanup, -1)
+      tidier.block(edit cleanup, depth)
+    },
+  )
+}
+
+fn Writer.count_holds(self, edit s: Builder, change: Int) {
+  if @holds is some(holds) { s.assign(holds, s.add(holds, s.number(change))) }
 }
 
 fn Writer.group(edit self, edit g: Builder, depth: Int) {
@@ -55,13 +67,28 @@ fn tidy_up(edit s: Builder, seed: u64) -> ignorable Register {
   s.request("echo", s.number(0))
 }
 
+fn random_options(edit rng: Rng) -> Options {
+  Options { passes_per_slice: u32(1 + rng.below(12)), slice_time: 1ms }
+}
+
+// The cancellation comes at a random time, which may be after the page has finished.
+fn run_and_cancel(edit rng: Rng, options: Options, page: Script, timeout: Duration) -> Host {
+  var host = Host { machine: Machine.new(options) }
+  id = host.machine.start(page, :nothing, timeout)
+  host.run_until(rng.below(12) * 1ms)
+  host.machine.cancel(id)
+  host.run_until(timeout)
+  expect host.machine.task_count() == 0 and host.open.is_empty()
+  host
+}
+
 fn echoes(host: Host) -> List<Text> { host.log.filter(line => line.contains(" echo ")) }
 
 test "whatever ran before it, a cleanup does what it would as a page of its own" (seed: u64) {
   set_time_limit(120s)
   var rng = random.new(seed)
   for round in 0..100 {
-    options = Options { passes_per_slice: u32(1 + rng.below(12)), slice_time: 1ms }
+    options = random_options(edit rng)
     (budget, cleanup_seed) = ((1 + rng.below(8)) * 1ms, seed +% u64(round))
     var worker = Writer { rng: random.new(~cleanup_seed), service: "silent" }
     page = script("page", (s, input) => s.all(g => {
@@ -73,11 +100,7 @@ test "whatever ran before it, a cleanup does what it would as a page of its own"
       )
     }))
 
-    var host = Host { machine: Machine.new(options) }
-    id = host.machine.start(page, :nothing, budget + rng.below(8) * 1ms)
-    host.run_until(rng.below(12) * 1ms)
-    host.machine.cancel(id)
-    host.run_until(1s)
+    host = run_and_cancel(edit rng, options, page, budget + rng.below(8) * 1ms)
     began = echoes(host).first()?.cut(' ').0.to_int() else panic("the cleanup never ran")
 
     var alone = Host { machine: Machine.new(options) }
@@ -85,5 +108,26 @@ test "whatever ran before it, a cleanup does what it would as a page of its own"
     alone.machine.start(script("alone", (s, _) => tidy_up(edit s, cleanup_seed)), :nothing, budget)
     alone.run_until(1s)
     expect echoes(host) == echoes(alone)
+  }
+}
+
+test "a task that reaches a cleanup's block runs the cleanup once, however it's stopped" (
+  seed: u64,
+) {
+  set_time_limit(120s)
+  var rng = random.new(seed)
+  for round in 0..100 {
+    page = script("page", (s, _) => {
+      holds = s.number(0)
+      var worker = Writer { rng: random.new(seed +% u64(round)), service: "down", holds }
+      s.with_cleanup(
+        1ms,
+        body => worker.block(edit body, 4),
+        (cleanup, _) => { cleanup.request("echo", holds) },
+      )
+    })
+
+    host = run_and_cancel(edit rng, random_options(edit rng), page, 1ms + rng.below(30) * 1ms)
+    expect echoes(host) is [line] and line.contains(" ask echo 0 ")
   }
 }
