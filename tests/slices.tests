@@ -133,3 +133,15 @@ test "passes before a cleanup are forgotten once it has waited" {
 
   expect report_of(page).finished_at == 2ms
 }
+
+test "a cleanup with no loop and no child doesn't sleep off its work's slice" {
+  page = script(
+    "page",
+    (s, input) => s.with_cleanup(
+      5ms,
+      body => body.all(g => g.start(count_to(9), input)),
+      (_, _) => {},
+    ),
+  )
+  expect report_of(page).finished_at == 0s
+}
