@@ -5,7 +5,10 @@
 - **How short is a short cleanup?** As short as its script says. The machine sets no limit of its own, other than the deadline.
 - **Does a group that needs all results need its optional ones?** Here it waits for them until the deadline, and then goes on without them.
 - **Is an answer at the very moment of the deadline on time?** Here it's late, since moving the clock to the deadline cancels the request.
-- **Should a page have a limit on its tasks?** Here it has none. Each task gets its own slices of loop passes, so a page that keeps 10,000 busy children at once takes 10,000 times the real time of one. An endless loop that starts such children in one group takes about 6 seconds to reach a timeout of 1ms. Sharing one slice among them would let a spinning extra starve the required tasks.
+- **Should a page have a limit on its tasks?** Here it has none. Each task gets its own slices of loop passes, so a page that keeps 10,000 busy children at once takes 10,000 times the real time of one. An endless loop that starts such children in one group takes 6 to 9 seconds to reach a timeout of 1ms. If the children wait instead, it takes 1 GB for each 20ms of timeout, so one bad script can end the host. A limit in `Options` could fail just that task, but would also refuse a page that really is that large. Sharing one slice would let a spinning extra starve the required tasks.
+- **May a `gather` or a `first` succeed without a required child that it never started?** Here it may. If its body times out waiting for the cart, before it starts the required price, the group gives what it has, and the report lists "the rest of a group". Failing instead would lose the results that have arrived.
+- **Is a failure that an `attempt` catches an omission to report?** Here it isn't. The reason is in the attempt's result, so a page that falls back can have an empty `omissions`. Listing it would let a host see that, but would add an entry for each pass of a retry loop.
+- **Should time be held back for what follows a group?** Here none is. An extra with no timeout can hold its group until the page's deadline, and a later request or required child then fails the page. Scripts avoid that with a timeout.
 
 ## Rules that always hold
 1. A page is finished by its deadline, cleanups included, even if no service ever answers.
@@ -14,7 +17,7 @@
 4. A required task's failure cancels its siblings, and an optional one's doesn't.
 5. Every abandoned host request is canceled exactly once, and no other request is canceled.
 6. Canceling costs only the tasks affected, and never skips or interrupts a cleanup.
-7. The host is told the reason for every result that's missing.
+7. The host is told the reason for every result that's missing, unless the script's own `attempt` caught the failure.
 
 ## Other rules
 - At its deadline a task can still compute, for one slice of loop passes, so partial results reach the host through groups that share the deadline. A wait, or a child that's started then, times out at once.
@@ -33,4 +36,5 @@
 - A request that's canceled before the host has read it still gives both events, in order.
 - `push` changes only the register that it's given, so it first copies a list that anything else still holds. That includes a finished block's result, which is emptied when the block begins again.
 - A script can only start scripts that were built before it, so there's no recursion.
-- A register from another script is refused when the script is built. That goes by the scripts' names, so it may be missed if they have the same one.
+- A register from another script is refused when the script is built. That goes by the scripts' names, so if they have the same one, it may silently stand for one of the script's own.
+- A request's or a page's id means something only to the machine that made it. Another machine may take it for one of its own.

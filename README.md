@@ -53,17 +53,19 @@ demo/main.stet adds a hedged request, a cleanup, and a host whose services take 
 |-|-|
 | `all(body, timeout)` | A list of every child's result. Children are required by default. |
 | `first(body, timeout)` | The first success. The rest are canceled. Children are optional by default. |
-| `gather(body, timeout)` | A list of whatever arrived by the deadline, with omissions for the rest. Children are optional by default. |
+| `gather(body, timeout)` | A list of whatever arrived by the deadline, with omissions for the other children that it started. Children are optional by default. |
 | `start(script, input, need, timeout)` | Starts a child in the innermost group. |
 | `request(service, argument)`, `sleep(span)` | Waits for the host's answer, or for the clock. |
-| `attempt(body, timeout)` | The body's result, or an omission if it fails. It can't catch a cancellation. |
+| `attempt(body, timeout)` | The body's result, or an omission if it fails. It can't catch a cancellation, and adds nothing to the report's omissions. |
 | `with_cleanup(budget, body, cleanup)` | The body's result. The cleanup runs however the body ends, can't be canceled, and has `budget` to finish. The body times out that much early. |
 | `give_up(message)`, `fail_if_omitted(value)` | Fails. |
 | `constant`, `number`, `string`, `list`, `variable`, `assign`, `item`, `size_of`, `push` | Values and lists. |
 | `add`, `subtract`, `multiply`, `divide`, `less`, `equal`, `is_omitted` | Arithmetic and tests. A fault, such as an overflow, fails only the task. |
 | `when`, `choose`, `repeat`, `repeat_while`, `for_each` | Branches and loops. |
 
-`timeout` and `need` can be left out. Computing takes no simulated time, except that 10,000 loop passes in a row cost a task 100us (see `Options`), so an endless loop times out too. A child that ends at the time that it started adds its passes, and one more, to its parent's. But tasks that run side by side each get their own 10,000, and there's no limit on a script's memory or on how many tasks it starts. A loop that keeps starting busy children without waiting for them can hold the machine for seconds, so run only scripts that you trust.
+`timeout` and `need` can be left out. But give extras a timeout if more work follows their group, since at the page's deadline no request or child can begin.
+
+Computing takes no simulated time, except that 10,000 loop passes in a row cost a task 100us (see `Options`), so an endless loop times out too. A child that ends at the time that it started adds its passes, and one more, to its parent's. But each cleanup gets its own 10,000, as do tasks that run side by side, and there's no limit on a script's memory or on how many tasks it starts. A loop that keeps starting children without waiting for them can hold the machine for minutes or fill its memory, so run only scripts that you trust.
 
 ## The host
 One Machine runs any number of pages. Call `start`, `answer`, `refuse`, `cancel` or `advance_to`, and then read `next_event` until it gives none. An answer that comes too late is ignored, and the call returns false. To follow a real clock, advance to the present before each call, and wait no later than `next_wake`. A negative timeout, or moving the clock backward, panics.
@@ -83,14 +85,14 @@ The proofs cover any scripts and any series of calls from the host, as long as e
 
 | Rule | Proved | Only tested |
 |-|-|-|
-| 1. On time | Once the clock reaches a page's deadline, the page has reported, with a time that's no later. `next_wake` is never after an unfinished page's deadline. | That the report has the right result, comes no sooner than it should, and is the page's last event. That loops use up simulated time. |
+| 1. On time | Once the clock reaches a page's deadline, the page has reported, with a time that's no later. `next_wake` is never after an unfinished page's deadline. | That the report has the right result, comes no sooner than it should, and is the page's last event. That loops use up simulated time, and that `next_wake` is after the present. |
 | 2. Nothing left running | While a task is unfinished, its group is open, and its parent and its page's root task are unfinished. | That the Builder refuses a child that could outlive a cleanup. |
 | 3. Deadlines | A child starts with its group's deadline, or its own timeout if that ends sooner. Nothing in it ever has a later one than its group or its parent, and no wait outlasts the block that it's in. The arithmetic honors a timeout exactly, and leaves a cleanup its budget, or all the time that there is. | That each group, attempt and cleanup is given the timeout or budget that its script asked for. |
-| 4. Required and optional | When a required child ends in failure, all of its siblings are canceled. When an optional one does, nothing is. A cancellation reaches every task and block below it, other than cleanups. | That `cancel`, a win in a `first` and a body's failure each begin a cancellation, and with the right reason. The default needs. |
+| 4. Required and optional | When a required child ends in failure, all of its siblings are canceled. When an optional one does, nothing is. A cancellation reaches every task and block below it, other than cleanups. | That `cancel`, a win in a `first` and a body's failure each begin a cancellation, and with the right reason. That no other success does. The default needs. |
 | 5. Requests | A request that the host hasn't answered, and that its task no longer waits for, has exactly one cancel event. No other has any. Canceled work has no request open, outside its cleanups. `next_event` gives each event once, in order. An answer is accepted just when a task is waiting for it. | What's in a request, and that its answer reaches the script. |
 | 6. Canceling | As a cancellation spreads, it never cancels a cleanup, or anything that isn't inside a block that has already ended. | That every cleanup runs. The cost: the tasks and blocks that are visited are counted exactly on seven shapes of page, and real times are compared on one. |
-| 7. Omissions | When a child ends without a result, its reason is added to its page's omissions. | That those reach the report, with the right task and time, and the omissions for cleanups and late bodies. |
+| 7. Omissions | When a child ends without a result, its reason and the time are added to its page's omissions, once, and the earlier ones are kept. The report has all that the page has when it ends. | That no other step loses one, that each names the right task, and the omissions for cleanups and late bodies. |
 
 Checked as the machine runs, with a panic if not: that bytecode closes each block that it opens, closes none that has an unfinished child, starts a child only in an undecided group, and in a block that has ended, doesn't sleep, make a request or open any block but a cleanup. The Builder should make nothing else, but it and the interpreter are only tested.
 
-Besides examples, random overlapping pages are compared with two plain models. One follows the order in NOTES.md, and has to match every event and omission, in order, in every round. The other knows nothing of that order, and is compared as far as ties allow. The random pages have no loops, so slices are tested only by examples.
+Besides examples, random overlapping pages are compared with two plain models. One follows the order in NOTES.md, and has to match every event and omission, in order, in every round. The other knows nothing of that order, and is compared as far as ties allow. Those pages have no loops. Other random pages do, and check that each cleanup in the page's root task runs once, and that a cleanup does just what it would as a page of its own. How much time slices take is tested only by examples.

@@ -20,7 +20,7 @@ internal table ruling(policy: Policy, need: Need, has_succeeded: Bool) -> Ruling
   _      | _         | _     => :carry_on
 }
 
-// No group goes on without a required result.
+// No group goes on once a required child has failed.
 claim every policy: Policy { ruling(policy, :required, false) == :fail_group }
 
 // An extra's failure does no harm to its siblings.

@@ -13,7 +13,8 @@ pub type Outcome = succeeded(Value) | failed(Reason)
 pub data Report {
   page: PageId,
   outcome: Outcome,
-  omissions: List<Omission>,  // In the order that they happened, even if a script recovered.
+  // In the order that they happened, even if a script recovered. An `attempt` adds none of its own.
+  omissions: List<Omission>,
   finished_at: Time,
 }
 
