@@ -1,7 +1,7 @@
 // A host for tests, which logs what the machine tells it.
 //
 // The service "echo" answers with its argument after that many milliseconds, and "down" refuses
-// after that many. Any other never answers.
+// after that many. "prices" is like "echo", but its answer is 2400. Any other never answers.
 
 import pagetasks { Machine, Omission, Request, Script, Time }
 
@@ -41,10 +41,10 @@ pub fn Host.run_until(edit self, end: Time) {
     @read_events()
     if @open.find_where(((_, due)) => due == @machine.now()) is some(position) {
       (request, _) = @open.remove(position)
-      was_open = if request.service.value == "down" {
-        @machine.refuse(request.id, "down")
-      } else {
-        @machine.answer(request.id, request.argument)
+      was_open = match request.service.value {
+        "down" => @machine.refuse(request.id, "down")
+        "prices" => @machine.answer(request.id, :number(2400))
+        else => @machine.answer(request.id, request.argument)
       }
 
       expect was_open
@@ -66,7 +66,8 @@ fn Host.read_events(edit self) {
         :number(delay_ms) = request.argument else panic("a test's argument is a delay")
         service = request.service.value
         @log.push("{now.ms()} ask {service} {delay_ms} by {request.deadline.ms()}")
-        @open.push((request, if service is "echo" | "down" { now + delay_ms * 1ms } else { none }))
+        will_reply = service is "echo" | "down" | "prices"
+        @open.push((request, if will_reply { now + delay_ms * 1ms } else { none }))
       }
       :cancel(id, reason) => {
         position =
