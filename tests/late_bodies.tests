@@ -1,6 +1,8 @@
 // What a gather does when a timeout ends its body.
 
-import pagetasks { Need, Script, script }
+import random { Rng }
+
+import pagetasks { Builder, Need, Script, script }
 
 import ./host { fetch, omissions_of, play }
 
@@ -47,4 +49,108 @@ test "a gather fails if it times out in a loop that starts required children" {
   )
 
   expect play(page, 200ms) == ["0 ask prices 0 by 50", "30 ask prices 0 by 50", "50 page {ending}"]
+}
+
+// A random body has one `stall`, which is where it times out.
+type Part = required | optional | stall | inside(Wrapper, List<Part>)
+type Stall = request | sleep | spin | inner_group | guarded_work | raised_again
+
+table Wrapper    | is_loop: Bool | passes_timeout_on: Bool {
+  loop_body      | true          | true
+  loop_condition | true          | true
+  taken_branch   | false         | true
+  skipped_branch | false         | false
+  attempt        | false         | false
+  inner_group    | false         | true
+}
+
+fn random_parts(edit rng: Rng, depth: Int) -> List<Part> {
+  List.filled_by(rng.below(3), _ => match rng.below(if depth == 0 { 3 } else { 7 }) {
+    0 => Part.required
+    1 | 2 => Part.optional
+    else => Part.inside(Wrapper.all[rng.below(Wrapper.all.size)], random_parts(edit rng, depth - 1))
+  })
+}
+
+// Also returns whether a required start of the body's group follows the stall, or shares its loop.
+fn random_body(edit rng: Rng, depth: Int) -> (List<Part>, Bool) {
+  (before, after) = (random_parts(edit rng, 2), random_parts(edit rng, 2))
+  if depth == 0 { return (before + [Part.stall] + after, has_required(after)) }
+
+  wrappers = Wrapper.all.filter(each => each.passes_timeout_on)
+  wrapper = wrappers[rng.below(wrappers.size)]
+  (inner, inner_owes) = random_body(edit rng, depth - 1)
+  owes = wrapper != :inner_group and (inner_owes or (wrapper.is_loop and has_required(inner)))
+  (before + [Part.inside(wrapper, inner)] + after, owes or has_required(after))
+}
+
+fn has_required(parts: [Part]) -> Bool {
+  parts.any(part => match part {
+    :required => true
+    :optional | :stall | :inside(:inner_group, _) => false
+    :inside(_, inner) => has_required(inner)
+  })
+}
+
+// Required children ask `service`, which is "prices" only in the outermost group.
+fn emit(edit s: Builder, parts: [Part], stall: Stall?, service: Str = "prices") {
+  for part in parts {
+    match part {
+      :required => s.start(fetch("needed", service), s.number(0), :required)
+      :optional => s.start(fetch("extra", "echo"), s.number(0), :optional)
+      :stall => if stall is some(kind) { emit_stall(edit s, kind) }
+      :inside(:loop_body, inner) =>
+        s.repeat(s.number(2), (pass, _) => emit(edit pass, inner, stall, service))
+      :inside(:loop_condition, inner) => s.repeat_while(
+        top => {
+          emit(edit top, inner, stall, service)
+          top.number(0)
+        },
+        _ => {},
+      )
+      :inside(:taken_branch, inner) => s.when(s.number(1), b => emit(edit b, inner, stall, service))
+      :inside(:skipped_branch, inner) =>
+        s.when(s.number(0), b => emit(edit b, inner, stall, service))
+      :inside(:attempt, inner) => s.attempt(a => {
+        emit(edit a, inner, stall, service)
+        a.number(0)
+      })
+      :inside(:inner_group, inner) => s.all(g => emit(edit g, inner, stall, "echo"))
+    }
+  }
+}
+
+fn emit_stall(edit s: Builder, stall: Stall) {
+  match stall {
+    :request => s.request("cart", s.number(0))
+    :sleep => s.sleep(1h)
+    :spin => s.repeat_while(top => top.number(1), _ => {})
+    :inner_group => s.all(g => g.start(fetch("cart", "cart"), g.number(0)), 50us)
+    :guarded_work =>
+      s.with_cleanup(50us, body => body.request("cart", body.number(0)), (_, _) => {})
+    :raised_again => s.fail_if_omitted(s.attempt(a => a.request("cart", a.number(0)), 50us))
+  }
+}
+
+fn prices_asked(log: [Text]) -> Int { log.count(line => line.contains(" ask prices ")) }
+
+test "a gather whose body times out fails just when it may owe a required child" (seed: u64) {
+  set_time_limit(120s)
+  var rng = random.new(seed)
+  for round in 0..30 {
+    (parts, owes) = random_body(edit rng, rng.below(4))
+    stall = Stall.all[round % Stall.all.size]
+    page = script("page", (s, _) => s.gather(g => emit(edit g, parts, stall), 100us))
+    log = play(page)
+    if owes {
+      strict = script("page", (s, _) => s.all(g => emit(edit g, parts, stall), 100us))
+      expect log.last() == "0 page failed (timed out)"
+      expect log == play(strict) and omissions_of(page) == omissions_of(strict)
+    } else {
+      prompt = script("page", (s, _) => s.gather(g => emit(edit g, parts, none)))
+      expect log.last() is some(line) and line.starts_with("0 page [")
+      expect prices_asked(log) == prices_asked(play(prompt))
+      expect omissions_of(page).has("0 the rest of a group in page (timed out)")
+    }
+  }
 }

@@ -39,6 +39,7 @@ data Body {
   decisions: List<Decision> = [],
   is_canceled: Bool = false,  // The body or a child was canceled.
   is_stopped: Bool = false,   // The body was.
+  skipped: List<Step> = [],   // The steps after the latest one that failed.
 }
 
 const no_cancel = Cancel { at: Int.max_value(), reason: :canceled_by_host }
@@ -48,6 +49,14 @@ const no_cancel = Cancel { at: Int.max_value(), reason: :canceled_by_host }
 const late_body = Reason.gave_up("late body")
 
 fn failure(at: Int, reason: Reason) -> Ending { Ending { at, value: :omitted(Frozen.of(reason)) } }
+
+pub fn has_required_start(steps: [Step]) -> Bool {
+  steps.any(step => match step {
+    :start(_, need, _) => need == :required
+    :attempt(inner, _) => has_required_start(inner)
+    :run(_) => false
+  })
+}
 
 fn Context.limited(self, timeout: Int) -> Context {
   Context { ..self, deadline: min(@deadline, @now + timeout) }
@@ -187,7 +196,7 @@ fn Prediction.steps(
     (step, ending) = (body.step, failure(body.now, reason))
     if reason != :timed_out {
       body.decisions.push(Decision { step, ending, reason: :parent_failed })
-    } else if kind == :all {
+    } else if kind == :all or (kind == :gather and has_required_start(body.skipped)) {
       body.decisions.push(Decision { step, ending, reason: late_body })
     } else {
       @note_omission("the rest of a group in {context.path}", ending)
@@ -202,7 +211,7 @@ fn Prediction.steps(
 
 // Returns the failure that stopped the steps, if they weren't canceled.
 fn Prediction.run_steps(edit self, edit body: Body, steps: [Step], deadline: Int) -> Reason? {
-  for action in steps {
+  for position, action in steps {
     if body.is_stopped { break }
     body.step += 1
     cancel = if body.decider == body.step { no_cancel } else { body.context.cancel }
@@ -215,6 +224,7 @@ fn Prediction.run_steps(edit self, edit body: Body, steps: [Step], deadline: Int
         ending = @run(plan, Context { ..here, deadline })
         body.now = ending.at
         :omitted(reason) = ending.value else continue
+        body.skipped = steps[position + 1..]
         if not was_canceled(ending, cancel) { return reason.value }
         body.is_canceled = true
         body.is_stopped = true

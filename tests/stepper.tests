@@ -4,7 +4,7 @@
 
 import pagetasks { Need, Reason, Value }
 
-import ./model { Kind, Plan, Step }
+import ./model { Kind, Plan, Step, has_required_start }
 
 // Times are in milliseconds, and a job is known by its place in `jobs`.
 pub type Stepper {
@@ -187,6 +187,7 @@ fn Stepper.give(edit self, job: Int, value: Value) {
   match @top(job).role {
     :group(_) if reason.value != :timed_out => @decide(job, depth, value, :parent_failed)
     :group(:all) => @decide(job, depth, value, :timed_out)
+    :group(:gather) if has_required_start(@top(job).steps) => @decide(job, depth, value, :timed_out)
     :group(_) => {
       @top(job).steps.clear()
       @note(job, "the rest of a group in ", value)
