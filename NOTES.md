@@ -1,7 +1,7 @@
 # Notes
 
 ## Open questions
-- **May a `gather` or a `first` succeed without a required child that it never started?** Here it may. If its body times out waiting for the cart, before it starts the required price, the group gives what it has, and the report lists "the rest of a group". Failing instead would lose the results that have arrived.
+- **Should a `gather` fail if an `attempt` in its body catches the timeout that skipped a required `start`?** Here it doesn't, and nor does an `all`, since the timeout ended the attempt and not the body. So a `gather` whose `attempt` asks for the cart and then starts the price can give `[]`, with the omission "an attempt in page (timed out)". Failing would leave a script no way to fall back.
 
 ## Rules that always hold
 1. A page is finished by its deadline, cleanups included, even if no service ever answers.
@@ -12,6 +12,7 @@
 6. Canceling costs only the tasks affected, and never skips or interrupts a cleanup.
 7. The host is told the reason for every result that's missing, even if the script recovered.
 8. A page never has more unfinished tasks than its limit, in either allowance, and a full page never refuses another page's `start`.
+9. A `gather` never succeeds when a timeout has cut its body short of starting a required child.
 
 ## Other rules
 - A cleanup never runs past a deadline. It declares a budget, and the work that it follows times out that much earlier.
@@ -30,6 +31,7 @@
 - A success in a `first` cancels even the required children.
 - A task whose result is an omission has failed, for that reason.
 - When a group is decided, the rest of its body is skipped. When a body fails, so does its group, except that a timeout in the body of a `first` or a `gather` only ends the body, and is reported.
+- But that timeout fails a `gather` as it would an `all`, if a required `start` of that group is written later in the body, or in a loop of the body that was still running.
 - A cleanup whose block begins with less time than its budget still runs, with the time that's left.
 - A cleanup's failure is reported as an omission, and doesn't change the task's result.
 - An `attempt` reports each failure that it catches, unless the last one that the same `attempt` caught in the same task had an equal reason. A cancellation isn't caught, and nor is an omission that the body merely gives as its value.

@@ -65,6 +65,8 @@ demo/main.stet adds a hedged request, a cleanup, and a host whose services take 
 
 `timeout` and `need` can be left out. But give extras a timeout if more work follows their group, since at the page's deadline no request or child can begin.
 
+When a timeout ends a `gather`'s body, the group fails as an `all` would if one of its required `start`s is written later in the body, or inside a loop of the body that was still running. The machine doesn't try to tell which branches or passes would have run. Otherwise the `gather` carries on with the children that it has, as a `first` always does.
+
 Computing takes no simulated time, except that 10,000 loop passes in a row cost a task 100us (see `Options`), so an endless loop times out too. A child that ends at the time that it started adds its passes, and one more, to its parent's. But each cleanup gets its own 10,000, as do tasks that run side by side, and there's no limit on a script's memory or on how many tasks it starts. A loop that keeps starting children without waiting for them can hold the machine for minutes or fill its memory, so run only scripts that you trust.
 
 ## The host

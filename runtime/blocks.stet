@@ -2,7 +2,7 @@
 
 part of builder
 
-type OpenGroup { policy: Policy, depth: u32 }
+type OpenGroup { index: u32, depth: u32 }  // `index` is its place in the code's `groups`.
 
 // A group that waits for every child, and gives their results as a list, in the order that they
 // were started. Its children are required unless they say otherwise.
@@ -44,12 +44,15 @@ pub fn Builder.start(
   }
 
   @emit(:trap(:start(u32(@code.children.size), @slot_of(input))))
+  child_need = need else @code.groups[group.index].policy.default_need
   @code.children.push(ChildPlan {
     code: script.code,
     depth: group.depth,
-    need: need else group.policy.default_need,
+    need: child_need,
     timeout,
   })
+
+  if child_need == :required { @code.groups[group.index].required_end = @here() }
 }
 
 // Gives the result of `body`, or an omission if that fails or times out. It can't stop a
@@ -109,7 +112,7 @@ fn Builder.add_group(
   index = u32(@code.groups.size)
   @code.groups.push(GroupPlan { policy, timeout })
   opening = @leave_gap()
-  @nest(1, OpenGroup { policy, depth: @depth + 1 }, body)
+  @nest(1, OpenGroup { index, depth: @depth + 1 }, body)
   @fill_gap(opening, :trap(:open_group(index, @here())))
   @produce(target => :trap(:join(target)))
 }

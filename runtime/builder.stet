@@ -153,6 +153,11 @@ pub fn Builder.repeat_while(
     body(edit pass)
     pass.emit(:jump_back(top))
   })
+
+  // A required start in this loop may run again until the loop is over.
+  if @group is some(group) and @code.groups[group.index].required_end > top {
+    @code.groups[group.index].required_end = @here()
+  }
 }
 
 // Runs `body` with each number from 0 up to, but not including, `count`.

@@ -25,9 +25,9 @@ fn Scheduler.open_group(edit self, id: TaskId, index: u32, exit: Address) {
 
   if @tasks[id].path is none { @tasks[id].path = Frozen.of(@path_of(id)) }
   edit task = @tasks[id]
-  GroupPlan { policy, timeout } = task.frame.code.groups[index]
+  GroupPlan { policy, timeout, required_end } = task.frame.code.groups[index]
   deadline = narrowed(task.top().deadline, @timers.now, timeout)
-  task.open_scope(:group(policy), deadline, exit)
+  task.open_scope(:group(policy), deadline, exit, required_end)
 }
 
 fn Scheduler.start_child(edit self, id: TaskId, index: u32, source: Slot) {

@@ -230,3 +230,10 @@ spec fn Scheduler.has_just_started(self, parent: TaskId, plan: ChildPlan) -> Boo
     and member.need == plan.need
     and @deadline_of(group.children.last, 0) == narrowed(group.deadline, @timers.now, plan.timeout)
 }
+
+spec fn Scheduler.may_owe_gather_a_child(self, id: TaskId) -> Bool {
+  @tasks.get(id) is some(task)
+    and task.scopes.last() is some(scope)
+    and scope.kind is :group(:gather)
+    and task.frame.next < scope.required_end
+}

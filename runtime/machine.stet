@@ -9,7 +9,7 @@ import ./chains { Chain, ChainName, Links, TaskId, no_task }
 import ./deadlines { Span, Time, leaving_room, narrowed }
 import ./frame { Frame }
 import ./mailbox { Event, Mailbox, RequestId }
-import ./policies { Need, Policy, ruling }
+import ./policies { Need, Policy, ruling, survives_late_body }
 import ./reports { Missing, Omission, Outcome, PageId, Report, TaskPath }
 import ./timers { Timers }
 import ./values { Reason, Value }

@@ -3,12 +3,19 @@
 // A required task's failure fails its group, and an optional one's doesn't.
 pub type Need = required | optional
 
+internal table Policy | default_need: Need {
+  all                 | :required
+  first               | :optional
+  gather              | :optional
+}
+
 // If a group's body times out, some children may not have been started, so only a group that can do
 // without them carries on.
-internal table Policy | default_need: Need | survives_late_body: Bool {
-  all                 | :required          | false
-  first               | :optional          | true
-  gather              | :optional          | true
+internal table survives_late_body(policy: Policy, may_owe_required_child: Bool) -> Bool {
+  :all    | _     => false
+  :first  | _     => true
+  :gather | true  => false
+  :gather | false => true
 }
 
 // Both `win` and `fail_group` cancel the child's siblings.

@@ -16,7 +16,8 @@ type ScopeKind =
 type Scope {
   kind: ScopeKind,
   deadline: Time,
-  exit: Address,  // The instruction that closes it.
+  exit: Address,              // The instruction that closes it.
+  required_end: Address = 0,  // A group's body may start a required child until it gets here.
   verdict: Value? = none,
   children: Chain = Chain {},  // A group's unfinished children.
   results: List<Value> = [],   // A place for each child that a group has started.
@@ -31,11 +32,17 @@ fn Task.pop_scope(edit self) -> Scope {
   @scopes.pop() else panic("a scope is closed only once")
 }
 
-fn Task.open_scope(edit self, kind: ScopeKind, deadline: Time, exit: Address) {
+fn Task.open_scope(
+  edit self,
+  kind: ScopeKind,
+  deadline: Time,
+  exit: Address,
+  required_end: Address = 0,
+) {
   // Only a cleanup begins in a scope that has ended.
   require kind is :cleanup or @top().verdict is none
 
-  @scopes.push(Scope { kind, deadline, exit })
+  @scopes.push(Scope { kind, deadline, exit, required_end })
 }
 
 // Closes a scope other than the task's own.
@@ -71,13 +78,19 @@ fn Scheduler.raise(edit self, id: TaskId, take reason: Frozen<Reason>) {
   proved require @is_sound() and @is_ready(id)
   claim @is_sound()
 
+  // Rule 9. A gather fails if its body stops short of `required_end`.
+  claim if (old self).may_owe_gather_a_child(id) {
+    @tasks.get(id)?.scopes.last()?.verdict is some(:omitted(_))
+  }
+
   edit task = @tasks[id]
   :group(policy) = task.top().kind else return task.fail_top_scope(reason)
+  may_owe_required_child = task.frame.next < task.top().required_end
   task.frame.next = task.top().exit
   depth = task.scopes.size - 1
   if reason.value is not :timed_out {
     @decide_group(id, depth, :omitted(reason), :parent_failed)
-  } else if policy.survives_late_body {
+  } else if survives_late_body(policy, may_owe_required_child) {
     @record_omission(id, :rest_of_group, :timed_out)
   } else {
     @decide_group(id, depth, :omitted(reason), :timed_out)
