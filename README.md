@@ -56,7 +56,7 @@ demo/main.stet adds a hedged request, a cleanup, and a host whose services take 
 | `gather(body, timeout)` | A list of whatever arrived by the deadline, with omissions for the other children that it started. Children are optional by default. |
 | `start(script, input, need, timeout)` | Starts a child in the innermost group. |
 | `request(service, argument)`, `sleep(span)` | Waits for the host's answer, or for the clock. |
-| `attempt(body, timeout)` | The body's result, or an omission if it fails. It can't catch a cancellation, and adds nothing to the report's omissions. |
+| `attempt(body, timeout)` | The body's result, or an omission if it fails. The report lists the failure too, unless the last one that this `attempt` caught in this task had an equal reason. It can't catch a cancellation. |
 | `with_cleanup(budget, body, cleanup)` | The body's result. The cleanup runs however the body ends, can't be canceled, and has `budget` to finish. The body times out that much early. |
 | `give_up(message)`, `fail_if_omitted(value)` | Fails. |
 | `constant`, `number`, `string`, `list`, `variable`, `assign`, `item`, `size_of`, `push` | Values and lists. |

@@ -57,6 +57,9 @@ pub fn Builder.start(
 
 // Gives the result of `body`, or an omission if that fails or times out. It can't stop a
 // cancellation. A task that `body` starts in an outer group has that group's deadline.
+//
+// The host is told of the failure, unless the last one that this attempt caught in the same task
+// had an equal reason.
 pub fn Builder.attempt(
   edit self,
   body: fn(edit Builder) -> Register,
@@ -71,7 +74,8 @@ pub fn Builder.attempt(
   })
 
   @fill_gap(opening, :trap(:open_attempt(index, @here())))
-  @emit(:trap(:close_attempt(outcome.slot)))
+  last_caught = @new_register()
+  @emit(:trap(:close_attempt(outcome.slot, last_caught.slot)))
   outcome
 }
 

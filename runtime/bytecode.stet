@@ -35,8 +35,8 @@ internal type Trap =
   | start(u32, Slot)          // An index into `children`, and the input.
   | join(Slot)
   | open_attempt(u32, Address)  // An index into `timeouts`, and the address of its `close_attempt`.
-  | close_attempt(Slot)
-  | open_guarded(SpanIndex, Address)        // The cleanup's budget, and its `open_cleanup`.
+  | close_attempt(Slot, Slot)  // The second register keeps the last failure that it caught.
+  | open_guarded(SpanIndex, Address)  // The cleanup's budget, and its `open_cleanup`.
   | open_cleanup(Slot, SpanIndex, Address)  // The budget again, and its `close_cleanup`.
   | close_cleanup(Slot)
   | raise(Slot)   // Fails if the register holds an omission.

@@ -100,7 +100,7 @@ fn Scheduler.finish_child(edit self, child: TaskId, membership: Membership, take
   proved require @is_sound() and child < @tasks.size
   claim @is_sound()
   claim every other: TaskId { @is_live(other) == (old self).is_live(other) }
-  claim @has_recorded(old self, (old @tasks)[child].page, reason_in(old value))
+  claim @has_recorded(old self, (old @tasks)[child].page, :task_result, reason_in(old value))
 
   claim if old value is :omitted(_) and membership.need == :required {
     @has_verdict(membership.parent, membership.depth)

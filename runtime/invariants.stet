@@ -200,6 +200,19 @@ spec fn Scheduler.failure_of(self, id: TaskId, source: Slot) -> Reason? {
   reason_in(value)
 }
 
+// The failure that a task's attempt catches as it closes. A cancellation has ended the scope below
+// too.
+spec fn Scheduler.caught_by(self, id: TaskId) -> Reason? {
+  task = try @tasks.get(id)
+  if @has_verdict(id, task.scopes.size - 2) { return none }
+  reason_in(try task.scopes.last()?.verdict)
+}
+
+spec fn Scheduler.reason_at(self, id: TaskId, slot: Slot) -> Reason? {
+  task = try @tasks.get(id)
+  reason_in(try task.frame.registers.get(slot))
+}
+
 spec fn reason_in(value: Value) -> Reason? {
   if value is :omitted(reason) { reason.value } else { none }
 }
@@ -212,13 +225,19 @@ spec fn Scheduler.omissions_of(self, id: Id<Page>) -> [Omission] {
   if @pages.get(id) is some(page) { page.omissions } else { [] }
 }
 
-// The page has the omissions that it had `earlier`, and one more if a child has just failed.
-spec fn Scheduler.has_recorded(self, earlier: Scheduler, page: Id<Page>, failure: Reason?) -> Bool {
+// The page has the omissions that it had `earlier`, and one more if there's a `failure`.
+spec fn Scheduler.has_recorded(
+  self,
+  earlier: Scheduler,
+  page: Id<Page>,
+  missing: Missing,
+  failure: Reason?,
+) -> Bool {
   (before, after) = (earlier.omissions_of(page), @omissions_of(page))
   reason = failure else return identical(after, before)
   after.last() is some(added)
     and identical(after, before + [added])
-    and added.missing == :task_result
+    and added.missing == missing
     and added.reason == reason
     and added.at == @now()
 }

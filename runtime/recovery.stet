@@ -11,16 +11,26 @@ fn Scheduler.open_attempt(edit self, id: TaskId, timeout: Span?, exit: Address) 
   task.open_scope(:attempt, deadline, exit)
 }
 
-fn Scheduler.close_attempt(edit self, id: TaskId, target: Slot) {
+fn Scheduler.close_attempt(edit self, id: TaskId, target: Slot, last_caught: Slot) {
   proved require @is_sound() and @is_ready(id)
   claim @is_sound()
+
+  // Rule 7. A caught failure adds one omission, unless it repeats the last, and nothing else adds
+  // any.
+  spec caught = (old self).caught_by(id)
+  spec news = if caught == (old self).reason_at(id, last_caught) { none } else { caught }
+  claim @has_recorded(old self, (old @tasks)[id].page, :attempt, news)
+  claim @reason_at(id, last_caught) == (caught else (old self).reason_at(id, last_caught))
 
   edit task = @tasks[id]
   attempt = task.close_scope()
   if task.top().verdict is not none {
     task.frame.next = task.top().exit
-  } else if attempt.verdict is some(failure) {
-    task.frame.registers[target] = failure
+  } else if attempt.verdict is some(:omitted(reason)) {
+    is_repeat = task.frame.registers[last_caught] is :omitted(last) and last.value == reason.value
+    task.frame.registers[target] = :omitted(reason)
+    task.frame.registers[last_caught] = :omitted(reason)
+    if not is_repeat { @record_omission(id, :attempt, reason.value) }
   }
 }
 

@@ -13,7 +13,7 @@ pub type Outcome = succeeded(Value) | failed(Reason)
 pub data Report {
   page: PageId,
   outcome: Outcome,
-  // In the order that they happened, even if a script recovered. An `attempt` adds none of its own.
+  // In the order that they happened, even if a script recovered.
   omissions: List<Omission>,
   finished_at: Time,
 }
@@ -24,6 +24,7 @@ pub table Missing | prefix: Str {
   task_result     | ""                         // A child task failed or was canceled.
   rest_of_group   | "the rest of a group in "  // A body timed out, and its group carried on.
   cleanup         | "a cleanup in "            // It failed, or ran out of time.
+  attempt         | "an attempt in "           // It caught a failure that differs from its last.
 }
 
 // Where a task is in its page. `position` is its place in its group, from 0. Tasks share their

@@ -113,7 +113,7 @@ fn Scheduler.handle(edit self, id: TaskId, trap: Trap) {
     :start(plan, input) => @start_child(id, plan, input)
     :join(target) => @join(id, target)
     :open_attempt(timeout, exit) => @open_attempt(id, @tasks[id].frame.code.timeouts[timeout], exit)
-    :close_attempt(target) => @close_attempt(id, target)
+    :close_attempt(target, last_caught) => @close_attempt(id, target, last_caught)
     :open_guarded(budget, exit) => @open_guarded(id, budget, exit)
     :open_cleanup(outcome, budget, exit) => @open_cleanup(id, outcome, budget, exit)
     :close_cleanup(target) => @close_cleanup(id, target)
@@ -170,7 +170,7 @@ fn Scheduler.finish(edit self, id: TaskId, source: Slot) {
 
   // Rule 7. A child that has no result adds one omission to its page's, and any other adds none.
   claim if (old self).group_of(id) is not none {
-    @has_recorded(old self, (old @tasks)[id].page, (old self).failure_of(id, source))
+    @has_recorded(old self, (old @tasks)[id].page, :task_result, (old self).failure_of(id, source))
   }
 
   // Rule 7. A root's report has all of its page's omissions, and says whether and why it failed.

@@ -1,6 +1,6 @@
-import pagetasks { Machine, Options, Script, script }
+import pagetasks { Machine, Options, Reason, Script, Value, script }
 
-import ./host { Host, fetch, play }
+import ./host { Host, fetch, omissions_of, play }
 
 test "a script can fall back after a refusal or a timeout of its own" {
   (service, ending) = each(("echo", "5 page 5"), ("down", "6 page 1"), ("silent", "21 page 1"))
@@ -50,6 +50,7 @@ test "a cancellation can't be caught" {
   host.run_until(1s)
   expect host.log[1..]
     == ["0 cancel silent 0 (canceled by the host)", "0 page failed (canceled by the host)"]
+  expect host.omissions.map(omission => "{omission}") == ["retry/a[0] (canceled by the host)"]
 }
 
 test "nested retry loops end at the deadline" {
@@ -99,4 +100,93 @@ test "a child that's started inside an attempt has its group's deadline, and out
     "10 cancel silent 0 (timed out)",
     "30 page [30]",
   ]
+}
+
+test "a caught failure is reported, and a retry loop reports it once" {
+  page = script("page", (s, _) => {
+    s.repeat(s.number(3), (pass, _) => {
+      pass.attempt(a => a.request("down", a.number(0)))
+      pass.sleep(10ms)
+    })
+
+    s.attempt(a => a.request("cart", a.number(0)), 20ms)
+    s.number(0)
+  })
+
+  expect play(page, 200ms).last() == "50 page 0"
+  expect omissions_of(page)
+    == ["0 an attempt in page (refused: down)", "50 an attempt in page (timed out)"]
+}
+
+test "an attempt whose body merely gives an omission reports nothing" {
+  page = script("page", (s, _) => s.list([s.attempt(a => a.constant(Value.of_reason(:timed_out)))]))
+  expect play(page) == ["0 page [<timed out>]"]
+  expect omissions_of(page).is_empty()
+}
+
+test "an attempt in a canceled task's cleanup reports what it catches" {
+  loser = script(
+    "loser",
+    (s, _) => s.with_cleanup(
+      10ms,
+      body => body.attempt(a => a.request("silent", a.number(0))),
+      (cleanup, _) => { cleanup.attempt(a => a.request("down", a.number(2))) },
+    ),
+  )
+
+  page = script("page", (s, input) => s.first(g => {
+    g.start(loser, input)
+    g.start(fetch("winner", "echo", 5), input)
+  }))
+
+  expect omissions_of(page) == [
+    "7 an attempt in page/loser[0] (refused: down)",
+    "7 page/loser[0] (canceled: another task succeeded first)",
+  ]
+}
+
+type Ending = success | timeout | down | busy
+
+table failure_for(ending: Ending) -> Reason? {
+  :success => none
+  :timeout => Reason.timed_out
+  :down    => Reason.refused("down")
+  :busy    => Reason.refused("busy")
+}
+
+test "each attempt in each task reports just the failures that differ from its last" (
+  endings: List<Ending>,
+) {
+  values = endings.map(
+    ending => failure_for(ending).map(reason => Value.of_reason(reason)) else Value.nothing
+  )
+  retrier = script("retrier", (s, input) => {
+    s.for_each(s.constant(Value.of_list(values)), (pass, value) => {
+      for _ in 0..2 {
+        pass.attempt(a => {
+          a.fail_if_omitted(value)
+          value
+        })
+      }
+    })
+
+    input
+  })
+
+  // The second child takes the place in the machine that the first has left.
+  page = script("page", (s, input) => s.all(g => {
+    g.start(retrier, input)
+    g.sleep(1ms)
+    g.start(retrier, input)
+  }))
+
+  var changes = endings.filter_map(failure_for), expected = List<Text>()
+  changes.dedup()
+  for child in 0..2 {
+    for reason in changes {
+      expected.grow_by(2, "{child} an attempt in page/retrier[{child}] ({reason})")
+    }
+  }
+
+  expect omissions_of(page) == expected
 }

@@ -94,6 +94,7 @@ fn Prediction.run(edit self, plan: Plan, context: Context) -> Ending {
       if was_canceled(tried, cancel) {
         tried
       } else {
+        @note_omission("an attempt in {context.path}", tried)
         Ending { at: tried.at, value: Value.of_list([tried.value]) }
       }
     }
@@ -218,8 +219,10 @@ fn Prediction.run_steps(edit self, edit body: Body, steps: [Step], deadline: Int
     here = Context { ..body.context, now: body.now, cancel }
     match action {
       :start(plan, need, timeout) => @start(edit body, plan, need, here.limited(timeout))
-      :attempt(inner, timeout) =>
-        _ = @run_steps(edit body, inner, min(deadline, body.now + timeout))
+      :attempt(inner, timeout) => {
+        reason = @run_steps(edit body, inner, min(deadline, body.now + timeout)) else continue
+        @note_omission("an attempt in {here.path}", failure(body.now, reason))
+      }
       :run(plan) => {
         ending = @run(plan, Context { ..here, deadline })
         body.now = ending.at

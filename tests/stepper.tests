@@ -206,7 +206,10 @@ fn Stepper.close(edit self, job: Int) {
   value = copy (block.verdict else @jobs[job].last_value)
   match block.role {
     :task => @end_job(job, value)
-    :attempt => @give(job, Value.of_list([value]))
+    :attempt => {
+      if @top(job).verdict is none { @note(job, "an attempt in ", value) }
+      @give(job, Value.of_list([value]))
+    }
     :work(cleanup, budget) => @open(job, :cleanup(value), @now + budget, [:run(cleanup)])
     :cleanup(outcome) => {
       if block.verdict is not none { @note(job, "a cleanup in ", value) }
