@@ -67,7 +67,19 @@ demo/main.stet adds a hedged request, a cleanup, and a host whose services take 
 
 When a timeout ends a `gather`'s body, the group fails as an `all` would if one of its required `start`s is written later in the body, or inside a loop of the body that was still running. The machine doesn't try to tell which branches or passes would have run. Otherwise the `gather` carries on with the children that it has, as a `first` always does.
 
-Computing takes no simulated time, except that 10,000 loop passes in a row cost a task 100us (see `Options`), so an endless loop times out too. A child that ends at the time that it started adds its passes, and one more, to its parent's. But each cleanup gets its own 10,000, as do tasks that run side by side, and there's no limit on a script's memory or on how many tasks it starts. A loop that keeps starting children without waiting for them can hold the machine for minutes or fill its memory, so run only scripts that you trust.
+Computing takes no simulated time, except that 10,000 loop passes in a row cost a task 100us (see `Options`), so an endless loop times out too. A child that ends at the time that it started adds its passes, and one more, to its parent's. But each cleanup gets its own 10,000, as do tasks that run side by side.
+
+## The limit on tasks
+`Options.tasks_per_page` limits each page's unfinished tasks, its root included. It's 10,000 by default, and at least 1. To raise it, write `Machine.new(Options { tasks_per_page: 2_000_000 })`. A canceled task counts until it has finished.
+
+In a full page, any task's `start` fails where it stands with "too many tasks", whether the child is required or optional. So an extra that fills the page can make a required task's `start` fail too. Such a `start` starts nothing and takes no place in its group. As with a refused request, an `attempt` can catch it, and otherwise the group fails.
+
+A full page can still clean up. The tasks that are started inside its cleanups, and all the tasks below those, share a second allowance of the same size.
+
+**Run only scripts that you trust,** since the limit doesn't bound these:
+- Real time. Each task has its own slices, so 10,000 busy children take 10,000 times as long as one, and can hold the machine for minutes.
+- Other memory. A script's lists can be any size. Each child that has finished leaves a result in its open group, and an omission if it failed. An `attempt` adds an omission each time that its reason changes.
+- The number of pages, and the events that the host hasn't read.
 
 ## The host
 One Machine runs any number of pages. Call `start`, `answer`, `refuse`, `cancel` or `advance_to`, and then read `next_event` until it gives none. An answer that comes too late is ignored, and the call returns false. To follow a real clock, advance to the present before each call, and wait no later than `next_wake`. A negative timeout, or moving the clock backward, panics.

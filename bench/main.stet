@@ -1,9 +1,10 @@
 // Times the machine on large loads, and panics if one gives the wrong counts, if canceling a page
 // gets much slower when there are a million other tasks, or if each push copies its list.
 
-import pagetasks { Machine, Script, script }
+import pagetasks { Machine, Options, Script, script }
 
 const million = 1_000_000
+const roomy = Options { tasks_per_page: million + 1 }
 
 data Counts { requests: Int = 0, cancels: Int = 0, omissions: Int = 0, reports: Int = 0 }
 
@@ -85,7 +86,7 @@ fn cancel_small_pages(edit machine: Machine, page: Script, label: Str) -> Durati
 
 fn wide_group() {
   page = fan_out(fetch("silent"))
-  var machine = Machine.new(), counts = Counts {}
+  var machine = Machine.new(roomy), counts = Counts {}
   alone = cancel_small_pages(edit machine, page, "alone")
   measure("starting each of a million children", million, () => {
     machine.start(page, :number(million), 2s)
@@ -106,7 +107,7 @@ fn wide_group() {
 
 fn deep_tree() {
   depth = 200_000
-  var page = fetch("silent"), machine = Machine.new(), counts = Counts {}
+  var page = fetch("silent"), machine = Machine.new(roomy), counts = Counts {}
   for _ in 0..depth { page = fan_out(page) }
   id = machine.start(page, :number(1), 1s)
   measure("canceling each level of a tree 200,000 deep", depth, () => {

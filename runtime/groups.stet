@@ -30,18 +30,28 @@ fn Scheduler.open_group(edit self, id: TaskId, index: u32, exit: Address) {
   task.open_scope(:group(policy), deadline, exit, required_end)
 }
 
+fn Task.allowance_for_child(self) -> Allowance {
+  is_in_cleanup = not @frame.outer_passes.is_empty()
+  if is_in_cleanup { :cleanup } else { @allowance }
+}
+
 fn Scheduler.start_child(edit self, id: TaskId, index: u32, source: Slot) {
   proved require @is_sound() and @is_ready(id)
   claim @is_sound()
 
   // The child is as the script asked, and has its group's deadline, whatever scope it's started in.
-  claim (old @tasks)[id].frame.code.children.get(index) is some(asked)
-    and @has_just_started(id, asked)
+  claim if (old self).has_room_for_child(id) {
+    (old @tasks)[id].frame.code.children.get(index) is some(asked) and @has_just_started(id, asked)
+  }
+
+  (page, allowance) = (@tasks[id].page, @tasks[id].allowance_for_child())
+  if @pages.at(page).unfinished(allowance) >= @options.tasks_per_page {
+    return @raise(id, Frozen.of(Reason.too_many_tasks))
+  }
 
   edit task = @tasks[id]
   plan = copy task.frame.code.children[index]
   input = copy task.frame.registers[source]
-  page = task.page
   edit group = task.scopes[plan.depth]
   if group.kind is not :group(_) or group.verdict is not none {
     panic("a child starts in an undecided group")
@@ -59,7 +69,7 @@ fn Scheduler.start_child(edit self, id: TaskId, index: u32, source: Slot) {
   deadline = narrowed(group.deadline, @timers.now, plan.timeout)
   group.results.push(:nothing)
 
-  child = @add_task(take plan.code, input, page, deadline, membership)
+  child = @add_task(take plan.code, input, page, allowance, deadline, membership)
   @siblings.append(
     proof_only(group_name(id, membership.depth)),
     edit @tasks[id].scopes[membership.depth].children,

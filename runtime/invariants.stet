@@ -256,3 +256,9 @@ spec fn Scheduler.may_owe_gather_a_child(self, id: TaskId) -> Bool {
     and scope.kind is :group(:gather)
     and task.frame.next < scope.required_end
 }
+
+spec fn Scheduler.has_room_for_child(self, id: TaskId) -> Bool {
+  @tasks.get(id) is some(task)
+    and @pages.get(task.page) is some(page)
+    and page.unfinished(task.allowance_for_child()) < @options.tasks_per_page
+}

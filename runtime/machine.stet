@@ -17,8 +17,14 @@ import ./values { Reason, Value }
 // Computing takes no simulated time, except that a task sleeps for `slice_time` after each slice of
 // loop passes. So an endless loop lets the other tasks run, and meets its deadline as they do. A
 // child that takes no time adds its passes to its parent's. A cleanup begins with a whole slice.
-pub data Options { passes_per_slice: u32 = 10_000, slice_time: Duration = 100us }
-  where passes_per_slice > 0 and slice_time > 0s
+//
+// `tasks_per_page` limits each page's unfinished tasks, its root included. Those that its cleanups
+// start, and all below them, have a second allowance of the same size.
+pub data Options {
+  passes_per_slice: u32 = 10_000,
+  slice_time: Duration = 100us,
+  tasks_per_page: Int = 10_000,
+} where passes_per_slice > 0 and slice_time > 0s and tasks_per_page > 0
 
 // A copy would cancel the same requests again, so it's unique.
 pub unique type Machine { scheduler: Scheduler }

@@ -26,12 +26,28 @@ type Scheduler {
   promises: ProofOnly<List<Promise>> = proof_only([]),  // One for each page that was ever started.
 }
 
-type Page { root: TaskId, omissions: List<Omission> = [] }
+type Page {
+  root: TaskId,
+  omissions: List<Omission> = [],
+  ordinary_tasks: Int = 0,
+  cleanup_tasks: Int = 0,
+}
+
+// The tasks below a page's cleanups are counted apart, so that a full page can still clean up.
+type Allowance = ordinary | cleanup
+
+fn Page.unfinished(self, allowance: Allowance) -> edit Int {
+  match allowance {
+    :ordinary => @ordinary_tasks
+    :cleanup => @cleanup_tasks
+  }
+}
 
 // A finished task keeps the memory of its lists, for the next one to use.
 type Task {
   frame: Frame,
   page: Id<Page>,
+  allowance: Allowance = :ordinary,
   membership: Membership? = none,  // A page's root is in no group.
   path: Frozen<TaskPath>? = none,  // For its children to share, once it has opened a group.
   scopes: List<Scope> = [],
@@ -57,7 +73,7 @@ fn Scheduler.add_page(edit self, script: Script, take input: Value, timeout: Spa
     == old @promises + [Promise { page: Id.from_number(result.number), deadline: @now() + timeout }]
 
   page = @pages.add(Page { root: 0 })
-  root = @add_task(script.code, input, page, @now() + timeout, none)
+  root = @add_task(script.code, input, page, :ordinary, @now() + timeout, none)
   @pages.at(page).root = root
   @promises = proof_only(@promises + [Promise { page, deadline: @now() + timeout }])
   PageId { number: page.number() }
@@ -129,6 +145,7 @@ fn Scheduler.add_task(
   take code: Frozen<Code>,
   take input: Value,
   page: Id<Page>,
+  allowance: Allowance,
   deadline: Time,
   membership: Membership?,
 ) -> TaskId {
@@ -142,9 +159,11 @@ fn Scheduler.add_task(
   @births = proof_only(Serial { value: @births.value + 1 })
   task.birth = proof_only(@births)
   task.page = page
+  task.allowance = allowance
   task.membership = membership
   task.scopes.push(Scope { kind: :task, deadline, exit: u32(code.instructions.size - 1) })
   task.frame.load(code, input)
+  @pages.at(page).unfinished(allowance) += 1
   @wake(id)
   id
 }
@@ -189,6 +208,7 @@ fn Scheduler.finish(edit self, id: TaskId, source: Slot) {
   task.frame.registers.clear()
   task.path = none
   task.state = :finished
+  @pages.at(task.page).unfinished(task.allowance) -= 1
   @vacant.push(id)
   match @tasks[id].membership {
     some(membership) => {

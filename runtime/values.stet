@@ -14,7 +14,8 @@ pub type Reason =
   | refused(Text)  // The host refused a request.
   | gave_up(Text)  // The script called `give_up`.
   | fault(Fault)
-  | no_success  // No child of a `first` group succeeded.
+  | no_success      // No child of a `first` group succeeded.
+  | too_many_tasks  // A `start` would have passed the page's limit.
   | sibling_failed
   | lost_race
   | parent_failed
@@ -40,6 +41,7 @@ pub Reason is Shown {
       :gave_up(message) => "gave up: {message}"
       :fault(fault) => "script fault: {fault.description}"
       :no_success => "no alternative succeeded"
+      :too_many_tasks => "too many tasks"
       :sibling_failed => "canceled: a required task failed"
       :lost_race => "canceled: another task succeeded first"
       :parent_failed => "canceled: the group's body failed"

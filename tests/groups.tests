@@ -19,7 +19,9 @@ fn open(edit s: Builder, kind: Kind, timeout: Duration, body: fn(edit Builder)) 
 }
 
 // The log, without the requests.
-fn endings(page: Script) -> List<Text> { play(page).filter(line => not line.contains(" ask ")) }
+fn endings(page: Script, options: Options = Options {}) -> List<Text> {
+  play(page, options: options).filter(line => not line.contains(" ask "))
+}
 
 test "all asks at once, and keeps the order of starting" {
   page = group_of("page", :all, [(fetch("a", "echo", 30), none), (fetch("b", "echo", 10), none)])
@@ -158,7 +160,8 @@ test "cancellation reaches the bottom of a deep tree" {
   var page = fetch("leaf", "silent")
   for _ in 0..50_000 { page = group_of("level", :all, [(page, none)]) }
   race = group_of("page", :first, [(page, none), (fetch("quick", "echo", 1), none)])
-  expect endings(race) == ["1 cancel silent 0 (canceled: another task succeeded first)", "1 page 1"]
+  expect endings(race, Options { tasks_per_page: 100_000 })
+    == ["1 cancel silent 0 (canceled: another task succeeded first)", "1 page 1"]
 }
 
 test "a task can't be started outside a group" {

@@ -3,7 +3,7 @@
 // The service "echo" answers with its argument after that many milliseconds, and "down" refuses
 // after that many. "prices" is like "echo", but its answer is 2400. Any other never answers.
 
-import pagetasks { Machine, Omission, Request, Script, Time }
+import pagetasks { Machine, Omission, Options, Request, Script, Time }
 
 pub type Host {
   pub machine: Machine = Machine.new(),
@@ -15,14 +15,20 @@ pub type Host {
 pub fn Host.new() -> Host { Host {} }
 
 // Runs one page to its end, and returns the log.
-pub fn play(script: Script, timeout: Duration = 100ms) -> List<Text> { serve(script, timeout).log }
-
-pub fn omissions_of(script: Script) -> List<Text> {
-  serve(script, 100ms).omissions.map(omission => "{omission.at.ms()} {omission}")
+pub fn play(
+  script: Script,
+  timeout: Duration = 100ms,
+  options: Options = Options {},
+) -> List<Text> {
+  serve(script, timeout, options).log
 }
 
-fn serve(script: Script, timeout: Duration) -> Host {
-  var host = Host.new()
+pub fn omissions_of(script: Script, options: Options = Options {}) -> List<Text> {
+  serve(script, 100ms, options).omissions.map(omission => "{omission.at.ms()} {omission}")
+}
+
+fn serve(script: Script, timeout: Duration, options: Options) -> Host {
+  var host = Host { machine: Machine.new(options) }
   host.machine.start(script, :nothing, timeout)
   host.run_until(timeout)
   expect host.machine.task_count() == 0

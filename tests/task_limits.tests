@@ -1,0 +1,145 @@
+import pagetasks { Builder, Machine, Options, Script, script }
+
+import ./host { Host, fetch, omissions_of, play }
+
+const four = Options { tasks_per_page: 4 }
+
+fn start_prices(edit g: Builder, count: Int) {
+  for _ in 0..count { g.start(fetch("price", "prices"), g.number(0)) }
+}
+
+fn prices(name: Str, count: Int) -> Script {
+  script(name, (s, _) => s.all(g => start_prices(edit g, count)))
+}
+
+test "a page can have as many tasks as its limit, whatever other pages have" {
+  pages = each(1, 2)
+  var host = Host { machine: Machine.new(four) }
+  for _ in 0..pages { host.machine.start(prices("page", 3), :nothing, 200ms) }
+  expect host.machine.task_count() == 4 * pages
+  host.run_until(200ms)
+  expect host.log[3 * pages..] == List.filled(pages, "0 page [2400, 2400, 2400]")
+}
+
+test "a finished task leaves room for another" {
+  page = script("page", (s, _) => {
+    results = s.list([])
+    s.repeat(s.number(100), (pass, _) => pass.push(results, pass.all(g => start_prices(edit g, 3))))
+    results
+  })
+
+  expected = List.filled(100, "[2400, 2400, 2400]").join(", ")
+  expect play(page, 200ms, four).last() == "0 page [{expected}]"
+}
+
+test "a start that would pass the limit fails its group" {
+  expect play(prices("page", 4), 200ms, four) == ["0 page failed (too many tasks)"]
+  expect omissions_of(prices("page", 4), four)
+    == List.filled_by(3, place => "0 page/price[{place}] (canceled: the group's body failed)")
+}
+
+test "with a limit of one, a page has only its root" {
+  one = Options { tasks_per_page: 1 }
+  expect play(fetch("page", "prices"), 200ms, one).last() == "0 page 2400"
+  expect play(prices("page", 1), 200ms, one) == ["0 page failed (too many tasks)"]
+}
+
+test "by default, a runaway extra fails once its page has 10,000 tasks" {
+  sleeper = script("sleeper", (s, input) => {
+    s.sleep(1s)
+    input
+  })
+
+  runaway = script("runaway", (s, input) => s.gather(g => {
+    g.repeat_while(top => top.number(1), pass => pass.start(sleeper, input))
+  }))
+
+  page = script("page", (s, input) => s.all(g => {
+    start_prices(edit g, 1)
+    g.start(runaway, input, :optional)
+  }))
+
+  expect play(page, 200ms) == ["0 ask prices 0 by 200", "0 page [2400, <too many tasks>]"]
+  expect omissions_of(page).count(line => line.contains("/sleeper[")) == 9997
+}
+
+test "an attempt can catch a refused start, which takes no place in its group" {
+  page = script("page", (s, input) => s.gather(g => {
+    g.repeat(g.number(5), (pass, _) => {
+      pass.attempt(a => {
+        start_prices(edit a, 1)
+        input
+      })
+    })
+  }))
+
+  expect play(page, 200ms, four).last() == "0 page [2400, 2400, 2400]"
+  expect omissions_of(page, four) == ["0 an attempt in page (too many tasks)"]
+}
+
+// Sleeps 10ms, and then opens an `all` in a cleanup whose budget is 5ms.
+fn holder(release: fn(edit Builder)) -> Script {
+  script(
+    "holder",
+    (s, input) => s.with_cleanup(
+      5ms,
+      body => {
+        body.sleep(10ms)
+        input
+      },
+      (cleanup, _) => { cleanup.all(release) },
+    ),
+  )
+}
+
+// Its children are `holders`, and then enough that never answer to fill a page of four.
+fn full_page(holders: [Script]) -> Script {
+  script("page", (s, input) => s.gather(g => {
+    for child in holders { g.start(child, input) }
+    for _ in holders.size..3 { g.start(fetch("similar", "recommendations"), input) }
+  }))
+}
+
+fn asked_prices(page: Script) -> List<Text> {
+  play(page, 200ms, four).filter(line => line.contains(" ask prices "))
+}
+
+test "a full page's cleanup has an allowance of the same size" {
+  fits = full_page([holder(g => start_prices(edit g, 4))])
+  expect asked_prices(fits) == List.filled(4, "10 ask prices 0 by 15")
+
+  overflows = full_page([holder(g => start_prices(edit g, 5))])
+  expect asked_prices(overflows).is_empty()
+  expect play(overflows, 200ms, four).last() == "200 page [nothing, <timed out>, <timed out>]"
+  expect omissions_of(overflows, four).has("10 a cleanup in page/holder[0] (too many tasks)")
+}
+
+test "the tasks below a cleanup's children use its allowance too" {
+  (count, asked) = each((3, 3), (4, 0))
+  page = full_page([holder(g => g.start(prices("release", count), g.number(0)))])
+  expect asked_prices(page).size == asked
+}
+
+test "a page's cleanups share one allowance" {
+  page = full_page(List.filled(2, holder(g => start_prices(edit g, 3))))
+  expect asked_prices(page).size == 3
+  expect omissions_of(page, four).has("10 a cleanup in page/holder[1] (too many tasks)")
+}
+
+test "a canceled task counts until it has finished" {
+  (pause, ending) = each((3ms, "6 page failed (too many tasks)"), (7ms, "7 page [1, 2400, 2400]"))
+
+  // The loser is canceled at 1ms, and cleans up until 6ms.
+  race = script("race", (s, input) => s.first(g => {
+    g.start(holder(release => release.sleep(5ms)), input)
+    g.start(fetch("winner", "echo", 1), input)
+  }))
+
+  page = script("page", (s, input) => s.all(g => {
+    g.start(race, input)
+    g.sleep(pause)
+    start_prices(edit g, 2)
+  }))
+
+  expect play(page, 200ms, four).last() == ending
+}
