@@ -1,6 +1,6 @@
 import random { Rng }
 
-import pagetasks { Builder, Register, Script, script }
+import pagetasks { Builder, Machine, Options, Register, Script, script }
 
 import ./host { Host }
 import ./model { Kind, Plan, Prediction, Step }
@@ -81,12 +81,17 @@ fn emit_steps(edit s: Builder, steps: [Step], input: Register) {
 
 // Runs three overlapping pages, cancels the first, and checks every event against the Stepper.
 // The Host checks that each abandoned request is canceled once, before its page reports.
-fn run_round(edit host: Host, edit rng: Rng, scale: Int) -> Prediction {
+fn run_round(
+  edit host: Host,
+  options: Options,
+  edit rng: Rng,
+  scale: Int,
+) -> (Prediction, Stepper) {
   host.log.clear()
   host.omissions.clear()
   (begin, timeout) = (host.machine.now().ms(), rng.below(5 * scale))
   cancel_at = begin + 2 + rng.below(2 * scale)
-  var prediction = Prediction {}, stepper = Stepper.new(begin)
+  var prediction = Prediction {}, stepper = Stepper.new(begin, options.tasks_per_page)
   pages = List.filled_by(3, index => {
     host.run_until((begin + index) * 1ms)
     stepper.run_until(begin + index)
@@ -114,7 +119,7 @@ fn run_round(edit host: Host, edit rng: Rng, scale: Int) -> Prediction {
   expect host.machine.task_count() == 0
     and host.machine.next_wake() is none
     and host.open.is_empty()
-  prediction
+  (prediction, stepper)
 }
 
 fn without_reasons(lines: [Text]) -> List<Text> {
@@ -128,7 +133,7 @@ test "random pages do what both models say" (seed: u64) {
   set_time_limit(120s)
   var rng = random.new(seed), host = Host.new(), exact_rounds = 0
   for round in 0..60 {
-    prediction = run_round(edit host, edit rng, [3, 30, 1000][round % 3])
+    (prediction, _) = run_round(edit host, Options {}, edit rng, [3, 30, 1000][round % 3])
     if prediction.actions_tie { continue }
 
     lines = host.log + host.omissions.map(omission => "{omission.at.ms()} {omission}")
@@ -141,4 +146,22 @@ test "random pages do what both models say" (seed: u64) {
   }
 
   expect exact_rounds >= 10
+}
+
+// Which start is refused depends on the order that tasks run in, which only the Stepper knows.
+test "random pages with small limits are refused just the starts that the Stepper says" (
+  seed: u64,
+) {
+  set_time_limit(120s)
+  var rng = random.new(seed), refused_starts = 0
+  for limit in 1..=5 {
+    options = Options { tasks_per_page: limit }
+    var host = Host { machine: Machine.new(options) }
+    for round in 0..12 {
+      (_, stepper) = run_round(edit host, options, edit rng, [3, 30, 1000][round % 3])
+      refused_starts += stepper.refused_starts
+    }
+  }
+
+  expect refused_starts > 0
 }

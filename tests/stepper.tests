@@ -10,7 +10,9 @@ import ./model { Kind, Plan, Step, has_required_start }
 pub type Stepper {
   pub log: List<Text> = [],
   pub omissions: List<Text> = [],
+  pub refused_starts: Int = 0,
   now: Int,
+  task_limit: Int,
   jobs: List<Job> = [],
   queue: List<Int> = [],
   waits: List<Wait> = [],  // In the order that they began.
@@ -44,7 +46,7 @@ data Asked { service: Text, delay: Int, due: Int? }
 
 fn omitted(reason: Reason) -> Value { :omitted(Frozen.of(reason)) }
 
-pub fn Stepper.new(now: Int) -> Stepper { Stepper { now } }
+pub fn Stepper.new(now: Int, task_limit: Int) -> Stepper { Stepper { now, task_limit } }
 
 pub fn Stepper.start(edit self, plan: Plan, timeout: Int) {
   _ = @add_job("task", @jobs.size, none, plan, @now + timeout)
@@ -166,6 +168,18 @@ fn Stepper.open(edit self, job: Int, take role: Role, until: Int, take steps: Li
 fn Stepper.start_child(edit self, parent: Int, plan: Plan, need: Need, timeout: Int) {
   depth =
     @jobs[parent].blocks.find_last_where(block => block.role is :group(_)) else panic("no group")
+  (page, is_cleaning) = (@jobs[parent].page, @is_under_cleanup(parent, depth))
+  rivals = range_of(@jobs.size).count(job => {
+    not @jobs[job].blocks.is_empty()
+      and @jobs[job].page == page
+      and @is_under_cleanup(job, 0) == is_cleaning
+  })
+
+  if rivals + 1 > @task_limit {
+    @refused_starts += 1
+    return @give(parent, omitted(:too_many_tasks))
+  }
+
   edit group = @jobs[parent].blocks[depth]
   (position, deadline) = (group.results.size, min(group.deadline, @now + timeout))
   group.results.push(:nothing)
@@ -173,6 +187,11 @@ fn Stepper.start_child(edit self, parent: Int, plan: Plan, need: Need, timeout: 
   child =
     @add_job("{@jobs[parent].path}/task[{position}]", @jobs[parent].page, place, plan, deadline)
   if deadline == @now { @give(child, omitted(:timed_out)) }
+}
+
+fn Stepper.is_under_cleanup(self, job: Int, depth: Int) -> Bool {
+  @jobs[job].blocks[..depth].any(block => block.role is :cleanup(_))
+    or (@jobs[job].place is some(place) and @is_under_cleanup(place.parent, place.depth))
 }
 
 // Hands a job the result of its latest step.
