@@ -105,8 +105,10 @@ The proofs cover any scripts and any series of calls from the host, as long as e
 | 4. Required and optional | When a required child ends in failure, all of its siblings are canceled. When an optional one does, nothing is. A cancellation reaches every task and block below it, other than cleanups. | That `cancel`, a win in a `first` and a body's failure each begin a cancellation, and with the right reason. That no other success does. The default needs. |
 | 5. Requests | A request that the host hasn't answered, and that its task no longer waits for, has exactly one cancel event. No other has any. Canceled work has no request open, outside its cleanups. `next_event` gives each event once, in order. An answer is accepted just when a task is waiting for it. | What's in a request, and that its answer reaches the script. |
 | 6. Canceling | As a cancellation spreads, it never cancels a cleanup, or anything that isn't inside a block that has already ended. | That every cleanup runs. The cost: the tasks and blocks that are visited are counted exactly on seven shapes of page, and real times are compared on one. |
-| 7. Omissions | When a child ends without a result, its reason and the time are added to its page's omissions, once, and the earlier ones are kept. The report has all that the page has when it ends. | That no other step loses one, that each names the right task, and the omissions for cleanups and late bodies. |
+| 7. Omissions | When a child ends without a result, its reason and the time are added to its page's omissions, once, and the earlier ones are kept. So is a failure that an `attempt` catches, unless it equals the one that the attempt remembers, and an attempt adds nothing else. The report has all that the page has when it ends. | That no other step loses one, that each names the right task, and the omissions for cleanups and late bodies. That each attempt in each task remembers only its own last failure. |
+| 8. Task limit | No page has more unfinished tasks than `tasks_per_page`, in either allowance. A `start` adds a task if its own page's allowance has room, whatever other pages have. Otherwise it adds none, and fails its block with "too many tasks". | Which allowance a task belongs to, and that a refused `start` takes no place in its group. |
+| 9. Late `gather` | If a `gather`'s body times out before the place where the Builder says that its required starts end, the group is marked as timed out. | That the Builder finds the right place, and that the group then gives that failure. That any other `gather` carries on. |
 
 Checked as the machine runs, with a panic if not: that bytecode closes each block that it opens, closes none that has an unfinished child, starts a child only in an undecided group, and in a block that has ended, doesn't sleep, make a request or open any block but a cleanup. The Builder should make nothing else, but it and the interpreter are only tested.
 
-Besides examples, random overlapping pages are compared with two plain models. One follows the order in NOTES.md, and has to match every event and omission, in order, in every round. The other knows nothing of that order, and is compared as far as ties allow. Those pages have no loops. Other random pages do, and check that each cleanup in the page's root task runs once, and that a cleanup does just what it would as a page of its own. How much time slices take is tested only by examples.
+Besides examples, random overlapping pages are compared with two plain models. One follows the order in NOTES.md, and has to match every event and omission, in order, in every round. The other knows nothing of that order, and is compared as far as ties allow. The first is also run with limits of one to five tasks. Those pages have no loops. Other random pages do, and check that each cleanup in the page's root task runs once, that a cleanup does just what it would as a page of its own, and that a `gather` whose body times out fails just when it should. How much time slices take is tested only by examples.

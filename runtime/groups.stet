@@ -39,8 +39,21 @@ fn Scheduler.start_child(edit self, id: TaskId, index: u32, source: Slot) {
   proved require @is_sound() and @is_ready(id)
   claim @is_sound()
 
+  spec own_page = (old @tasks)[id].page
+  spec own_allowance = (old @tasks)[id].allowance_for_child()
+  spec earlier_count = (old self).unfinished_in(own_page, own_allowance)
+  spec has_room = earlier_count < old @options.tasks_per_page
+
+  // Rule 8. A page with room gains a task, whatever other pages have. A full one fails the start.
+  claim if has_room {
+    @unfinished_in(own_page, own_allowance) == earlier_count + 1
+  } else {
+    @top_failure(id) == :too_many_tasks
+      and every other: TaskId { @is_live(other) == (old self).is_live(other) }
+  }
+
   // The child is as the script asked, and has its group's deadline, whatever scope it's started in.
-  claim if (old self).has_room_for_child(id) {
+  claim if has_room {
     (old @tasks)[id].frame.code.children.get(index) is some(asked) and @has_just_started(id, asked)
   }
 
@@ -70,6 +83,14 @@ fn Scheduler.start_child(edit self, id: TaskId, index: u32, source: Slot) {
   group.results.push(:nothing)
 
   child = @add_task(take plan.code, input, page, allowance, deadline, membership)
+  prove every other: Id<Page> {
+    every kind: Allowance {
+      @unfinished_in(other, kind)
+        == (old self).unfinished_in(other, kind) + Int(other == page and kind == allowance)
+    }
+  }
+
+  prove @counts_are_sound()
   @siblings.append(
     proof_only(group_name(id, membership.depth)),
     edit @tasks[id].scopes[membership.depth].children,
@@ -153,6 +174,7 @@ fn Scheduler.decide_group(
 ) {
   proved require @is_sound() and @has_scope(id, depth)
   claim @is_sound() and @has_verdict(id, depth)
+  claim if depth == (old @tasks)[id].scopes.size - 1 { @top_failure(id) == reason_in(old verdict) }
   claim every other: TaskId { @is_live(other) == (old self).is_live(other) }
 
   edit group = @tasks[id].scopes[depth]

@@ -21,6 +21,7 @@ spec fn Scheduler.is_well_formed(self) -> Bool {
     and @chains_are_sound()
     and @queue_is_sound()
     and @pages_are_sound()
+    and @counts_are_sound()
     and @promises_are_kept()
 }
 
@@ -167,6 +168,25 @@ spec fn Scheduler.pages_are_sound(self) -> Bool {
 
 spec fn Scheduler.root_of(self, page: Id<Page>) -> TaskId? { @pages.get(page)?.root }
 
+// A page's counts are those of its unfinished tasks, and are within the limit.
+spec fn Scheduler.counts_are_sound(self) -> Bool {
+  every page: Id<Page> {
+    every allowance: Allowance {
+      @unfinished_in(page, allowance) == @counted_in(page, allowance) <= @options.tasks_per_page
+    }
+  }
+}
+
+spec fn Scheduler.unfinished_in(self, page: Id<Page>, allowance: Allowance) -> Int {
+  @tasks.count(
+    task => task.state is not :finished and task.page == page and task.allowance == allowance
+  )
+}
+
+spec fn Scheduler.counted_in(self, id: Id<Page>, allowance: Allowance) -> Int {
+  if @pages.get(id) is some(page) { page.unfinished(allowance) } else { 0 }
+}
+
 spec fn Scheduler.promises_are_kept(self) -> Bool {
   every promise in @promises {
     @has_kept(promise)
@@ -193,6 +213,16 @@ proof fn has_a_timer_by_its_deadline(scheduler: Scheduler, id: TaskId) {
   }
 }
 
+// So a root that has closed its groups is the last task of its page.
+proof fn is_root_or_below_its_group(scheduler: Scheduler, id: TaskId) {
+  require scheduler.is_sound(), scheduler.is_live(id)
+  decreases scheduler.tasks[id].birth.value
+  claim scheduler.root_of(scheduler.tasks[id].page) is some(root)
+    and (root == id or scheduler.has_scope(root, 1))
+
+  if scheduler.group_of(id) is some(member) { is_root_or_below_its_group(scheduler, member.parent) }
+}
+
 // Why a task that's about to finish has no result.
 spec fn Scheduler.failure_of(self, id: TaskId, source: Slot) -> Reason? {
   task = try @tasks.get(id)
@@ -204,8 +234,7 @@ spec fn Scheduler.failure_of(self, id: TaskId, source: Slot) -> Reason? {
 // too.
 spec fn Scheduler.caught_by(self, id: TaskId) -> Reason? {
   task = try @tasks.get(id)
-  if @has_verdict(id, task.scopes.size - 2) { return none }
-  reason_in(try task.scopes.last()?.verdict)
+  if @has_verdict(id, task.scopes.size - 2) { none } else { @top_failure(id) }
 }
 
 spec fn Scheduler.reason_at(self, id: TaskId, slot: Slot) -> Reason? {
@@ -250,15 +279,15 @@ spec fn Scheduler.has_just_started(self, parent: TaskId, plan: ChildPlan) -> Boo
     and @deadline_of(group.children.last, 0) == narrowed(group.deadline, @timers.now, plan.timeout)
 }
 
+// Why a task's top scope has failed.
+spec fn Scheduler.top_failure(self, id: TaskId) -> Reason? {
+  task = try @tasks.get(id)
+  reason_in(try task.scopes.last()?.verdict)
+}
+
 spec fn Scheduler.may_owe_gather_a_child(self, id: TaskId) -> Bool {
   @tasks.get(id) is some(task)
     and task.scopes.last() is some(scope)
     and scope.kind is :group(:gather)
     and task.frame.next < scope.required_end
-}
-
-spec fn Scheduler.has_room_for_child(self, id: TaskId) -> Bool {
-  @tasks.get(id) is some(task)
-    and @pages.get(task.page) is some(page)
-    and page.unfinished(task.allowance_for_child()) < @options.tasks_per_page
 }

@@ -32,6 +32,8 @@ pub unique type Machine { scheduler: Scheduler }
     and @scheduler.is_idle()
     and @scheduler.settled_at == @scheduler.timers.now
 
+  claim every pub method { @scheduler.options == old @scheduler.options }
+
   // No page's deadline is changed or forgotten.
   claim every pub method except [start] { @scheduler.promises == old @scheduler.promises }
 
@@ -41,6 +43,8 @@ pub unique type Machine { scheduler: Scheduler }
   }
 
 pub fn Machine.new(options: Options = Options {}) -> Machine {
+  claim result.scheduler.options == options
+
   Machine { scheduler: Scheduler { options } }
 }
 

@@ -78,3 +78,12 @@ pub proof fn abandoned_requests_are_canceled_once(machine: Machine, request: Req
   scheduler = machine.scheduler
   claim scheduler.mailbox.cancels_of(request) == Int(scheduler.has_abandoned(request))
 }
+
+// Rule 8. No page has more unfinished tasks than the limit, in either allowance.
+pub proof fn no_page_passes_its_limit(machine: Machine, page: PageId) {
+  scheduler = machine.scheduler
+  claim every allowance: Allowance {
+    scheduler.unfinished_in(Id.from_number(page.number), allowance)
+      <= scheduler.options.tasks_per_page
+  }
+}

@@ -210,6 +210,7 @@ fn Scheduler.finish(edit self, id: TaskId, source: Slot) {
   task.state = :finished
   @pages.at(task.page).unfinished(task.allowance) -= 1
   @vacant.push(id)
+  prove @counts_are_sound()
   match @tasks[id].membership {
     some(membership) => {
       @leave_group(id, membership.parent, membership.depth)
@@ -222,7 +223,18 @@ fn Scheduler.finish(edit self, id: TaskId, source: Slot) {
       prove @pages_are_sound()
       @finish_child(id, membership, value)
     }
-    none => @finish_page(@tasks[id].page, value)
+    none => {
+      prove every other in 0..@tasks.size {
+        if @tasks[other].state is not :finished { @tasks[other].page != @tasks[id].page }
+      } by {
+        is_root_or_below_its_group(old self, u32(other))
+      }
+
+      prove every allowance: Allowance { @unfinished_in(@tasks[id].page, allowance) == 0 }
+      @finish_page(@tasks[id].page, value)
+      prove @counts_are_sound()
+      prove @promises_are_kept()
+    }
   }
 }
 

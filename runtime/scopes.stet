@@ -79,9 +79,9 @@ fn Scheduler.raise(edit self, id: TaskId, take reason: Frozen<Reason>) {
   claim @is_sound()
 
   // Rule 9. A gather fails if its body stops short of `required_end`.
-  claim if (old self).may_owe_gather_a_child(id) {
-    @tasks.get(id)?.scopes.last()?.verdict is some(:omitted(_))
-  }
+  claim if (old self).may_owe_gather_a_child(id) { @top_failure(id) == old reason.value }
+  claim if old reason.value != :timed_out { @top_failure(id) == old reason.value }
+  claim every other: TaskId { @is_live(other) == (old self).is_live(other) }
 
   edit task = @tasks[id]
   :group(policy) = task.top().kind else return task.fail_top_scope(reason)
