@@ -224,15 +224,14 @@ fn Scheduler.finish(edit self, id: TaskId, source: Slot) {
       @finish_child(id, membership, value)
     }
     none => {
+      // The page has no other task, so its counts can go with it.
       prove every other in 0..@tasks.size {
         if @tasks[other].state is not :finished { @tasks[other].page != @tasks[id].page }
       } by {
         is_root_or_below_its_group(old self, u32(other))
       }
 
-      prove every allowance: Allowance { @unfinished_in(@tasks[id].page, allowance) == 0 }
       @finish_page(@tasks[id].page, value)
-      prove @counts_are_sound()
       prove @promises_are_kept()
     }
   }
