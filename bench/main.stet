@@ -118,6 +118,34 @@ fn deep_tree() {
   counts.check(1, 1, depth, 1)
 }
 
+// It fills its page, and then keeps trying to start more children until it times out.
+fn runaway() {
+  silent = fetch("silent")
+  page = script("runaway", (s, input) => s.gather(group => {
+    group.repeat_while(
+      top => top.number(1),
+      pass => {
+        pass.attempt(body => {
+          body.start(silent, input)
+          input
+        })
+      },
+    )
+  }))
+
+  var machine = Machine.new(), counts = Counts {}
+  measure("each of a million starts in a runaway page", million, () => {
+    machine.start(page, :nothing, 10ms)
+    machine.advance_to(10ms)
+    counts.drain(edit machine)
+  })
+
+  // At the deadline its children end, and its last slice fills the page again, with children that
+  // time out at once. The attempt and the rest of the group each add one more omission.
+  children = 9999
+  counts.check(children, children, 2 * children + 2, 1)
+}
+
 fn arithmetic() {
   passes = 50 * million
   sum = script("sum", (s, count) => {
@@ -171,6 +199,7 @@ fn main() {
   storefront_pages()
   wide_group()
   deep_tree()
+  runaway()
   arithmetic()
   long_list()
 }
