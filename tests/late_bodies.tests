@@ -51,6 +51,23 @@ test "a gather fails if it times out in a loop that starts required children" {
   expect play(page, 200ms) == ["0 ask prices 0 by 50", "30 ask prices 0 by 50", "50 page {ending}"]
 }
 
+test "a loop is still running from its very first instruction to its very last" {
+  page = script("page", (s, input) => {
+    one = s.number(1)
+    s.gather(
+      g => g.repeat_while(
+        top => {
+          top.start(price(), input, :required)
+          one
+        },
+        pass => pass.sleep(1h),
+      )
+    )
+  })
+
+  expect play(page) == ["0 ask prices 0 by 100", "100 page failed (timed out)"]
+}
+
 // A random body has one `stall`, which is where it times out.
 type Part = required | optional | stall | inside(Wrapper, List<Part>)
 type Stall = request | sleep | spin | inner_group | guarded_work | raised_again
