@@ -2,6 +2,7 @@
 
 ## Open questions
 - **Should a `gather` fail if an `attempt` in its body catches the timeout that skipped a required `start`?** Here it doesn't, and nor does an `all`, since the timeout ended the attempt and not the body. So a `gather` whose `attempt` asks for the cart and then starts the price can give `[]`, with the omission "an attempt in page (timed out)". Failing would leave a script no way to fall back.
+- **Should a page's results and omissions have a limit too?** Here they have none. An endless loop that catches "too many tasks", and whose children fail at once, stays within `tasks_per_page` and still takes about 100 MB for each 10ms of timeout. A limit on omissions would break rule 7, unless it failed the page.
 
 ## Rules that always hold
 1. A page is finished by its deadline, cleanups included, even if no service ever answers.
@@ -35,8 +36,9 @@
 - A cleanup whose block begins with less time than its budget still runs, with the time that's left.
 - A cleanup's failure is reported as an omission, and doesn't change the task's result.
 - An `attempt` reports each failure that it catches, unless the last one that the same `attempt` caught in the same task had an equal reason. A cancellation isn't caught, and nor is an omission that the body merely gives as its value.
+- An `attempt` catches a failure once the cleanups inside it are over, and that's the time in the report. If it's canceled before then, it catches and reports nothing.
 - A page has two allowances of `tasks_per_page` unfinished tasks. One is for the tasks that are started inside its cleanups and all those below them, and the other is for the rest, the root included. A canceled task counts until it has finished.
-- A `start` that would pass its allowance starts nothing, takes no place in its group, and fails where it stands with "too many tasks", whatever its need.
+- A `start` that would pass its allowance starts nothing, takes no place in its group, and fails where it stands with "too many tasks", whatever its need, and even at the deadline.
 - A request that's canceled before the host has read it still gives both events, in order.
 - `push` changes only the register that it's given, so it first copies a list that anything else still holds. That includes a finished block's result, which is emptied when the block begins again.
 - A script can only start scripts that were built before it, so there's no recursion.

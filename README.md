@@ -91,7 +91,7 @@ Canceling takes constant time for each task and scope that it affects. These tim
 |-|-|
 | A page of three requests, one of which times out | 0.8 us |
 | Starting and canceling a page of four tasks, alone or beside a million waiting tasks | 0.9 us |
-| Starting a million children, and timing them out | 0.9 s, and 500 MB |
+| Starting a million children, and timing them out | 0.9 s, and 520 MB |
 | An arithmetic instruction | 3 ns |
 
 ## What's proved, and what's tested

@@ -32,6 +32,7 @@ pub unique type Machine { scheduler: Scheduler }
     and @scheduler.is_idle()
     and @scheduler.settled_at == @scheduler.timers.now
 
+  // The limits stay as the host set them.
   claim every pub method { @scheduler.options == old @scheduler.options }
 
   // No page's deadline is changed or forgotten.

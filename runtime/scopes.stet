@@ -80,6 +80,8 @@ fn Scheduler.raise(edit self, id: TaskId, take reason: Frozen<Reason>) {
 
   // Rule 9. A gather fails if its body stops short of `required_end`.
   claim if (old self).may_owe_gather_a_child(id) { @top_failure(id) == old reason.value }
+
+  // A failure other than a timeout ends any scope. No task starts or finishes here.
   claim if old reason.value != :timed_out { @top_failure(id) == old reason.value }
   claim every other: TaskId { @is_live(other) == (old self).is_live(other) }
 

@@ -145,6 +145,20 @@ test "an attempt in a canceled task's cleanup reports what it catches" {
   ]
 }
 
+test "an attempt catches a failure after its cleanups, unless it's canceled first" {
+  page = script("page", (s, input) => {
+    s.attempt(a => a.with_cleanup(10ms, body => body.give_up("no"), (c, _) => c.sleep(5ms)))
+    input
+  })
+
+  expect omissions_of(page) == ["5 an attempt in page (gave up: no)"]
+
+  var host = Host.new()
+  host.machine.cancel(host.machine.start(page, :nothing, 1s))
+  host.run_until(1s)
+  expect host.log == ["5 page failed (canceled by the host)"] and host.omissions.is_empty()
+}
+
 type Ending = success | timeout | down | busy
 
 table failure_for(ending: Ending) -> Reason? {
