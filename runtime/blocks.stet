@@ -6,8 +6,15 @@ type OpenGroup { index: u32, depth: u32 }  // `index` is its place in the code's
 
 // A group that waits for every child, and gives their results as a list, in the order that they
 // were started. Its children are required unless they say otherwise.
-pub fn Builder.all(edit self, body: fn(edit Builder), timeout: Span? = none) -> ignorable Register {
-  @add_group(:all, timeout, body)
+//
+// In any kind of group, at most `at_once` children run at a time, and the rest wait in order.
+pub fn Builder.all(
+  edit self,
+  body: fn(edit Builder),
+  timeout: Span? = none,
+  at_once: Int? = none,
+) -> ignorable Register {
+  @add_group(:all, timeout, at_once, body)
 }
 
 // A group that gives its first success, and cancels the other children and the rest of its body. It
@@ -16,8 +23,9 @@ pub fn Builder.first(
   edit self,
   body: fn(edit Builder),
   timeout: Span? = none,
+  at_once: Int? = none,
 ) -> ignorable Register {
-  @add_group(:first, timeout, body)
+  @add_group(:first, timeout, at_once, body)
 }
 
 // A group that gives a list of whatever has arrived by its deadline, with an omission in the place
@@ -26,11 +34,13 @@ pub fn Builder.gather(
   edit self,
   body: fn(edit Builder),
   timeout: Span? = none,
+  at_once: Int? = none,
 ) -> ignorable Register {
-  @add_group(:gather, timeout, body)
+  @add_group(:gather, timeout, at_once, body)
 }
 
-// Starts a child in the innermost group. It first runs when its parent next waits.
+// Starts a child in the innermost group. It first runs once its turn has come and its parent
+// waits, and `timeout` counts from its turn.
 pub fn Builder.start(
   edit self,
   script: Script,
@@ -111,10 +121,13 @@ fn Builder.add_group(
   edit self,
   policy: Policy,
   timeout: Span?,
+  at_once: Int?,
   body: fn(edit Builder),
 ) -> Register {
+  if at_once is some(limit) and limit < 1 { @mistake = :at_once_below_one }
+  pace = at_once.map(limit => Pace { at_once: limit })
   index = u32(@code.groups.size)
-  @code.groups.push(GroupPlan { policy, timeout })
+  @code.groups.push(GroupPlan { policy, timeout, pace })
   opening = @leave_gap()
   @nest(1, OpenGroup { index, depth: @depth + 1 }, body)
   @fill_gap(opening, :trap(:open_group(index, @here())))

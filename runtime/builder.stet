@@ -9,6 +9,7 @@ import ./bytecode {
 import ./deadlines { Span }
 import ./operators { Operator }
 import ./policies { Need, Policy }
+import ./turns { Pace }
 import ./values { Value }
 
 // A variable of one script. It holds `:nothing` until the call that made it has run.
@@ -24,6 +25,7 @@ pub type Builder {
 pub table Mistake     | description: Str {
   foreign_register    | "uses a register of another script"
   start_outside_group | "starts a task outside a group, or one that could outlive a cleanup"
+  at_once_below_one   | "has a group whose at_once is less than 1"
 }
 
 pub data BuildError { script: Text, mistake: Mistake }

@@ -25,9 +25,10 @@ fn Scheduler.open_group(edit self, id: TaskId, index: u32, exit: Address) {
 
   if @tasks[id].path is none { @tasks[id].path = Frozen.of(@path_of(id)) }
   edit task = @tasks[id]
-  GroupPlan { policy, timeout, required_end } = task.frame.code.groups[index]
+  GroupPlan { policy, timeout, pace, required_end } = task.frame.code.groups[index]
   deadline = narrowed(task.top().deadline, @timers.now, timeout)
   task.open_scope(:group(policy), deadline, exit, required_end)
+  if pace is some(chosen) { task.top().turns = Box.of(Turns { pace: chosen }) }
 }
 
 fn Task.allowance_for_child(self) -> Allowance {
@@ -79,10 +80,17 @@ fn Scheduler.start_child(edit self, id: TaskId, index: u32, source: Slot) {
     cleanups: u32(task.frame.outer_passes.size),
   }
 
-  deadline = narrowed(group.deadline, @timers.now, plan.timeout)
+  has_turn = if edit group.turns is some(turns) { turns.admit(membership.position) } else { true }
+  deadline = narrowed(group.deadline, @timers.now, if has_turn { plan.timeout } else { none })
   group.results.push(:nothing)
 
-  child = @add_task(take plan.code, input, page, allowance, deadline, membership)
+  child = @add_task(take plan.code, input, page, allowance, deadline, membership, has_turn)
+  if has_turn or deadline <= @timers.now {
+    @begin_child(child)
+  } else {
+    @line_up(id, membership.depth, Waiter { task: child, timeout: plan.timeout })
+  }
+
   prove every other: Id<Page> {
     every kind: Allowance {
       @unfinished_in(other, kind)
@@ -107,12 +115,16 @@ fn Scheduler.start_child(edit self, id: TaskId, index: u32, source: Slot) {
   prove @pages_are_sound()
   prove @promises_are_kept()
   prove @has_spread()
-
-  // Otherwise nested retry loops would multiply their passes at the deadline, where nothing waits.
-  if deadline <= @timers.now { @tasks[child].fail_top_scope(@timed_out) }
 }
 
-fn Scheduler.leave_group(edit self, child: TaskId, parent: TaskId, depth: Int) {
+fn Scheduler.begin_child(edit self, child: TaskId) {
+  @wake(child)
+
+  // Otherwise nested retry loops would multiply their passes at the deadline, where nothing waits.
+  if @tasks[child].top().deadline <= @timers.now { @tasks[child].fail_top_scope(@timed_out) }
+}
+
+fn Scheduler.leave_group(edit self, child: TaskId, parent: TaskId, depth: Int, position: Int) {
   proved require @has_scope(parent, depth) and @siblings.name_of(child) == group_name(parent, depth)
   proved require @siblings.has_ends(
     group_name(parent, depth),
@@ -124,6 +136,7 @@ fn Scheduler.leave_group(edit self, child: TaskId, parent: TaskId, depth: Int) {
     edit @tasks[parent].scopes[depth].children,
     child,
   )
+  if edit @tasks[parent].scopes[depth].turns is some(turns) { turns.release(position) }
   if @tasks[parent].state is :joining and @tasks[parent].top().children.is_empty() { @wake(parent) }
 }
 
@@ -131,7 +144,12 @@ fn Scheduler.finish_child(edit self, child: TaskId, membership: Membership, take
   proved require @is_sound() and child < @tasks.size
   claim @is_sound()
   claim every other: TaskId { @is_live(other) == (old self).is_live(other) }
-  claim @has_recorded(old self, (old @tasks)[child].page, :task_result, reason_in(old value))
+  claim @has_recorded(
+    old self,
+    (old @tasks)[child].page,
+    (old @tasks)[child].missing(),
+    reason_in(old value),
+  )
 
   claim if old value is :omitted(_) and membership.need == :required {
     @has_verdict(membership.parent, membership.depth)
@@ -143,7 +161,9 @@ fn Scheduler.finish_child(edit self, child: TaskId, membership: Membership, take
     }
   }
 
-  if value is :omitted(reason) { @record_omission(child, :task_result, reason.value) }
+  if value is :omitted(reason) {
+    @record_omission(child, @tasks[child].missing(), reason.value)
+  }
 
   Membership { parent, depth, position, need, started_at, cleanups } = membership
 

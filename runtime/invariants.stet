@@ -95,7 +95,7 @@ spec fn Scheduler.has_abandoned(self, request: RequestId) -> Bool {
 }
 
 spec fn Scheduler.is_waiting(self, id: TaskId) -> Bool {
-  id < @tasks.size and @tasks[id].state is (:sleeping | :overdue | :requesting(_, _))
+  id < @tasks.size and @tasks[id].state is (:sleeping | :overdue | :in_line | :requesting(_, _))
 }
 
 spec fn Scheduler.has_scope(self, id: TaskId, depth: Int) -> Bool {

@@ -1,6 +1,6 @@
 // The machine, as its host sees it.
 
-part groups, invariants, recovery, rules, scheduler, scopes, spreading, waits
+part groups, invariants, pacing, recovery, rules, scheduler, scopes, spreading, waits
 
 import idmap { Id, IdMap }
 
@@ -12,6 +12,7 @@ import ./mailbox { Event, Mailbox, RequestId }
 import ./policies { Need, Policy, ruling, survives_late_body }
 import ./reports { Missing, Omission, Outcome, PageId, Report, TaskPath }
 import ./timers { Timers }
+import ./turns { Turns, Waiter }
 import ./values { Reason, Value }
 
 // Computing takes no simulated time, except that a task sleeps for `slice_time` after each slice of

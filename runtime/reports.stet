@@ -22,6 +22,7 @@ pub data Omission { task: TaskPath, missing: Missing, reason: Reason, at: Time }
 
 pub table Missing | prefix: Str {
   task_result     | ""                         // A child task failed or was canceled.
+  turn            | "a turn for "              // A child task ended before its turn came.
   rest_of_group   | "the rest of a group in "  // A body timed out, and its group carried on.
   cleanup         | "a cleanup in "            // It failed, or ran out of time.
   attempt         | "an attempt in "           // It caught a failure that differs from its last.

@@ -49,6 +49,7 @@ type Task {
   page: Id<Page>,
   allowance: Allowance = :ordinary,
   membership: Membership? = none,  // A page's root is in no group.
+  has_had_turn: Bool = true,       // Only a child that waits begins without one.
   path: Frozen<TaskPath>? = none,  // For its children to share, once it has opened a group.
   scopes: List<Scope> = [],
   state: State = :finished,
@@ -60,6 +61,7 @@ type State =
   | ready  // It's in the queue, or running.
   | sleeping
   | overdue  // It's in a sleep that its deadline will end.
+  | in_line  // It's waiting for its turn, and has run no instruction.
   | requesting(RequestId, Slot)
   | joining
   | finished
@@ -74,6 +76,7 @@ fn Scheduler.add_page(edit self, script: Script, take input: Value, timeout: Spa
 
   page = @pages.add(Page { root: 0 })
   root = @add_task(script.code, input, page, :ordinary, @now() + timeout, none)
+  @wake(root)
   @pages.at(page).root = root
   @promises = proof_only(@promises + [Promise { page, deadline: @now() + timeout }])
   PageId { number: page.number() }
@@ -114,6 +117,11 @@ fn Task.renew_slice(edit self, now: Time) {
   @frame.renew_slices()
 }
 
+// What the host is told is missing, if this child ends without a result.
+fn Task.missing(self) -> Missing {
+  if @has_had_turn { :task_result } else { :turn }
+}
+
 fn Scheduler.has_used_slice(self, id: TaskId) -> Bool {
   @tasks[id].frame.passes >= @options.passes_per_slice
 }
@@ -140,6 +148,7 @@ fn Scheduler.handle(edit self, id: TaskId, trap: Trap) {
   }
 }
 
+// The caller has to wake the task, or put it in line.
 fn Scheduler.add_task(
   edit self,
   take code: Frozen<Code>,
@@ -148,6 +157,7 @@ fn Scheduler.add_task(
   allowance: Allowance,
   deadline: Time,
   membership: Membership?,
+  has_had_turn: Bool = true,
 ) -> TaskId {
   id = @vacant.pop() else {
     if @tasks.size == no_task { panic("a machine has room for {no_task} tasks") }
@@ -161,10 +171,10 @@ fn Scheduler.add_task(
   task.page = page
   task.allowance = allowance
   task.membership = membership
+  task.has_had_turn = has_had_turn
   task.scopes.push(Scope { kind: :task, deadline, exit: u32(code.instructions.size - 1) })
   task.frame.load(code, input)
   @pages.at(page).unfinished(allowance) += 1
-  @wake(id)
   id
 }
 
@@ -189,7 +199,12 @@ fn Scheduler.finish(edit self, id: TaskId, source: Slot) {
 
   // Rule 7. A child that has no result adds one omission to its page's, and any other adds none.
   claim if (old self).group_of(id) is not none {
-    @has_recorded(old self, (old @tasks)[id].page, :task_result, (old self).failure_of(id, source))
+    @has_recorded(
+      old self,
+      (old @tasks)[id].page,
+      (old @tasks)[id].missing(),
+      (old self).failure_of(id, source),
+    )
   }
 
   // Rule 7. A root's report has all of its page's omissions, and says whether and why it failed.
@@ -213,7 +228,7 @@ fn Scheduler.finish(edit self, id: TaskId, source: Slot) {
   prove @counts_are_sound()
   match @tasks[id].membership {
     some(membership) => {
-      @leave_group(id, membership.parent, membership.depth)
+      @leave_group(id, membership.parent, membership.depth, membership.position)
       prove @vacancies_are_sound()
       prove @scopes_are_sound()
       prove @deadlines_are_nested()
@@ -222,6 +237,7 @@ fn Scheduler.finish(edit self, id: TaskId, source: Slot) {
       prove @chains_are_sound()
       prove @pages_are_sound()
       @finish_child(id, membership, value)
+      @pass_turns(membership.parent, membership.depth)
     }
     none => {
       // The page has no other task, so its counts can go with it.

@@ -21,6 +21,7 @@ type Scope {
   verdict: Value? = none,
   children: Chain = Chain {},  // A group's unfinished children.
   results: List<Value> = [],   // A place for each child that a group has started.
+  turns: Box<Turns>? = none,   // Most groups have none, and run every child at once.
 }
 
 fn Task.top(self) -> edit Scope { @scopes[@scopes.size - 1] }

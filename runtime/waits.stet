@@ -1,9 +1,9 @@
 // Sleeps and host requests.
 //
-// These are the only places where time passes, and each has a timer that's no later than its
-// scope's deadline. That's all that enforces deadlines: a group needs no timer, since its children
-// end in time. At its deadline a task may still compute, to put together what has arrived, but
-// can't wait.
+// These, and a wait for a turn, are the only places where time passes, and each has a timer that's
+// no later than its scope's deadline. That's all that enforces deadlines: a group needs no timer,
+// since its children end in time. At its deadline a task may still compute, to put together what
+// has arrived, but can't wait.
 
 part of machine
 
@@ -95,12 +95,12 @@ fn Scheduler.end_timed_wait(edit self, id: TaskId) {
   if has_timed_out { @raise(id, @timed_out) }
 }
 
-// Ends a task's sleep or request, if it's in one. This is the only way to leave a request without
+// Ends a task's wait, if it's in one. This is the only way to leave a request without
 // its answer. It's inline so that its callers prove that a waiting task has a timer.
 inline fn Scheduler.interrupt(edit self, id: TaskId, reason: Reason) {
   match @tasks[id].state {
     :requesting(request, _) => @mailbox.cancel(request, reason)
-    :sleeping | :overdue => {}
+    :sleeping | :overdue | :in_line => {}
     :ready | :joining => return
     :finished => panic("nothing refers to a finished task")
   }

@@ -1,0 +1,227 @@
+// Groups whose children take turns. Each page has 200ms.
+
+import pagetasks { BuildError, Builder, Machine, Options, Script, script }
+
+import ./host { Host, fetch, omissions_of, play }
+
+fn asker(service: Str) -> Script { script(service, (s, input) => s.request(service, input)) }
+
+// Asks the silent service, and then takes 4ms to clean up.
+fn holder() -> Script {
+  script(
+    "holder",
+    (s, input) => s.with_cleanup(
+      10ms,
+      body => body.request("silent", input),
+      (cleanup, _) => { cleanup.request("echo", cleanup.number(4)) },
+    ),
+  )
+}
+
+fn start_echoes(edit g: Builder, delays: [Int]) {
+  g.for_each(g.list(delays.map(delay => g.number(delay))), (pass, delay) => {
+    pass.start(asker("echo"), delay)
+  })
+}
+
+test "each child begins as soon as there's room" {
+  page = script("page", (s, _) => s.all(g => start_echoes(edit g, [50, 10, 20, 40, 5]), at_once: 2))
+  expect play(page, 200ms) == [
+    "0 ask echo 50 by 200",
+    "0 ask echo 10 by 200",
+    "10 ask echo 20 by 200",
+    "30 ask echo 40 by 200",
+    "50 ask echo 5 by 200",
+    "70 page [50, 10, 20, 40, 5]",
+  ]
+  expect omissions_of(page).is_empty()
+}
+
+test "a script whose at_once is less than 1 isn't built" {
+  (at_once, kind) = (each(0, -1, Int.min_value()), each(0..3))
+  expect script("page", (s, _) => match kind {
+    0 => s.all(_ => {}, at_once: at_once)
+    1 => s.first(_ => {}, at_once: at_once)
+    else => s.gather(_ => {}, at_once: at_once)
+  }) fails BuildError { mistake: :at_once_below_one, .. }
+}
+
+test "the children that are still waiting at the deadline time out, and ask for nothing" {
+  is_gather = each(true, false)
+  page = script("page", (s, _) => if is_gather {
+    s.gather(g => start_echoes(edit g, [20, 40, 5, 5]), 50ms, at_once: 1)
+  } else {
+    s.all(g => start_echoes(edit g, [20, 40, 5, 5]), 50ms, at_once: 1)
+  })
+
+  outcome = if is_gather {
+    "[20, <timed out>, <timed out>, <timed out>]"
+  } else {
+    "failed (timed out)"
+  }
+
+  expect play(page, 200ms) == [
+    "0 ask echo 20 by 50",
+    "20 ask echo 40 by 50",
+    "50 cancel echo 40 (timed out)",
+    "50 page {outcome}",
+  ]
+  expect omissions_of(page) == [
+    "50 a turn for page/echo[2] (timed out)",
+    "50 a turn for page/echo[3] (timed out)",
+    "50 page/echo[1] (timed out)",
+  ]
+}
+
+test "a waiting child times out even if a required sibling does so first" {
+  page = script(
+    "page",
+    (s, input) => s.all(g => {
+      g.start(fetch("silent", "silent"), input)
+      g.sleep(1ms)
+      g.start(fetch("echo", "echo"), input)
+    }, 50ms, at_once: 1),
+  )
+
+  expect omissions_of(page)
+    == ["50 page/silent[0] (timed out)", "50 a turn for page/echo[1] (timed out)"]
+}
+
+test "a required child whose turn never comes fails a gather" {
+  page = script(
+    "page",
+    (s, input) => s.gather(g => {
+      g.start(fetch("silent", "silent"), input)
+      g.start(fetch("echo", "echo"), input, :required)
+    }, 50ms, at_once: 1),
+  )
+
+  expect play(page, 200ms).last() == "50 page failed (timed out)"
+}
+
+test "a child's timeout counts from its turn, which doesn't wait for the body" {
+  page = script(
+    "page",
+    (s, _) => s.gather(g => {
+      for _ in 0..3 { g.start(asker("silent"), g.number(0), timeout: 30ms) }
+      g.sleep(65ms)
+    }, 70ms, at_once: 1),
+  )
+
+  expect play(page, 200ms).filter(line => line.contains(" ask "))
+    == ["0 ask silent 0 by 30", "30 ask silent 0 by 60", "60 ask silent 0 by 70"]
+  expect omissions_of(page) == [
+    "30 page/silent[0] (timed out)",
+    "60 page/silent[1] (timed out)",
+    "70 page/silent[2] (timed out)",
+  ]
+}
+
+test "a child with a timeout of zero waits for its turn, and then passes it on" {
+  page = script(
+    "page",
+    (s, _) => s.gather(g => {
+      g.start(asker("echo"), g.number(10))
+      g.start(script("instant", (_, input) => input), g.number(1), timeout: 0s)
+      g.start(asker("echo"), g.number(5))
+    }, at_once: 1),
+  )
+
+  expect play(page, 200ms).last() == "15 page [10, <timed out>, 5]"
+  expect omissions_of(page) == ["10 page/instant[1] (timed out)"]
+}
+
+test "a child keeps its turn until its cleanup is over" {
+  page = script(
+    "page",
+    (s, _) => s.gather(g => {
+      g.start(holder(), g.number(0), timeout: 30ms)
+      g.start(asker("echo"), g.number(5))
+    }, at_once: 1),
+  )
+
+  expect play(page, 200ms) == [
+    "0 ask silent 0 by 20",
+    "20 cancel silent 0 (timed out)",
+    "20 ask echo 4 by 30",
+    "24 ask echo 5 by 200",
+    "29 page [<timed out>, 5]",
+  ]
+}
+
+test "a child whose end decides the group passes its turn to nobody" {
+  page = script(
+    "page",
+    (s, _) => s.all(g => {
+      g.start(asker("down"), g.number(5))
+      for _ in 0..2 { g.start(holder(), g.number(0)) }
+    }, at_once: 2),
+  )
+
+  expect play(page, 200ms) == [
+    "0 ask down 5 by 200",
+    "0 ask silent 0 by 190",
+    "5 cancel silent 0 (canceled: a required task failed)",
+    "5 ask echo 4 by 15",
+    "9 page failed (refused: down)",
+  ]
+  expect omissions_of(page) == [
+    "5 page/down[0] (refused: down)",
+    "5 a turn for page/holder[2] (canceled: a required task failed)",
+    "9 page/holder[1] (canceled: a required task failed)",
+  ]
+}
+
+test "the host's cancel ends a waiting child at once, with no cleanup" {
+  page = script(
+    "page",
+    (s, _) => s.all(g => {
+      for _ in 0..2 { g.start(holder(), g.number(0)) }
+    }, at_once: 1),
+  )
+
+  var host = Host.new()
+  id = host.machine.start(page, :nothing, 200ms)
+  host.run_until(5ms)
+  host.machine.cancel(id)
+  host.run_until(200ms)
+  expect host.log.count(line => line.contains(" ask ")) == 2
+  expect host.omissions.map(omission => "{omission.at.ms()} {omission}") == [
+    "5 a turn for page/holder[1] (canceled by the host)",
+    "9 page/holder[0] (canceled by the host)",
+  ]
+}
+
+test "only a group's own children take its turns, and a waiting one counts toward the page" {
+  pair = script("pair", (s, _) => s.all(g => start_echoes(edit g, [10, 10])))
+  page = script(
+    "page",
+    (s, input) => s.all(g => {
+      for _ in 0..2 { g.start(pair, input) }
+    }, at_once: 1),
+  )
+
+  expect play(page, 200ms)
+    == List<Text>.filled(2, "0 ask echo 10 by 200")
+      + List<Text>.filled(2, "10 ask echo 10 by 200")
+      + ["20 page [[10, 10], [10, 10]]"]
+  expect play(page, 200ms, Options { tasks_per_page: 4 }) == ["0 page failed (too many tasks)"]
+}
+
+test "a child that's started at the deadline has a turn, unless an earlier one has missed its own" {
+  (delay, last) =
+    each((10, "50 page/echo[2] (timed out)"), (90, "50 a turn for page/echo[2] (timed out)"))
+
+  // The second sleep begins last, so every earlier child has finished when the body goes on.
+  page = script(
+    "page",
+    (s, _) => s.gather(g => {
+      start_echoes(edit g, [delay, 10])
+      g.sleep(1ms)
+      g.sleep(49ms)
+      start_echoes(edit g, [10])
+    }, 50ms, at_once: 1),
+  )
+
+  expect omissions_of(page).last() == last
+}
