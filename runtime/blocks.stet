@@ -8,13 +8,15 @@ type OpenGroup { index: u32, depth: u32 }  // `index` is its place in the code's
 // were started. Its children are required unless they say otherwise.
 //
 // In any kind of group, at most `at_once` children run at a time, and the rest wait in order.
+// With a `stagger`, each also waits until the one before it has finished, or has had that long.
 pub fn Builder.all(
   edit self,
   body: fn(edit Builder),
   timeout: Span? = none,
   at_once: Int? = none,
+  stagger: Span? = none,
 ) -> ignorable Register {
-  @add_group(:all, timeout, at_once, body)
+  @add_group(:all, timeout, at_once, stagger else 0s, body)
 }
 
 // A group that gives its first success, and cancels the other children and the rest of its body. It
@@ -24,8 +26,9 @@ pub fn Builder.first(
   body: fn(edit Builder),
   timeout: Span? = none,
   at_once: Int? = none,
+  stagger: Span? = none,
 ) -> ignorable Register {
-  @add_group(:first, timeout, at_once, body)
+  @add_group(:first, timeout, at_once, stagger else 0s, body)
 }
 
 // A group that gives a list of whatever has arrived by its deadline, with an omission in the place
@@ -35,8 +38,9 @@ pub fn Builder.gather(
   body: fn(edit Builder),
   timeout: Span? = none,
   at_once: Int? = none,
+  stagger: Span? = none,
 ) -> ignorable Register {
-  @add_group(:gather, timeout, at_once, body)
+  @add_group(:gather, timeout, at_once, stagger else 0s, body)
 }
 
 // Starts a child in the innermost group. It first runs once its turn has come and its parent
@@ -122,10 +126,11 @@ fn Builder.add_group(
   policy: Policy,
   timeout: Span?,
   at_once: Int?,
+  stagger: Span,
   body: fn(edit Builder),
 ) -> Register {
   if at_once is some(limit) and limit < 1 { @mistake = :at_once_below_one }
-  pace = at_once.map(limit => Pace { at_once: limit })
+  pace = if at_once is none and stagger == 0s { none } else { Pace { at_once, stagger } }
   index = u32(@code.groups.size)
   @code.groups.push(GroupPlan { policy, timeout, pace })
   opening = @leave_gap()

@@ -80,7 +80,12 @@ fn Scheduler.start_child(edit self, id: TaskId, index: u32, source: Slot) {
     cleanups: u32(task.frame.outer_passes.size),
   }
 
-  has_turn = if edit group.turns is some(turns) { turns.admit(membership.position) } else { true }
+  has_turn = if edit group.turns is some(turns) {
+    turns.admit(membership.position, @timers.now)
+  } else {
+    true
+  }
+
   deadline = narrowed(group.deadline, @timers.now, if has_turn { plan.timeout } else { none })
   group.results.push(:nothing)
 
@@ -89,6 +94,7 @@ fn Scheduler.start_child(edit self, id: TaskId, index: u32, source: Slot) {
     @begin_child(child)
   } else {
     @line_up(id, membership.depth, Waiter { task: child, timeout: plan.timeout })
+    @pass_turns(id, membership.depth)
   }
 
   prove every other: Id<Page> {

@@ -14,14 +14,16 @@ fn Scheduler.line_up(edit self, parent: TaskId, depth: Int, waiter: Waiter) {
   @tasks[waiter.task].state = :in_line
 }
 
-// Begins each of a group's waiting children whose turn is due.
+// Begins each of a group's waiting children whose turn is due. If only a stagger holds the next one
+// back, its timer is moved up to the end of that.
 fn Scheduler.pass_turns(edit self, parent: TaskId, depth: Int) {
   loop {
     edit group = @tasks[parent].scopes[depth]
     edit turns = group.turns else return
     if group.verdict is not none or @timers.now >= group.deadline { return }
     Waiter { task, timeout } = turns.line.first() else return
-    if not turns.admit(turns.given) { return }
+    due = turns.next_due() else return
+    if not turns.admit(turns.given, @timers.now) { return @timers.bring_forward(task, due) }
 
     _ = turns.line.pop_front()
     deadline = narrowed(group.deadline, @timers.now, timeout)

@@ -88,6 +88,21 @@ internal fn Timers.clear(edit self, task: TaskId) {
   if @buckets[index].tasks.is_empty() { @occupied = without_bit(@occupied, index) }
 }
 
+// Moves a task's timer to `time`, unless it's due by then anyway.
+internal fn Timers.bring_forward(edit self, task: TaskId, time: Time) {
+  require time >= @now
+  proved require @is_sound() and @time_of(task) is not none
+  claim @is_sound()
+  claim (old self).time_of(task) is some(earlier) and @time_of(task) == min(earlier, time)
+  claim every other: TaskId {
+    other == task or @time_of(other) == (old self).time_of(other)
+  }
+
+  if @times[task] <= time { return }
+  @clear(task)
+  @set(task, time)
+}
+
 // Returns a time before which no timer is due, or none if there are no timers.
 internal fn Timers.next_wake(self) -> Time? {
   proved require @is_sound()

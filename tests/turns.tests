@@ -225,3 +225,90 @@ test "a child that's started at the deadline has a turn, unless an earlier one h
 
   expect omissions_of(page).last() == last
 }
+
+// Starts `primary`, and then an echo of 15ms.
+fn hedge(primary: Script, stagger: Duration = 30ms) -> Script {
+  script(
+    "page",
+    (s, input) => s.first(g => {
+      g.start(primary, input)
+      g.start(asker("echo"), g.number(15))
+    }, stagger: stagger),
+  )
+}
+
+test "a hedge asks its replica as soon as the primary has failed" {
+  expect play(hedge(fetch("down", "down", 2)), 200ms)
+    == ["0 ask down 2 by 200", "2 ask echo 15 by 200", "17 page 15"]
+}
+
+test "a hedge asks its replica once the primary has had its stagger" {
+  expect play(hedge(fetch("silent", "silent")), 200ms) == [
+    "0 ask silent 0 by 200",
+    "30 ask echo 15 by 200",
+    "45 cancel silent 0 (canceled: another task succeeded first)",
+    "45 page 15",
+  ]
+}
+
+test "a hedge never asks its replica if the primary answers in time" {
+  page = hedge(fetch("echo", "echo", 12))
+  expect play(page, 200ms) == ["0 ask echo 12 by 200", "12 page 12"]
+  expect omissions_of(page)
+    == ["12 a turn for page/echo[1] (canceled: another task succeeded first)"]
+}
+
+test "a stagger ends before an answer that comes at the same time" {
+  expect play(hedge(fetch("echo", "echo", 30)), 200ms)[1] == "30 ask echo 15 by 200"
+}
+
+test "a stagger of zero is the same as none" {
+  expect play(hedge(fetch("silent", "silent"), 0s), 200ms)[1] == "0 ask echo 15 by 200"
+}
+
+test "a stagger that ends at the deadline or later gives no turn" {
+  stagger = each(100ms, 101ms, Duration.from_ms(Int.max_value()))
+  expect omissions_of(hedge(fetch("silent", "silent"), stagger))
+    == ["100 a turn for page/echo[1] (timed out)", "100 page/silent[0] (timed out)"]
+}
+
+test "a turn needs both room and the end of the stagger" {
+  page = script(
+    "page",
+    (s, _) => s.first(g => {
+      g.start(asker("silent"), g.number(0), timeout: 50ms)
+      g.start(asker("silent"), g.number(1))
+      g.start(asker("echo"), g.number(5))
+    }, at_once: 2, stagger: 10ms),
+  )
+
+  log = play(page, 200ms)
+  expect log.filter(line => line.contains(" ask "))
+    == ["0 ask silent 0 by 50", "10 ask silent 1 by 200", "50 ask echo 5 by 200"]
+  expect log.last() == "55 page 5"
+}
+
+test "only the end of the child just before it cuts a stagger short" {
+  page = script("page", (s, _) => s.all(g => start_echoes(edit g, [12, 40, 3, 1]), stagger: 10ms))
+  expect play(page, 200ms) == [
+    "0 ask echo 12 by 200",
+    "10 ask echo 40 by 200",
+    "20 ask echo 3 by 200",
+    "23 ask echo 1 by 200",
+    "50 page [12, 40, 3, 1]",
+  ]
+}
+
+test "a stagger counts from the last turn, and not from the next start" {
+  (pause, turn) = each((4ms, 10), (25ms, 25))
+  page = script(
+    "page",
+    (s, _) => s.all(g => {
+      start_echoes(edit g, [50])
+      g.sleep(pause)
+      start_echoes(edit g, [1])
+    }, stagger: 10ms),
+  )
+
+  expect play(page, 200ms)[1] == "{turn} ask echo 1 by 200"
+}
