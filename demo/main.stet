@@ -8,12 +8,14 @@ fn product_page() -> Script {
   (primary, replica) = (fetch("prices"), fetch("prices-replica"))
   (recommendations, reviews) = (fetch("recommendations"), fetch("reviews"))
 
-  // The replica is only asked if there's no price after 30ms.
-  price = script("price", (s, product) => s.first(race => {
-    race.start(primary, product)
-    race.sleep(30ms)
-    race.start(replica, product)
-  }))
+  // The replica is only asked if the primary fails, or has no price after 30ms.
+  price = script(
+    "price",
+    (s, product) => s.first(race => {
+      race.start(primary, product)
+      race.start(replica, product)
+    }, stagger: 30ms),
+  )
 
   // The warehouse's session is closed however the count ends.
   stock = script(
