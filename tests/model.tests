@@ -12,10 +12,11 @@ pub type Plan =
   | sequence(List<Plan>)
   | attempt(Plan, Int)
   | with_cleanup(Plan, Plan, Int)
-  | group(Kind, List<Step>, Int)
+  | group(Kind, List<Step>, Int, Pace)
 
 pub type Kind = all | first | gather
 pub type Step = start(Plan, Need, Int) | run(Plan) | attempt(List<Step>, Int)
+pub data Pace { at_once: Int? = none, stagger: Int = 0 }
 pub data Cancel { at: Int, reason: Reason }
 
 // The model doesn't know the order of things that happen at the same time, so it says when that
@@ -105,7 +106,7 @@ fn Prediction.run(edit self, plan: Plan, context: Context) -> Ending {
       @note_omission("a cleanup in {context.path}", cleaned)
       Ending { at: cleaned.at, value: work.value }
     }
-    :group(kind, steps, timeout) => @group(kind, steps, context.limited(timeout))
+    :group(kind, steps, timeout, _) => @group(kind, steps, context.limited(timeout))
   }
 
   if cancel.at == ending.at and not was_canceled(ending, cancel) { @reasons_tie = true }

@@ -3,36 +3,52 @@ import random { Rng }
 import pagetasks { Builder, Machine, Options, Register, Script, script }
 
 import ./host { Host }
-import ./model { Kind, Plan, Prediction, Step }
+import ./model { Kind, Pace, Plan, Prediction, Step }
 import ./stepper { Stepper }
 
 // Delays are below `scale`, so a small one makes many ties.
-fn random_plan(edit rng: Rng, depth: Int, scale: Int) -> Plan {
+data Style { scale: Int, takes_turns: Bool = false }
+
+fn random_plan(edit rng: Rng, depth: Int, style: Style) -> Plan {
+  scale = style.scale
   (delay, timeout) = (rng.below(scale), rng.below(4 * scale))
   match rng.below(if depth == 0 { 4 } else { 16 }) {
     0 | 1 => :ask("echo", delay)
     2 => :ask(if rng.below(2) == 0 { "down" } else { "silent" }, delay)
     3 => :sleep(delay)
-    4 | 5 => :sequence(List.filled_by(2, _ => random_plan(edit rng, depth - 1, scale)))
-    6 | 7 => :attempt(random_plan(edit rng, depth - 1, scale), timeout)
+    4 | 5 => :sequence(List.filled_by(2, _ => random_plan(edit rng, depth - 1, style)))
+    6 | 7 => :attempt(random_plan(edit rng, depth - 1, style), timeout)
     8..=10 => {
-      body = random_plan(edit rng, depth - 1, scale)
-      :with_cleanup(body, random_plan(edit rng, depth - 1, scale), delay)
+      body = random_plan(edit rng, depth - 1, style)
+      :with_cleanup(body, random_plan(edit rng, depth - 1, style), delay)
     }
-    else => {
-      steps = List.filled_by(rng.below(5), _ => random_step(edit rng, depth - 1, scale))
-      :group([Kind.first, :all, :gather][rng.below(3)], steps, timeout)
-    }
+    else => random_group(edit rng, depth, style, timeout)
   }
 }
 
-fn random_step(edit rng: Rng, depth: Int, scale: Int) -> Step {
+fn random_group(edit rng: Rng, depth: Int, style: Style, timeout: Int) -> Plan {
+  size = rng.below(if style.takes_turns { 8 } else { 5 })
+  steps = List.filled_by(size, _ => random_step(edit rng, depth - 1, style))
+  var pace = Pace {}
+  if style.takes_turns and rng.below(3) > 0 { pace.at_once = 1 + rng.below(3) }
+  if style.takes_turns and rng.below(2) > 0 { pace.stagger = rng.below(style.scale) }
+  :group([Kind.first, :all, :gather][rng.below(3)], steps, timeout, pace)
+}
+
+// Groups that take turns are wider, so their pages are less deep.
+fn random_page(edit rng: Rng, style: Style) -> Plan {
+  if not style.takes_turns { return random_plan(edit rng, 4, style) }
+  random_group(edit rng, 1 + rng.below(3), style, rng.below(6 * style.scale))
+}
+
+fn random_step(edit rng: Rng, depth: Int, style: Style) -> Step {
+  scale = style.scale
   if rng.below(8) == 0 {
-    steps = List.filled_by(1 + rng.below(3), _ => random_step(edit rng, depth, scale))
+    steps = List.filled_by(1 + rng.below(3), _ => random_step(edit rng, depth, style))
     return :attempt(steps, rng.below(2 * scale))
   }
 
-  plan = random_plan(edit rng, depth, scale)
+  plan = random_plan(edit rng, depth, style)
   match rng.below(5) {
     0 => :run(plan)
     1 => :start(plan, :required, rng.below(6 * scale))
@@ -59,10 +75,14 @@ fn emit(edit s: Builder, plan: Plan, input: Register) -> Register {
       inner => emit(edit inner, body, input),
       (inner, _) => { _ = emit(edit inner, cleanup, input) },
     )
-    :group(:all, steps, timeout) => s.all(g => emit_steps(edit g, steps, input), timeout * 1ms)
-    :group(:first, steps, timeout) => s.first(g => emit_steps(edit g, steps, input), timeout * 1ms)
-    :group(:gather, steps, timeout) =>
-      s.gather(g => emit_steps(edit g, steps, input), timeout * 1ms)
+    :group(kind, steps, timeout, pace) => {
+      (span, at_once, stagger) = (timeout * 1ms, pace.at_once, pace.stagger * 1ms)
+      match kind {
+        :all => s.all(g => emit_steps(edit g, steps, input), span, at_once, stagger)
+        :first => s.first(g => emit_steps(edit g, steps, input), span, at_once, stagger)
+        :gather => s.gather(g => emit_steps(edit g, steps, input), span, at_once, stagger)
+      }
+    }
   }
 }
 
@@ -85,8 +105,9 @@ fn run_round(
   edit host: Host,
   options: Options,
   edit rng: Rng,
-  scale: Int,
+  style: Style,
 ) -> (Prediction, Stepper) {
+  scale = style.scale
   host.log.clear()
   host.omissions.clear()
   (begin, timeout) = (host.machine.now().ms(), rng.below(5 * scale))
@@ -95,7 +116,7 @@ fn run_round(
   pages = List.filled_by(3, index => {
     host.run_until((begin + index) * 1ms)
     stepper.run_until(begin + index)
-    plan = random_plan(edit rng, 4, scale)
+    plan = random_page(edit rng, style)
     prediction.add_page(
       plan,
       begin + index,
@@ -133,7 +154,8 @@ test "random pages do what both models say" (seed: u64) {
   set_time_limit(120s)
   var rng = random.new(seed), host = Host.new(), exact_rounds = 0
   for round in 0..60 {
-    (prediction, _) = run_round(edit host, Options {}, edit rng, [3, 30, 1000][round % 3])
+    (prediction, _) =
+      run_round(edit host, Options {}, edit rng, Style { scale: [3, 30, 1000][round % 3] })
     if prediction.actions_tie { continue }
 
     lines = host.log + host.omissions.map(omission => "{omission.at.ms()} {omission}")
@@ -157,11 +179,24 @@ test "random pages with small limits are refused just the starts that the Steppe
   for limit in 1..=5 {
     options = Options { tasks_per_page: limit }
     var host = Host { machine: Machine.new(options) }
-    for round in 0..12 {
-      (_, stepper) = run_round(edit host, options, edit rng, [3, 30, 1000][round % 3])
+    for round in 0..18 {
+      style = Style { scale: [3, 30, 1000][round % 3], takes_turns: round >= 12 }
+      (_, stepper) = run_round(edit host, options, edit rng, style)
       refused_starts += stepper.refused_starts
     }
   }
 
   expect refused_starts > 0
+}
+
+test "random groups give just the turns that the Stepper says" (seed: u64) {
+  set_time_limit(120s)
+  var rng = random.new(seed), host = Host.new(), late_turns = 0
+  for round in 0..60 {
+    style = Style { scale: [3, 30, 1000][round % 3], takes_turns: true }
+    (_, stepper) = run_round(edit host, Options {}, edit rng, style)
+    late_turns += stepper.late_turns
+  }
+
+  expect late_turns > 0
 }

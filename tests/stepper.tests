@@ -4,13 +4,14 @@
 
 import pagetasks { Need, Reason, Value }
 
-import ./model { Kind, Plan, Step, has_required_start }
+import ./model { Kind, Pace, Plan, Step, has_required_start }
 
 // Times are in milliseconds, and a job is known by its place in `jobs`.
 pub type Stepper {
   pub log: List<Text> = [],
   pub omissions: List<Text> = [],
   pub refused_starts: Int = 0,
+  pub late_turns: Int = 0,  // The turns that a child had to wait for.
   now: Int,
   task_limit: Int,
   jobs: List<Job> = [],
@@ -25,10 +26,11 @@ data Job {
   blocks: List<Block>,  // It has none once it has ended.
   last_value: Value = :nothing,
   is_joining: Bool = false,
+  turn_at: Int? = none,
   omissions: List<Text> = [],  // A root has those of its whole page.
 }
 
-data Place { parent: Int, depth: Int, position: Int, need: Need }
+data Place { parent: Int, depth: Int, position: Int, need: Need, timeout: Int }
 
 data Block {
   role: Role,
@@ -36,12 +38,15 @@ data Block {
   steps: List<Step>,
   verdict: Value? = none,
   results: List<Value> = [],
+  members: List<Int> = [],  // Every child that a group has started.
+  pace: Pace = Pace {},
 }
 
 type Role = task | group(Kind) | attempt | work(Plan, Int) | cleanup(Value)
 
-// It ends at `until` with `value`, unless it's a request that's answered first.
-data Wait { job: Int, until: Int, value: Value, request: Asked? = none }
+// It ends at `until` with `value`, unless it's a request that's answered first. The end of a
+// stagger gives a turn instead.
+data Wait { job: Int, until: Int, value: Value, request: Asked? = none, is_stagger: Bool = false }
 data Asked { service: Text, delay: Int, due: Int? }
 
 fn omitted(reason: Reason) -> Value { :omitted(Frozen.of(reason)) }
@@ -49,7 +54,7 @@ fn omitted(reason: Reason) -> Value { :omitted(Frozen.of(reason)) }
 pub fn Stepper.new(now: Int, task_limit: Int) -> Stepper { Stepper { now, task_limit } }
 
 pub fn Stepper.start(edit self, plan: Plan, timeout: Int) {
-  _ = @add_job("task", @jobs.size, none, plan, @now + timeout)
+  @queue.push(@add_job("task", @jobs.size, none, plan, @now + timeout))
   @run_queue()
 }
 
@@ -63,8 +68,12 @@ pub fn Stepper.run_until(edit self, end: Int) {
   loop {
     while @waits.find_where(wait => wait.until == @now) is some(position) {
       (job, value) = (@waits[position].job, copy @waits[position].value)
-      @stop_waiting(job, :timed_out)
-      @give(job, value)
+      if @waits[position].is_stagger and @jobs[job].place is some(place) {
+        @give_turns(place.parent, place.depth)
+      } else {
+        @stop_waiting(job, :timed_out)
+        @give(job, value)
+      }
     }
 
     @run_queue()
@@ -103,7 +112,6 @@ fn Stepper.add_job(
     blocks: [Block { role: :task, deadline, steps: [:run(plan)] }],
   })
 
-  @queue.push(@jobs.size - 1)
   @jobs.size - 1
 }
 
@@ -142,7 +150,10 @@ fn Stepper.take_step(edit self, job: Int, step: Step) {
     :start(plan, need, timeout) => @start_child(job, plan, need, timeout)
     :attempt(steps, timeout) => @open(job, :attempt, @now + timeout, steps)
     :run(:attempt(plan, timeout)) => @open(job, :attempt, @now + timeout, [:run(plan)])
-    :run(:group(kind, steps, timeout)) => @open(job, :group(kind), @now + timeout, steps)
+    :run(:group(kind, steps, timeout, pace)) => {
+      @open(job, :group(kind), @now + timeout, steps)
+      @top(job).pace = pace
+    }
     :run(:with_cleanup(work, cleanup, budget)) =>
       @open(job, :work(cleanup, budget), max(@now, deadline - budget), [:run(work)])
     :run(:sequence(plans)) => for plan in reverse plans { @top(job).steps.insert(0, :run(plan)) }
@@ -181,12 +192,61 @@ fn Stepper.start_child(edit self, parent: Int, plan: Plan, need: Need, timeout: 
   }
 
   edit group = @jobs[parent].blocks[depth]
-  (position, deadline) = (group.results.size, min(group.deadline, @now + timeout))
+  (position, deadline) = (group.results.size, group.deadline)
   group.results.push(:nothing)
-  place = Place { parent, depth, position, need }
+  place = Place { parent, depth, position, need, timeout }
   child =
     @add_job("{@jobs[parent].path}/task[{position}]", @jobs[parent].page, place, plan, deadline)
-  if deadline == @now { @give(child, omitted(:timed_out)) }
+  @jobs[parent].blocks[depth].members.push(child)
+  if @turn_due(parent, depth, position) is some(due) and due <= @now {
+    @begin(child)
+  } else if deadline == @now {
+    @queue.push(child)
+    @give(child, omitted(:timed_out))
+  } else {
+    @waits.push(Wait { job: child, until: deadline, value: omitted(:timed_out) })
+    @give_turns(parent, depth)
+  }
+}
+
+// When a child's turn comes if nothing else happens first.
+fn Stepper.turn_due(self, parent: Int, depth: Int, position: Int) -> Int? {
+  group = @jobs[parent].blocks[depth]
+  earlier = group.members[..position]
+  if earlier.any(job => @jobs[job].turn_at is none) { return none }
+  unfinished = earlier.count(job => not @jobs[job].blocks.is_empty())
+  if group.pace.at_once is some(limit) and unfinished >= limit { return none }
+
+  previous = earlier.last() else return @now
+  if @jobs[previous].blocks.is_empty() {
+    @now
+  } else {
+    (try @jobs[previous].turn_at) + group.pace.stagger
+  }
+}
+
+fn Stepper.give_turns(edit self, parent: Int, depth: Int) {
+  for position, child in copy @jobs[parent].blocks[depth].members {
+    if @jobs[child].turn_at is not none { continue }
+    place = @waits.find_where(wait => wait.job == child) else continue
+    due = @turn_due(parent, depth, position) else continue
+    if due <= @now {
+      _ = @waits.remove(place)
+      @late_turns += 1
+      @begin(child)
+    } else if not @waits[place].is_stagger and due < @waits[place].until {
+      _ = @waits.remove(place)
+      @waits.push(Wait { job: child, until: due, value: :nothing, is_stagger: true })
+    }
+  }
+}
+
+fn Stepper.begin(edit self, child: Int) {
+  place = @jobs[child].place else panic("only a child has a turn")
+  @jobs[child].turn_at = @now
+  @top(child).deadline = min(@top(child).deadline, @now + place.timeout)
+  @queue.push(child)
+  if @top(child).deadline == @now { @give(child, omitted(:timed_out)) }
 }
 
 fn Stepper.is_under_cleanup(self, job: Int, depth: Int) -> Bool {
@@ -242,14 +302,14 @@ fn Stepper.close(edit self, job: Int) {
 }
 
 fn Stepper.end_job(edit self, job: Int, value: Value) {
-  Place { parent, depth, position, need } = @jobs[job].place else {
+  Place { parent, depth, position, need, .. } = @jobs[job].place else {
     outcome = if value is :omitted(reason) { "failed ({reason.value})" } else { "{value}" }
     @log.push("{@now} page {outcome}")
     @omissions.extend(@jobs[job].omissions)
     return
   }
 
-  @note(job, "", value)
+  @note(job, if @jobs[job].turn_at is none { "a turn for " } else { "" }, value)
   edit group = @jobs[parent].blocks[depth]
   group.results[position] = value
   if group.verdict is none {
@@ -260,6 +320,7 @@ fn Stepper.end_job(edit self, job: Int, value: Value) {
     }
   }
 
+  @give_turns(parent, depth)
   if @jobs[parent].is_joining and @children(parent, @jobs[parent].blocks.size - 1).is_empty() {
     @jobs[parent].is_joining = false
     @queue.push(parent)
