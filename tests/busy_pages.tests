@@ -23,6 +23,9 @@ fn Writer.block(edit self, edit s: Builder, depth: Int) -> ignorable Register {
 
 fn Writer.step(edit self, edit s: Builder, depth: Int) {
   (count, span) = (@rng.below(6), @rng.below(8) * 1ms)
+  takes_turns = @rng.below(3) == 0
+  at_once = if takes_turns { 1 + count % 2 } else { none }
+  stagger = if takes_turns { count / 2 * 1ms } else { 0s }
   match @rng.below(if depth == 0 { 8 } else { 20 }) {
     0..=3 => s.request(@service, s.number(@rng.below(2)))
     4..=6 => s.repeat(s.number(count), (_, _) => {})
@@ -30,9 +33,9 @@ fn Writer.step(edit self, edit s: Builder, depth: Int) {
     7 => s.give_up("no")
     8 | 9 => s.repeat(s.number(count), (pass, _) => { @block(edit pass, depth - 1) })
     10..=12 => s.attempt(inner => @block(edit inner, depth - 1), span)
-    13 => s.all(g => @group(edit g, depth - 1))
-    14 => s.first(g => @group(edit g, depth - 1))
-    15 => s.gather(g => @group(edit g, depth - 1), span)
+    13 => s.all(g => @group(edit g, depth - 1), none, at_once, stagger)
+    14 => s.first(g => @group(edit g, depth - 1), none, at_once, stagger)
+    15 => s.gather(g => @group(edit g, depth - 1), span, at_once, stagger)
     else => @hold(edit s, depth - 1, span)
   }
 }

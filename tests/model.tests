@@ -25,18 +25,21 @@ pub data Prediction { lines: List<Text> = [], reasons_tie: Bool = false, actions
 
 data Context { path: Text, now: Int, deadline: Int, cancel: Cancel }
 data Ending { at: Int, value: Value }
+data Turn { at: Int, passed_on_at: Int }
 data Decision { step: Int, ending: Ending, reason: Reason }
 
 // How far a group's body has got. Its steps are numbered as they run, and `decider` is the one that
 // decides the group, and so isn't canceled.
 data Body {
   kind: Kind,
+  pace: Pace,
   context: Context,
   decider: Int?,
   now: Int,
   end: Int,  // When the last child so far ends.
   step: Int = 0,
   results: List<Value> = [],
+  turns: List<Turn> = [],
   decisions: List<Decision> = [],
   is_canceled: Bool = false,  // The body or a child was canceled.
   is_stopped: Bool = false,   // The body was.
@@ -106,7 +109,7 @@ fn Prediction.run(edit self, plan: Plan, context: Context) -> Ending {
       @note_omission("a cleanup in {context.path}", cleaned)
       Ending { at: cleaned.at, value: work.value }
     }
-    :group(kind, steps, timeout, _) => @group(kind, steps, context.limited(timeout))
+    :group(kind, steps, timeout, pace) => @group(kind, pace, steps, context.limited(timeout))
   }
 
   if cancel.at == ending.at and not was_canceled(ending, cancel) { @reasons_tie = true }
@@ -157,9 +160,9 @@ fn Prediction.sequence(edit self, plans: [Plan], context: Context) -> Ending {
   ending
 }
 
-fn Prediction.group(edit self, kind: Kind, steps: [Step], context: Context) -> Ending {
+fn Prediction.group(edit self, kind: Kind, pace: Pace, steps: [Step], context: Context) -> Ending {
   var rehearsal = Prediction {}
-  (_, decisions) = rehearsal.steps(kind, steps, context, none)
+  (_, decisions) = rehearsal.steps(kind, pace, steps, context, none)
   if decisions.min_by(each => each.ending.at) is some(decision)
       and decision.ending.at < context.cancel.at {
     cancel = Cancel { at: decision.ending.at, reason: decision.reason }
@@ -169,18 +172,18 @@ fn Prediction.group(edit self, kind: Kind, steps: [Step], context: Context) -> E
 
       // The other one may come first, and cancel this one.
       var swapped = Prediction {}
-      _ = swapped.steps(kind, steps, Context { ..context, cancel }, other.step)
+      _ = swapped.steps(kind, pace, steps, Context { ..context, cancel }, other.step)
       if swapped.actions_tie or other.ending != decision.ending { @actions_tie = true }
     }
 
-    (last, _) = @steps(kind, steps, Context { ..context, cancel }, decision.step)
+    (last, _) = @steps(kind, pace, steps, Context { ..context, cancel }, decision.step)
     return Ending { at: last.at, value: decision.ending.value }
   }
 
   // The group would be decided just as it's canceled.
   if decisions.any(each => not was_canceled(each.ending, context.cancel)) { @actions_tie = true }
 
-  (ending, _) = @steps(kind, steps, context, none)
+  (ending, _) = @steps(kind, pace, steps, context, none)
   if kind != :first or was_canceled(ending, context.cancel) { return ending }
   failure(ending.at, if ending.at == context.deadline { :timed_out } else { :no_success })
 }
@@ -189,11 +192,12 @@ fn Prediction.group(edit self, kind: Kind, steps: [Step], context: Context) -> E
 fn Prediction.steps(
   edit self,
   kind: Kind,
+  pace: Pace,
   steps: [Step],
   context: Context,
   decider: Int?,
 ) -> (Ending, List<Decision>) {
-  var body = Body { kind, context, decider, now: context.now, end: context.now }
+  var body = Body { kind, pace, context, decider, now: context.now, end: context.now }
   if @run_steps(edit body, steps, context.deadline) is some(reason) {
     (step, ending) = (body.step, failure(body.now, reason))
     if reason != :timed_out {
@@ -219,7 +223,7 @@ fn Prediction.run_steps(edit self, edit body: Body, steps: [Step], deadline: Int
     cancel = if body.decider == body.step { no_cancel } else { body.context.cancel }
     here = Context { ..body.context, now: body.now, cancel }
     match action {
-      :start(plan, need, timeout) => @start(edit body, plan, need, here.limited(timeout))
+      :start(plan, need, timeout) => @start(edit body, plan, need, timeout, here)
       :attempt(inner, timeout) => {
         reason = @run_steps(edit body, inner, min(deadline, body.now + timeout)) else continue
         @note_omission("an attempt in {here.path}", failure(body.now, reason))
@@ -239,12 +243,64 @@ fn Prediction.run_steps(edit self, edit body: Body, steps: [Step], deadline: Int
   none
 }
 
-fn Prediction.start(edit self, edit body: Body, plan: Plan, need: Need, context: Context) {
+// When the next child's turn comes, if nothing stops the group first.
+fn Body.next_turn(self) -> Int {
+  if @turns.size < @results.size { return Int.max_value() }
+  previous = @turns.last() else return @now
+  room_at = if @pace.at_once is some(limit) and @turns.size >= limit {
+    @turns.map(turn => turn.passed_on_at).sorted()[@turns.size - limit]
+  } else {
+    @now
+  }
+
+  max(max(@now, room_at), min(previous.passed_on_at, previous.at + @pace.stagger))
+}
+
+// Runs a child from its turn, or ends it when its group does.
+fn Prediction.take_turn(
+  edit self,
+  edit body: Body,
+  plan: Plan,
+  timeout: Int,
+  context: Context,
+) -> Ending {
+  Context { now, deadline, cancel, .. } = context
+  turn = body.next_turn()
+  if now == deadline and body.pace != (Pace {}) { @reasons_tie = true }
+  if turn > now and turn >= min(deadline, cancel.at) {
+    if turn == cancel.at and turn < deadline { @actions_tie = true }
+    missed = if deadline <= cancel.at {
+      failure(deadline, :timed_out)
+    } else {
+      failure(cancel.at, cancel.reason)
+    }
+
+    @note_omission("a turn for {context.path}", missed)
+    return missed
+  }
+
+  child = Context { ..context, now: turn }.limited(timeout)
+  ending = if child.deadline == turn { failure(turn, :timed_out) } else { @run(plan, child) }
+  @note_omission(context.path, ending)
+
+  // A child that decides its group, or is canceled with it, passes on its turn too late.
+  is_too_late = body.decider == body.step or was_canceled(ending, cancel)
+  body.turns.push(Turn { at: turn, passed_on_at: ending.at + Int(is_too_late) })
+  ending
+}
+
+fn Prediction.start(
+  edit self,
+  edit body: Body,
+  plan: Plan,
+  need: Need,
+  timeout: Int,
+  context: Context,
+) {
   (step, now) = (body.step, body.now)
   if now == body.context.cancel.at { @reasons_tie = true }
   child = Context { ..context, path: "{context.path}/task[{body.results.size}]" }
-  ending = if child.deadline == now { failure(now, :timed_out) } else { @run(plan, child) }
-  @note_omission(child.path, ending)
+  ending = @take_turn(edit body, plan, timeout, child)
   body.results.push(ending.value)
   if was_canceled(ending, context.cancel) { body.is_canceled = true }
   body.end = max(body.end, ending.at)

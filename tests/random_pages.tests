@@ -152,10 +152,14 @@ fn without_reasons(lines: [Text]) -> List<Text> {
 
 test "random pages do what both models say" (seed: u64) {
   set_time_limit(120s)
-  var rng = random.new(seed), host = Host.new(), exact_rounds = 0
-  for round in 0..60 {
-    (prediction, _) =
-      run_round(edit host, Options {}, edit rng, Style { scale: [3, 30, 1000][round % 3] })
+  var rng = random.new(seed), host = Host.new(), exact_rounds = 0, late_turns = 0
+  takes_turns = each(false, true)
+
+  // Turns make more ties, so it takes more rounds to find as many that have none.
+  for round in 0..if takes_turns { 120 } else { 60 } {
+    style = Style { scale: [3, 30, 1000][round % 3], takes_turns }
+    (prediction, stepper) = run_round(edit host, Options {}, edit rng, style)
+    late_turns += stepper.late_turns
     if prediction.actions_tie { continue }
 
     lines = host.log + host.omissions.map(omission => "{omission.at.ms()} {omission}")
@@ -168,6 +172,7 @@ test "random pages do what both models say" (seed: u64) {
   }
 
   expect exact_rounds >= 10
+  expect (late_turns > 0) == takes_turns
 }
 
 // Which start is refused depends on the order that tasks run in, which only the Stepper knows.
@@ -187,16 +192,4 @@ test "random pages with small limits are refused just the starts that the Steppe
   }
 
   expect refused_starts > 0
-}
-
-test "random groups give just the turns that the Stepper says" (seed: u64) {
-  set_time_limit(120s)
-  var rng = random.new(seed), host = Host.new(), late_turns = 0
-  for round in 0..60 {
-    style = Style { scale: [3, 30, 1000][round % 3], takes_turns: true }
-    (_, stepper) = run_round(edit host, Options {}, edit rng, style)
-    late_turns += stepper.late_turns
-  }
-
-  expect late_turns > 0
 }
