@@ -1,5 +1,6 @@
 // Times the machine on large loads, and panics if one gives the wrong counts, if canceling a page
-// gets much slower when there are a million other tasks, or if each push copies its list.
+// gets much slower when there are a million other tasks, if a turn does when a million children
+// wait, or if each push copies its list.
 
 import pagetasks { Machine, Options, Script, script }
 
@@ -105,6 +106,61 @@ fn wide_group() {
   counts.check(million, million, million, 1)
 }
 
+// Runs a million children in turn, in groups of `size`. Each sleeps past its stagger.
+fn take_turns(size: Int, at_once: Int?, stagger: Duration) -> Duration {
+  child = script("nap", (s, input) => {
+    s.sleep(1500us)
+    input
+  })
+
+  page = script(
+    "line",
+    (s, count) => s.all(group => {
+      group.repeat(count, (pass, _) => pass.start(child, count))
+    }, none, at_once, stagger),
+  )
+
+  var machine = Machine.new(roomy), counts = Counts {}
+  setting = if at_once is none { "a stagger" } else { "at_once" }
+  elapsed = measure("each child of a line of {size.with_commas()}, with {setting}", million, () => {
+    for _ in 0..million / size {
+      machine.start(page, :number(size), 1600us * size)
+      machine.advance_to(machine.now() + 1600us * size)
+      counts.drain(edit machine)
+    }
+  })
+
+  counts.check(0, 0, 0, million / size)
+  elapsed
+}
+
+fn long_lines() {
+  paces: List<(Int?, Duration)> = [(1, 0s), (none, 1ms)]
+  for (at_once, stagger) in paces {
+    short = take_turns(100, at_once, stagger)
+    if take_turns(million, at_once, stagger) > short * 20 {
+      panic("a turn pays for the children that are waiting")
+    }
+  }
+
+  silent = fetch("silent")
+  page = script(
+    "stuck",
+    (s, count) => s.gather(group => {
+      group.repeat(count, (pass, _) => pass.start(silent, count))
+    }, at_once: 8),
+  )
+
+  var machine = Machine.new(roomy), counts = Counts {}
+  measure("lining up each of a million children, and timing it out", million, () => {
+    machine.start(page, :number(million), 1s)
+    machine.advance_to(1s)
+    counts.drain(edit machine)
+  })
+
+  counts.check(8, 8, million, 1)
+}
+
 fn deep_tree() {
   depth = 200_000
   var page = fetch("silent"), machine = Machine.new(roomy), counts = Counts {}
@@ -198,6 +254,7 @@ fn long_list() {
 fn main() {
   storefront_pages()
   wide_group()
+  long_lines()
   deep_tree()
   runaway()
   arithmetic()
