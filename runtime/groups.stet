@@ -28,7 +28,7 @@ fn Scheduler.open_group(edit self, id: TaskId, index: u32, exit: Address) {
   GroupPlan { policy, timeout, pace, required_end } = task.frame.code.groups[index]
   deadline = narrowed(task.top().deadline, @timers.now, timeout)
   task.open_scope(:group(policy), deadline, exit, required_end)
-  if pace is some(chosen) { task.top().turns = Box.of(Turns { pace: chosen }) }
+  if pace is some(chosen) { task.top().turns = Box.of(Turns.new(chosen)) }
 }
 
 fn Task.allowance_for_child(self) -> Allowance {
@@ -58,11 +58,13 @@ fn Scheduler.start_child(edit self, id: TaskId, index: u32, source: Slot) {
     (old @tasks)[id].frame.code.children.get(index) is some(asked) and @has_just_started(id, asked)
   }
 
+  prove @counted_in(own_page, own_allowance) == earlier_count
   (page, allowance) = (@tasks[id].page, @tasks[id].allowance_for_child())
   if @pages.at(page).unfinished(allowance) >= @options.tasks_per_page {
     return @raise(id, Frozen.of(Reason.too_many_tasks))
   }
 
+  prove has_room
   edit task = @tasks[id]
   plan = copy task.frame.code.children[index]
   input = copy task.frame.registers[source]
@@ -80,23 +82,49 @@ fn Scheduler.start_child(edit self, id: TaskId, index: u32, source: Slot) {
     cleanups: u32(task.frame.outer_passes.size),
   }
 
-  has_turn = if edit group.turns is some(turns) {
-    turns.admit(membership.position, @timers.now)
-  } else {
-    true
-  }
-
+  has_turn = group.turns is not some(turns) or turns.is_due(membership.position, @timers.now)
   deadline = narrowed(group.deadline, @timers.now, if has_turn { plan.timeout } else { none })
   group.results.push(:nothing)
 
   child = @add_task(take plan.code, input, page, allowance, deadline, membership, has_turn)
+  @siblings.append(
+    proof_only(group_name(id, membership.depth)),
+    edit @tasks[id].scopes[membership.depth].children,
+    child,
+  )
+
+  var wait_until = deadline
+  if edit @tasks[id].scopes[membership.depth].turns is some(turns) {
+    turns.add(Waiter { task: child, timeout: plan.timeout })
+    if has_turn {
+      turns.give(@timers.now)
+    } else if membership.position == turns.given and turns.next_due() is some(due) {
+      wait_until = min(deadline, due)
+    }
+  }
+
   if has_turn or deadline <= @timers.now {
     @begin_child(child)
   } else {
-    @line_up(id, membership.depth, Waiter { task: child, timeout: plan.timeout })
-    @pass_turns(id, membership.depth)
+    @tasks[child].state = :in_line
+    @timers.set(child, wait_until)
   }
 
+  prove not (old self).is_live(child)
+    and @is_live(child)
+    and @group_of(child) == membership
+    and child != id
+  prove @tasks[child].scopes.size == 1
+    and @lacks_turn(child) == not has_turn
+    and @deadline_of(child, 0) == deadline
+  prove every other: TaskId {
+    other == child
+      or (@group_of(other) == (old self).group_of(other)
+        and @is_live(other) == (old self).is_live(other))
+  }
+
+  prove @has_same_turns_as(old self, child, id, membership.depth)
+  prove @is_newest_child(old self, child, membership)
   prove every other: Id<Page> {
     every kind: Allowance {
       @unfinished_in(other, kind)
@@ -105,12 +133,6 @@ fn Scheduler.start_child(edit self, id: TaskId, index: u32, source: Slot) {
   }
 
   prove @counts_are_sound()
-  @siblings.append(
-    proof_only(group_name(id, membership.depth)),
-    edit @tasks[id].scopes[membership.depth].children,
-    child,
-  )
-
   prove @vacancies_are_sound()
   prove @scopes_are_sound()
   prove @deadlines_are_nested()
@@ -121,6 +143,7 @@ fn Scheduler.start_child(edit self, id: TaskId, index: u32, source: Slot) {
   prove @pages_are_sound()
   prove @promises_are_kept()
   prove @has_spread()
+  proof starting_keeps_turns(old self, self, child, membership)
 }
 
 fn Scheduler.begin_child(edit self, child: TaskId) {
@@ -131,6 +154,7 @@ fn Scheduler.begin_child(edit self, child: TaskId) {
 }
 
 fn Scheduler.leave_group(edit self, child: TaskId, parent: TaskId, depth: Int, position: Int) {
+  proved require if @turns_of(parent, depth) is some(listed) { listed.child_at(position) == child }
   proved require @has_scope(parent, depth) and @siblings.name_of(child) == group_name(parent, depth)
   proved require @siblings.has_ends(
     group_name(parent, depth),
@@ -147,8 +171,8 @@ fn Scheduler.leave_group(edit self, child: TaskId, parent: TaskId, depth: Int, p
 }
 
 fn Scheduler.finish_child(edit self, child: TaskId, membership: Membership, take value: Value) {
-  proved require @is_sound() and child < @tasks.size
-  claim @is_sound()
+  proved require @is_sound_except_at(membership.parent, membership.depth) and child < @tasks.size
+  claim @is_sound_except_at(membership.parent, membership.depth)
   claim every other: TaskId { @is_live(other) == (old self).is_live(other) }
   claim @has_recorded(
     old self,
@@ -156,6 +180,10 @@ fn Scheduler.finish_child(edit self, child: TaskId, membership: Membership, take
     (old @tasks)[child].missing(),
     reason_in(old value),
   )
+
+  claim every other: TaskId {
+    if @is_in_line(other) { (old self).is_in_line(other) }
+  }
 
   claim if old value is :omitted(_) and membership.need == :required {
     @has_verdict(membership.parent, membership.depth)
@@ -198,8 +226,12 @@ fn Scheduler.decide_group(
   take verdict: Value,
   take reason: Reason,
 ) {
-  proved require @is_sound() and @has_scope(id, depth)
+  proved require @is_sound_except_at(id, depth) and @has_scope(id, depth) and not @lacks_turn(id)
   claim @is_sound() and @has_verdict(id, depth)
+  claim every other: TaskId {
+    if @is_in_line(other) { (old self).is_in_line(other) }
+  }
+
   claim if depth == (old @tasks)[id].scopes.size - 1 { @top_failure(id) == reason_in(old verdict) }
   claim every other: TaskId { @is_live(other) == (old self).is_live(other) }
 

@@ -7,7 +7,9 @@ part of machine
 spec data Serial { value: Int = 0 }
 spec data Promise { page: Id<Page>, deadline: Time }
 
-spec fn Scheduler.is_sound(self) -> Bool { @is_well_formed() and @has_spread() }
+spec fn Scheduler.is_sound(self) -> Bool {
+  @is_well_formed() and @has_spread() and @turns_are_sound() and @turns_are_prompt()
+}
 
 // This much holds even while a cancellation spreads.
 spec fn Scheduler.is_well_formed(self) -> Bool {
@@ -276,7 +278,12 @@ spec fn Scheduler.has_just_started(self, parent: TaskId, plan: ChildPlan) -> Boo
   group = @tasks[parent].scopes[plan.depth]
   @group_of(group.children.last) is some(member)
     and member.need == plan.need
-    and @deadline_of(group.children.last, 0) == narrowed(group.deadline, @timers.now, plan.timeout)
+    and @deadline_of(group.children.last, 0)
+      == if @lacks_turn(group.children.last) {
+        group.deadline
+      } else {
+        narrowed(group.deadline, @timers.now, plan.timeout)
+      }
 }
 
 // Why a task's top scope has failed.

@@ -2,34 +2,112 @@
 //
 // A waiting child is a task like any other, in a wait that its group's deadline will end. So it's
 // counted, canceled and timed out as the others are, and then goes straight to its last
-// instruction.
+// instruction. If only a stagger holds it back, its timer is at the end of that instead.
 
 part of machine
 
-fn Scheduler.line_up(edit self, parent: TaskId, depth: Int, waiter: Waiter) {
-  edit group = @tasks[parent].scopes[depth]
-  edit turns = group.turns else panic("a child only waits in a group that takes turns")
-  turns.line.push_back(waiter)
-  @timers.set(waiter.task, group.deadline)
-  @tasks[waiter.task].state = :in_line
+// Begins each of a group's waiting children whose turn is due.
+fn Scheduler.pass_turns(edit self, parent: TaskId, depth: Int) {
+  proved require @is_sound_except_at(parent, depth)
+  claim @is_sound()
+  claim every id: TaskId {
+    @is_live(id) == (old self).is_live(id) and @group_of(id) == (old self).group_of(id)
+  }
+
+  claim every id: TaskId {
+    every level: Int { @has_same_verdict_as(old self, id, level) }
+  }
+
+  loop {
+    invariant @is_sound_except_at(parent, depth)
+    invariant every id: TaskId {
+      @is_live(id) == (old self).is_live(id) and @group_of(id) == (old self).group_of(id)
+    }
+
+    invariant every id: TaskId {
+      if @lacks_turn(id) {
+        (old self).lacks_turn(id) and @is_in_line(id) == (old self).is_in_line(id)
+      }
+    }
+
+    invariant every id: TaskId {
+      every level: Int { @has_same_verdict_as(old self, id, level) }
+    }
+
+    group = @tasks[parent].scopes[depth]
+    turns = group.turns else return
+    if group.verdict is not none or @now() >= group.deadline { return }
+    waiter = turns.first_in_line() else return
+    due = turns.next_due() else return
+    prove @is_in_line(waiter.task) and @is_child_of(waiter.task, parent, depth)
+    if @now() < due { return @timers.bring_forward(waiter.task, due) }
+    @give_turn(parent, depth, waiter)
+  }
 }
 
-// Begins each of a group's waiting children whose turn is due. If only a stagger holds the next one
-// back, its timer is moved up to the end of that.
-fn Scheduler.pass_turns(edit self, parent: TaskId, depth: Int) {
-  loop {
-    edit group = @tasks[parent].scopes[depth]
-    edit turns = group.turns else return
-    if group.verdict is not none or @timers.now >= group.deadline { return }
-    Waiter { task, timeout } = turns.line.first() else return
-    due = turns.next_due() else return
-    if not turns.admit(turns.given, @timers.now) { return @timers.bring_forward(task, due) }
+fn Scheduler.give_turn(edit self, parent: TaskId, depth: Int, waiter: Waiter) {
+  proved require @is_sound_except_at(parent, depth) and @is_open(parent, depth)
+  proved require @is_in_line(waiter.task) and @is_child_of(waiter.task, parent, depth)
+  proved require @turns_of(parent, depth) is some(next)
+    and next.child_at(next.given) == waiter.task
+    and next.is_due(next.given, @now())
 
-    _ = turns.line.pop_front()
-    deadline = narrowed(group.deadline, @timers.now, timeout)
-    @tasks[task].has_had_turn = true
-    @tasks[task].scopes[0].deadline = deadline
-    @timers.clear(task)
-    @begin_child(task)
+  claim @is_sound_except_at(parent, depth) and not @lacks_turn(waiter.task)
+  claim every id: TaskId {
+    @is_live(id) == (old self).is_live(id) and @group_of(id) == (old self).group_of(id)
   }
+
+  claim every id: TaskId {
+    id == waiter.task
+      or (@lacks_turn(id) == (old self).lacks_turn(id)
+        and @is_in_line(id) == (old self).is_in_line(id)
+        and @deadline_of(id, 0) == (old self).deadline_of(id, 0))
+  }
+
+  claim every id: TaskId {
+    every level: Int { @has_same_verdict_as(old self, id, level) }
+  }
+
+  // The child's timeout counts from now.
+  claim @deadline_of(waiter.task, 0)
+    == narrowed(@deadline_of(parent, depth), @now(), waiter.timeout)
+
+  edit group = @tasks[parent].scopes[depth]
+  edit turns = group.turns else panic("a child only waits in a group that takes turns")
+  turns.give(@timers.now)
+  deadline = narrowed(group.deadline, @timers.now, waiter.timeout)
+
+  edit child = @tasks[waiter.task]
+  child.has_had_turn = true
+  child.top().deadline = deadline
+  @timers.clear(waiter.task)
+  @begin_child(waiter.task)
+
+  prove every id: TaskId { @group_of(id) == (old self).group_of(id) }
+  prove @vacancies_are_sound()
+  prove @scopes_are_sound()
+  prove @deadlines_are_nested()
+  prove @waits_are_sound()
+  prove @children_are_sound()
+  prove @chains_are_sound()
+  prove @queue_is_sound()
+  prove @pages_are_sound()
+  prove @counts_are_sound()
+  prove @promises_are_kept()
+  prove @has_spread()
+  prove @waiters_are_inert()
+  prove @children_are_listed()
+  prove @lists_have_only_children()
+  prove @lists_are_whole()
+}
+
+// A waiting child's timer is due, at the end of a stagger or at its group's deadline.
+fn Scheduler.end_wait_in_line(edit self, id: TaskId) {
+  proved require @is_sound() and @is_in_line(id)
+  claim @is_sound()
+
+  member = @tasks[id].membership else panic("only a child waits for a turn")
+  if @now() < @tasks[id].top().deadline { return @pass_turns(member.parent, member.depth) }
+  @timers.clear(id)
+  @begin_child(id)
 }

@@ -190,9 +190,7 @@ fn Scheduler.finish(edit self, id: TaskId, source: Slot) {
         if @is_child_of(other, member.parent, member.depth) { @has_verdict(other, 0) }
       }
       :optional => identical(@mailbox, old @mailbox) and every other: TaskId {
-        every depth: Int {
-          other == id or @has_verdict(other, depth) == (old self).has_verdict(other, depth)
-        }
+        every depth: Int { other == id or @has_same_verdict_as(old self, other, depth) }
       }
     }
   }
@@ -229,6 +227,8 @@ fn Scheduler.finish(edit self, id: TaskId, source: Slot) {
   match @tasks[id].membership {
     some(membership) => {
       @leave_group(id, membership.parent, membership.depth, membership.position)
+      prove @has_same_turns_as(old self, id, membership.parent, membership.depth)
+      proof finishing_keeps_turns(old self, self, id, membership)
       prove @vacancies_are_sound()
       prove @scopes_are_sound()
       prove @deadlines_are_nested()
@@ -237,7 +237,13 @@ fn Scheduler.finish(edit self, id: TaskId, source: Slot) {
       prove @chains_are_sound()
       prove @pages_are_sound()
       @finish_child(id, membership, value)
-      @pass_turns(membership.parent, membership.depth)
+      prove every other: TaskId {
+        if @is_in_line(other) { (old self).is_in_line(other) }
+      }
+
+      if @tasks[membership.parent].scopes[membership.depth].turns is not none {
+        @pass_turns(membership.parent, membership.depth)
+      }
     }
     none => {
       // The page has no other task, so its counts can go with it.
@@ -249,6 +255,13 @@ fn Scheduler.finish(edit self, id: TaskId, source: Slot) {
 
       @finish_page(@tasks[id].page, value)
       prove @promises_are_kept()
+      prove @pages_are_sound()
+      prove @counts_are_sound()
+      prove @is_well_formed()
+      prove @waiters_are_inert()
+      prove @children_are_listed()
+      prove @lists_have_only_children()
+      prove @lists_are_whole()
     }
   }
 }

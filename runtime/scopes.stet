@@ -110,6 +110,7 @@ fn Scheduler.cancel_from(edit self, id: TaskId, depth: Int, reason: Frozen<Reaso
   }
 
   proved require @has_spread_except_at(id, depth)
+  proved require @turns_are_sound() and @turns_are_prompt() and not @lacks_turn(id)
   claim @is_sound() and @has_reached(id, depth)
   claim @has_same_tree_as(old self) and @has_canceled_only_below(old self, id, depth)
 
@@ -145,6 +146,8 @@ fn Scheduler.cancel_from(edit self, id: TaskId, depth: Int, reason: Frozen<Reaso
       child = @siblings.after(child)
     }
   }
+
+  proof cancellation_keeps_turns(old self, self, id, depth)
 }
 
 // Cancels one task's scopes from `depth` up, and adds their children to `to_cancel`.

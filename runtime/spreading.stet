@@ -78,7 +78,9 @@ spec fn Scheduler.chain_around(self, id: TaskId) -> Chain? {
 // Only verdicts have been added since `earlier`, and waits ended.
 spec fn Scheduler.has_same_tree_as(self, earlier: Scheduler) -> Bool {
   @tasks.size == earlier.tasks.size
-    and (every id: TaskId { @group_of(id) == earlier.group_of(id) })
+    and (every id: TaskId {
+      @group_of(id) == earlier.group_of(id) and @lacks_turn(id) == earlier.lacks_turn(id)
+    })
     and every id: TaskId {
       every depth: Int {
         @has_scope(id, depth) == earlier.has_scope(id, depth)
@@ -92,7 +94,10 @@ spec fn keeps(scope: Scope, earlier: Scope) -> Bool {
   scope.kind == earlier.kind
     and scope.deadline == earlier.deadline
     and scope.children == earlier.children
-    and (earlier.verdict is none or identical(scope.verdict, earlier.verdict))
+    and scope.results.size == earlier.results.size
+    and identical(scope.turns, earlier.turns)
+    and (identical(scope.verdict, earlier.verdict)
+      or (earlier.verdict is none and scope.verdict is some(:omitted(_))))
 }
 
 // Since `earlier`, no cleanup has been canceled, and no scope but the one at `depth` in `origin`,
@@ -114,8 +119,9 @@ spec fn Scheduler.has_canceled_only_below(
     and every id: TaskId {
       if id < @tasks.size
           and id < earlier.tasks.size
-          and @tasks[id].state != earlier.tasks[id].state {
-        @has_verdict(id, @tasks[id].scopes.size - 1)
+          and (@tasks[id].state != earlier.tasks[id].state
+            or @timers.time_of(id) != earlier.timers.time_of(id)) {
+        @is_ready(id) and @has_verdict(id, @tasks[id].scopes.size - 1)
       }
     }
 }

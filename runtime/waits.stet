@@ -87,10 +87,7 @@ fn Scheduler.end_timed_wait(edit self, id: TaskId) {
   proved require @is_sound() and @is_waiting(id)
   claim @is_sound()
 
-  if @tasks[id].state is :in_line and @now() < @tasks[id].top().deadline {
-    member = @tasks[id].membership else panic("only a child waits for a turn")
-    return @pass_turns(member.parent, member.depth)
-  }
+  if @tasks[id].state is :in_line { return @end_wait_in_line(id) }
 
   has_timed_out = @tasks[id].state is not :sleeping
   @interrupt(id, :timed_out)
