@@ -74,14 +74,18 @@ spec fn Scheduler.lists_have_only_children(self) -> Bool {
         if @turns_of(parent, depth) is some(turns)
             and turns.child_at(position) is some(id)
             and (position < turns.given or @is_open(parent, depth)) {
-          @group_of(id) is some(member)
-            and member.parent == parent
-            and member.depth == depth
-            and member.position == position
+          @is_child_at(id, parent, depth, position)
         }
       }
     }
   }
+}
+
+spec fn Scheduler.is_child_at(self, id: TaskId, parent: TaskId, depth: Int, position: Int) -> Bool {
+  @group_of(id) is some(member)
+    and member.parent == parent
+    and member.depth == depth
+    and member.position == position
 }
 
 spec fn Scheduler.started_in(self, id: TaskId, depth: Int) -> Int {

@@ -87,3 +87,71 @@ pub proof fn no_page_passes_its_limit(machine: Machine, page: PageId) {
       <= scheduler.options.tasks_per_page
   }
 }
+
+// Rule 10. A group's runners are just its children that have had a turn and not finished, and there
+// are never more than `at_once`.
+pub proof fn no_group_passes_at_once(machine: Machine, parent: TaskId, depth: Int) {
+  scheduler = machine.scheduler
+  claim if scheduler.turns_of(parent, depth) is some(turns) {
+    (turns.pace.at_once is not some(limit) or turns.runners.size() <= max(limit, 0))
+      and every position: Int {
+        every id: TaskId {
+          (turns.runners.get(position) == id)
+            == (scheduler.is_child_at(id, parent, depth, position) and not scheduler.lacks_turn(id))
+        }
+      }
+  } by {
+    if scheduler.turns_of(parent, depth) is some(turns) {
+      prove every position: Int {
+        turns.runners.get(position)
+          == if position < turns.given { turns.child_at(position) } else { none }
+      }
+    }
+  }
+}
+
+// Rule 11. A child only waits behind an earlier sibling that's waiting, or while its group is full,
+// or while the child just before it is running and hasn't had its stagger.
+pub proof fn no_child_waits_without_cause(machine: Machine, id: TaskId) {
+  scheduler = machine.scheduler
+
+  require scheduler.lacks_turn(id)
+
+  claim scheduler.group_of(id) is some(member)
+    and scheduler.turns_of(member.parent, member.depth) is some(turns)
+    and ((turns.child_at(turns.given) is some(ahead)
+        and scheduler.lacks_turn(ahead)
+        and scheduler.is_child_at(ahead, member.parent, member.depth, turns.given)
+        and turns.given < member.position)
+      or (turns.pace.at_once is some(limit) and turns.runners.size() >= limit)
+      or (turns.runners.has(member.position - 1)
+        and machine.now() < turns.given_at + turns.pace.stagger))
+
+  prove scheduler.is_inert_until_turn(id) and scheduler.is_in_line(id) and scheduler.is_prompt(id)
+  prove scheduler.group_of(id) is some(member) and scheduler.is_open(member.parent, member.depth)
+}
+
+// Rule 11. No child has had its turn while one that was started before it is waiting.
+pub proof fn no_child_overtakes(machine: Machine, waiter: TaskId, later: TaskId) {
+  scheduler = machine.scheduler
+  claim if scheduler.lacks_turn(waiter)
+      and scheduler.group_of(waiter) is some(member)
+      and scheduler.is_child_of(later, member.parent, member.depth)
+      and scheduler.group_of(later) is some(other)
+      and other.position > member.position {
+    scheduler.lacks_turn(later)
+  }
+}
+
+// Rule 12. A child that's waiting has no request, group or cleanup open. It's gone once its group
+// is decided, is canceled or reaches its deadline.
+pub proof fn waiting_children_do_nothing(machine: Machine, id: TaskId) {
+  scheduler = machine.scheduler
+
+  require scheduler.lacks_turn(id)
+
+  claim scheduler.mailbox.request_of(id) is none and not scheduler.has_scope(id, 1)
+  claim scheduler.group_of(id) is some(member) and scheduler.is_open(member.parent, member.depth)
+
+  prove scheduler.is_inert_until_turn(id) and scheduler.is_in_line(id)
+}

@@ -200,10 +200,13 @@ fn Scheduler.finish(edit self, id: TaskId, source: Slot) {
     @has_recorded(
       old self,
       (old @tasks)[id].page,
-      (old @tasks)[id].missing(),
+      if (old self).lacks_turn(id) { :turn } else { :task_result },
       (old self).failure_of(id, source),
     )
   }
+
+  // Rule 12. A child whose turn never came has no result, so it's reported.
+  claim if (old self).lacks_turn(id) { (old self).failure_of(id, source) is not none }
 
   // Rule 7. A root's report has all of its page's omissions, and says whether and why it failed.
   claim if (old self).group_of(id) is none {

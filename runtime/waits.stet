@@ -18,6 +18,9 @@ fn Scheduler.request(edit self, id: TaskId, target: Slot, service: u32, argument
   proved require @is_sound() and @is_ready(id)
   claim @is_sound()
 
+  // Rule 12. No other step sends a request.
+  claim not (old self).lacks_turn(id)
+
   edit task = @tasks[id]
   deadline = task.wait_limit()
   if @timers.now >= deadline { return @raise(id, @timed_out) }
