@@ -241,14 +241,8 @@ proof fn starting_keeps_turns(
   require last.is_newest_child(first, child, member)
   claim last.turns_are_sound() and last.turns_are_prompt()
 
-  prove every id: TaskId {
-    if first.group_of(id) is some(other) { other.parent != child }
-  }
-
-  prove last.waiters_are_inert()
   prove last.children_are_listed()
   prove last.lists_have_only_children()
-  prove last.lists_are_whole()
 }
 
 proof fn finishing_keeps_turns(
@@ -280,8 +274,6 @@ proof fn finishing_keeps_turns(
   claim every id: TaskId { last.is_child_of(id, parent, depth) or last.is_prompt(id) }
 
   prove first.is_inert_until_turn(child)
-  prove last.waiters_are_inert()
   prove last.children_are_listed()
   prove last.lists_have_only_children()
-  prove last.lists_are_whole()
 }

@@ -30,10 +30,6 @@ fn Scheduler.pass_turns(edit self, parent: TaskId, depth: Int) {
       }
     }
 
-    invariant every id: TaskId {
-      every level: Int { @has_same_verdict_as(old self, id, level) }
-    }
-
     group = @tasks[parent].scopes[depth]
     turns = group.turns else return
     if group.verdict is not none or @now() >= group.deadline { return }

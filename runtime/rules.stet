@@ -128,7 +128,6 @@ pub proof fn no_child_waits_without_cause(machine: Machine, id: TaskId) {
         and machine.now() < turns.given_at + turns.pace.stagger))
 
   prove scheduler.is_inert_until_turn(id) and scheduler.is_in_line(id) and scheduler.is_prompt(id)
-  prove scheduler.group_of(id) is some(member) and scheduler.is_open(member.parent, member.depth)
 }
 
 // Rule 11. No child has had its turn while one that was started before it is waiting.

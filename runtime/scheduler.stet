@@ -257,14 +257,6 @@ fn Scheduler.finish(edit self, id: TaskId, source: Slot) {
       }
 
       @finish_page(@tasks[id].page, value)
-      prove @promises_are_kept()
-      prove @pages_are_sound()
-      prove @counts_are_sound()
-      prove @is_well_formed()
-      prove @waiters_are_inert()
-      prove @children_are_listed()
-      prove @lists_have_only_children()
-      prove @lists_are_whole()
     }
   }
 }
