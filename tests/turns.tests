@@ -1,6 +1,6 @@
 // Groups whose children take turns. Each page has 200ms.
 
-import pagetasks { BuildError, Builder, Machine, Options, Script, script }
+import pagetasks { BuildError, Builder, Machine, Options, Script, Value, script }
 
 import ./host { Host, fetch, omissions_of, play }
 
@@ -311,4 +311,25 @@ test "a stagger counts from the last turn, and not from the next start" {
   )
 
   expect play(page, 200ms)[1] == "{turn} ask echo 1 by 200"
+}
+
+test "README's grid keeps eight requests busy" {
+  price = asker("echo")
+  grid = script(
+    "grid",
+    (s, products) => s.all(group => {
+      group.for_each(products, (pass, product) => pass.start(price, product))
+    }, at_once: 8),
+  )
+
+  delays = List.filled_by(200, index => Value.number(if index % 10 == 0 { 80 } else { 10 }))
+  var host = Host.new()
+  host.machine.start(grid, Value.of_list(delays), 1s)
+  for now in 0..390 {
+    host.run_until(now * 1ms)
+    expect host.open.size == 8
+  }
+
+  host.run_until(1s)
+  expect host.log.last() == "470 page {Value.of_list(delays)}"
 }
