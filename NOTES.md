@@ -1,7 +1,7 @@
 # Notes
 
 ## Open questions
-- **Does a child that's started at its group's very deadline get a turn?** Here it does if its turn is due and no earlier sibling has missed one, so a limit that's never reached changes nothing. It times out at once either way, and only the kind of its omission differs.
+- **Should `at_least` ever take a group past the deadline that it inherits?** The ticket gives a group that long "however late" it opens, but that would break rules 1 and 3, so here it doesn't. In a page of 200ms, a group that opens at 198ms with an `at_least` of 5ms has 2ms. So `at_least` only takes back time from the group's own `spare`, and does nothing without one.
 
 ## Rules that always hold
 1. A page is finished by its deadline, cleanups included, even if no service ever answers.
@@ -16,15 +16,16 @@
 10. A group never runs more than `at_once` children at a time, cleanups included.
 11. No child waits once its turn is due, or overtakes one that was started before it.
 12. A child whose turn never came has asked the host for nothing, is reported exactly once, and never makes its page late.
+13. A group with `spare` and no `at_least` leaves that much time for what follows it, or all the time that there was.
 
 ## Other rules
 - A cleanup never runs past a deadline. It declares a budget, and the work that it follows times out that much earlier.
 - A cleanup's budget has no cap other than the deadline.
 - An `all` waits for its optional children until the deadline, and then goes on without them.
 - An answer at the very moment of the deadline is late.
-- The machine holds no time back for what follows a group.
+- A group's deadline is `spare` before the one that it inherits, but no sooner than `at_least` after it opens. Its `timeout` and the inherited deadline each win if they end sooner. No other time is held back for what follows it.
 - At its deadline a task can still compute, for one slice of loop passes, so partial results reach the host through groups that share the deadline. A wait, or a child that's started then, times out at once.
-- A task whose children have used up its slice sleeps at its next loop pass, or before it opens its next group.
+- A task whose children have used up its slice sleeps at its next loop pass, or before it opens its next group. If that group has `spare` and no `at_least`, the sleep is cut short or skipped, so as to take none of the spare time. A `timeout` or an `at_least` counts from the end of the sleep.
 - A cleanup begins with a whole slice, whatever ran before it. Its passes are added to its task's when it ends, and if that slice is then used up, the task sleeps it off in what's left of the budget.
 - A sleep that ends exactly at the deadline succeeds.
 - Tasks run in the order that they became ready, so a tie in a `first` goes to the one that was woken first. A child becomes ready when its turn comes, which is at its `start` unless it has to wait. It never runs before its parent next waits.
@@ -33,6 +34,7 @@
 - A child that finishes is reported, then its group is decided if that's called for, and only if it isn't does the next child get its turn, behind the tasks that are already ready.
 - A `stagger` ends as a sleep does, so before any task runs or any answer comes at that time. Its wait begins when nothing else holds the child back.
 - A child that's still waiting at its group's deadline times out with the other waits, as one that began at its `start`. That holds even if its turn would have come at that moment.
+- A child that's started at its group's very deadline gets a turn if one is due and no earlier sibling has missed one. It times out at once either way, and only the kind of its omission differs.
 - A child that's still waiting when its group is decided or canceled ends then, for the same reason as its siblings. Once a child has had its turn, its omission is of the usual kind, even if it was canceled before it could run.
 - A child's passes are added to its parent's only if it ends at the time of its `start`, whenever its turn came.
 - A task's failure reaches its group once the task's own cleanups are over. If it's canceled before then, the cancellation is the reason that's reported.
