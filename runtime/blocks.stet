@@ -9,14 +9,18 @@ type OpenGroup { index: u32, depth: u32 }  // `index` is its place in the code's
 //
 // In any kind of group, at most `at_once` children run at a time, and the rest wait in order.
 // With a `stagger`, each also waits until the one before it has finished, or has had that long.
+//
+// `spare` leaves time for what follows the group, by putting its deadline that long before the one
+// that it inherits.
 pub fn Builder.all(
   edit self,
   body: fn(edit Builder),
   timeout: Span? = none,
   at_once: Int? = none,
   stagger: Span? = none,
+  spare: Span? = none,
 ) -> ignorable Register {
-  @add_group(:all, timeout, at_once, stagger else 0s, body)
+  @add_group(:all, timeout, at_once, stagger else 0s, spare else 0s, body)
 }
 
 // A group that gives its first success, and cancels the other children and the rest of its body. It
@@ -27,8 +31,9 @@ pub fn Builder.first(
   timeout: Span? = none,
   at_once: Int? = none,
   stagger: Span? = none,
+  spare: Span? = none,
 ) -> ignorable Register {
-  @add_group(:first, timeout, at_once, stagger else 0s, body)
+  @add_group(:first, timeout, at_once, stagger else 0s, spare else 0s, body)
 }
 
 // A group that gives a list of whatever has arrived by its deadline, with an omission in the place
@@ -39,8 +44,9 @@ pub fn Builder.gather(
   timeout: Span? = none,
   at_once: Int? = none,
   stagger: Span? = none,
+  spare: Span? = none,
 ) -> ignorable Register {
-  @add_group(:gather, timeout, at_once, stagger else 0s, body)
+  @add_group(:gather, timeout, at_once, stagger else 0s, spare else 0s, body)
 }
 
 // Starts a child in the innermost group. It first runs once its turn has come and its parent
@@ -127,12 +133,13 @@ fn Builder.add_group(
   timeout: Span?,
   at_once: Int?,
   stagger: Span,
+  spare: Span,
   body: fn(edit Builder),
 ) -> Register {
   if at_once is some(limit) and limit < 1 { @mistake = :at_once_below_one }
   pace = if at_once is none and stagger == 0s { none } else { Pace { at_once, stagger } }
   index = u32(@code.groups.size)
-  @code.groups.push(GroupPlan { policy, timeout, pace })
+  @code.groups.push(GroupPlan { policy, timeout, spare, pace })
   opening = @leave_gap()
   @nest(1, OpenGroup { index, depth: @depth + 1 }, body)
   @fill_gap(opening, :trap(:open_group(index, @here())))

@@ -57,7 +57,13 @@ internal data Code {
 
 // `required_end` is just past the group's last required `start`, and past each loop of its body
 // that has one. So a body that has got that far will start no more required children.
-internal data GroupPlan { policy: Policy, timeout: Span?, pace: Pace?, required_end: Address = 0 }
+internal data GroupPlan {
+  policy: Policy,
+  timeout: Span?,
+  spare: Span,
+  pace: Pace?,
+  required_end: Address = 0,
+}
 
 // `depth` is where the child's group is in its parent's stack of scopes.
 internal data ChildPlan { code: Frozen<Code>, depth: u32, need: Need, timeout: Span? }

@@ -19,14 +19,21 @@ internal fn narrowed(inherited: Time, now: Time, timeout: Span?) -> Time {
   min(inherited, now + span)
 }
 
-// Returns the deadline of work that has to leave `budget` for its cleanup.
+// Returns the deadline of work that has to leave `budget` for what follows, such as its cleanup.
 internal fn leaving_room(inherited: Time, now: Time, budget: Span) -> Time {
   require now <= inherited
 
   claim now <= result <= inherited
 
-  // The cleanup is left its budget, or all the time that there is.
+  // What follows is left its budget, or all the time that there is.
   claim inherited - result == min(budget, inherited - now)
 
   max(now, inherited - budget)
+}
+
+// Returns the deadline of a group that opens now.
+internal fn group_deadline(inherited: Time, now: Time, timeout: Span?, spare: Span) -> Time {
+  require now <= inherited
+
+  narrowed(leaving_room(inherited, now, spare), now, timeout)
 }

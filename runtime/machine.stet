@@ -6,7 +6,7 @@ import idmap { Id, IdMap }
 
 import ./bytecode { Address, ChildPlan, Code, GroupPlan, Script, Slot, SpanIndex, Trap }
 import ./chains { Chain, ChainName, Links, TaskId, no_task }
-import ./deadlines { Span, Time, leaving_room, narrowed }
+import ./deadlines { Span, Time, group_deadline, leaving_room, narrowed }
 import ./frame { Frame }
 import ./mailbox { Event, Mailbox, RequestId }
 import ./policies { Need, Policy, ruling, survives_late_body }

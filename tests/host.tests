@@ -23,8 +23,12 @@ pub fn play(
   serve(script, timeout, options).log
 }
 
-pub fn omissions_of(script: Script, options: Options = Options {}) -> List<Text> {
-  serve(script, 100ms, options).omissions.map(omission => "{omission.at.ms()} {omission}")
+pub fn omissions_of(
+  script: Script,
+  options: Options = Options {},
+  timeout: Duration = 100ms,
+) -> List<Text> {
+  serve(script, timeout, options).omissions.map(omission => "{omission.at.ms()} {omission}")
 }
 
 fn serve(script: Script, timeout: Duration, options: Options) -> Host {
@@ -40,6 +44,23 @@ fn serve(script: Script, timeout: Duration, options: Options) -> Host {
 // A script that makes one request.
 pub fn fetch(name: Str, service: Str, delay_ms: Int = 0) -> Script {
   pagetasks.script(name, (s, _) => s.request(service, s.number(delay_ms))) catch e { panic("{e}") }
+}
+
+// A script that passes its input to a service, and has that service's name.
+pub fn asker(service: Str) -> Script {
+  pagetasks.script(service, (s, input) => s.request(service, input)) catch e { panic("{e}") }
+}
+
+// Asks the silent service, and then takes 4ms to clean up.
+pub fn holder() -> Script {
+  pagetasks.script(
+    "holder",
+    (s, input) => s.with_cleanup(
+      10ms,
+      body => body.request("silent", input),
+      (cleanup, _) => { cleanup.request("echo", cleanup.number(4)) },
+    ),
+  )
 }
 
 pub fn Host.run_until(edit self, end: Time) {

@@ -2,21 +2,7 @@
 
 import pagetasks { BuildError, Builder, Machine, Options, Script, Value, script }
 
-import ./host { Host, fetch, omissions_of, play }
-
-fn asker(service: Str) -> Script { script(service, (s, input) => s.request(service, input)) }
-
-// Asks the silent service, and then takes 4ms to clean up.
-fn holder() -> Script {
-  script(
-    "holder",
-    (s, input) => s.with_cleanup(
-      10ms,
-      body => body.request("silent", input),
-      (cleanup, _) => { cleanup.request("echo", cleanup.number(4)) },
-    ),
-  )
-}
+import ./host { Host, asker, fetch, holder, omissions_of, play }
 
 fn start_echoes(edit g: Builder, delays: [Int]) {
   g.for_each(g.list(delays.map(delay => g.number(delay))), (pass, delay) => {
