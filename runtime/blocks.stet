@@ -11,7 +11,8 @@ type OpenGroup { index: u32, depth: u32 }  // `index` is its place in the code's
 // With a `stagger`, each also waits until the one before it has finished, or has had that long.
 //
 // `spare` leaves time for what follows the group, by putting its deadline that long before the one
-// that it inherits.
+// that it inherits. `at_least` takes back enough of that time to give the group that long from when
+// it opens. Neither takes the group past its `timeout`, or past the deadline that it inherits.
 pub fn Builder.all(
   edit self,
   body: fn(edit Builder),
@@ -19,8 +20,9 @@ pub fn Builder.all(
   at_once: Int? = none,
   stagger: Span? = none,
   spare: Span? = none,
+  at_least: Span? = none,
 ) -> ignorable Register {
-  @add_group(:all, timeout, at_once, stagger else 0s, spare else 0s, body)
+  @add_group(:all, timeout, at_once, stagger else 0s, spare else 0s, at_least else 0s, body)
 }
 
 // A group that gives its first success, and cancels the other children and the rest of its body. It
@@ -32,8 +34,9 @@ pub fn Builder.first(
   at_once: Int? = none,
   stagger: Span? = none,
   spare: Span? = none,
+  at_least: Span? = none,
 ) -> ignorable Register {
-  @add_group(:first, timeout, at_once, stagger else 0s, spare else 0s, body)
+  @add_group(:first, timeout, at_once, stagger else 0s, spare else 0s, at_least else 0s, body)
 }
 
 // A group that gives a list of whatever has arrived by its deadline, with an omission in the place
@@ -45,8 +48,9 @@ pub fn Builder.gather(
   at_once: Int? = none,
   stagger: Span? = none,
   spare: Span? = none,
+  at_least: Span? = none,
 ) -> ignorable Register {
-  @add_group(:gather, timeout, at_once, stagger else 0s, spare else 0s, body)
+  @add_group(:gather, timeout, at_once, stagger else 0s, spare else 0s, at_least else 0s, body)
 }
 
 // Starts a child in the innermost group. It first runs once its turn has come and its parent
@@ -134,12 +138,13 @@ fn Builder.add_group(
   at_once: Int?,
   stagger: Span,
   spare: Span,
+  at_least: Span,
   body: fn(edit Builder),
 ) -> Register {
   if at_once is some(limit) and limit < 1 { @mistake = :at_once_below_one }
   pace = if at_once is none and stagger == 0s { none } else { Pace { at_once, stagger } }
   index = u32(@code.groups.size)
-  @code.groups.push(GroupPlan { policy, timeout, spare, pace })
+  @code.groups.push(GroupPlan { policy, timeout, spare, at_least, pace })
   opening = @leave_gap()
   @nest(1, OpenGroup { index, depth: @depth + 1 }, body)
   @fill_gap(opening, :trap(:open_group(index, @here())))

@@ -61,6 +61,7 @@ internal data GroupPlan {
   policy: Policy,
   timeout: Span?,
   spare: Span,
+  at_least: Span,
   pace: Pace?,
   required_end: Address = 0,
 }

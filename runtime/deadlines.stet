@@ -32,8 +32,15 @@ internal fn leaving_room(inherited: Time, now: Time, budget: Span) -> Time {
 }
 
 // Returns the deadline of a group that opens now.
-internal fn group_deadline(inherited: Time, now: Time, timeout: Span?, spare: Span) -> Time {
+internal fn group_deadline(
+  inherited: Time,
+  now: Time,
+  timeout: Span?,
+  spare: Span,
+  at_least: Span,
+) -> Time {
   require now <= inherited
 
-  narrowed(leaving_room(inherited, now, spare), now, timeout)
+  allowed = max(leaving_room(inherited, now, spare), narrowed(inherited, now, at_least))
+  narrowed(allowed, now, timeout)
 }

@@ -25,8 +25,8 @@ fn Scheduler.open_group(edit self, id: TaskId, index: u32, exit: Address) {
 
   if @tasks[id].path is none { @tasks[id].path = Frozen.of(@path_of(id)) }
   edit task = @tasks[id]
-  GroupPlan { policy, timeout, spare, pace, required_end } = task.frame.code.groups[index]
-  deadline = group_deadline(task.top().deadline, @timers.now, timeout, spare)
+  GroupPlan { policy, timeout, spare, at_least, pace, required_end } = task.frame.code.groups[index]
+  deadline = group_deadline(task.top().deadline, @timers.now, timeout, spare, at_least)
   task.open_scope(:group(policy), deadline, exit, required_end)
   if pace is some(chosen) { task.top().turns = Box.of(Turns.new(chosen)) }
 }

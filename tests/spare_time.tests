@@ -160,8 +160,66 @@ test "a group's body is stopped before the spare time too" {
   expect omissions_of(page, timeout: 200ms) == ["180 the rest of a group in page (timed out)"]
 }
 
-test "a spare of zero is the same as none" {
-  log = play(page_with(20, s => s.gather(start_extras, spare: 0s)), 200ms)
+test "a spare or an at_least of zero is the same as none" {
+  log = play(page_with(20, s => s.gather(start_extras, spare: 0s, at_least: 0s)), 200ms)
   expect log == play(page_with(20, s => s.gather(start_extras)), 200ms)
   expect log.last() == "200 page failed (timed out)"
+}
+
+test "at_least gives the quick extras time after a slow cart, and changes nothing after a fast one" {
+  expect play(page_with(182, s => s.gather(start_extras, spare: 20ms, at_least: 5ms)), 200ms) == [
+    "0 ask echo 182 by 200",
+    "182 ask echo 2 by 187",
+    "182 ask echo 90 by 187",
+    "182 ask silent 0 by 187",
+    "187 cancel echo 90 (timed out)",
+    "187 cancel silent 0 (timed out)",
+    "187 ask echo 10 by 200",
+    "197 page [2, <timed out>, <timed out>]",
+  ]
+  expect play(page_with(20, s => s.gather(start_extras, spare: 20ms, at_least: 5ms)), 200ms)
+    == play(page_with(20, s => s.gather(start_extras, spare: 20ms)), 200ms)
+}
+
+test "a timeout wins over at_least if it ends sooner" {
+  page = page_with(182, s => s.gather(start_extras, 3ms, spare: 20ms, at_least: 5ms))
+  expect play(page, 200ms).last() == "195 page [2, <timed out>, <timed out>]"
+}
+
+fn start_cached(edit g: Builder) { g.start(asker("echo"), g.number(2)) }
+
+test "at_least keeps no group open once it's done" {
+  (kind, outcome) = each((0, "[2]"), (1, "2"), (2, "[2]"))
+  page = page_with(182, s => match kind {
+    0 => s.all(start_cached, spare: 20ms, at_least: 5ms)
+    1 => s.first(start_cached, spare: 20ms, at_least: 5ms)
+    else => s.gather(start_cached, spare: 20ms, at_least: 5ms)
+  })
+
+  expect play(page, 200ms).last() == "194 page {outcome}"
+}
+
+test "at_least never takes a group past its page's deadline" {
+  spare = each(0s, 20ms)
+  expect play(page_with(198, s => s.gather(start_silent, spare: spare, at_least: 5ms)), 200ms) == [
+    "0 ask echo 198 by 200",
+    "198 ask silent 0 by 200",
+    "200 cancel silent 0 (timed out)",
+    "200 page failed (timed out)",
+  ]
+}
+
+fn gather_greedily(edit s: Builder) -> Register { s.gather(start_silent, spare: 5ms, at_least: 1h) }
+
+test "at_least takes no time that was held back outside its group" {
+  (outer, inner) = (each(0..4), script("inner", (s, _) => gather_greedily(edit s)))
+  page = page_with(20, s => match outer {
+    0 => s.gather(g => g.start(inner, g.number(0)), spare: 20ms)
+    1 => s.gather(g => { _ = gather_greedily(edit g) }, spare: 20ms)
+    2 => s.with_cleanup(20ms, gather_greedily, (_, _) => {})
+    else => s.attempt(gather_greedily, 160ms)
+  })
+
+  expect play(page, 200ms)[1..4]
+    == ["20 ask silent 0 by 180", "180 cancel silent 0 (timed out)", "180 ask echo 10 by 200"]
 }
