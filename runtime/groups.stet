@@ -16,11 +16,10 @@ fn Scheduler.open_group(edit self, id: TaskId, index: u32, exit: Address) {
   proved require @is_sound() and @is_ready(id)
   claim @is_sound()
 
-  // Earlier children may have used up the slice, and a script with no loop is metered only here. At
-  // the deadline there's no need, since new children don't run.
-  if @has_used_slice(id) and @now() < @tasks[id].top().deadline {
+  // Earlier children may have used up the slice, and a script with no loop is metered only here.
+  if @has_used_slice(id) and @rest_before_group(id, index) is some(span) {
     @tasks[id].frame.next -= 1
-    return @sleep(id, @options.slice_time)
+    return @sleep(id, span)
   }
 
   if @tasks[id].path is none { @tasks[id].path = Frozen.of(@path_of(id)) }
@@ -29,6 +28,19 @@ fn Scheduler.open_group(edit self, id: TaskId, index: u32, exit: Address) {
   deadline = group_deadline(task.top().deadline, @timers.now, timeout, spare, at_least)
   task.open_scope(:group(policy), deadline, exit, required_end)
   if pace is some(chosen) { task.top().turns = Box.of(Turns.new(chosen)) }
+}
+
+// How long a task that has used up its slice sleeps. There's no need if the group will have no
+// time, since its children then don't run.
+fn Scheduler.rest_before_group(self, id: TaskId, index: u32) -> Span? {
+  (plan, inherited) = (@tasks[id].frame.code.groups[index], @tasks[id].top().deadline)
+  if plan.spare == 0s or plan.at_least > 0s {
+    return if @now() < inherited { @options.slice_time } else { none }
+  }
+
+  // The spare time is promised to what follows the group.
+  time_left = leaving_room(inherited, @now(), plan.spare) - @now()
+  if time_left > 0s { min(@options.slice_time, time_left) } else { none }
 }
 
 fn Task.allowance_for_child(self) -> Allowance {

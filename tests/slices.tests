@@ -145,3 +145,49 @@ test "a cleanup with no loop and no child doesn't sleep off its work's slice" {
   )
   expect report_of(page).finished_at == 0s
 }
+
+test "the sleep before a group takes none of its spare time, unless it has an at_least" {
+  (pause, at_least, end) = each(
+    (78ms, 0s, 79ms),
+    (79500us, 0s, 80ms),
+    (80ms, 0s, 80ms),
+    (99500us, 0s, 99500us),
+    (82ms, 5ms, 83ms),
+  )
+
+  report = report_of(script("page", (s, input) => {
+    s.sleep(pause)
+    s.all(g => g.start(count_to(9), input))
+    s.size_of(s.gather(g => g.start(count_to(0), input), spare: 20ms, at_least: at_least))
+  }))
+
+  expect report.finished_at == end and report.outcome == :succeeded(:number(1))
+}
+
+test "the sleep before a group with no spare can still time out" {
+  page = script("page", (s, input) => {
+    s.sleep(99500us)
+    s.all(g => g.start(count_to(9), input))
+    s.gather(_ => {})
+  })
+
+  expect report_of(page).outcome == :failed(:timed_out)
+}
+
+test "a tree of tasks times out even if its groups have spare time" {
+  // It ends between the deadlines of its innermost and outermost groups.
+  (spare, at_least, innermost, outermost) =
+    each((1us, 0s, 99940us, 99999us), (1h, 1h, 100ms, 100ms))
+  var page = count_to(0)
+  for _ in 0..60 {
+    page = script("twice", (s, input) => {
+      for _ in 0..2 {
+        s.gather(g => g.start(page, input), spare: spare, at_least: at_least)
+      }
+
+      input
+    })
+  }
+
+  expect innermost <= report_of(page).finished_at <= outermost
+}
