@@ -12,11 +12,12 @@ pub type Plan =
   | sequence(List<Plan>)
   | attempt(Plan, Int)
   | with_cleanup(Plan, Plan, Int)
-  | group(Kind, List<Step>, Int, Pace)
+  | group(Kind, List<Step>, Int, Pace, Margin)
 
 pub type Kind = all | first | gather
 pub type Step = start(Plan, Need, Int) | run(Plan) | attempt(List<Step>, Int)
 pub data Pace { at_once: Int? = none, stagger: Int = 0 }
+pub data Margin { spare: Int = 0, at_least: Int = 0 }
 pub data Cancel { at: Int, reason: Reason }
 
 // The model doesn't know the order of things that happen at the same time, so it says when that
@@ -109,7 +110,10 @@ fn Prediction.run(edit self, plan: Plan, context: Context) -> Ending {
       @note_omission("a cleanup in {context.path}", cleaned)
       Ending { at: cleaned.at, value: work.value }
     }
-    :group(kind, steps, timeout, pace) => @group(kind, pace, steps, context.limited(timeout))
+    :group(kind, steps, timeout, pace, margin) => {
+      span = max(deadline - now - margin.spare, margin.at_least)
+      @group(kind, pace, steps, context.limited(span).limited(timeout))
+    }
   }
 
   if cancel.at == ending.at and not was_canceled(ending, cancel) { @reasons_tie = true }

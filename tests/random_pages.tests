@@ -3,11 +3,11 @@ import random { Rng }
 import pagetasks { Builder, Machine, Options, Register, Script, script }
 
 import ./host { Host }
-import ./model { Kind, Pace, Plan, Prediction, Step }
+import ./model { Kind, Margin, Pace, Plan, Prediction, Step }
 import ./stepper { Stepper }
 
 // Delays are below `scale`, so a small one makes many ties.
-data Style { scale: Int, takes_turns: Bool = false }
+data Style { scale: Int, takes_turns: Bool = false, leaves_time: Bool = false }
 
 fn random_plan(edit rng: Rng, depth: Int, style: Style) -> Plan {
   scale = style.scale
@@ -32,7 +32,10 @@ fn random_group(edit rng: Rng, depth: Int, style: Style, timeout: Int) -> Plan {
   var pace = Pace {}
   if style.takes_turns and rng.below(3) > 0 { pace.at_once = 1 + rng.below(3) }
   if style.takes_turns and rng.below(2) > 0 { pace.stagger = rng.below(style.scale) }
-  :group([Kind.first, :all, :gather][rng.below(3)], steps, timeout, pace)
+  var margin = Margin {}
+  if style.leaves_time and rng.below(3) > 0 { margin.spare = rng.below(2 * style.scale) }
+  if style.leaves_time and rng.below(2) > 0 { margin.at_least = rng.below(2 * style.scale) }
+  :group([Kind.first, :all, :gather][rng.below(3)], steps, timeout, pace, margin)
 }
 
 // Groups that take turns are wider, so their pages are less deep.
@@ -75,12 +78,16 @@ fn emit(edit s: Builder, plan: Plan, input: Register) -> Register {
       inner => emit(edit inner, body, input),
       (inner, _) => { _ = emit(edit inner, cleanup, input) },
     )
-    :group(kind, steps, timeout, pace) => {
+    :group(kind, steps, timeout, pace, margin) => {
       (span, at_once, stagger) = (timeout * 1ms, pace.at_once, pace.stagger * 1ms)
+      (spare, at_least) = (margin.spare * 1ms, margin.at_least * 1ms)
       match kind {
-        :all => s.all(g => emit_steps(edit g, steps, input), span, at_once, stagger)
-        :first => s.first(g => emit_steps(edit g, steps, input), span, at_once, stagger)
-        :gather => s.gather(g => emit_steps(edit g, steps, input), span, at_once, stagger)
+        :all =>
+          s.all(g => emit_steps(edit g, steps, input), span, at_once, stagger, spare, at_least)
+        :first =>
+          s.first(g => emit_steps(edit g, steps, input), span, at_once, stagger, spare, at_least)
+        :gather =>
+          s.gather(g => emit_steps(edit g, steps, input), span, at_once, stagger, spare, at_least)
       }
     }
   }
@@ -153,13 +160,15 @@ fn without_reasons(lines: [Text]) -> List<Text> {
 test "random pages do what both models say" (seed: u64) {
   set_time_limit(120s)
   var rng = random.new(seed), host = Host.new(), exact_rounds = 0, late_turns = 0
-  takes_turns = each(false, true)
+  var shortened_groups = 0
+  (takes_turns, leaves_time) = (each(false, true), each(false, true))
 
   // Turns make more ties, so it takes more rounds to find as many that have none.
   for round in 0..if takes_turns { 120 } else { 60 } {
-    style = Style { scale: [3, 30, 1000][round % 3], takes_turns }
+    style = Style { scale: [3, 30, 1000][round % 3], takes_turns, leaves_time }
     (prediction, stepper) = run_round(edit host, Options {}, edit rng, style)
     late_turns += stepper.late_turns
+    shortened_groups += stepper.shortened_groups
     if prediction.actions_tie { continue }
 
     lines = host.log + host.omissions.map(omission => "{omission.at.ms()} {omission}")
@@ -173,6 +182,7 @@ test "random pages do what both models say" (seed: u64) {
 
   expect exact_rounds >= 10
   expect (late_turns > 0) == takes_turns
+  expect (shortened_groups > 0) == leaves_time
 }
 
 // Which start is refused depends on the order that tasks run in, which only the Stepper knows.
@@ -184,8 +194,13 @@ test "random pages with small limits are refused just the starts that the Steppe
   for limit in 1..=5 {
     options = Options { tasks_per_page: limit }
     var host = Host { machine: Machine.new(options) }
-    for round in 0..18 {
-      style = Style { scale: [3, 30, 1000][round % 3], takes_turns: round >= 12 }
+    for round in 0..24 {
+      style = Style {
+        scale: [3, 30, 1000][round % 3],
+        takes_turns: round >= 12,
+        leaves_time: round >= 18,
+      }
+
       (_, stepper) = run_round(edit host, options, edit rng, style)
       refused_starts += stepper.refused_starts
     }

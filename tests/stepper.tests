@@ -11,7 +11,8 @@ pub type Stepper {
   pub log: List<Text> = [],
   pub omissions: List<Text> = [],
   pub refused_starts: Int = 0,
-  pub late_turns: Int = 0,  // The turns that a child had to wait for.
+  pub late_turns: Int = 0,        // The turns that a child had to wait for.
+  pub shortened_groups: Int = 0,  // Those whose `spare` moved their deadline.
   now: Int,
   task_limit: Int,
   jobs: List<Job> = [],
@@ -150,8 +151,12 @@ fn Stepper.take_step(edit self, job: Int, step: Step) {
     :start(plan, need, timeout) => @start_child(job, plan, need, timeout)
     :attempt(steps, timeout) => @open(job, :attempt, @now + timeout, steps)
     :run(:attempt(plan, timeout)) => @open(job, :attempt, @now + timeout, [:run(plan)])
-    :run(:group(kind, steps, timeout, pace)) => {
-      @open(job, :group(kind), @now + timeout, steps)
+    :run(:group(kind, steps, timeout, pace, margin)) => {
+      var until = deadline - margin.spare
+      if until < @now + margin.at_least { until = @now + margin.at_least }
+      if @now + timeout < until { until = @now + timeout }
+      if until < min(deadline, @now + timeout) { @shortened_groups += 1 }
+      @open(job, :group(kind), until, steps)
       @top(job).pace = pace
     }
     :run(:with_cleanup(work, cleanup, budget)) =>
