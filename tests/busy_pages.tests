@@ -26,6 +26,12 @@ fn Writer.step(edit self, edit s: Builder, depth: Int) {
   takes_turns = @rng.below(3) == 0
   at_once = if takes_turns { 1 + count % 2 } else { none }
   stagger = if takes_turns { count / 2 * 1ms } else { 0s }
+  (spare, at_least) = if @rng.below(3) == 0 {
+    (@rng.below(8) * 1ms, @rng.below(3) * 1ms)
+  } else {
+    (0s, 0s)
+  }
+
   match @rng.below(if depth == 0 { 8 } else { 20 }) {
     0..=3 => s.request(@service, s.number(@rng.below(2)))
     4..=6 => s.repeat(s.number(count), (_, _) => {})
@@ -33,9 +39,9 @@ fn Writer.step(edit self, edit s: Builder, depth: Int) {
     7 => s.give_up("no")
     8 | 9 => s.repeat(s.number(count), (pass, _) => { @block(edit pass, depth - 1) })
     10..=12 => s.attempt(inner => @block(edit inner, depth - 1), span)
-    13 => s.all(g => @group(edit g, depth - 1), none, at_once, stagger)
-    14 => s.first(g => @group(edit g, depth - 1), none, at_once, stagger)
-    15 => s.gather(g => @group(edit g, depth - 1), span, at_once, stagger)
+    13 => s.all(g => @group(edit g, depth - 1), none, at_once, stagger, spare, at_least)
+    14 => s.first(g => @group(edit g, depth - 1), none, at_once, stagger, spare, at_least)
+    15 => s.gather(g => @group(edit g, depth - 1), span, at_once, stagger, spare, at_least)
     else => @hold(edit s, depth - 1, span)
   }
 }
@@ -132,5 +138,44 @@ test "a task that reaches a cleanup's block runs the cleanup once, however it's 
 
     host = run_and_cancel(edit rng, random_options(edit rng), page, 1ms + rng.below(30) * 1ms)
     expect echoes(host) is [line] and line.contains(" ask echo 0 ")
+  }
+}
+
+// Leaves the task's slice anywhere from fresh to used up, and takes no time.
+fn use_passes(edit s: Builder, passes: Int) {
+  idle = script("idle", (_, input) => input) catch e { panic("{e}") }
+  s.gather(g => {
+    for _ in 0..passes { g.start(idle, g.number(0)) }
+  })
+}
+
+// An omission has an exact time, where the Host's log has only milliseconds.
+fn mark_time(edit s: Builder) -> ignorable Register { s.attempt(inner => inner.give_up("mark")) }
+
+test "whatever runs in it, a group leaves its spare time, or all that there was" (seed: u64) {
+  set_time_limit(120s)
+  var rng = random.new(seed)
+  for round in 0..100 {
+    (pause, spare) = (rng.below(24) * 250us, (1 + rng.below(32)) * 250us)
+    var worker = Writer { rng: random.new(seed +% u64(round)), service: "silent" }
+    page = script("page", (s, input) => {
+      s.sleep(pause)
+      use_passes(edit s, rng.below(13))
+      mark_time(edit s)
+      s.attempt(inner => match round % 3 {
+        0 => inner.all(g => worker.group(edit g, 2), spare: spare)
+        1 => inner.first(g => worker.group(edit g, 2), spare: spare)
+        else => inner.gather(g => worker.group(edit g, 2), spare: spare)
+      })
+
+      mark_time(edit s)
+      input
+    })
+
+    var host = Host { machine: Machine.new(random_options(edit rng)) }
+    host.machine.start(page, :nothing, 10ms)
+    host.run_until(10ms)
+    marks = host.omissions.filter(omission => omission.reason == :gave_up("mark"))
+    expect marks is [before, after] and 10ms - after.at >= min(spare, 10ms - before.at)
   }
 }
