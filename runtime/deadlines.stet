@@ -39,8 +39,7 @@ internal fn group_deadline(
   spare: Span,
   at_least: Span,
 ) -> Time {
-  require now <= inherited
-
+  if spare == 0s { return narrowed(inherited, now, timeout) }
   allowed = max(leaving_room(inherited, now, spare), narrowed(inherited, now, at_least))
   narrowed(allowed, now, timeout)
 }
