@@ -39,6 +39,19 @@ internal fn group_deadline(
   spare: Span,
   at_least: Span,
 ) -> Time {
+  // No setting extends a deadline, or a timeout.
+  claim result <= inherited
+  claim if timeout is some(span) { result - now <= span }
+
+  // Within those, the group has all but `spare` of the time that's left, or `at_least` if that's
+  // more.
+  spec time_left = inherited - now
+  spec limit = min(time_left, timeout else time_left)
+  claim if now <= inherited { result - now == min(limit, max(time_left - spare, at_least)) }
+
+  // Rule 13.
+  claim if at_least == 0s { inherited - result >= min(spare, time_left) }
+
   if spare == 0s { return narrowed(inherited, now, timeout) }
   allowed = max(leaving_room(inherited, now, spare), narrowed(inherited, now, at_least))
   narrowed(allowed, now, timeout)

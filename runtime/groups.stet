@@ -16,6 +16,24 @@ fn Scheduler.open_group(edit self, id: TaskId, index: u32, exit: Address) {
   proved require @is_sound() and @is_ready(id)
   claim @is_sound()
 
+  spec depth = (old @tasks)[id].scopes.size
+  spec inherited = (old self).deadline_of(id, depth - 1)
+
+  // The group opens unless the slice is used up, with the deadline that its plan asks for.
+  claim @has_scope(id, depth) or (old self).has_used_slice(id)
+  claim if @has_scope(id, depth) {
+    (old @tasks)[id].frame.code.groups.get(index) is some(asked)
+      and @deadline_of(id, depth)
+        == group_deadline(inherited, @now(), asked.timeout, asked.spare, asked.at_least)
+  }
+
+  // Rule 13. Neither the group nor a sleep before it may last into the spare time.
+  claim if (old @tasks)[id].frame.code.groups.get(index) is some(asked) and asked.at_least == 0s {
+    (if @has_scope(id, depth) { some(@deadline_of(id, depth)) } else { @timers.time_of(id) })
+        is some(end)
+      and inherited - end >= min(asked.spare, inherited - @now())
+  }
+
   // Earlier children may have used up the slice, and a script with no loop is metered only here.
   if @has_used_slice(id) and @rest_before_group(id, index) is some(span) {
     @tasks[id].frame.next -= 1

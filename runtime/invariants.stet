@@ -215,6 +215,18 @@ proof fn has_a_timer_by_its_deadline(scheduler: Scheduler, id: TaskId) {
   }
 }
 
+proof fn inner_scopes_end_no_later(scheduler: Scheduler, id: TaskId, outer: Int, inner: Int) {
+  require scheduler.deadlines_are_nested(), 0 <= outer <= inner, scheduler.has_scope(id, inner)
+  require not scheduler.is_cleanup(id, outer + 1)
+  decreases inner
+  claim scheduler.deadline_of(id, inner) <= scheduler.deadline_of(id, outer)
+
+  if inner > outer {
+    below = if scheduler.is_cleanup(id, inner) { inner - 2 } else { inner - 1 }
+    inner_scopes_end_no_later(scheduler, id, outer, below)
+  }
+}
+
 // So a root that has closed its groups is the last task of its page.
 proof fn is_root_or_below_its_group(scheduler: Scheduler, id: TaskId) {
   require scheduler.is_sound(), scheduler.is_live(id)

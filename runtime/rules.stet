@@ -154,3 +154,19 @@ pub proof fn waiting_children_do_nothing(machine: Machine, id: TaskId) {
 
   prove scheduler.is_inert_until_turn(id) and scheduler.is_in_line(id)
 }
+
+// Rule 13. Once the clock has reached a scope's deadline, the scope has closed. The exception is
+// one that's directly under a cleanup, which the Builder never makes of a group.
+pub proof fn groups_close_on_time(machine: Machine, id: TaskId, depth: Int) {
+  scheduler = machine.scheduler
+
+  require scheduler.has_scope(id, depth), not scheduler.is_cleanup(id, depth + 1)
+
+  claim machine.now() < scheduler.deadline_of(id, depth)
+
+  task = scheduler.tasks[id]
+  inner_scopes_end_no_later(scheduler, id, depth, task.scopes.size - 1)
+  if task.state is :joining {
+    has_a_timer_by_its_deadline(scheduler, task.scopes[task.scopes.size - 1].children.first)
+  }
+}
