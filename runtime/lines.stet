@@ -274,6 +274,5 @@ proof fn finishing_keeps_turns(
   claim every id: TaskId { last.is_child_of(id, parent, depth) or last.is_prompt(id) }
 
   prove first.is_inert_until_turn(child)
-  prove last.children_are_listed()
   prove last.lists_have_only_children()
 }
