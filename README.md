@@ -51,9 +51,9 @@ demo/main.stet adds a hedged request, a cleanup, and a host whose services take 
 
 | Call | What it gives |
 |-|-|
-| `all(body, timeout, at_once, stagger)` | A list of every child's result. Children are required by default. |
-| `first(body, timeout, at_once, stagger)` | The first success. The rest are canceled. Children are optional by default. |
-| `gather(body, timeout, at_once, stagger)` | A list of whatever arrived by the deadline, with omissions for the other children that it started. Children are optional by default. |
+| `all(body, timeout, at_once, stagger, spare, at_least)` | A list of every child's result. Children are required by default. |
+| `first(body, timeout, at_once, stagger, spare, at_least)` | The first success. The rest are canceled. Children are optional by default. |
+| `gather(body, timeout, at_once, stagger, spare, at_least)` | A list of whatever arrived by the deadline, with omissions for the other children that it started. Children are optional by default. |
 | `start(script, input, need, timeout)` | Starts a child in the innermost group. |
 | `request(service, argument)`, `sleep(span)` | Waits for the host's answer, or for the clock. |
 | `attempt(body, timeout)` | The body's result, or an omission if it fails. The report lists the failure too, unless the last one that this `attempt` caught in this task had an equal reason. It can't catch a cancellation. |
@@ -63,7 +63,24 @@ demo/main.stet adds a hedged request, a cleanup, and a host whose services take 
 | `add`, `subtract`, `multiply`, `divide`, `less`, `equal`, `is_omitted` | Arithmetic and tests. A fault, such as an overflow, fails only the task. |
 | `when`, `choose`, `repeat`, `repeat_while`, `for_each` | Branches and loops. |
 
-`timeout`, `need`, `at_once` and `stagger` can be left out. But give extras a timeout if more work follows their group, since at the page's deadline no request or child can begin.
+`timeout`, `need`, `at_once`, `stagger`, `spare` and `at_least` can be left out. But give a group `spare` if more work follows it, since at the page's deadline no request or child can begin. If this page has 200ms, its extras have until 180ms. After a cart that takes 182ms, they still have until 187ms.
+
+```stet
+page = script("page", (s, customer) => {
+  cart = s.request("cart", customer)
+  extras = s.gather(group => {
+    group.start(similar, cart)
+    group.start(reviews, cart)
+  }, spare: 20ms, at_least: 5ms)
+
+  s.request("render", extras)
+})
+```
+
+- `spare` puts the group's deadline that long before the one that it would have inherited. If that time has passed, it's like a timeout of zero.
+- `at_least` gives the group that long from when it opens, and wins over `spare`. **It never goes past the inherited deadline,** so it does nothing without `spare`.
+
+For both, zero is the same as none, and the group's own `timeout` wins if it ends sooner. The result is the deadline of the group's body, its children and their turns. Neither keeps a group open once it's done.
 
 When a timeout ends a `gather`'s body, the group fails as an `all` would if one of its required `start`s is written later in the body, or inside a loop of the body that was still running. The machine doesn't try to tell which branches or passes would have run. Otherwise the `gather` carries on with the children that it has, as a `first` always does.
 
@@ -130,7 +147,7 @@ The proofs cover any scripts and any series of calls from the host, as long as e
 |-|-|-|
 | 1. On time | Once the clock reaches a page's deadline, the page has reported, with a time that's no later. `next_wake` is never after an unfinished page's deadline. | That the report has the right result, comes no sooner than it should, and is the page's last event. That loops use up simulated time, and that `next_wake` is after the present. |
 | 2. Nothing left running | While a task is unfinished, its group is open, and its parent and its page's root task are unfinished. | That the Builder refuses a child that could outlive a cleanup. |
-| 3. Deadlines | A child starts with its group's deadline, or its own timeout if that ends sooner. One that has to wait has just its group's until its turn. Nothing in it ever has a later one than its group or its parent, and no wait outlasts the block that it's in. The arithmetic honors a timeout exactly, and leaves a cleanup its budget, or all the time that there is. | That each group, attempt, cleanup and child that waited is given the timeout or budget that its script asked for. |
+| 3. Deadlines | A child starts with its group's deadline, or its own timeout if that ends sooner. One that has to wait has just its group's until its turn. Nothing in it ever has a later one than its group or its parent, and no wait outlasts the block that it's in. The arithmetic honors a timeout exactly, and leaves a cleanup its budget, or all the time that there is. A group's deadline is just what its timeout, `spare` and `at_least` make it, and is never after the one that it inherits. | That each group, attempt, cleanup and child that waited is given the timeout or budget that its script asked for. |
 | 4. Required and optional | When a required child ends in failure, all of its siblings are canceled. When an optional one does, nothing is, though a sibling that then gets its turn with no time to run ends at once. A cancellation reaches every task and block below it, other than cleanups. | That `cancel`, a win in a `first` and a body's failure each begin a cancellation, and with the right reason. That no other success does. The default needs. |
 | 5. Requests | A request that the host hasn't answered, and that its task no longer waits for, has exactly one cancel event. No other has any. Canceled work has no request open, outside its cleanups. `next_event` gives each event once, in order. An answer is accepted just when a task is waiting for it. | What's in a request, and that its answer reaches the script. |
 | 6. Canceling | As a cancellation spreads, it never cancels a cleanup, or anything that isn't inside a block that has already ended. | That every cleanup runs. The cost: the tasks and blocks that are visited are counted exactly on seven shapes of page, and real times are compared on one. |
@@ -140,7 +157,8 @@ The proofs cover any scripts and any series of calls from the host, as long as e
 | 10. `at_once` | A group never has more than its `at_once` children that have had a turn and not finished, cleanups included. | That a group has the `at_once` and `stagger` that its script asked for. |
 | 11. Turns | A turn is only given when it's due, and never while an earlier sibling waits. Between the host's calls, a child is only waiting if an earlier sibling is, its group is full, or the child just before it is running and hasn't had its stagger. | The order of things in one instant. The cost of a turn, which is timed in lines of a hundred and a million. |
 | 12. No turn | A child that has had no turn has no request, group or cleanup open. It's gone once its group is decided, is canceled or reaches its deadline, and rule 1 covers its page. As it ends it adds one omission, of the kind `:turn`, which no other child has. | That its reason is the right one, and that it runs none of its script. |
+| 13. `spare` | With no `at_least`, a group's deadline leaves its `spare`, or all the time that there was, and so does a sleep for a used-up slice just before it opens. Once the clock reaches that deadline the group has closed, provided that each cleanup in it has a `with_cleanup` block around it. | That the Builder makes only such cleanups, and records the `spare` and `at_least` that the script asked for. That what follows the group begins as soon as it closes. |
 
 Checked as the machine runs, with a panic if not: that bytecode closes each block that it opens, closes none that has an unfinished child, starts a child only in an undecided group, and in a block that has ended, doesn't sleep, make a request or open any block but a cleanup. So it's checked on every request that its task has had a turn. The Builder should make nothing else, but it and the interpreter are only tested.
 
-Besides examples, random overlapping pages are compared with two plain models, both with and without turns. One follows the order in NOTES.md, and has to match every event and omission, in order, in every round. The other knows nothing of that order, and is compared as far as ties allow. The first is also run with limits of one to five tasks. Those pages have no loops. Other random pages do, and check that each cleanup in the page's root task runs once, that a cleanup does just what it would as a page of its own, and that a `gather` whose body times out fails just when it should. How much time slices take is tested only by examples.
+Besides examples, random overlapping pages are compared with two plain models, both with and without turns, `spare` and `at_least`. One follows the order in NOTES.md, and has to match every event and omission, in order, in every round. The other knows nothing of that order, and is compared as far as ties allow. The first is also run with limits of one to five tasks. Those pages have no loops. Other random pages do, and check that each cleanup in the page's root task runs once, that a cleanup does just what it would as a page of its own, that a group leaves its spare time, and that a `gather` whose body times out fails just when it should. How much time slices take is tested only by examples.
