@@ -143,11 +143,13 @@ Canceling takes constant time for each task and scope that it affects, and so do
 ## What's proved, and what's tested
 The proofs cover any scripts and any series of calls from the host, as long as each call returns. That it does, with no panic and no endless run, is only tested. runtime/rules.stet has the main claims, and the numbers here are those of the rules in NOTES.md.
 
+The proofs about deadlines say that nothing runs past one. That nothing times out before its deadline is only tested.
+
 | Rule | Proved | Only tested |
 |-|-|-|
 | 1. On time | Once the clock reaches a page's deadline, the page has reported, with a time that's no later. `next_wake` is never after an unfinished page's deadline. | That the report has the right result, comes no sooner than it should, and is the page's last event. That loops use up simulated time, and that `next_wake` is after the present. |
 | 2. Nothing left running | While a task is unfinished, its group is open, and its parent and its page's root task are unfinished. | That the Builder refuses a child that could outlive a cleanup. |
-| 3. Deadlines | A child starts with its group's deadline, or its own timeout if that ends sooner. One that has to wait has just its group's until its turn. Nothing in it ever has a later one than its group or its parent, and no wait outlasts the block that it's in. The arithmetic honors a timeout exactly, and leaves a cleanup its budget, or all the time that there is. A group's deadline is just what its timeout, `spare` and `at_least` make it, and is never after the one that it inherits. | That each group, attempt, cleanup and child that waited is given the timeout or budget that its script asked for. |
+| 3. Deadlines | A child starts with its group's deadline, or its own timeout if that ends sooner. While it waits for its turn, it has its group's deadline. Nothing in a child ever has a later deadline than its group or its parent, and no wait outlasts the block that it's in. The arithmetic honors a timeout exactly, and leaves a cleanup its budget, or all the time that there is. A group opens with the deadline that its timeout, `spare` and `at_least` give it, and never has a later one than it inherits. | That a child or a block keeps the deadline that it was given. That each group, attempt, cleanup and child that waited is given the timeout or budget that its script asked for. |
 | 4. Required and optional | When a required child ends in failure, all of its siblings are canceled. When an optional one does, nothing is, though a sibling that then gets its turn with no time to run ends at once. A cancellation reaches every task and block below it, other than cleanups. | That `cancel`, a win in a `first` and a body's failure each begin a cancellation, and with the right reason. That no other success does. The default needs. |
 | 5. Requests | A request that the host hasn't answered, and that its task no longer waits for, has exactly one cancel event. No other has any. Canceled work has no request open, outside its cleanups. `next_event` gives each event once, in order. An answer is accepted just when a task is waiting for it. | What's in a request, and that its answer reaches the script. |
 | 6. Canceling | As a cancellation spreads, it never cancels a cleanup, or anything that isn't inside a block that has already ended. | That every cleanup runs. The cost: the tasks and blocks that are visited are counted exactly on seven shapes of page, and real times are compared on one. |
@@ -155,10 +157,13 @@ The proofs cover any scripts and any series of calls from the host, as long as e
 | 8. Task limit | No page has more unfinished tasks than `tasks_per_page`, in either allowance. A `start` adds a task if its own page's allowance has room, whatever other pages have. Otherwise it adds none, and fails its block with "too many tasks". | Which allowance a task belongs to, and that a refused `start` takes no place in its group. |
 | 9. Late `gather` | If a `gather`'s body times out before the place where the Builder says that its required starts end, the group is marked as timed out. | That the Builder finds the right place, and that the group then gives that failure. That any other `gather` carries on. |
 | 10. `at_once` | A group never has more than its `at_once` children that have had a turn and not finished, cleanups included. | That a group has the `at_once` and `stagger` that its script asked for. |
-| 11. Turns | A turn is only given when it's due, and never while an earlier sibling waits. Between the host's calls, a child is only waiting if an earlier sibling is, its group is full, or the child just before it is running and hasn't had its stagger. | The order of things in one instant. The cost of a turn, which is timed in lines of a hundred and a million. |
+| 11. Turns | A turn is only given when it's due, and never while an earlier sibling waits. Between the host's calls, a child is only waiting if an earlier sibling is, its group is full, or the child just before it is running and hasn't had its stagger. | That a stagger is counted from the time of the last turn. The order of things in one instant. The cost of a turn, which is timed in lines of a hundred and a million. |
 | 12. No turn | A child that has had no turn has no request, group or cleanup open. It's gone once its group is decided, is canceled or reaches its deadline, and rule 1 covers its page. As it ends it adds one omission, of the kind `:turn`, which no other child has. | That its reason is the right one, and that it runs none of its script. |
-| 13. `spare` | With no `at_least`, a group's deadline leaves its `spare`, or all the time that there was, and so does a sleep for a used-up slice just before it opens. Once the clock reaches that deadline the group has closed, provided that each cleanup in it has a `with_cleanup` block around it. | That the Builder makes only such cleanups, and records the `spare` and `at_least` that the script asked for. That what follows the group begins as soon as it closes. |
+| 13. `spare` | With no `at_least`, a group opens with a deadline that leaves its `spare`, or all the time that there was. If its task first has to sleep for earlier loop passes, that sleep leaves the same. A group has closed once the clock reaches its deadline, if the Builder has nested its cleanups correctly. | That the Builder does so, and records the `spare` and `at_least` that the script asked for. That the group keeps its deadline, as in rule 3, and that what follows begins as soon as it closes. |
 
-Checked as the machine runs, with a panic if not: that bytecode closes each block that it opens, closes none that has an unfinished child, starts a child only in an undecided group, and in a block that has ended, doesn't sleep, make a request or open any block but a cleanup. So it's checked on every request that its task has had a turn. The Builder should make nothing else, but it and the interpreter are only tested.
+The Builder and the interpreter are only tested. So the machine checks these as it runs, and panics if one fails:
+- A script closes each block that it opens, and none that has an unfinished child.
+- A child is only started in a group that's undecided.
+- A block that has ended doesn't sleep, make a request or open any block but a cleanup. This check also keeps a child that missed its turn from making a request.
 
 Besides examples, random overlapping pages are compared with two plain models, both with and without turns, `spare` and `at_least`. One follows the order in NOTES.md, and has to match every event and omission, in order, in every round. The other knows nothing of that order, and is compared as far as ties allow. The first is also run with limits of one to five tasks. Those pages have no loops. Other random pages do, and check that each cleanup in the page's root task runs once, that a cleanup does just what it would as a page of its own, that a group leaves its spare time, and that a `gather` whose body times out fails just when it should. How much time slices take is tested only by examples.
