@@ -24,6 +24,7 @@ spec fn Scheduler.is_well_formed(self) -> Bool {
     and @queue_is_sound()
     and @pages_are_sound()
     and @counts_are_sound()
+    and @omissions_are_within_limit()
     and @promises_are_kept()
 }
 
@@ -187,6 +188,10 @@ spec fn Scheduler.unfinished_in(self, page: Id<Page>, allowance: Allowance) -> I
 
 spec fn Scheduler.counted_in(self, id: Id<Page>, allowance: Allowance) -> Int {
   if @pages.get(id) is some(page) { page.unfinished(allowance) } else { 0 }
+}
+
+spec fn Scheduler.omissions_are_within_limit(self) -> Bool {
+  every page: Id<Page> { @omissions_of(page).size <= @options.omissions_per_page }
 }
 
 spec fn Scheduler.promises_are_kept(self) -> Bool {

@@ -21,11 +21,14 @@ import ./values { Reason, Value }
 //
 // `tasks_per_page` limits each page's unfinished tasks, its root included. Those that its cleanups
 // start, and all below them, have a second allowance of the same size.
+//
+// `omissions_per_page` limits the omissions that a report lists.
 pub data Options {
   passes_per_slice: u32 = 10_000,
   slice_time: Duration = 100us,
   tasks_per_page: Int = 10_000,
-} where passes_per_slice > 0 and slice_time > 0s and tasks_per_page > 0
+  omissions_per_page: Int = 100_000,
+} where passes_per_slice > 0 and slice_time > 0s and tasks_per_page > 0 and omissions_per_page > 0
 
 // A copy would cancel the same requests again, so it's unique.
 pub unique type Machine { scheduler: Scheduler }

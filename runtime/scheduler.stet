@@ -208,11 +208,13 @@ fn Scheduler.finish(edit self, id: TaskId, source: Slot) {
   // Rule 12. A child whose turn never came has no result, so it's reported.
   claim if (old self).lacks_turn(id) { (old self).failure_of(id, source) is not none }
 
-  // Rule 7. A root's report has all of its page's omissions, and says whether and why it failed.
+  // Rules 7 and 14. A root's report has all of its page's omissions, lists no more than the limit,
+  // and says whether and why it failed.
   claim if (old self).group_of(id) is none {
     @mailbox.history().last() is some(:finished(report))
       and report.page.number == (old @tasks)[id].page.number()
       and identical(report.omissions, (old self).omissions_of((old @tasks)[id].page))
+      and report.omissions.size <= @options.omissions_per_page
       and (if report.outcome is :failed(reason) { reason } else { none })
         == (old self).failure_of(id, source)
   }
