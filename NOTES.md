@@ -10,7 +10,7 @@
 4. A required task's failure cancels its siblings, and an optional one's doesn't.
 5. Every abandoned host request is canceled exactly once, and no other request is canceled.
 6. Canceling costs only the tasks affected, and never skips or interrupts a cleanup.
-7. The host is told the reason for every result that's missing, even if the script recovered.
+7. The host is told the reason for every result that's missing, even if the script recovered. Counting an omission reports it, as listing it does.
 8. A page never has more unfinished tasks than its limit, in either allowance, and a full page never refuses another page's `start`.
 9. A `gather` never succeeds when a timeout has cut its body short of starting a required child.
 10. A group never runs more than `at_once` children at a time, cleanups included.
@@ -50,7 +50,7 @@
 - An `attempt` reports each failure that it catches, unless the last one that the same `attempt` caught in the same task had an equal reason. A cancellation isn't caught, and nor is an omission that the body merely gives as its value.
 - An `attempt` catches a failure once the cleanups inside it are over, and that's the time in the report. If it's canceled before then, it catches and reports nothing.
 - A page has two allowances of `tasks_per_page` unfinished tasks. One is for the tasks that are started inside its cleanups and all those below them, and the other is for the rest, the root included. A task counts from its `start` until it has finished, even while it waits for its turn or is canceled.
-- A page's results and omissions have no limit.
+- A page's results have no limit, and nor does the number of different reasons that its report counts.
 - A `start` that would pass its allowance starts nothing, takes no place in its group, and fails where it stands with "too many tasks", whatever its need, and even at the deadline.
 - A request that's canceled before the host has read it still gives both events, in order.
 - `push` changes only the register that it's given, so it first copies a list that anything else still holds. That includes a finished block's result, which is emptied when the block begins again.

@@ -123,8 +123,17 @@ A full page can still clean up. The tasks that are started inside its cleanups, 
 
 **Run only scripts that you trust,** since the limit doesn't bound these:
 - Real time. Each task has its own slices, so 10,000 busy children take 10,000 times as long as one, and can hold the machine for minutes.
-- Other memory. A script's lists can be any size. Each child that has finished leaves a result in its open group, and an omission if it failed. An `attempt` adds an omission each time that its reason changes.
+- Other memory. A script's lists can be any size. Each child that has finished leaves a result in its open group. A full report has a count for each different reason, and so for each message that the host refuses with.
 - The number of pages, and the events that the host hasn't read.
+
+## The limit on omissions
+`Options.omissions_per_page` limits the omissions that each report lists. It's 100,000 by default, and at least 1. `report.omissions` has the earliest. `report.unlisted` counts the rest by reason, message included, in the order that each reason was first counted:
+
+```stet
+for entry in report.unlisted { Console.print("{entry.count} more: {entry.reason}") }
+```
+
+The limit changes no result, and no other event.
 
 ## The host
 One Machine runs any number of pages. Call `start`, `answer`, `refuse`, `cancel` or `advance_to`, and then read `next_event` until it gives none. An answer that comes too late is ignored, and the call returns false. To follow a real clock, advance to the present before each call, and wait no later than `next_wake`. A negative timeout, or moving the clock backward, panics.

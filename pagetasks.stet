@@ -34,6 +34,7 @@ pub type PageId = reports.PageId
 pub type Report = reports.Report
 pub type Outcome = reports.Outcome
 pub type Omission = reports.Omission
+pub type ReasonCount = reports.ReasonCount
 pub type Missing = reports.Missing
 pub type TaskPath = reports.TaskPath
 

@@ -2,10 +2,10 @@
 // gets much slower when there are a million other tasks, if a turn does when a million children
 // wait, or if each push copies its list.
 
-import pagetasks { Machine, Options, Script, script }
+import pagetasks { Machine, Options, Script, Value, script }
 
 const million = 1_000_000
-const roomy = Options { tasks_per_page: million + 1 }
+const roomy = Options { tasks_per_page: million + 1, omissions_per_page: million }
 
 data Counts { requests: Int = 0, cancels: Int = 0, omissions: Int = 0, reports: Int = 0 }
 
@@ -202,6 +202,63 @@ fn runaway() {
   counts.check(children, children, 2 * children + 2, 1)
 }
 
+// Each child retries a hedge over a silent service. In its spare time, every try fails at once.
+fn retrying_page() -> Script {
+  silent = fetch("silent")
+  retry = script("retry", (s, input) => {
+    is_missing = s.number(1)
+    s.repeat_while(
+      _ => is_missing,
+      pass => {
+        outcome = pass.attempt(
+          body => body.first(race => {
+            for _ in 0..2 { race.start(silent, input) }
+          }, stagger: 30ms, spare: 20ms)
+        )
+
+        pass.assign(is_missing, pass.is_omitted(outcome))
+      },
+    )
+
+    input
+  })
+
+  fan_out(retry)
+}
+
+// Returns how many omissions were listed, and how many were counted.
+fn outage(page: Script, children: Int, options: Options) -> (Int, Int) {
+  var machine = Machine.new(options)
+  machine.start(page, :number(children), 200ms)
+  machine.advance_to(200ms)
+  all_late = Value.of_list(List.filled(children, Value.of_reason(:timed_out)))
+  while machine.next_event() is some(event) {
+    :finished(report) = event else continue
+    if report.outcome != :succeeded(all_late) or report.finished_at != 200ms {
+      panic("wrong result")
+    }
+
+    if report.unlisted.any(entry => entry.reason != :timed_out) { panic("wrong reason") }
+    return (report.omissions.size, report.unlisted.sum(entry => entry.count))
+  }
+
+  panic("the page didn't finish")
+}
+
+fn flood() {
+  page = retrying_page()
+  (per_child, unlisted) = outage(page, 1, Options { omissions_per_page: 10 * million })
+  if unlisted != 0 { panic("an omission was counted in a report with room") }
+  for children in [1, 10] {
+    total = children * per_child
+    measure("each of {total.with_commas()} omissions in one page", total, () => {
+      if outage(page, children, Options {}) != (100_000, total - 100_000) {
+        panic("an omission wasn't listed or counted once")
+      }
+    })
+  }
+}
+
 fn arithmetic() {
   passes = 50 * million
   sum = script("sum", (s, count) => {
@@ -257,6 +314,7 @@ fn main() {
   long_lines()
   deep_tree()
   runaway()
+  flood()
   arithmetic()
   long_list()
 }

@@ -273,7 +273,21 @@ spec fn Scheduler.omissions_of(self, id: Id<Page>) -> [Omission] {
   if @pages.get(id) is some(page) { page.omissions } else { [] }
 }
 
-// The page has the omissions that it had `earlier`, and one more if there's a `failure`.
+spec fn Scheduler.unlisted_in(self, id: Id<Page>, reason: Reason) -> Int {
+  if @pages.get(id) is some(page) { page.unlisted.get(reason) else 0 } else { 0 }
+}
+
+spec fn Scheduler.has_counts_in(self, id: Id<Page>, report: Report) -> Bool {
+  @pages.get(id) is some(page)
+    and report.unlisted.size == page.unlisted.size
+    and every at in 0..report.unlisted.size {
+      report.unlisted[at].reason == page.unlisted.key_at(at)
+        and report.unlisted[at].count == page.unlisted.value_at(at)
+    }
+}
+
+// The page has the omissions that it had `earlier`, and one more if there's a `failure`. That's
+// listed if there was room, and otherwise counted.
 spec fn Scheduler.has_recorded(
   self,
   earlier: Scheduler,
@@ -282,12 +296,20 @@ spec fn Scheduler.has_recorded(
   failure: Reason?,
 ) -> Bool {
   (before, after) = (earlier.omissions_of(page), @omissions_of(page))
-  reason = failure else return identical(after, before)
-  after.last() is some(added)
-    and identical(after, before + [added])
-    and added.missing == missing
-    and added.reason == reason
-    and added.at == @now()
+  has_room = before.size < @options.omissions_per_page
+  (every reason: Reason {
+    @unlisted_in(page, reason)
+      == earlier.unlisted_in(page, reason) + Int(not has_room and failure == reason)
+  })
+    and if has_room and failure is some(reason) {
+      after.last() is some(added)
+        and identical(after, before + [added])
+        and added.missing == missing
+        and added.reason == reason
+        and added.at == @now()
+    } else {
+      identical(after, before)
+    }
 }
 
 spec fn Scheduler.has_just_started(self, parent: TaskId, plan: ChildPlan) -> Bool {

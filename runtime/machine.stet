@@ -10,7 +10,7 @@ import ./deadlines { Span, Time, group_deadline, leaving_room, narrowed }
 import ./frame { Frame }
 import ./mailbox { Event, Mailbox, RequestId }
 import ./policies { Need, Policy, ruling, survives_late_body }
-import ./reports { Missing, Omission, Outcome, PageId, Report, TaskPath }
+import ./reports { Missing, Omission, Outcome, PageId, ReasonCount, Report, TaskPath }
 import ./timers { Timers }
 import ./turns { Turns, Waiter }
 import ./values { Reason, Value }
@@ -22,7 +22,7 @@ import ./values { Reason, Value }
 // `tasks_per_page` limits each page's unfinished tasks, its root included. Those that its cleanups
 // start, and all below them, have a second allowance of the same size.
 //
-// `omissions_per_page` limits the omissions that a report lists.
+// `omissions_per_page` limits the omissions that a report lists. It counts the rest by reason.
 pub data Options {
   passes_per_slice: u32 = 10_000,
   slice_time: Duration = 100us,
@@ -96,6 +96,7 @@ pub fn Machine.cancel(edit self, page: PageId) -> ignorable Bool {
   claim result == ((old @scheduler).root_of(Id.from_number(page.number)) is not none)
 
   root = @scheduler.pages.get(Id.from_number(page.number))?.root else return false
+  prove @scheduler.root_of(Id.from_number(page.number)) == root
   @scheduler.cancel_from(root, 0, Frozen.of(Reason.canceled_by_host))
   @scheduler.run_ready_tasks()
   true

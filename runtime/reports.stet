@@ -13,12 +13,17 @@ pub type Outcome = succeeded(Value) | failed(Reason)
 pub data Report {
   page: PageId,
   outcome: Outcome,
-  // In the order that they happened, even if a script recovered.
+  // In the order that they happened, even if a script recovered, up to `omissions_per_page`.
   omissions: List<Omission>,
   finished_at: Time,
+  // The omissions after those, in the order that each reason was first counted.
+  unlisted: List<ReasonCount> = [],
 }
 
 pub data Omission { task: TaskPath, missing: Missing, reason: Reason, at: Time }
+
+// Reasons with different messages are counted apart.
+pub data ReasonCount { reason: Reason, count: Int }
 
 pub table Missing | prefix: Str {
   task_result     | ""                         // A child task failed or was canceled.

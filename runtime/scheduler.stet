@@ -29,6 +29,7 @@ type Scheduler {
 type Page {
   root: TaskId,
   omissions: List<Omission> = [],
+  unlisted: Map<Reason, Int> = Map(),  // How many came once `omissions` was full.
   ordinary_tasks: Int = 0,
   cleanup_tasks: Int = 0,
 }
@@ -215,6 +216,7 @@ fn Scheduler.finish(edit self, id: TaskId, source: Slot) {
       and report.page.number == (old @tasks)[id].page.number()
       and identical(report.omissions, (old self).omissions_of((old @tasks)[id].page))
       and report.omissions.size <= @options.omissions_per_page
+      and (old self).has_counts_in((old @tasks)[id].page, report)
       and (if report.outcome is :failed(reason) { reason } else { none })
         == (old self).failure_of(id, source)
   }
@@ -276,12 +278,19 @@ fn Scheduler.finish_page(edit self, id: Id<Page>, take value: Value) {
     outcome,
     omissions: take page.omissions,
     finished_at: @now(),
+    unlisted: page.unlisted.map((reason, count) => ReasonCount { reason, count }),
   })
 }
 
-fn Scheduler.record_omission(edit self, id: TaskId, missing: Missing, take reason: Reason) {
+fn Scheduler.record_omission(edit self, id: TaskId, missing: Missing, reason: Reason) {
+  page = @tasks[id].page
+  if @pages.at(page).omissions.size >= @options.omissions_per_page {
+    @pages.at(page).unlisted.get_or_insert(reason, 0) += 1
+    return
+  }
+
   omission = Omission { task: @path_of(id), missing, reason, at: @now() }
-  @pages.at(@tasks[id].page).omissions.push(omission)
+  @pages.at(page).omissions.push(omission)
 }
 
 fn Scheduler.path_of(self, id: TaskId) -> TaskPath {

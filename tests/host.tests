@@ -9,6 +9,7 @@ pub type Host {
   pub machine: Machine = Machine.new(),
   pub log: List<Text> = [],
   pub omissions: List<Omission> = [],
+  pub unlisted: List<Text> = [],  // Each is a count and a reason.
   pub open: List<(Request, Time?)> = [],
 }
 
@@ -31,7 +32,7 @@ pub fn omissions_of(
   serve(script, timeout, options).omissions.map(omission => "{omission.at.ms()} {omission}")
 }
 
-fn serve(script: Script, timeout: Duration, options: Options) -> Host {
+pub fn serve(script: Script, timeout: Duration, options: Options) -> Host {
   var host = Host { machine: Machine.new(options) }
   host.machine.start(script, :nothing, timeout)
   host.run_until(timeout)
@@ -106,6 +107,7 @@ fn Host.read_events(edit self) {
         expect @open.all(entry => entry.0.page != report.page)
         @log.push("{report.finished_at.ms()} page {report.outcome}")
         @omissions.extend(report.omissions)
+        @unlisted.extend(report.unlisted.map(entry => "{entry.count} {entry.reason}"))
       }
     }
   }

@@ -1,8 +1,8 @@
 // The limit on the omissions that a report lists. Each page has 200ms.
 
-import pagetasks { Script, script }
+import pagetasks { Machine, Options, Script, script }
 
-import ./host { asker, omissions_of }
+import ./host { Host, asker, omissions_of, serve }
 
 // Each child retries a hedge over a silent service. In its spare time, every try fails at once.
 fn retries(children: Int, spare: Duration) -> Script {
@@ -32,4 +32,49 @@ fn retries(children: Int, spare: Duration) -> Script {
 
 test "by default, retries in an outage list no more than 100,000 omissions" {
   expect omissions_of(retries(1, 2ms), timeout: 200ms).size == 100_000
+}
+
+test "a report lists the earliest omissions, and counts the rest" {
+  limited = serve(retries(1, 2ms), 200ms, Options {})
+  roomy = serve(retries(1, 2ms), 200ms, Options { omissions_per_page: 10_000_000 })
+  expect limited.log == roomy.log and limited.log.last() == "200 page [<timed out>]"
+  expect limited.omissions == roomy.omissions[..100_000]
+  expect limited.unlisted == ["{roomy.omissions.size - 100_000} timed out"]
+  expect roomy.unlisted.is_empty()
+}
+
+test "each page on a machine has the whole limit, and its own counts" {
+  limit = each(2, 5)
+  unlisted: List<Text> = if limit == 2 { ["1 refused: down", "2 timed out"] } else { [] }
+  page = script(
+    "page",
+    (s, _) => s.gather(g => {
+      for _ in 0..3 { g.start(asker("down"), g.number(5)) }
+      for _ in 0..2 { g.start(asker("silent"), g.number(0)) }
+      g.start(asker("echo"), g.number(2))
+    }, 50ms),
+  )
+
+  var host = Host { machine: Machine.new(Options { omissions_per_page: limit }) }
+  for _ in 0..2 { host.machine.start(page, :nothing, 200ms) }
+  host.run_until(200ms)
+
+  outcome = "[<refused: down>, <refused: down>, <refused: down>, <timed out>, <timed out>, 2]"
+  paths: List<Text> = [
+    "page/down[0]", "page/down[1]", "page/down[2]", "page/silent[3]", "page/silent[4]",
+  ]
+  expect host.log.last_items(2) == ["50 page {outcome}", "50 page {outcome}"]
+  expect host.omissions.map(omission => "{omission.task}") == paths[..limit] + paths[..limit]
+  expect host.unlisted == unlisted + unlisted
+}
+
+test "messages are counted apart, in the order that each was first counted" {
+  page = script("page", (s, input) => {
+    for message in ["a", "c", "b", "a", "b", "a", "a"] { s.attempt(body => body.give_up(message)) }
+    input
+  })
+
+  host = serve(page, 200ms, Options { omissions_per_page: 1 })
+  expect host.omissions.map(omission => "{omission}") == ["an attempt in page (gave up: a)"]
+  expect host.unlisted == ["1 gave up: c", "2 gave up: b", "3 gave up: a"]
 }

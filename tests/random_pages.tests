@@ -117,9 +117,10 @@ fn run_round(
   scale = style.scale
   host.log.clear()
   host.omissions.clear()
+  host.unlisted.clear()
   (begin, timeout) = (host.machine.now().ms(), rng.below(5 * scale))
   cancel_at = begin + 2 + rng.below(2 * scale)
-  var prediction = Prediction {}, stepper = Stepper.new(begin, options.tasks_per_page)
+  var prediction = Prediction {}, stepper = Stepper.new(begin, options)
   pages = List.filled_by(3, index => {
     host.run_until((begin + index) * 1ms)
     stepper.run_until(begin + index)
@@ -143,6 +144,7 @@ fn run_round(
   stepper.run_until(deadline)
   expect host.log == stepper.log
   expect host.omissions.map(omission => "{omission.at.ms()} {omission}") == stepper.omissions
+  expect host.unlisted == stepper.unlisted
   expect host.log.count(line => line.contains(" page ")) == 3
   expect host.machine.task_count() == 0
     and host.machine.next_wake() is none
@@ -207,4 +209,25 @@ test "random pages with small limits are refused just the starts that the Steppe
   }
 
   expect refused_starts > 0
+}
+
+test "random pages with small reports list and count just what the Stepper says" (seed: u64) {
+  set_time_limit(120s)
+  var rng = random.new(seed), counts = 0
+  for limit in 1..=4 {
+    options = Options { omissions_per_page: limit }
+    var host = Host { machine: Machine.new(options) }
+    for round in 0..12 {
+      style = Style {
+        scale: [3, 30, 1000][round % 3],
+        takes_turns: round >= 6,
+        leaves_time: round >= 9,
+      }
+
+      (_, stepper) = run_round(edit host, options, edit rng, style)
+      counts += stepper.unlisted.size
+    }
+  }
+
+  expect counts > 0
 }

@@ -2,7 +2,7 @@
 // settles every tie, and says exactly what a Host will log. It searches plain lists, never reuses a
 // task, and borrows only the package's data types.
 
-import pagetasks { Need, Reason, Value }
+import pagetasks { Need, Options, Reason, Value }
 
 import ./model { Kind, Pace, Plan, Step, has_required_start }
 
@@ -10,11 +10,12 @@ import ./model { Kind, Pace, Plan, Step, has_required_start }
 pub type Stepper {
   pub log: List<Text> = [],
   pub omissions: List<Text> = [],
+  pub unlisted: List<Text> = [],
   pub refused_starts: Int = 0,
   pub late_turns: Int = 0,        // The turns that a child had to wait for.
   pub shortened_groups: Int = 0,  // Those whose `spare` moved their deadline.
   now: Int,
-  task_limit: Int,
+  options: Options,
   jobs: List<Job> = [],
   queue: List<Int> = [],
   waits: List<Wait> = [],  // In the order that they began.
@@ -28,7 +29,7 @@ data Job {
   last_value: Value = :nothing,
   is_joining: Bool = false,
   turn_at: Int? = none,
-  omissions: List<Text> = [],  // A root has those of its whole page.
+  omissions: List<(Text, Reason)> = [],  // A root has those of its whole page.
 }
 
 data Place { parent: Int, depth: Int, position: Int, need: Need, timeout: Int }
@@ -52,7 +53,7 @@ data Asked { service: Text, delay: Int, due: Int? }
 
 fn omitted(reason: Reason) -> Value { :omitted(Frozen.of(reason)) }
 
-pub fn Stepper.new(now: Int, task_limit: Int) -> Stepper { Stepper { now, task_limit } }
+pub fn Stepper.new(now: Int, options: Options) -> Stepper { Stepper { now, options } }
 
 pub fn Stepper.start(edit self, plan: Plan, timeout: Int) {
   @queue.push(@add_job("task", @jobs.size, none, plan, @now + timeout))
@@ -191,7 +192,7 @@ fn Stepper.start_child(edit self, parent: Int, plan: Plan, need: Need, timeout: 
       and @is_under_cleanup(job, 0) == is_cleaning
   })
 
-  if rivals + 1 > @task_limit {
+  if rivals + 1 > @options.tasks_per_page {
     @refused_starts += 1
     return @give(parent, omitted(:too_many_tasks))
   }
@@ -310,7 +311,7 @@ fn Stepper.end_job(edit self, job: Int, value: Value) {
   Place { parent, depth, position, need, .. } = @jobs[job].place else {
     outcome = if value is :omitted(reason) { "failed ({reason.value})" } else { "{value}" }
     @log.push("{@now} page {outcome}")
-    @omissions.extend(@jobs[job].omissions)
+    @report_omissions(@jobs[job].omissions)
     return
   }
 
@@ -336,7 +337,17 @@ fn Stepper.note(edit self, job: Int, prefix: Str, value: Value) {
   :omitted(reason) = value else return
   line = "{@now} {prefix}{@jobs[job].path} ({reason.value})"
   page = @jobs[job].page
-  @jobs[page].omissions.push(line)
+  @jobs[page].omissions.push((line, reason.value))
+}
+
+fn Stepper.report_omissions(edit self, omissions: [(Text, Reason)]) {
+  listed = omissions.first_items(@options.omissions_per_page)
+  @omissions.extend(listed.map(omission => omission.0))
+  rest = omissions[listed.size..].map(omission => omission.1)
+  for position, reason in rest {
+    if rest[..position].has(reason) { continue }
+    @unlisted.push("{rest.count(other => other == reason)} {reason}")
+  }
 }
 
 fn Stepper.decide(edit self, job: Int, depth: Int, verdict: Value, reason: Reason) {
