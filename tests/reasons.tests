@@ -1,0 +1,86 @@
+// The reasons that a group gives when something in it times out early. Each page has 200ms.
+
+import pagetasks { Builder, Script, script }
+
+import ./host { asker, holder, omissions_of, play }
+
+fn start_echo(edit g: Builder, delay_ms: Int) { g.start(asker("echo"), g.number(delay_ms)) }
+fn start_down(edit g: Builder) { g.start(asker("down"), g.number(5)) }
+
+fn ending(page: Script) -> Text { play(page, 200ms).last() else panic("a page reports") }
+
+// A gather that has an extra's result, and whose body then opens a `first`.
+fn extra_and_race(race: fn(edit Builder)) -> Script {
+  script(
+    "page",
+    (s, _) => s.gather(g => {
+      start_echo(edit g, 2)
+      g.first(race)
+    }, 50ms),
+  )
+}
+
+test "a gather keeps its results when a cleanup makes a first time out early" {
+  page = extra_and_race(race => race.start(holder(), race.number(0)))
+  expect ending(page) == "44 page [2]"
+  expect omissions_of(page, timeout: 200ms)
+    == ["44 page/holder[0] (timed out)", "44 the rest of a group in page (timed out)"]
+}
+
+test "one child's timeout is enough, whether it was started first or last" {
+  is_first = each(true, false)
+  page = extra_and_race(race => {
+    if not is_first { start_down(edit race) }
+    race.start(holder(), race.number(0))
+    if is_first { start_down(edit race) }
+  })
+
+  expect ending(page) == "44 page [2]"
+}
+
+test "a first in which nothing timed out still has no success" {
+  page = extra_and_race(race => {
+    for _ in 0..2 { start_down(edit race) }
+  })
+
+  expect ending(page) == "5 page failed (no alternative succeeded)"
+}
+
+test "a child's own timeout is the reason that a first fails, unless another child succeeds" {
+  (service, delay, expected) = each(
+    ("down", 5, "20 page failed (timed out)"),
+    ("down", 30, "30 page failed (timed out)"),
+    ("echo", 30, "30 page 30"),
+  )
+  page = script("page", (s, _) => s.first(race => {
+    race.start(asker("silent"), race.number(0), timeout: 20ms)
+    race.start(asker(service), race.number(delay))
+  }))
+
+  expect ending(page) == expected
+}
+
+test "a first fails as timed out if its body did, unless an attempt caught that" {
+  (is_caught, reason) = each((false, "timed out"), (true, "no alternative succeeded"))
+  page = script("page", (s, _) => s.first(race => {
+    start_down(edit race)
+    outcome = race.attempt(body => body.request("silent", body.number(0)), 2ms)
+    if not is_caught { race.fail_if_omitted(outcome) }
+  }))
+
+  expect ending(page) == "5 page failed ({reason})"
+}
+
+test "after a child's timeout, a required child's failure and a body's keep their reasons" {
+  is_in_body = each(false, true)
+  page = script("page", (s, _) => s.first(race => {
+    race.start(asker("silent"), race.number(0), timeout: 2ms)
+    if is_in_body {
+      race.request("down", race.number(5))
+    } else {
+      race.start(asker("down"), race.number(5), :required)
+    }
+  }))
+
+  expect ending(page) == "5 page failed (refused: down)"
+}
