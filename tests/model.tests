@@ -187,12 +187,10 @@ fn Prediction.group(edit self, kind: Kind, pace: Pace, steps: [Step], context: C
   // The group would be decided just as it's canceled.
   if decisions.any(each => not was_canceled(each.ending, context.cancel)) { @actions_tie = true }
 
-  (ending, _) = @steps(kind, pace, steps, context, none)
-  if kind != :first or was_canceled(ending, context.cancel) { return ending }
-  failure(ending.at, if ending.at == context.deadline { :timed_out } else { :no_success })
+  @steps(kind, pace, steps, context, none).0
 }
 
-// Returns the list of results, once all have ended, and each ending that could decide the group.
+// Returns how the group ends if nothing decides it, and each ending that could.
 fn Prediction.steps(
   edit self,
   kind: Kind,
@@ -202,7 +200,8 @@ fn Prediction.steps(
   decider: Int?,
 ) -> (Ending, List<Decision>) {
   var body = Body { kind, pace, context, decider, now: context.now, end: context.now }
-  if @run_steps(edit body, steps, context.deadline) is some(reason) {
+  stopped_by = @run_steps(edit body, steps, context.deadline)
+  if stopped_by is some(reason) {
     (step, ending) = (body.step, failure(body.now, reason))
     if reason != :timed_out {
       body.decisions.push(Decision { step, ending, reason: :parent_failed })
@@ -215,8 +214,11 @@ fn Prediction.steps(
 
   at = max(body.end, body.now)
   if body.is_canceled { return (failure(at, context.cancel.reason), body.decisions) }
+  if kind != :first { return (Ending { at, value: Value.of_list(body.results) }, body.decisions) }
 
-  (Ending { at, value: Value.of_list(body.results) }, body.decisions)
+  has_timeout = stopped_by == :timed_out or body.results.has(Value.of_reason(:timed_out))
+  reason: Reason = if has_timeout or at == context.deadline { :timed_out } else { :no_success }
+  (failure(at, reason), body.decisions)
 }
 
 // Returns the failure that stopped the steps, if they weren't canceled.

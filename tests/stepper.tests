@@ -42,6 +42,7 @@ data Block {
   results: List<Value> = [],
   members: List<Int> = [],  // Every child that a group has started.
   pace: Pace = Pace {},
+  has_late_body: Bool = false,
 }
 
 type Role = task | group(Kind) | attempt | work(Plan, Int) | cleanup(Value)
@@ -275,6 +276,7 @@ fn Stepper.give(edit self, job: Int, value: Value) {
     :group(:gather) if has_required_start(@top(job).steps) => @decide(job, depth, value, :timed_out)
     :group(_) => {
       @top(job).steps.clear()
+      @top(job).has_late_body = true
       @note(job, "the rest of a group in ", value)
     }
     else => @top(job).verdict = value
@@ -301,8 +303,10 @@ fn Stepper.close(edit self, job: Int) {
       @give(job, outcome)
     }
     :group(_) if block.verdict is not none => @give(job, value)
-    :group(:first) =>
-      @give(job, omitted(if @now == block.deadline { :timed_out } else { :no_success }))
+    :group(:first) => {
+      is_late = block.has_late_body or block.results.has(omitted(:timed_out)) or @now == block.deadline
+      @give(job, omitted(if is_late { :timed_out } else { :no_success }))
+    }
     :group(_) => @give(job, Value.of_list(block.results))
   }
 }
