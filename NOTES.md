@@ -41,6 +41,7 @@
 - A task's failure reaches its group once the task's own cleanups are over. If it's canceled before then, the cancellation is the reason that's reported.
 - Every task below a canceled one is given the same reason, and the losers of a `first` count as omissions.
 - A success in a `first` cancels even the required children.
+- A `first` that ends with no success fails as timed out if its body or any of its children timed out, however early, or if it has reached its deadline. Otherwise the reason is "no alternative succeeded". A required child's failure, a body's other failures and a cancellation keep their own reasons.
 - A task whose result is an omission has failed, for that reason.
 - When a group is decided, the rest of its body is skipped. When a body fails, so does its group, except that a timeout in the body of a `first` or a `gather` only ends the body, and is reported.
 - But that timeout fails a `gather` as it would an `all`, if a required `start` of that group is written later in the body, or in a loop of the body that was still running.

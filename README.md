@@ -52,7 +52,7 @@ demo/main.stet adds a hedged request, a cleanup, and a host whose services take 
 | Call | What it gives |
 |-|-|
 | `all(body, timeout, at_once, stagger, spare, at_least)` | A list of every child's result. Children are required by default. |
-| `first(body, timeout, at_once, stagger, spare, at_least)` | The first success. The rest are canceled. Children are optional by default. |
+| `first(body, timeout, at_once, stagger, spare, at_least)` | The first success. The rest are canceled. With no success, it fails as timed out if its body or any child timed out. Children are optional by default. |
 | `gather(body, timeout, at_once, stagger, spare, at_least)` | A list of whatever arrived by the deadline, with omissions for the other children that it started. Children are optional by default. |
 | `start(script, input, need, timeout)` | Starts a child in the innermost group. |
 | `request(service, argument)`, `sleep(span)` | Waits for the host's answer, or for the clock. |

@@ -26,7 +26,8 @@ pub fn Builder.all(
 }
 
 // A group that gives its first success, and cancels the other children and the rest of its body. It
-// fails if none succeeds. Its children are optional unless they say otherwise.
+// fails if none succeeds, and as timed out if its body or any child timed out. Its children are
+// optional unless they say otherwise.
 pub fn Builder.first(
   edit self,
   body: fn(edit Builder),

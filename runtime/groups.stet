@@ -288,11 +288,16 @@ fn Scheduler.join(edit self, id: TaskId, target: Slot) {
     verdict
   } else if group.kind is not :group(:first) {
     Value.of_list(take group.results)
-  } else if @timers.now >= group.deadline {
+  } else if group.has_seen_timeout() or @timers.now >= group.deadline {
     :omitted(@timed_out)
   } else {
     Value.of_reason(:no_success)
   }
 
   @deliver(id, target, value)
+}
+
+// A group's body and its children can each time out long before the group's own deadline.
+fn Scope.has_seen_timeout(self) -> Bool {
+  @has_late_body or @results.any(value => value is :omitted(reason) and reason.value is :timed_out)
 }

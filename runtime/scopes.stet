@@ -16,8 +16,9 @@ type ScopeKind =
 type Scope {
   kind: ScopeKind,
   deadline: Time,
-  exit: Address,              // The instruction that closes it.
-  required_end: Address = 0,  // A group's body may start a required child until it gets here.
+  exit: Address,                // The instruction that closes it.
+  required_end: Address = 0,    // A group's body may start a required child until it gets here.
+  has_late_body: Bool = false,  // A timeout ended a group's body, and the group carried on.
   verdict: Value? = none,
   children: Chain = Chain {},  // A group's unfinished children.
   results: List<Value> = [],   // A place for each child that a group has started.
@@ -94,6 +95,7 @@ fn Scheduler.raise(edit self, id: TaskId, take reason: Frozen<Reason>) {
   if reason.value is not :timed_out {
     @decide_group(id, depth, :omitted(reason), :parent_failed)
   } else if survives_late_body(policy, may_owe_required_child) {
+    task.top().has_late_body = true
     @record_omission(id, :rest_of_group, :timed_out)
   } else {
     @decide_group(id, depth, :omitted(reason), :timed_out)

@@ -14,7 +14,8 @@ pub type Reason =
   | refused(Text)  // The host refused a request.
   | gave_up(Text)  // The script called `give_up`.
   | fault(Fault)
-  | no_success      // No child of a `first` group succeeded.
+  // No child of a `first` group succeeded, and neither a child nor its body timed out.
+  | no_success
   | too_many_tasks  // A `start` would have passed the page's limit.
   | sibling_failed
   | lost_race

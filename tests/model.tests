@@ -214,7 +214,9 @@ fn Prediction.steps(
 
   at = max(body.end, body.now)
   if body.is_canceled { return (failure(at, context.cancel.reason), body.decisions) }
-  if kind != :first { return (Ending { at, value: Value.of_list(body.results) }, body.decisions) }
+  if kind != :first {
+    return (Ending { at, value: Value.of_list(body.results) }, body.decisions)
+  }
 
   has_timeout = stopped_by == :timed_out or body.results.has(Value.of_reason(:timed_out))
   reason: Reason = if has_timeout or at == context.deadline { :timed_out } else { :no_success }

@@ -304,7 +304,8 @@ fn Stepper.close(edit self, job: Int) {
     }
     :group(_) if block.verdict is not none => @give(job, value)
     :group(:first) => {
-      is_late = block.has_late_body or block.results.has(omitted(:timed_out)) or @now == block.deadline
+      is_late =
+        block.has_late_body or block.results.has(omitted(:timed_out)) or @now == block.deadline
       @give(job, omitted(if is_late { :timed_out } else { :no_success }))
     }
     :group(_) => @give(job, Value.of_list(block.results))
