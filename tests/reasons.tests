@@ -84,3 +84,61 @@ test "after a child's timeout, a required child's failure and a body's keep thei
 
   expect ending(page) == "5 page failed (refused: down)"
 }
+
+// Fails the body that it's in as timed out, at 10ms.
+fn lose_short_race(edit g: Builder) {
+  g.first(race => race.start(asker("silent"), race.number(0)), 10ms)
+}
+
+test "a body that times out early cancels a healthy child, and doesn't blame it" {
+  (timeout, reason) = each((1h, "canceled: the group's body failed"), (10ms, "timed out"))
+  page = script(
+    "page",
+    (s, _) => s.all(g => {
+      start_echo(edit g, 30)
+      lose_short_race(edit g)
+    }, timeout),
+  )
+
+  // At a shared deadline, the waits end in the order that they began.
+  cancels: List<Text> = ["10 cancel silent 0 (timed out)", "10 cancel echo 30 ({reason})"]
+  omissions: List<Text> = ["10 page/silent[0] (timed out)", "10 page/echo[0] ({reason})"]
+  is_shared = timeout == 10ms
+  log = play(page, 200ms)
+  expect log[2..4] == if is_shared { cancels.reversed() } else { cancels }
+  expect log[4..] == ["10 page failed (timed out)"]
+  expect omissions_of(page, timeout: 200ms)
+    == if is_shared { omissions.reversed() } else { omissions }
+}
+
+test "nor does it blame the queue for a child that's waiting for its turn" {
+  page = script(
+    "page",
+    (s, _) => s.gather(g => {
+      for _ in 0..2 { start_echo(edit g, 30) }
+      lose_short_race(edit g)
+      g.start(asker("echo"), g.number(1), :required)
+    }, at_once: 1),
+  )
+
+  expect ending(page) == "10 page failed (timed out)"
+  expect omissions_of(page, timeout: 200ms) == [
+    "10 page/silent[0] (timed out)",
+    "10 page/echo[0] (canceled: the group's body failed)",
+    "10 a turn for page/echo[1] (canceled: the group's body failed)",
+  ]
+}
+
+test "at the group's deadline, a child that has yet to end is canceled as timed out" {
+  inner = script("inner", (s, _) => s.gather(g => g.start(asker("silent"), g.number(0))))
+  page = script(
+    "page",
+    (s, _) => s.all(g => {
+      g.start(inner, g.number(0))
+      g.sleep(1h)
+    }, 10ms),
+  )
+
+  expect omissions_of(page, timeout: 200ms)
+    == ["10 page/inner[0]/silent[0] (timed out)", "10 page/inner[0] (timed out)"]
+}
