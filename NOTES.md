@@ -18,6 +18,7 @@
 12. A child whose turn never came has asked the host for nothing, is reported exactly once, and never makes its page late.
 13. A group with `spare` and no `at_least` leaves that much time for what follows it, or all the time that there was.
 14. A report never lists more omissions than its limit, and every omission is listed or counted, exactly once.
+15. A request is never canceled as timed out before its deadline.
 
 ## Other rules
 - A cleanup never runs past a deadline. It declares a budget, and the work that it follows times out that much earlier.

@@ -257,6 +257,7 @@ fn Scheduler.decide_group(
   take reason: Reason,
 ) {
   proved require @is_sound_except_at(id, depth) and @has_scope(id, depth) and not @lacks_turn(id)
+  proved require reason != :timed_out or @deadline_of(id, depth) <= @now()
   claim @is_sound() and @has_verdict(id, depth)
   claim every other: TaskId {
     if @is_in_line(other) { (old self).is_in_line(other) }

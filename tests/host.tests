@@ -101,6 +101,7 @@ fn Host.read_events(edit self) {
         position =
           @open.find_where(entry => entry.0.id == id) else panic("only an open request is canceled")
         (request, _) = @open.remove(position)
+        expect reason != :timed_out or now >= request.deadline
         @log.push("{now.ms()} cancel {request.service.value} {request.argument} ({reason})")
       }
       :finished(report) => {
