@@ -46,6 +46,7 @@
 - A task whose result is an omission has failed, for that reason.
 - When a group is decided, the rest of its body is skipped. When a body fails, so does its group, except that a timeout in the body of a `first` or a `gather` only ends the body, and is reported.
 - But that timeout fails a `gather` as it would an `all`, if a required `start` of that group is written later in the body, or in a loop of the body that was still running.
+- When a timeout fails a group's body, the group fails as timed out. Before the group's deadline, the tasks that this cancels get "canceled: the group's body failed", and so do their requests and the children that are waiting for a turn. At the deadline they get "timed out".
 - An `attempt` that catches a timeout has recovered, even if it skipped a required `start`. So that fails neither a `gather` nor an `all`.
 - A cleanup whose block begins with less time than its budget still runs, with the time that's left.
 - A cleanup's failure is reported as an omission, and doesn't change the task's result.

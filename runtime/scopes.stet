@@ -92,13 +92,15 @@ fn Scheduler.raise(edit self, id: TaskId, take reason: Frozen<Reason>) {
   may_owe_required_child = task.frame.next < task.top().required_end
   task.frame.next = task.top().exit
   depth = task.scopes.size - 1
-  if reason.value is not :timed_out {
-    @decide_group(id, depth, :omitted(reason), :parent_failed)
-  } else if survives_late_body(policy, may_owe_required_child) {
+  is_timeout = reason.value is :timed_out
+  if is_timeout and survives_late_body(policy, may_owe_required_child) {
     task.top().has_late_body = true
     @record_omission(id, :rest_of_group, :timed_out)
-  } else {
+  } else if is_timeout and @timers.now >= task.top().deadline {
     @decide_group(id, depth, :omitted(reason), :timed_out)
+  } else {
+    // Even if something shorter timed out, the children still had time, and aren't to blame.
+    @decide_group(id, depth, :omitted(reason), :parent_failed)
   }
 }
 

@@ -49,8 +49,9 @@ data Body {
 
 const no_cancel = Cancel { at: Int.max_value(), reason: :canceled_by_host }
 
-// The children of a body that times out are canceled as "timed out". A timeout can be caught and a
-// cancellation can't, so the model keeps them apart until it prints them.
+// The children of a body that times out at its group's deadline are canceled as "timed out". A
+// timeout can be caught and a cancellation can't, so the model keeps them apart until it prints
+// them.
 const late_body = Reason.gave_up("late body")
 
 fn failure(at: Int, reason: Reason) -> Ending { Ending { at, value: :omitted(Frozen.of(reason)) } }
@@ -206,7 +207,8 @@ fn Prediction.steps(
     if reason != :timed_out {
       body.decisions.push(Decision { step, ending, reason: :parent_failed })
     } else if kind == :all or (kind == :gather and has_required_start(body.skipped)) {
-      body.decisions.push(Decision { step, ending, reason: late_body })
+      told: Reason = if body.now < context.deadline { :parent_failed } else { late_body }
+      body.decisions.push(Decision { step, ending, reason: told })
     } else {
       @note_omission("the rest of a group in {context.path}", ending)
     }

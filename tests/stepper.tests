@@ -270,10 +270,11 @@ fn Stepper.give(edit self, job: Int, value: Value) {
   }
 
   depth = @jobs[job].blocks.size - 1
+  late_body: Reason = if @now == @top(job).deadline { :timed_out } else { :parent_failed }
   match @top(job).role {
     :group(_) if reason.value != :timed_out => @decide(job, depth, value, :parent_failed)
-    :group(:all) => @decide(job, depth, value, :timed_out)
-    :group(:gather) if has_required_start(@top(job).steps) => @decide(job, depth, value, :timed_out)
+    :group(:all) => @decide(job, depth, value, late_body)
+    :group(:gather) if has_required_start(@top(job).steps) => @decide(job, depth, value, late_body)
     :group(_) => {
       @top(job).steps.clear()
       @top(job).has_late_body = true
