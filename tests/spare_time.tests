@@ -1,8 +1,8 @@
 // Groups that leave time for what follows them. Each page has 200ms.
 
-import pagetasks { Builder, Register, Script, script }
+import pagetasks { Builder, Options, Register, Script, script }
 
-import ./host { asker, holder, omissions_of, play }
+import ./host { asker, holder, omissions_of, play, serve }
 
 // Asks for the cart, opens a group, takes 10ms to render, and gives the group's result.
 fn page_with(cart_ms: Int, group: fn(edit Builder) -> Register) -> Script {
@@ -222,4 +222,50 @@ test "at_least takes no time that was held back outside its group" {
 
   expect play(page, 200ms)[1..4]
     == ["20 ask silent 0 by 180", "180 cancel silent 0 (timed out)", "180 ask echo 10 by 200"]
+}
+
+type Earlier = busy_children | own_passes
+
+fn compute(edit s: Builder, earlier: Earlier) {
+  row = script("row", (r, input) => {
+    r.repeat(r.number(50), (_, _) => {})
+    input
+  }) catch e {
+    panic("{e}")
+  }
+
+  match earlier {
+    :busy_children => s.all(g => g.repeat(g.number(200), (pass, index) => pass.start(row, index)))
+    :own_passes => s.repeat(s.number(9999), (_, _) => {})
+  }
+}
+
+fn start_extras_in_loop(edit g: Builder) {
+  g.repeat(g.number(3), (pass, _) => pass.start(asker("echo"), pass.number(2), :optional))
+}
+
+test "a loop in a group that has no time starts every extra, whatever was computed before it" {
+  (earlier, timeout, spare) = each(
+    (Earlier.busy_children, 1h, 20ms),
+    (Earlier.own_passes, 1h, 20ms),
+    (Earlier.own_passes, 0s, 0s),
+  )
+
+  is_all = each(true, false)
+  page = page_with(182, s => {
+    compute(edit s, earlier)
+    if is_all {
+      s.all(start_extras_in_loop, timeout, spare: spare)
+    } else {
+      s.gather(start_extras_in_loop, timeout, spare: spare)
+    }
+  })
+
+  expect play(page, 200ms) == [
+    "0 ask echo 182 by 200",
+    "182 ask echo 10 by 200",
+    "192 page [<timed out>, <timed out>, <timed out>]",
+  ]
+  expect serve(page, 200ms, Options {}).omissions.map(omission => "{omission.at} {omission}")
+    == List.filled_by(3, position => "182ms page/echo[{position}] (timed out)")
 }
