@@ -5,7 +5,7 @@ import random { Rng }
 
 import pagetasks { Builder, Machine, Options, Register, Script, script }
 
-import ./host { Host }
+import ./host { Host, serve }
 
 // Writes random blocks, whose requests all go to `service`. In `holds`, a task counts the cleanups
 // that it has yet to begin.
@@ -177,5 +177,65 @@ test "whatever runs in it, a group leaves its spare time, or all that there was"
     host.run_until(10ms)
     marks = host.omissions.filter(omission => omission.reason == :gave_up("mark"))
     expect marks is [before, after] and 10ms - after.at >= min(spare, 10ms - before.at)
+  }
+}
+
+// Opens a group that has no time, whose random body is the same for the same seed. The children
+// that it starts last show how much of its slice was left.
+fn open_late_group(edit s: Builder, seed: u64) -> ignorable Register {
+  var writer = Writer { rng: random.new(seed), service: "silent" }
+  (kind, cause) = (writer.rng.below(3), writer.rng.below(3))
+  (timeout, spare, outer_timeout) = [(0s, 0s, 1h), (1h, 1h, 1h), (1h, 0s, 0s)][cause]
+  s.attempt(
+    outer => match kind {
+      0 => outer.all(g => writer.late_body(edit g), timeout, spare: spare)
+      1 => outer.first(g => writer.late_body(edit g), timeout, spare: spare)
+      else => outer.gather(g => writer.late_body(edit g), timeout, spare: spare)
+    },
+    outer_timeout,
+  )
+}
+
+fn Writer.late_body(edit self, edit g: Builder) {
+  // This waits for its child, so the tasks that were started before the group get to run.
+  use_passes(edit g, @rng.below(2))
+  g.attempt(inner => @block(edit inner, 2))
+  g.repeat(g.number(@rng.below(14)), (pass, index) => pass.start(@task(0), index, :optional))
+}
+
+// The omissions since the mark, without their times.
+fn omissions_after_mark(options: Options, page: Script) -> List<Text> {
+  omissions = serve(page, 1s, options).omissions
+  mark = omissions.find_where(each => each.reason == :gave_up("mark")) else panic("no mark")
+  omissions[mark..].map(omission => "{omission}")
+}
+
+test "whatever ran before it, a group with no time does what it would in a fresh page" (seed: u64) {
+  set_time_limit(120s)
+  var rng = random.new(seed)
+  for round in 0..100 {
+    (options, group_seed) = (random_options(edit rng), seed +% u64(round))
+    var worker = Writer { rng: random.new(~group_seed), service: "echo" }
+    sibling = script("sibling", (s, input) => {
+      s.repeat(s.number(rng.below(13)), (_, _) => {})
+      input
+    })
+
+    busy = script("page", (s, input) => s.gather(g => {
+      g.attempt(inner => worker.block(edit inner, 2), 8ms)
+      g.repeat(g.number(rng.below(13)), (_, _) => {})
+      use_passes(edit g, rng.below(13))
+      g.start(sibling, input)
+      mark_time(edit g)
+      open_late_group(edit g, group_seed)
+    }))
+
+    fresh = script("page", (s, _) => {
+      mark_time(edit s)
+      open_late_group(edit s, group_seed)
+      s.number(0)
+    })
+
+    expect omissions_after_mark(options, busy) == omissions_after_mark(options, fresh)
   }
 }
