@@ -27,7 +27,8 @@
 - An answer at the very moment of the deadline is late.
 - A group's deadline is `spare` before the one that it inherits, but no sooner than `at_least` after it opens. Its `timeout` and the inherited deadline each win if they end sooner. No other time is held back for what follows it.
 - At its deadline a task can still compute, for one slice of loop passes, so partial results reach the host through groups that share the deadline. A wait, or a child that's started then, times out at once.
-- A task whose children have used up its slice sleeps at its next loop pass, or before it opens its next group. If that group has `spare` and no `at_least`, the sleep is cut short or skipped, so as to take none of the spare time. If it's skipped, a loop in the body times out after one pass, as at any deadline. A `timeout` or an `at_least` counts from the end of the sleep.
+- A task whose children have used up its slice sleeps at its next loop pass, or before it opens its next group. If that group has `spare` and no `at_least`, the sleep is cut short or skipped, so as to take none of the spare time. A `timeout` or an `at_least` counts from the end of the sleep.
+- The body of any group that opens with no time has a whole slice, whatever ran before it. Its passes are added to its task's when the group ends.
 - A cleanup begins with a whole slice, whatever ran before it. Its passes are added to its task's when it ends, and if that slice is then used up, the task sleeps it off in what's left of the budget.
 - A sleep that ends exactly at the deadline succeeds.
 - Tasks run in the order that they became ready, so a tie in a `first` goes to the one that was woken first. A child becomes ready when its turn comes, which is at its `start` unless it has to wait. It never runs before its parent next waits.

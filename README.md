@@ -84,7 +84,7 @@ For both, zero is the same as none, and the group's own `timeout` wins if it end
 
 When a timeout ends a `gather`'s body, the group fails as an `all` would if one of its required `start`s is written later in the body, or inside a loop of the body that was still running. The machine doesn't try to tell which branches or passes would have run. Otherwise the `gather` carries on with the children that it has, as a `first` always does.
 
-Computing takes no simulated time, except that 10,000 loop passes in a row cost a task 100us (see `Options`), so an endless loop times out too. A child that ends at the time of its `start` adds its passes, and one more, to its parent's. But each cleanup gets its own 10,000, as do tasks that run side by side.
+Computing takes no simulated time, except that 10,000 loop passes in a row cost a task 100us (see `Options`), so an endless loop times out too. A child that ends at the time of its `start` adds its passes, and one more, to its parent's. But each cleanup gets its own 10,000, as do tasks that run side by side. So does the body of a group that opens with no time, whose passes then count toward its task's.
 
 ## Taking turns
 A group runs all its children at once, unless it has either of these settings:

@@ -9,7 +9,8 @@ internal data Frame {
   registers: List<Value> = [],
   next: Address = 0,
   passes: Int = 0,  // What the task has used of its slice, in loop passes.
-  // Each cleanup has a slice of its own, so this keeps the passes outside each one that's open.
+  // A cleanup, or a group that opens with no time, has a slice of its own. This keeps the passes
+  // outside each one that's open.
   outer_passes: List<Int> = [],
 }
 
@@ -30,17 +31,17 @@ internal fn Frame.renew_slices(edit self) {
   for edit passes in @outer_passes { passes = 0 }
 }
 
-// Adds passes to the slice that was in use when `cleanups` were open.
-internal fn Frame.charge(edit self, cleanups: u32, passes: Int) {
-  if cleanups == @outer_passes.size { @passes += passes } else { @outer_passes[cleanups] += passes }
+// Adds passes to the slice that has `level` others outside it.
+internal fn Frame.charge(edit self, level: u32, passes: Int) {
+  if level == @outer_passes.size { @passes += passes } else { @outer_passes[level] += passes }
 }
 
-internal fn Frame.begin_cleanup_slice(edit self) { @outer_passes.push(replace(edit @passes, 0)) }
+internal fn Frame.begin_inner_slice(edit self) { @outer_passes.push(replace(edit @passes, 0)) }
 
-// Adds the cleanup's passes to the slice outside it, and returns them.
-internal fn Frame.end_cleanup_slice(edit self) -> Int {
+// Adds the inner slice's passes to the one outside it, and returns them.
+internal fn Frame.end_inner_slice(edit self) -> Int {
   used = @passes
-  @passes += @outer_passes.pop() else panic("a cleanup ends only once")
+  @passes += @outer_passes.pop() else panic("an inner slice ends only once")
   used
 }
 

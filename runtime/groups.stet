@@ -9,7 +9,7 @@ type Membership {
   position: u32,
   need: Need,
   started_at: Time,
-  cleanups: u32,  // How many of the parent's cleanups the group is inside.
+  slice_level: u32,  // Which of the parent's slices it was started in.
 }
 
 fn Scheduler.open_group(edit self, id: TaskId, index: u32, exit: Address) {
@@ -46,6 +46,12 @@ fn Scheduler.open_group(edit self, id: TaskId, index: u32, exit: Address) {
   deadline = group_deadline(task.top().deadline, @timers.now, timeout, spare, at_least)
   task.open_scope(:group(policy), deadline, exit, required_end)
   if pace is some(chosen) { task.top().turns = Box.of(Turns.new(chosen)) }
+
+  // The body has no time to sleep off earlier passes, so they would stop its first loop.
+  if deadline <= @timers.now {
+    task.top().has_own_slice = true
+    task.frame.begin_inner_slice()
+  }
 }
 
 // How long a task that has used up its slice sleeps. There's no need if the group will have no
@@ -62,8 +68,7 @@ fn Scheduler.rest_before_group(self, id: TaskId, index: u32) -> Span? {
 }
 
 fn Task.allowance_for_child(self) -> Allowance {
-  is_in_cleanup = not @frame.outer_passes.is_empty()
-  if is_in_cleanup { :cleanup } else { @allowance }
+  if @open_cleanups > 0 { :cleanup } else { @allowance }
 }
 
 fn Scheduler.start_child(edit self, id: TaskId, index: u32, source: Slot) {
@@ -109,7 +114,7 @@ fn Scheduler.start_child(edit self, id: TaskId, index: u32, source: Slot) {
     position: u32(group.results.size),
     need: plan.need,
     started_at: @timers.now,
-    cleanups: u32(task.frame.outer_passes.size),
+    slice_level: u32(task.frame.outer_passes.size),
   }
 
   has_turn = group.turns is not some(turns) or turns.is_due(membership.position, @timers.now)
@@ -229,12 +234,12 @@ fn Scheduler.finish_child(edit self, child: TaskId, membership: Membership, take
     @record_omission(child, @tasks[child].missing(), reason.value)
   }
 
-  Membership { parent, depth, position, need, started_at, cleanups } = membership
+  Membership { parent, depth, position, need, started_at, slice_level } = membership
 
   // A child that took no time is paid for by its parent, or else loops in nested tasks would
   // multiply their slices while the clock stood still.
   if started_at == @now() {
-    @tasks[parent].frame.charge(cleanups, @tasks[child].frame.passes + 1)
+    @tasks[parent].frame.charge(slice_level, @tasks[child].frame.passes + 1)
   }
 
   edit group = @tasks[parent].scopes[depth]
@@ -285,6 +290,7 @@ fn Scheduler.join(edit self, id: TaskId, target: Slot) {
   }
 
   group = task.close_scope()
+  if group.has_own_slice { _ = task.frame.end_inner_slice() }
   value: Value = if group.verdict is some(verdict) {
     verdict
   } else if group.kind is not :group(:first) {

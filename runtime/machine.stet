@@ -17,7 +17,8 @@ import ./values { Reason, Value }
 
 // Computing takes no simulated time, except that a task sleeps for `slice_time` after each slice of
 // loop passes. So an endless loop lets the other tasks run, and meets its deadline as they do. A
-// child that takes no time adds its passes to its parent's. A cleanup begins with a whole slice.
+// child that takes no time adds its passes to its parent's. A cleanup begins with a whole slice,
+// and so does the body of a group that opens with no time.
 //
 // `tasks_per_page` limits each page's unfinished tasks, its root included. Those that its cleanups
 // start, and all below them, have a second allowance of the same size.

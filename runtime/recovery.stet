@@ -56,7 +56,8 @@ fn Task.begin_cleanup(edit self, now: Time, budget: Span, exit: Address) {
   // The cleanup uses the time that the guarded scope held back.
   inherited = @scopes[@scopes.size - 2].deadline
   @open_scope(:cleanup, narrowed(inherited, now, budget), exit)
-  @frame.begin_cleanup_slice()
+  @open_cleanups += 1
+  @frame.begin_inner_slice()
 }
 
 fn Scheduler.close_cleanup(edit self, id: TaskId, target: Slot) {
@@ -64,7 +65,8 @@ fn Scheduler.close_cleanup(edit self, id: TaskId, target: Slot) {
   claim @is_sound()
 
   cleanup = @tasks[id].close_scope()
-  passes = @tasks[id].frame.end_cleanup_slice()
+  @tasks[id].open_cleanups -= 1
+  passes = @tasks[id].frame.end_inner_slice()
   if cleanup.verdict is some(:omitted(reason)) { @record_omission(id, :cleanup, reason.value) }
 
   // Without this, cleanups in nested tasks would multiply their slices while the clock stood still.

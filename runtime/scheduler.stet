@@ -53,6 +53,7 @@ type Task {
   has_had_turn: Bool = true,       // Only a child that waits begins without one.
   path: Frozen<TaskPath>? = none,  // For its children to share, once it has opened a group.
   scopes: List<Scope> = [],
+  open_cleanups: u32 = 0,
   state: State = :finished,
   slice_began: Time = 0s,
   birth: ProofOnly<Serial> = proof_only(Serial {}),

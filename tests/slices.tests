@@ -1,6 +1,6 @@
 // No script that runs its children one after another can keep the clock from moving.
 
-import pagetasks { Machine, Options, Report, Script, script }
+import pagetasks { Builder, Machine, Options, Report, Script, script }
 
 import ./host { Host, fetch, play }
 
@@ -190,4 +190,62 @@ test "a tree of tasks times out even if its groups have spare time" {
   }
 
   expect innermost <= report_of(page).finished_at <= outermost
+}
+
+fn spin(edit s: Builder, passes: Int) {
+  s.repeat(s.number(passes), (_, _) => {})
+}
+
+test "a group with no time has one whole slice, and no more" {
+  (passes, outcome) = each((9, "[]"), (10, "failed (timed out)"))
+  page = script("page", (s, _) => {
+    spin(edit s, 9)
+    s.all(g => spin(edit g, passes), 0s)
+  })
+
+  expect "{report_of(page).outcome}" == outcome
+}
+
+test "the passes of a group with no time, and of its children, count toward its task's" {
+  // With 4 before the group and 1 after, 3 passes and two children make a slice.
+  (passes, elapsed) = each((2, 0s), (3, 1ms))
+  page = script("page", (s, input) => {
+    spin(edit s, 4)
+    s.gather(g => {
+      spin(edit g, passes)
+      for _ in 0..2 { g.start(count_to(0), input) }
+    }, 0s)
+
+    spin(edit s, 1)
+    input
+  })
+
+  expect report_of(page).finished_at == elapsed
+}
+
+test "the sleep before a group is the same if its timeout is zero" {
+  page = script("page", (s, input) => {
+    s.all(g => g.start(count_to(9), input))
+    s.gather(_ => {}, 0s)
+  })
+
+  expect report_of(page).finished_at == 1ms
+}
+
+fn nest_endless_loops(edit s: Builder, depth: Int) {
+  s.repeat_while(
+    top => top.number(1),
+    pass => {
+      if depth > 0 { pass.gather(g => nest_endless_loops(edit g, depth - 1), 0s) }
+    },
+  )
+}
+
+test "endless loops time out, even if each is in a group with no time inside another" {
+  report = report_of(script("page", (s, input) => {
+    nest_endless_loops(edit s, 30)
+    input
+  }))
+
+  expect report.outcome == :failed(:timed_out) and report.finished_at == 100ms
 }

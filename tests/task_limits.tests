@@ -143,3 +143,8 @@ test "a canceled task counts until it has finished" {
 
   expect play(page, 200ms, four).last() == ending
 }
+
+test "a group with no time doesn't use the cleanups' allowance" {
+  page = script("page", (s, _) => s.gather(g => start_prices(edit g, 4), 0s))
+  expect play(page, 200ms, four) == ["0 page failed (too many tasks)"]
+}
