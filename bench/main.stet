@@ -2,7 +2,7 @@
 // gets much slower when there are a million other tasks, if a turn does when a million children
 // wait, or if each push copies its list.
 
-import pagetasks { Machine, Options, Script, Value, script }
+import pagetasks { Builder, Machine, Options, Register, Script, Value, script }
 
 const million = 1_000_000
 const roomy = Options { tasks_per_page: million + 1, omissions_per_page: million }
@@ -277,25 +277,37 @@ fn arithmetic() {
   if report.outcome != :succeeded(:number(passes * (passes - 1) / 2)) { panic("wrong sum") }
 }
 
-// Builds a list in a loop, by an attempt for each item.
-fn collect(label: Str, should_give_list: Bool) -> Duration {
+table Block | label: Str {
+  attempt   | "an attempt"
+  all       | "an all"
+  first     | "a first"
+  gather    | "a gather"
+}
+
+// Builds a list in a loop, by a block for each item. A group's child gives back what it's given.
+fn collect(block: Block, should_give_list: Bool) -> Duration {
   size = 100_000
+  idle = script("idle", (_, input) => input)
   page = script("collect", (s, count) => {
     items = s.list([])
     s.repeat(count, (pass, index) => {
-      pass.attempt(body => {
-        body.push(items, index)
-        if should_give_list { items } else { index }
-      })
+      given = if should_give_list { items } else { index }
+      _ = match block {
+        :attempt => pass.attempt(body => push_and_give(edit body, items, index, given))
+        :all => pass.all(g => g.start(idle, push_and_give(edit g, items, index, given)))
+        :first => pass.first(g => g.start(idle, push_and_give(edit g, items, index, given)))
+        :gather => pass.gather(g => g.start(idle, push_and_give(edit g, items, index, given)))
+      }
     })
 
     s.size_of(items)
   })
 
   var machine = Machine.new()
-  elapsed = measure("pushing an item in an attempt that gives {label}", size, () => {
-    machine.start(page, :number(size), 1h)
-    machine.advance_to(1h)
+  gift = if should_give_list { "the list" } else { "a number" }
+  elapsed = measure("pushing an item in {block.label} that gives {gift}", size, () => {
+    machine.start(page, :number(size), 200ms)
+    machine.advance_to(200ms)
   })
 
   some(:finished(report)) = machine.next_event() else panic("the loop didn't finish")
@@ -303,9 +315,16 @@ fn collect(label: Str, should_give_list: Bool) -> Duration {
   elapsed
 }
 
+fn push_and_give(edit s: Builder, items: Register, item: Register, given: Register) -> Register {
+  s.push(items, item)
+  given
+}
+
 fn long_list() {
-  plain = collect("a number", false)
-  if collect("the list", true) > plain * 100 { panic("each push copies the list") }
+  for block in [Block.attempt, :all, :first, :gather] {
+    plain = collect(block, false)
+    if collect(block, true) > plain * 100 { panic("each push copies the list") }
+  }
 }
 
 fn main() {
