@@ -139,9 +139,10 @@ test "a required failure that climbs a deep tree visits only the siblings on its
   expect machine.scheduler.cancel_steps == 3 * size and machine.task_count() == 0
 }
 
-type Block = attempt | with_cleanup | if_true | if_false
+type Block = attempt | with_cleanup | if_true | if_false | all_group | first_group | gather_group
 
-// Nests the blocks, each of which gives `items`. The innermost waits 1ms, and then pushes an item.
+// Nests the blocks, each of which gives `items` or a list that holds it. The innermost waits 1ms,
+// and then pushes an item.
 fn push_inside(edit s: Builder, blocks: [Block], items: Register) -> Register {
   block = blocks.first() else {
     s.sleep(1ms)
@@ -150,12 +151,16 @@ fn push_inside(edit s: Builder, blocks: [Block], items: Register) -> Register {
   }
 
   rest = blocks[1..]
+  idle = build("idle", (_, input) => input) catch e { panic("{e}") }
   match block {
     :attempt => s.attempt(inner => push_inside(edit inner, rest, items))
     :with_cleanup =>
       s.with_cleanup(1ms, inner => push_inside(edit inner, rest, items), (_, _) => {})
     :if_true => s.choose(s.number(1), inner => push_inside(edit inner, rest, items), _ => items)
     :if_false => s.choose(s.number(0), _ => items, inner => push_inside(edit inner, rest, items))
+    :all_group => s.all(g => g.start(idle, push_inside(edit g, rest, items)))
+    :first_group => s.first(g => g.start(idle, push_inside(edit g, rest, items)))
+    :gather_group => s.gather(g => g.start(idle, push_inside(edit g, rest, items)))
   }
 }
 
