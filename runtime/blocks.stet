@@ -144,12 +144,13 @@ fn Builder.add_group(
 ) -> Register {
   if at_once is some(limit) and limit < 1 { @mistake = :at_once_below_one }
   pace = if at_once is none and stagger == 0s { none } else { Pace { at_once, stagger } }
-  index = u32(@code.groups.size)
+  (output, index) = (@new_block_result(), u32(@code.groups.size))
   @code.groups.push(GroupPlan { policy, timeout, spare, at_least, pace })
   opening = @leave_gap()
   @nest(1, OpenGroup { index, depth: @depth + 1 }, body)
   @fill_gap(opening, :trap(:open_group(index, @here())))
-  @produce(target => :trap(:join(target)))
+  @emit(:trap(:join(output.slot)))
+  output
 }
 
 // Adds a block that runs with more scopes open, and whose children join `group`.
