@@ -1,7 +1,7 @@
 # Notes
 
 ## Open questions
-- **Should `at_least` ever take a group past the deadline that it inherits?** The ticket gives a group that long "however late" it opens, but that would break rules 1 and 3, so here it doesn't. In a page of 200ms, a group that opens at 198ms with an `at_least` of 5ms has 2ms. So `at_least` only takes back time from the group's own `spare`, and does nothing without one.
+None.
 
 ## Rules that always hold
 1. A page is finished by its deadline, cleanups included, even if no service ever answers.
@@ -19,6 +19,7 @@
 13. A group with `spare` and no `at_least` leaves that much time for what follows it, or all the time that there was.
 14. A report never lists more omissions than its limit, and every omission is listed or counted, exactly once.
 15. A request is never canceled as timed out before its deadline.
+16. `at_least` never takes a group past the deadline that it inherits.
 
 ## Other rules
 - A cleanup never runs past a deadline. It declares a budget, and the work that it follows times out that much earlier.
@@ -59,5 +60,4 @@
 - A request that's canceled before the host has read it still gives both events, in order.
 - `push` changes only the register that it's given, so it first copies a list that anything else still holds. That includes a finished block's result, which is emptied when the block begins again.
 - A script can only start scripts that were built before it, so there's no recursion.
-- A register from another script is refused when the script is built. That goes by the scripts' names, so if they have the same one, it may silently stand for one of the script's own.
-- A request's or a page's id means something only to the machine that made it. Another machine may take it for one of its own.
+- A register from a script of another name is refused when the script is built.

@@ -186,6 +186,12 @@ test "a timeout wins over at_least if it ends sooner" {
   expect play(page, 200ms).last() == "195 page [2, <timed out>, <timed out>]"
 }
 
+test "at_least can take time that the render needs, as README.md warns" {
+  (at_least, ending) = each((5ms, "200 page failed (timed out)"), (0s, "196 page [<timed out>]"))
+  page = page_with(186, s => s.gather(start_silent, spare: 20ms, at_least: at_least))
+  expect play(page, 200ms).last() == ending
+}
+
 fn start_cached(edit g: Builder) { g.start(asker("echo"), g.number(2)) }
 
 test "at_least keeps no group open once it's done" {
