@@ -69,6 +69,12 @@ fn Scheduler.close_cleanup(edit self, id: TaskId, target: Slot) {
   passes = @tasks[id].frame.end_inner_slice()
   if cleanup.verdict is some(:omitted(reason)) { @record_omission(id, :cleanup, reason.value) }
 
+  // Without this, the proof needs a much longer search.
+  prove @pages_are_sound()
+    and @counts_are_sound()
+    and @omissions_are_within_limit()
+    and @promises_are_kept()
+
   // Without this, cleanups in nested tasks would multiply their slices while the clock stood still.
   time_left = cleanup.deadline - @now()
   if passes > 0 and @has_used_slice(id) and time_left > 0s {
