@@ -1,9 +1,10 @@
 // A host for tests, which logs what the machine tells it.
 //
 // The service "echo" answers with its argument after that many milliseconds, and "down" refuses
-// after that many. "prices" is like "echo", but its answer is 2400. Any other never answers.
+// after that many. "prices" is like "echo", but its answer is 2400, and that of "proxy" is an
+// omission that says "timed out". Any other never answers.
 
-import pagetasks { Machine, Omission, Options, Request, Script, Time }
+import pagetasks { Machine, Omission, Options, Request, Script, Time, Value }
 
 pub type Host {
   pub machine: Machine = Machine.new(),
@@ -72,6 +73,7 @@ pub fn Host.run_until(edit self, end: Time) {
       was_open = match request.service.value {
         "down" => @machine.refuse(request.id, "down")
         "prices" => @machine.answer(request.id, :number(2400))
+        "proxy" => @machine.answer(request.id, Value.of_reason(:timed_out))
         else => @machine.answer(request.id, request.argument)
       }
 
@@ -94,7 +96,7 @@ fn Host.read_events(edit self) {
         :number(delay_ms) = request.argument else panic("a test's argument is a delay")
         service = request.service.value
         @log.push("{now.ms()} ask {service} {delay_ms} by {request.deadline.ms()}")
-        will_reply = service is "echo" | "down" | "prices"
+        will_reply = service is "echo" | "down" | "prices" | "proxy"
         @open.push((request, if will_reply { now + delay_ms * 1ms } else { none }))
       }
       :cancel(id, reason) => {

@@ -78,3 +78,31 @@ test "messages are counted apart, in the order that each was first counted" {
   expect host.omissions.map(omission => "{omission}") == ["an attempt in page (gave up: a)"]
   expect host.unlisted == ["1 gave up: c", "2 gave up: b", "3 gave up: a"]
 }
+
+test "a full report counts every kind of omission" {
+  (should_cancel, ending, middle) = each(
+    (false, "25 page [<timed out>, <timed out>]", "3 timed out"),
+    (true, "15 page failed (canceled by the host)", "2 canceled by the host"),
+  )
+
+  page = script("page", (s, _) => {
+    for message in ["a", "b"] { s.attempt(body => body.give_up(message)) }
+    s.with_cleanup(
+      10ms,
+      body => body.gather(g => {
+        for _ in 0..2 { g.start(asker("silent"), g.number(0)) }
+        g.sleep(1h)
+      }, 20ms, at_once: 1),
+      (cleanup, _) => { cleanup.request("down", cleanup.number(5)) },
+    )
+  })
+
+  var host = Host { machine: Machine.new(Options { omissions_per_page: 1 }) }
+  id = host.machine.start(page, :nothing, 200ms)
+  host.run_until(10ms)
+  if should_cancel { expect host.machine.cancel(id) }
+  host.run_until(200ms)
+  expect host.log.last() == ending
+  expect host.omissions.map(omission => "{omission}") == ["an attempt in page (gave up: a)"]
+  expect host.unlisted == ["1 gave up: b", middle, "1 refused: down"]
+}

@@ -142,3 +142,40 @@ test "at the group's deadline, a child that has yet to end is canceled as timed 
   expect omissions_of(page, timeout: 200ms)
     == ["10 page/inner[0]/silent[0] (timed out)", "10 page/inner[0] (timed out)"]
 }
+
+test "a first fails as timed out if the host answers a child with a timeout" {
+  page = script("page", (s, _) => s.first(race => {
+    race.start(asker("proxy"), race.number(3))
+    start_down(edit race)
+  }))
+
+  expect play(page, 200ms)
+    == ["0 ask proxy 3 by 200", "0 ask down 5 by 200", "5 page failed (timed out)"]
+  expect omissions_of(page, timeout: 200ms)
+    == ["3 page/proxy[0] (timed out)", "5 page/down[1] (refused: down)"]
+}
+
+test "a timeout that the host answers a body with doesn't blame a healthy child" {
+  page = script("page", (s, _) => s.all(g => {
+    start_echo(edit g, 30)
+    g.request("proxy", g.number(3))
+  }))
+
+  expect play(page, 200ms) == [
+    "0 ask proxy 3 by 200",
+    "0 ask echo 30 by 200",
+    "3 cancel echo 30 (canceled: the group's body failed)",
+    "3 page failed (timed out)",
+  ]
+}
+
+test "an empty first fails as timed out only if it has no time" {
+  page = script(
+    "page",
+    (s, _) => s.list([0s, 1ms].map(timeout => s.attempt(a => a.first(_ => {}, timeout)))),
+  )
+
+  expect play(page, 200ms) == ["0 page [<timed out>, <no alternative succeeded>]"]
+  expect omissions_of(page, timeout: 200ms)
+    == ["0 an attempt in page (timed out)", "0 an attempt in page (no alternative succeeded)"]
+}

@@ -19,10 +19,10 @@ fn repeat_child(child: Script, passes: Int) -> Script {
 }
 
 // Here a slice is 10 passes, and takes 1ms.
-fn report_of(page: Script) -> Report {
+fn report_of(page: Script, timeout: Duration = 100ms) -> Report {
   var machine = Machine.new(Options { passes_per_slice: 10, slice_time: 1ms })
-  machine.start(page, :nothing, 100ms)
-  machine.advance_to(100ms)
+  machine.start(page, :nothing, timeout)
+  machine.advance_to(timeout)
   some(:finished(report)) = machine.next_event() else panic("a page finishes by its deadline")
   report
 }
@@ -248,4 +248,48 @@ test "endless loops time out, even if each is in a group with no time inside ano
   }))
 
   expect report.outcome == :failed(:timed_out) and report.finished_at == 100ms
+}
+
+test "a failed cleanup is reported before its sleep, which a cancellation doesn't cut short" {
+  (should_cancel, ending) =
+    each((false, "1 page 7"), (true, "1 page failed (canceled by the host)"))
+  page = script("page", (s, _) => {
+    spin(edit s, 5)
+    s.with_cleanup(
+      5ms,
+      body => body.number(7),
+      (cleanup, _) => {
+        spin(edit cleanup, 5)
+        cleanup.give_up("no")
+      },
+    )
+  })
+
+  var host = Host { machine: Machine.new(Options { passes_per_slice: 10, slice_time: 1ms }) }
+  id = host.machine.start(page, :nothing, 200ms)
+  host.run_until(500us)
+  if should_cancel { expect host.machine.cancel(id) }
+  host.run_until(200ms)
+  expect host.log == [ending]
+  expect host.omissions.map(omission => "{omission.at} {omission}")
+    == ["0s a cleanup in page (gave up: no)"]
+}
+
+test "the passes of a group with no time count toward its cleanup's, and then its task's" {
+  (passes, elapsed) = each((3, 0s), (4, 1ms))
+  page = script("page", (s, _) => {
+    spin(edit s, 3)
+    s.with_cleanup(
+      5ms,
+      body => body.number(7),
+      (cleanup, _) => {
+        spin(edit cleanup, 3)
+        cleanup.gather(g => spin(edit g, passes), 0s)
+      },
+    )
+  })
+
+  report = report_of(page, 200ms)
+  expect report.outcome == :succeeded(:number(7)) and report.finished_at == elapsed
+  expect report.omissions.is_empty()
 }

@@ -275,3 +275,34 @@ test "a loop in a group that has no time starts every extra, whatever was comput
   expect serve(page, 200ms, Options {}).omissions.map(omission => "{omission.at} {omission}")
     == List.filled_by(3, position => "182ms page/echo[{position}] (timed out)")
 }
+
+test "a group can have every setting at once" {
+  page = script("page", (s, _) => {
+    s.request("echo", s.number(170))
+    s.gather(
+      g => {
+        for delay in [20, 3, 20, 20] { g.start(asker("echo"), g.number(delay)) }
+      },
+      15ms,
+      at_once: 2,
+      stagger: 4ms,
+      spare: 25ms,
+      at_least: 12ms,
+    )
+  })
+
+  expect play(page, 200ms) == [
+    "0 ask echo 170 by 200",
+    "170 ask echo 20 by 182",
+    "174 ask echo 3 by 182",
+    "177 ask echo 20 by 182",
+    "182 cancel echo 20 (timed out)",
+    "182 cancel echo 20 (timed out)",
+    "182 page [<timed out>, 3, <timed out>, <timed out>]",
+  ]
+  expect omissions_of(page, timeout: 200ms) == [
+    "182 a turn for page/echo[3] (timed out)",
+    "182 page/echo[0] (timed out)",
+    "182 page/echo[2] (timed out)",
+  ]
+}

@@ -1,6 +1,6 @@
 import pagetasks { Builder, Machine, Options, Script, script }
 
-import ./host { Host, fetch, omissions_of, play }
+import ./host { Host, asker, fetch, omissions_of, play }
 
 const four = Options { tasks_per_page: 4 }
 
@@ -147,4 +147,26 @@ test "a canceled task counts until it has finished" {
 test "a group with no time doesn't use the cleanups' allowance" {
   page = script("page", (s, _) => s.gather(g => start_prices(edit g, 4), 0s))
   expect play(page, 200ms, four) == ["0 page failed (too many tasks)"]
+}
+
+test "a group with no time does use the cleanups' allowance if it's in a cleanup" {
+  starts = each(2, 3)
+  page = script("page", (s, input) => s.all(g => {
+    g.start(asker("echo"), g.number(20))
+    g.with_cleanup(
+      5ms,
+      _ => input,
+      (cleanup, _) => {
+        cleanup.gather(late => {
+          for _ in 0..starts { late.start(asker("echo"), late.number(1)) }
+        }, 0s)
+      },
+    )
+  }))
+
+  two = Options { tasks_per_page: 2 }
+  var expected: List<Text> = ["0 page/echo[0] (timed out)", "0 page/echo[1] (timed out)"]
+  if starts == 3 { expected.push("0 a cleanup in page (too many tasks)") }
+  expect play(page, 200ms, two) == ["0 ask echo 20 by 200", "20 page [20]"]
+  expect omissions_of(page, two, 200ms) == expected
 }

@@ -299,6 +299,22 @@ test "a stagger counts from the last turn, and not from the next start" {
   expect play(page, 200ms)[1] == "{turn} ask echo 1 by 200"
 }
 
+test "a child that has a fault passes on its turn at once" {
+  no_item = script("no_item", (s, _) => s.item(s.list([]), s.number(0)))
+  overflow = script("overflow", (s, _) => s.add(s.number(Int.max_value()), s.number(1)))
+  page = script(
+    "page",
+    (s, _) => s.gather(g => {
+      for child in [no_item, overflow, asker("echo")] { g.start(child, g.number(2)) }
+    }, at_once: 1, stagger: 10ms),
+  )
+
+  expect play(page, 200ms) == [
+    "0 ask echo 2 by 200",
+    "2 page [<script fault: a list has no such item>, <script fault: a number is out of range>, 2]",
+  ]
+}
+
 test "README's grid keeps eight requests busy" {
   price = asker("echo")
   grid = script(
