@@ -8,10 +8,7 @@ internal data Frame {
   code: Frozen<Code>,
   registers: List<Value> = [],
   next: Address = 0,
-  passes: Int = 0,  // What the task has used of its slice, in loop passes.
-  // A cleanup, or a group that opens with no time, has a slice of its own. This keeps the passes
-  // outside each one that's open.
-  outer_passes: List<Int> = [],
+  passes: Int = 0,  // What the task has used of its innermost slice (see slices.stet).
 }
 
 internal type Stop = trap(Trap) | slice_used
@@ -24,25 +21,6 @@ internal fn Frame.load(edit self, take code: Frozen<Code>, take input: Value) {
   @code = code
   @next = 0
   @passes = 0
-}
-
-internal fn Frame.renew_slices(edit self) {
-  @passes = 0
-  for edit passes in @outer_passes { passes = 0 }
-}
-
-// Adds passes to the slice that has `level` others outside it.
-internal fn Frame.charge(edit self, level: u32, passes: Int) {
-  if level == @outer_passes.size { @passes += passes } else { @outer_passes[level] += passes }
-}
-
-internal fn Frame.begin_inner_slice(edit self) { @outer_passes.push(replace(edit @passes, 0)) }
-
-// Adds the inner slice's passes to the one outside it, and returns them.
-internal fn Frame.end_inner_slice(edit self) -> Int {
-  used = @passes
-  @passes += @outer_passes.pop() else panic("an inner slice ends only once")
-  used
 }
 
 internal fn Frame.run(edit self, passes_per_slice: u32) -> Stop fails Fault {

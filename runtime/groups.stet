@@ -9,7 +9,7 @@ type Membership {
   position: u32,
   need: Need,
   started_at: Time,
-  slice_level: u32,  // Which of the parent's slices it was started in.
+  slice_level: u32,  // How many slices were around the one that it was started in.
 }
 
 fn Scheduler.open_group(edit self, id: TaskId, index: u32, exit: Address) {
@@ -34,8 +34,8 @@ fn Scheduler.open_group(edit self, id: TaskId, index: u32, exit: Address) {
       and inherited - end >= min(asked.spare, inherited - @now())
   }
 
-  // Earlier children may have used up the slice, and a script with no loop is metered only here.
-  if @has_used_slice(id) and @rest_before_group(id, index) is some(span) {
+  if @rest_before_group(id, index) is some(span) {
+    // The task runs this instruction again when it wakes, so the group's time counts from then.
     @tasks[id].frame.next -= 1
     return @sleep(id, span)
   }
@@ -46,25 +46,7 @@ fn Scheduler.open_group(edit self, id: TaskId, index: u32, exit: Address) {
   deadline = group_deadline(task.top().deadline, @timers.now, timeout, spare, at_least)
   task.open_scope(:group(policy), deadline, exit, required_end)
   if pace is some(chosen) { task.top().turns = Box.of(Turns.new(chosen)) }
-
-  // The body has no time to sleep off earlier passes, so they would stop its first loop.
-  if deadline <= @timers.now {
-    task.top().has_own_slice = true
-    task.frame.begin_inner_slice()
-  }
-}
-
-// How long a task that has used up its slice sleeps. There's no need if the group will have no
-// time, since its children then don't run.
-fn Scheduler.rest_before_group(self, id: TaskId, index: u32) -> Span? {
-  (plan, inherited) = (@tasks[id].frame.code.groups[index], @tasks[id].top().deadline)
-  if plan.spare == 0s or plan.at_least > 0s {
-    return if @now() < inherited { @options.slice_time } else { none }
-  }
-
-  // The spare time is promised to what follows the group.
-  time_left = leaving_room(inherited, @now(), plan.spare) - @now()
-  if time_left > 0s { min(@options.slice_time, time_left) } else { none }
+  if deadline <= @timers.now { task.begin_inner_slice() }
 }
 
 fn Task.allowance_for_child(self) -> Allowance {
@@ -114,7 +96,7 @@ fn Scheduler.start_child(edit self, id: TaskId, index: u32, source: Slot) {
     position: u32(group.results.size),
     need: plan.need,
     started_at: @timers.now,
-    slice_level: u32(task.frame.outer_passes.size),
+    slice_level: u32(task.suspended_slices.size),
   }
 
   has_turn = group.turns is not some(turns) or turns.is_due(membership.position, @timers.now)
@@ -234,14 +216,8 @@ fn Scheduler.finish_child(edit self, child: TaskId, membership: Membership, take
     @record_omission(child, @tasks[child].missing(), reason.value)
   }
 
-  Membership { parent, depth, position, need, started_at, slice_level } = membership
-
-  // A child that took no time is paid for by its parent, or else loops in nested tasks would
-  // multiply their slices while the clock stood still.
-  if started_at == @now() {
-    @tasks[parent].frame.charge(slice_level, @tasks[child].frame.passes + 1)
-  }
-
+  @charge_for_child(child, membership)
+  Membership { parent, depth, position, need, .. } = membership
   edit group = @tasks[parent].scopes[depth]
   :group(policy) = group.kind else panic("a group stays open while it has a child")
   if group.verdict is none {
@@ -290,7 +266,7 @@ fn Scheduler.join(edit self, id: TaskId, target: Slot) {
   }
 
   group = task.close_scope()
-  if group.has_own_slice { _ = task.frame.end_inner_slice() }
+  task.end_inner_slice()
   value: Value = if group.verdict is some(verdict) {
     verdict
   } else if group.kind is not :group(:first) {

@@ -1,6 +1,6 @@
 // The machine, as its host sees it.
 
-part groups, invariants, lines, pacing, recovery, rules, scheduler, scopes, spreading, waits
+part groups, invariants, lines, pacing, recovery, rules, scheduler, scopes, slices, spreading, waits
 
 import idmap { Id, IdMap }
 

@@ -57,7 +57,7 @@ fn Task.begin_cleanup(edit self, now: Time, budget: Span, exit: Address) {
   inherited = @scopes[@scopes.size - 2].deadline
   @open_scope(:cleanup, narrowed(inherited, now, budget), exit)
   @open_cleanups += 1
-  @frame.begin_inner_slice()
+  @begin_inner_slice()
 }
 
 fn Scheduler.close_cleanup(edit self, id: TaskId, target: Slot) {
@@ -66,7 +66,7 @@ fn Scheduler.close_cleanup(edit self, id: TaskId, target: Slot) {
 
   cleanup = @tasks[id].close_scope()
   @tasks[id].open_cleanups -= 1
-  passes = @tasks[id].frame.end_inner_slice()
+  passes = @tasks[id].end_inner_slice()
   if cleanup.verdict is some(:omitted(reason)) { @record_omission(id, :cleanup, reason.value) }
 
   // Without this, the proof needs a much longer search.
@@ -75,10 +75,8 @@ fn Scheduler.close_cleanup(edit self, id: TaskId, target: Slot) {
     and @omissions_are_within_limit()
     and @promises_are_kept()
 
-  // Without this, cleanups in nested tasks would multiply their slices while the clock stood still.
-  time_left = cleanup.deadline - @now()
-  if passes > 0 and @has_used_slice(id) and time_left > 0s {
-    return @rest_after_cleanup(id, min(@options.slice_time, time_left), cleanup.exit)
+  if @rest_after_cleanup(id, passes, cleanup.deadline) is some(span) {
+    return @sleep_as_cleanup(id, span, cleanup.exit)
   }
 
   guarded = @tasks[id].close_scope()
@@ -86,7 +84,7 @@ fn Scheduler.close_cleanup(edit self, id: TaskId, target: Slot) {
 }
 
 // Sleeps in a cleanup of its own, since the real one may have failed. `exit` then closes this too.
-fn Scheduler.rest_after_cleanup(edit self, id: TaskId, span: Span, exit: Address) {
+fn Scheduler.sleep_as_cleanup(edit self, id: TaskId, span: Span, exit: Address) {
   proved require @is_sound() and @is_ready(id)
   claim @is_sound()
 

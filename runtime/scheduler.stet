@@ -53,9 +53,11 @@ type Task {
   has_had_turn: Bool = true,       // Only a child that waits begins without one.
   path: Frozen<TaskPath>? = none,  // For its children to share, once it has opened a group.
   scopes: List<Scope> = [],
+  // How many of those are cleanups, so that a `start` needn't search them to find its allowance.
   open_cleanups: u32 = 0,
   state: State = :finished,
   slice_began: Time = 0s,
+  suspended_slices: List<SuspendedSlice> = [],  // From the outermost.
   birth: ProofOnly<Serial> = proof_only(Serial {}),
 }
 
@@ -92,7 +94,7 @@ fn Scheduler.run_ready_tasks(edit self) {
     invariant @is_sound() and @running is none
 
     @running = proof_only(id)
-    @tasks[id].renew_slice(@timers.now)
+    @tasks[id].renew_slices(@timers.now)
     while @tasks[id].state is :ready {
       invariant @is_sound()
 
@@ -111,21 +113,9 @@ fn Scheduler.run_ready_tasks(edit self) {
   }
 }
 
-// A task only gets a new slice once the clock has moved. Otherwise a loop that caught its own
-// timeout could go on forever at the deadline.
-fn Task.renew_slice(edit self, now: Time) {
-  if now == @slice_began { return }
-  @slice_began = now
-  @frame.renew_slices()
-}
-
 // What the host is told is missing, if this child ends without a result.
 fn Task.missing(self) -> Missing {
   if @has_had_turn { :task_result } else { :turn }
-}
-
-fn Scheduler.has_used_slice(self, id: TaskId) -> Bool {
-  @tasks[id].frame.passes >= @options.passes_per_slice
 }
 
 fn Scheduler.handle(edit self, id: TaskId, trap: Trap) {

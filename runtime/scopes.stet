@@ -19,7 +19,6 @@ type Scope {
   exit: Address,                // The instruction that closes it.
   required_end: Address = 0,    // A group's body may start a required child until it gets here.
   has_late_body: Bool = false,  // A timeout ended a group's body, and the group carried on.
-  has_own_slice: Bool = false,  // It's a group that opened with no time.
   verdict: Value? = none,
   children: Chain = Chain {},  // A group's unfinished children.
   results: List<Value> = [],   // A place for each child that a group has started.
