@@ -49,10 +49,6 @@ fn Scheduler.open_group(edit self, id: TaskId, index: u32, exit: Address) {
   if deadline <= @timers.now { task.begin_inner_slice() }
 }
 
-fn Task.allowance_for_child(self) -> Allowance {
-  if @open_cleanups > 0 { :cleanup } else { @allowance }
-}
-
 fn Scheduler.start_child(edit self, id: TaskId, index: u32, source: Slot) {
   proved require @is_sound() and @is_ready(id)
   claim @is_sound()
@@ -76,12 +72,10 @@ fn Scheduler.start_child(edit self, id: TaskId, index: u32, source: Slot) {
   }
 
   prove @counted_in(own_page, own_allowance) == earlier_count
-  (page, allowance) = (@tasks[id].page, @tasks[id].allowance_for_child())
-  if @pages.at(page).unfinished(allowance) >= @options.tasks_per_page {
-    return @raise(id, Frozen.of(Reason.too_many_tasks))
-  }
+  if not @has_room_for_child(id) { return @raise(id, Frozen.of(Reason.too_many_tasks)) }
 
   prove has_room
+  (page, allowance) = (@tasks[id].page, @tasks[id].allowance_for_child())
   edit task = @tasks[id]
   plan = copy task.frame.code.children[index]
   input = copy task.frame.registers[source]

@@ -1,6 +1,10 @@
 // The machine, as its host sees it.
 
-part groups, invariants, lines, pacing, recovery, rules, scheduler, scopes, slices, spreading, waits
+// The scheduler and its steps.
+part allowances, groups, omissions, pacing, pages, recovery, scheduler, scopes, slices, waits
+
+// Only proofs read these.
+part invariants, lines, rules, spreading
 
 import idmap { Id, IdMap }
 

@@ -26,24 +26,6 @@ type Scheduler {
   promises: ProofOnly<List<Promise>> = proof_only([]),  // One for each page that was ever started.
 }
 
-type Page {
-  root: TaskId,
-  omissions: List<Omission> = [],
-  unlisted: Map<Reason, Int> = Map(),  // How many came once `omissions` was full.
-  ordinary_tasks: Int = 0,
-  cleanup_tasks: Int = 0,
-}
-
-// The tasks below a page's cleanups are counted apart, so that a full page can still clean up.
-type Allowance = ordinary | cleanup
-
-fn Page.unfinished(self, allowance: Allowance) -> edit Int {
-  match allowance {
-    :ordinary => @ordinary_tasks
-    :cleanup => @cleanup_tasks
-  }
-}
-
 // A finished task keeps the memory of its lists, for the next one to use.
 type Task {
   frame: Frame,
@@ -72,20 +54,6 @@ type State =
 
 fn Scheduler.now(self) -> Time { @timers.now }
 
-fn Scheduler.add_page(edit self, script: Script, take input: Value, timeout: Span) -> PageId {
-  proved require @is_sound()
-  claim @is_sound()
-  claim @promises
-    == old @promises + [Promise { page: Id.from_number(result.number), deadline: @now() + timeout }]
-
-  page = @pages.add(Page { root: 0 })
-  root = @add_task(script.code, input, page, :ordinary, @now() + timeout, none)
-  @wake(root)
-  @pages.at(page).root = root
-  @promises = proof_only(@promises + [Promise { page, deadline: @now() + timeout }])
-  PageId { number: page.number() }
-}
-
 fn Scheduler.run_ready_tasks(edit self) {
   proved require @is_sound() and @running is none
   claim @is_sound() and @is_idle()
@@ -111,11 +79,6 @@ fn Scheduler.run_ready_tasks(edit self) {
 
     @running = proof_only(none)
   }
-}
-
-// What the host is told is missing, if this child ends without a result.
-fn Task.missing(self) -> Missing {
-  if @has_had_turn { :task_result } else { :turn }
 }
 
 fn Scheduler.handle(edit self, id: TaskId, trap: Trap) {
@@ -253,45 +216,5 @@ fn Scheduler.finish(edit self, id: TaskId, source: Slot) {
 
       @finish_page(@tasks[id].page, value)
     }
-  }
-}
-
-fn Scheduler.finish_page(edit self, id: Id<Page>, take value: Value) {
-  page = @pages.remove(id) else panic("a page finishes only once")
-  outcome: Outcome = if value is :omitted(reason) {
-    :failed(reason.value)
-  } else {
-    :succeeded(value)
-  }
-
-  @mailbox.report(Report {
-    page: PageId { number: id.number() },
-    outcome,
-    omissions: take page.omissions,
-    finished_at: @now(),
-    unlisted: page.unlisted.map((reason, count) => ReasonCount { reason, count }),
-  })
-}
-
-fn Scheduler.record_omission(edit self, id: TaskId, missing: Missing, reason: Reason) {
-  page = @tasks[id].page
-  if @pages.at(page).omissions.size >= @options.omissions_per_page {
-    @pages.at(page).unlisted.get_or_insert(reason, 0) += 1
-    return
-  }
-
-  omission = Omission { task: @path_of(id), missing, reason, at: @now() }
-  @pages.at(page).omissions.push(omission)
-}
-
-fn Scheduler.path_of(self, id: TaskId) -> TaskPath {
-  script = @tasks[id].frame.code.name
-  match @tasks[id].membership {
-    some(member) => TaskPath {
-      script,
-      position: member.position,
-      parent: @tasks[member.parent].path,
-    }
-    none => TaskPath { script, position: 0, parent: none }
   }
 }
