@@ -2,6 +2,16 @@
 
 part of machine
 
+// What a scope has if it's a group.
+type Group {
+  policy: Policy,
+  required_end: Address,        // Its body may start a required child until it gets here.
+  has_late_body: Bool = false,  // A timeout ended its body, and it carried on.
+  children: Chain = Chain {},   // Those that haven't finished.
+  results: List<Value> = [],    // A place for each child that it has started.
+  turns: Box<Turns>?,           // Most groups have none, and run every child at once.
+}
+
 // A child's place in its group, which is the scope at `depth` in `parent`.
 type Membership {
   parent: TaskId,
@@ -11,6 +21,12 @@ type Membership {
   started_at: Time,
   slice_level: u32,  // How many slices were around the one that it was started in.
 }
+
+fn Scope.group(self) -> edit Group {
+  if edit @kind is :group(group) { group } else { panic("only a group has children") }
+}
+
+fn Scope.has_children(self) -> Bool { @kind is :group(group) and not group.children.is_empty() }
 
 fn Scheduler.open_group(edit self, id: TaskId, index: u32, exit: Address) {
   proved require @is_sound() and @is_ready(id)
@@ -44,8 +60,8 @@ fn Scheduler.open_group(edit self, id: TaskId, index: u32, exit: Address) {
   edit task = @tasks[id]
   GroupPlan { policy, timeout, spare, at_least, pace, required_end } = task.frame.code.groups[index]
   deadline = group_deadline(task.top().deadline, @timers.now, timeout, spare, at_least)
-  task.open_scope(:group(policy), deadline, exit, required_end)
-  if pace is some(chosen) { task.top().turns = Box.of(Turns.new(chosen)) }
+  turns = if pace is some(chosen) { Box.of(Turns.new(chosen)) } else { none }
+  task.open_scope(:group(Group { policy, required_end, turns }), deadline, exit)
   if deadline <= @timers.now { task.begin_inner_slice() }
 }
 
@@ -79,10 +95,10 @@ fn Scheduler.start_child(edit self, id: TaskId, index: u32, source: Slot) {
   edit task = @tasks[id]
   plan = copy task.frame.code.children[index]
   input = copy task.frame.registers[source]
-  edit group = task.scopes[plan.depth]
-  if group.kind is not :group(_) or group.verdict is not none {
-    panic("a child starts in an undecided group")
-  }
+  edit scope = task.scopes[plan.depth]
+  if scope.verdict is not none { panic("a child starts in an undecided group") }
+  inherited = scope.deadline
+  edit group = scope.group()
 
   membership = Membership {
     parent: id,
@@ -94,18 +110,18 @@ fn Scheduler.start_child(edit self, id: TaskId, index: u32, source: Slot) {
   }
 
   has_turn = group.turns is not some(turns) or turns.is_due(membership.position, @timers.now)
-  deadline = narrowed(group.deadline, @timers.now, if has_turn { plan.timeout } else { none })
+  deadline = narrowed(inherited, @timers.now, if has_turn { plan.timeout } else { none })
   group.results.push(:nothing)
 
   child = @add_task(take plan.code, input, page, allowance, deadline, membership, has_turn)
   @siblings.append(
     proof_only(group_name(id, membership.depth)),
-    edit @tasks[id].scopes[membership.depth].children,
+    edit @tasks[id].scopes[membership.depth].group().children,
     child,
   )
 
   var wait_until = deadline
-  if edit @tasks[id].scopes[membership.depth].turns is some(turns) {
+  if edit @tasks[id].scopes[membership.depth].group().turns is some(turns) {
     turns.add(Waiter { task: child, timeout: plan.timeout })
     if has_turn {
       turns.give(@timers.now)
@@ -169,16 +185,13 @@ fn Scheduler.leave_group(edit self, child: TaskId, parent: TaskId, depth: Int, p
   proved require @has_scope(parent, depth) and @siblings.name_of(child) == group_name(parent, depth)
   proved require @siblings.has_ends(
     group_name(parent, depth),
-    @tasks[parent].scopes[depth].children,
+    chain_in(@tasks[parent].scopes[depth]),
   )
 
-  @siblings.remove(
-    proof_only(group_name(parent, depth)),
-    edit @tasks[parent].scopes[depth].children,
-    child,
-  )
-  if edit @tasks[parent].scopes[depth].turns is some(turns) { turns.release(position) }
-  if @tasks[parent].state is :joining and @tasks[parent].top().children.is_empty() { @wake(parent) }
+  edit group = @tasks[parent].scopes[depth].group()
+  @siblings.remove(proof_only(group_name(parent, depth)), edit group.children, child)
+  if edit group.turns is some(turns) { turns.release(position) }
+  if @tasks[parent].state is :joining and not @tasks[parent].top().has_children() { @wake(parent) }
 }
 
 fn Scheduler.finish_child(edit self, child: TaskId, membership: Membership, take value: Value) {
@@ -212,10 +225,10 @@ fn Scheduler.finish_child(edit self, child: TaskId, membership: Membership, take
 
   @charge_for_child(child, membership)
   Membership { parent, depth, position, need, .. } = membership
-  edit group = @tasks[parent].scopes[depth]
-  :group(policy) = group.kind else panic("a group stays open while it has a child")
-  if group.verdict is none {
-    match ruling(policy, need, value is not :omitted(_)) {
+  edit scope = @tasks[parent].scopes[depth]
+  if scope.verdict is none {
+    edit group = scope.group()
+    match ruling(group.policy, need, value is not :omitted(_)) {
       :carry_on => group.results[position] = value
       :win => @decide_group(parent, depth, value, :lost_race)
       :fail_group => @decide_group(parent, depth, value, :sibling_failed)
@@ -241,9 +254,9 @@ fn Scheduler.decide_group(
   claim if depth == (old @tasks)[id].scopes.size - 1 { @top_failure(id) == reason_in(old verdict) }
   claim every other: TaskId { @is_live(other) == (old self).is_live(other) }
 
-  edit group = @tasks[id].scopes[depth]
-  group.verdict = verdict
-  @to_cancel.push_back(group.children)
+  edit scope = @tasks[id].scopes[depth]
+  scope.verdict = verdict
+  @to_cancel.push_back(scope.group().children)
   @cancel_from(id, depth + 1, Frozen.of(reason))
 }
 
@@ -252,20 +265,21 @@ fn Scheduler.join(edit self, id: TaskId, target: Slot) {
   claim @is_sound()
 
   edit task = @tasks[id]
-  if not task.top().children.is_empty() {
+  if task.top().has_children() {
     // The last child wakes this task, which then joins again.
     task.frame.next = task.top().exit
     task.state = :joining
     return
   }
 
-  group = task.close_scope()
+  Scope { kind, deadline, verdict, .. } = task.close_scope()
+  :group(group) = take kind else panic("only a group is joined")
   task.end_inner_slice()
-  value: Value = if group.verdict is some(verdict) {
-    verdict
-  } else if group.kind is not :group(:first) {
+  value: Value = if take verdict is some(decided) {
+    decided
+  } else if group.policy != :first {
     Value.of_list(take group.results)
-  } else if group.has_seen_timeout() or @timers.now >= group.deadline {
+  } else if group.has_seen_timeout() or @timers.now >= deadline {
     :omitted(@timed_out)
   } else {
     Value.of_reason(:no_success)
@@ -275,6 +289,6 @@ fn Scheduler.join(edit self, id: TaskId, target: Slot) {
 }
 
 // A group's body and its children can each time out long before the group's own deadline.
-fn Scope.has_seen_timeout(self) -> Bool {
+fn Group.has_seen_timeout(self) -> Bool {
   @has_late_body or @results.any(value => value is :omitted(reason) and reason.value is :timed_out)
 }

@@ -52,12 +52,9 @@ spec fn Scheduler.scopes_are_sound(self) -> Bool {
     0 <= task.birth.value <= @births.value
       and (task.scopes.size == 0) == (task.state is :finished)
       and (task.state is not :joining
-        or task.scopes[task.scopes.size - 1].children.first != no_task)
+        or chain_in(task.scopes[task.scopes.size - 1]).first != no_task)
       and (task.scopes.size == 0 or task.scopes[0].kind is :task)
-      and every scope in task.scopes {
-        (scope.kind is :group(_) or scope.children.first == no_task)
-          and scope.deadline <= task.scopes[0].deadline
-      }
+      and every scope in task.scopes { scope.deadline <= task.scopes[0].deadline }
   }
 }
 
@@ -109,6 +106,11 @@ spec fn Scheduler.deadline_of(self, id: TaskId, depth: Int) -> Time {
   if @has_scope(id, depth) { @tasks[id].scopes[depth].deadline } else { 0s }
 }
 
+// A scope's unfinished children. Only a group has any.
+spec fn chain_in(scope: Scope) -> Chain {
+  if scope.kind is :group(group) { group.children } else { Chain {} }
+}
+
 // The group that a task is in, until it finishes.
 spec fn Scheduler.group_of(self, id: TaskId) -> Membership? {
   if @is_live(id) { @tasks[id].membership } else { none }
@@ -138,7 +140,7 @@ spec fn Scheduler.chains_are_sound(self) -> Bool {
     and every id: TaskId {
       every depth: Int {
         if @has_scope(id, depth) {
-          @siblings.has_ends(group_name(id, depth), @tasks[id].scopes[depth].children)
+          @siblings.has_ends(group_name(id, depth), chain_in(@tasks[id].scopes[depth]))
         }
       }
     }
@@ -216,7 +218,7 @@ proof fn has_a_timer_by_its_deadline(scheduler: Scheduler, id: TaskId) {
 
   task = scheduler.tasks[id]
   if task.state is :joining {
-    has_a_timer_by_its_deadline(scheduler, task.scopes[task.scopes.size - 1].children.first)
+    has_a_timer_by_its_deadline(scheduler, chain_in(task.scopes[task.scopes.size - 1]).first)
   }
 }
 
@@ -315,10 +317,11 @@ spec fn Scheduler.has_recorded(
 spec fn Scheduler.has_just_started(self, parent: TaskId, plan: ChildPlan) -> Bool {
   if not @has_scope(parent, plan.depth) { return false }
   group = @tasks[parent].scopes[plan.depth]
-  @group_of(group.children.last) is some(member)
+  child = chain_in(group).last
+  @group_of(child) is some(member)
     and member.need == plan.need
-    and @deadline_of(group.children.last, 0)
-      == if @lacks_turn(group.children.last) {
+    and @deadline_of(child, 0)
+      == if @lacks_turn(child) {
         group.deadline
       } else {
         narrowed(group.deadline, @timers.now, plan.timeout)
@@ -334,6 +337,7 @@ spec fn Scheduler.top_failure(self, id: TaskId) -> Reason? {
 spec fn Scheduler.may_owe_gather_a_child(self, id: TaskId) -> Bool {
   @tasks.get(id) is some(task)
     and task.scopes.last() is some(scope)
-    and scope.kind is :group(:gather)
-    and task.frame.next < scope.required_end
+    and scope.kind is :group(group)
+    and group.policy == :gather
+    and task.frame.next < group.required_end
 }

@@ -18,7 +18,9 @@ spec fn Scheduler.lacks_turn(self, id: TaskId) -> Bool {
 }
 
 spec fn Scheduler.turns_of(self, id: TaskId, depth: Int) -> read Turns? {
-  if @has_scope(id, depth) and @tasks[id].scopes[depth].turns is some(turns) {
+  if @has_scope(id, depth)
+      and @tasks[id].scopes[depth].kind is :group(group)
+      and group.turns is some(turns) {
     turns.value
   } else {
     none
@@ -89,7 +91,11 @@ spec fn Scheduler.is_child_at(self, id: TaskId, parent: TaskId, depth: Int, posi
 }
 
 spec fn Scheduler.started_in(self, id: TaskId, depth: Int) -> Int {
-  if @has_scope(id, depth) { @tasks[id].scopes[depth].results.size } else { 0 }
+  if @has_scope(id, depth) and @tasks[id].scopes[depth].kind is :group(group) {
+    group.results.size
+  } else {
+    0
+  }
 }
 
 spec fn Scheduler.lists_are_whole(self) -> Bool {

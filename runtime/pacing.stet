@@ -30,9 +30,9 @@ fn Scheduler.pass_turns(edit self, parent: TaskId, depth: Int) {
       }
     }
 
-    group = @tasks[parent].scopes[depth]
-    turns = group.turns else return
-    if group.verdict is not none or @now() >= group.deadline { return }
+    scope = @tasks[parent].scopes[depth]
+    turns = scope.group().turns else return
+    if scope.verdict is not none or @now() >= scope.deadline { return }
     waiter = turns.first_in_line() else return
     due = turns.next_due() else return
     prove @is_in_line(waiter.task) and @is_child_of(waiter.task, parent, depth)
@@ -68,10 +68,10 @@ fn Scheduler.give_turn(edit self, parent: TaskId, depth: Int, waiter: Waiter) {
   claim @deadline_of(waiter.task, 0)
     == narrowed(@deadline_of(parent, depth), @now(), waiter.timeout)
 
-  edit group = @tasks[parent].scopes[depth]
-  edit turns = group.turns else panic("a child only waits in a group that takes turns")
+  edit scope = @tasks[parent].scopes[depth]
+  edit turns = scope.group().turns else panic("a child only waits in a group that takes turns")
   turns.give(@timers.now)
-  deadline = narrowed(group.deadline, @timers.now, waiter.timeout)
+  deadline = narrowed(scope.deadline, @timers.now, waiter.timeout)
 
   edit child = @tasks[waiter.task]
   child.has_had_turn = true

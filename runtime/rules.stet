@@ -167,6 +167,6 @@ pub proof fn groups_close_on_time(machine: Machine, id: TaskId, depth: Int) {
   task = scheduler.tasks[id]
   inner_scopes_end_no_later(scheduler, id, depth, task.scopes.size - 1)
   if task.state is :joining {
-    has_a_timer_by_its_deadline(scheduler, task.scopes[task.scopes.size - 1].children.first)
+    has_a_timer_by_its_deadline(scheduler, chain_in(task.scopes[task.scopes.size - 1]).first)
   }
 }

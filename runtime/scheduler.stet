@@ -202,7 +202,7 @@ fn Scheduler.finish(edit self, id: TaskId, source: Slot) {
         if @is_in_line(other) { (old self).is_in_line(other) }
       }
 
-      if @tasks[membership.parent].scopes[membership.depth].turns is not none {
+      if @tasks[membership.parent].scopes[membership.depth].group().turns is not none {
         @pass_turns(membership.parent, membership.depth)
       }
     }

@@ -8,7 +8,7 @@ part of machine
 
 type ScopeKind =
   | task
-  | group(Policy)
+  | group(Group)
   | attempt
   | guarded  // Work that has a cleanup. It stays open under the cleanup, to keep its verdict.
   | cleanup
@@ -16,35 +16,24 @@ type ScopeKind =
 type Scope {
   kind: ScopeKind,
   deadline: Time,
-  exit: Address,                // The instruction that closes it.
-  required_end: Address = 0,    // A group's body may start a required child until it gets here.
-  has_late_body: Bool = false,  // A timeout ended a group's body, and the group carried on.
+  exit: Address,  // The instruction that closes it.
   verdict: Value? = none,
-  children: Chain = Chain {},  // A group's unfinished children.
-  results: List<Value> = [],   // A place for each child that a group has started.
-  turns: Box<Turns>? = none,   // Most groups have none, and run every child at once.
 }
 
 fn Task.top(self) -> edit Scope { @scopes[@scopes.size - 1] }
 
 fn Task.pop_scope(edit self) -> Scope {
   // A group never finishes while one of its children is still running.
-  require @top().children.is_empty()
+  require not @top().has_children()
 
   @scopes.pop() else panic("a scope is closed only once")
 }
 
-fn Task.open_scope(
-  edit self,
-  kind: ScopeKind,
-  deadline: Time,
-  exit: Address,
-  required_end: Address = 0,
-) {
+fn Task.open_scope(edit self, take kind: ScopeKind, deadline: Time, exit: Address) {
   // Only a cleanup begins in a scope that has ended.
   require kind is :cleanup or @top().verdict is none
 
-  @scopes.push(Scope { kind, deadline, exit, required_end })
+  @scopes.push(Scope { kind, deadline, exit })
 }
 
 // Closes a scope other than the task's own.
@@ -88,13 +77,13 @@ fn Scheduler.raise(edit self, id: TaskId, take reason: Frozen<Reason>) {
   claim every other: TaskId { @is_live(other) == (old self).is_live(other) }
 
   edit task = @tasks[id]
-  :group(policy) = task.top().kind else return task.fail_top_scope(reason)
-  may_owe_required_child = task.frame.next < task.top().required_end
+  :group(group) = task.top().kind else return task.fail_top_scope(reason)
+  can_carry_on = survives_late_body(group.policy, task.frame.next < group.required_end)
   task.frame.next = task.top().exit
   depth = task.scopes.size - 1
   is_timeout = reason.value is :timed_out
-  if is_timeout and survives_late_body(policy, may_owe_required_child) {
-    task.top().has_late_body = true
+  if is_timeout and can_carry_on {
+    task.top().group().has_late_body = true
     @record_omission(id, :rest_of_group, :timed_out)
   } else if is_timeout and @timers.now >= task.top().deadline {
     @decide_group(id, depth, :omitted(reason), :timed_out)
@@ -200,7 +189,7 @@ fn Scheduler.abandon(edit self, id: TaskId, depth: Int, reason: Frozen<Reason>) 
     // All that's inside a scope with a verdict has been canceled, so no subtree is walked twice.
     if scope.verdict is not none { return }
     scope.verdict = :omitted(reason)
-    if not scope.children.is_empty() { @to_cancel.push_back(scope.children) }
+    if scope.has_children() { @to_cancel.push_back(scope.group().children) }
   }
 
   @tasks[id].frame.next = @tasks[id].top().exit

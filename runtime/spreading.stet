@@ -55,7 +55,7 @@ spec fn Scheduler.is_untold(self, id: TaskId) -> Bool {
 spec fn Scheduler.is_to_be_canceled(self, id: TaskId) -> Bool {
   @group_of(id) is some(member)
     and @has_scope(member.parent, member.depth)
-    and @to_cancel.items().has(@tasks[member.parent].scopes[member.depth].children)
+    and @to_cancel.items().has(chain_in(@tasks[member.parent].scopes[member.depth]))
 }
 
 spec fn Scheduler.has_only_decided_groups_to_cancel(self) -> Bool {
@@ -69,7 +69,7 @@ spec fn Scheduler.has_only_decided_groups_to_cancel(self) -> Bool {
 spec fn Scheduler.chain_around(self, id: TaskId) -> Chain? {
   member = try @group_of(id)
   if @has_scope(member.parent, member.depth) {
-    @tasks[member.parent].scopes[member.depth].children
+    chain_in(@tasks[member.parent].scopes[member.depth])
   } else {
     none
   }
@@ -91,11 +91,8 @@ spec fn Scheduler.has_same_tree_as(self, earlier: Scheduler) -> Bool {
 }
 
 spec fn keeps(scope: Scope, earlier: Scope) -> Bool {
-  scope.kind == earlier.kind
+  identical(scope.kind, earlier.kind)
     and scope.deadline == earlier.deadline
-    and scope.children == earlier.children
-    and scope.results.size == earlier.results.size
-    and identical(scope.turns, earlier.turns)
     and (identical(scope.verdict, earlier.verdict)
       or (earlier.verdict is none and scope.verdict is some(:omitted(_))))
 }
