@@ -1,7 +1,8 @@
 // The machine, as its host sees it.
 
 // The scheduler and its steps.
-part allowances, groups, omissions, pacing, pages, recovery, scheduler, scopes, slices, waits
+part allowances, children, groups, omissions, pacing, pages, recovery, scheduler, scopes, slices
+part waits
 
 // Only proofs read these.
 part invariants, lines, rules, spreading

@@ -24,6 +24,33 @@ fn Scheduler.add_page(edit self, script: Script, take input: Value, timeout: Spa
   PageId { number: page.number() }
 }
 
+fn Scheduler.finish_root(edit self, id: TaskId, source: Slot) {
+  proved require @is_sound() and @is_ready(id) and @group_of(id) is none
+  claim @is_sound() and not @is_live(id)
+
+  // Rules 7 and 14. A root's report has all of its page's omissions, lists no more than the limit,
+  // and says whether and why it failed.
+  claim @mailbox.history().last() is some(:finished(report))
+    and report.page.number == (old @tasks)[id].page.number()
+    and identical(report.omissions, (old self).omissions_of((old @tasks)[id].page))
+    and report.omissions.size <= @options.omissions_per_page
+    and (old self).has_counts_in((old @tasks)[id].page, report)
+    and (if report.outcome is :failed(reason) { reason } else { none })
+      == (old self).failure_of(id, source)
+
+  value = @remove_task(id, source)
+  prove @counts_are_sound()
+
+  // The page has no other task, so its counts can go with it.
+  prove every other in 0..@tasks.size {
+    if @tasks[other].state is not :finished { @tasks[other].page != @tasks[id].page }
+  } by {
+    is_root_or_below_its_group(old self, u32(other))
+  }
+
+  @finish_page(@tasks[id].page, value)
+}
+
 fn Scheduler.finish_page(edit self, id: Id<Page>, take value: Value) {
   page = @pages.remove(id) else panic("a page finishes only once")
   outcome: Outcome = if value is :omitted(reason) {

@@ -137,44 +137,14 @@ fn Scheduler.finish(edit self, id: TaskId, source: Slot) {
   proved require @is_sound() and @is_ready(id)
   claim @is_sound() and not @is_live(id)
 
-  // Rule 4. A required task's failure cancels its siblings, and an optional one's cancels nothing.
-  claim if (old self).failure_of(id, source) is not none
-      and (old self).group_of(id) is some(member) {
-    match member.need {
-      :required => every other: TaskId {
-        if @is_child_of(other, member.parent, member.depth) { @has_verdict(other, 0) }
-      }
-      :optional => identical(@mailbox, old @mailbox) and every other: TaskId {
-        every depth: Int { other == id or @has_same_verdict_as(old self, other, depth) }
-      }
-    }
+  match @tasks[id].membership {
+    some(membership) => @finish_child(id, source, membership)
+    none => @finish_root(id, source)
   }
+}
 
-  // Rule 7. A child that has no result adds one omission to its page's, and any other adds none.
-  claim if (old self).group_of(id) is not none {
-    @has_recorded(
-      old self,
-      (old @tasks)[id].page,
-      if (old self).lacks_turn(id) { :turn } else { :task_result },
-      (old self).failure_of(id, source),
-    )
-  }
-
-  // Rule 12. A child whose turn never came has no result, so it's reported.
-  claim if (old self).lacks_turn(id) { (old self).failure_of(id, source) is not none }
-
-  // Rules 7 and 14. A root's report has all of its page's omissions, lists no more than the limit,
-  // and says whether and why it failed.
-  claim if (old self).group_of(id) is none {
-    @mailbox.history().last() is some(:finished(report))
-      and report.page.number == (old @tasks)[id].page.number()
-      and identical(report.omissions, (old self).omissions_of((old @tasks)[id].page))
-      and report.omissions.size <= @options.omissions_per_page
-      and (old self).has_counts_in((old @tasks)[id].page, report)
-      and (if report.outcome is :failed(reason) { reason } else { none })
-        == (old self).failure_of(id, source)
-  }
-
+// Frees a task's place, and returns its result. The caller has to tell its group, or the host.
+fn Scheduler.remove_task(edit self, id: TaskId, source: Slot) -> Value {
   edit task = @tasks[id]
   if task.scopes.size != 1 { panic("a script closes each scope that it opens") }
   scope = task.pop_scope()
@@ -184,37 +154,5 @@ fn Scheduler.finish(edit self, id: TaskId, source: Slot) {
   task.state = :finished
   @pages.at(task.page).unfinished(task.allowance) -= 1
   @vacant.push(id)
-  prove @counts_are_sound()
-  match @tasks[id].membership {
-    some(membership) => {
-      @leave_group(id, membership.parent, membership.depth, membership.position)
-      prove @has_same_turns_as(old self, id, membership.parent, membership.depth)
-      proof finishing_keeps_turns(old self, self, id, membership)
-      prove @vacancies_are_sound()
-      prove @scopes_are_sound()
-      prove @deadlines_are_nested()
-      prove @waits_are_sound()
-      prove @children_are_sound()
-      prove @chains_are_sound()
-      prove @pages_are_sound()
-      @finish_child(id, membership, value)
-      prove every other: TaskId {
-        if @is_in_line(other) { (old self).is_in_line(other) }
-      }
-
-      if @tasks[membership.parent].scopes[membership.depth].group().turns is not none {
-        @pass_turns(membership.parent, membership.depth)
-      }
-    }
-    none => {
-      // The page has no other task, so its counts can go with it.
-      prove every other in 0..@tasks.size {
-        if @tasks[other].state is not :finished { @tasks[other].page != @tasks[id].page }
-      } by {
-        is_root_or_below_its_group(old self, u32(other))
-      }
-
-      @finish_page(@tasks[id].page, value)
-    }
-  }
+  value
 }

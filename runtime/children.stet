@@ -1,0 +1,234 @@
+// A group's children: starting one, and telling the group how it ended.
+
+part of machine
+
+// A child's place in its group, which is the scope at `depth` in `parent`.
+type Membership {
+  parent: TaskId,
+  depth: u32,
+  position: u32,
+  need: Need,
+  started_at: Time,
+  slice_level: u32,  // How many slices were around the one that it was started in.
+}
+
+fn Scheduler.start_child(edit self, id: TaskId, index: u32, source: Slot) {
+  proved require @is_sound() and @is_ready(id)
+  claim @is_sound()
+
+  spec own_page = (old @tasks)[id].page
+  spec own_allowance = (old @tasks)[id].allowance_for_child()
+  spec earlier_count = (old self).unfinished_in(own_page, own_allowance)
+  spec has_room = earlier_count < old @options.tasks_per_page
+
+  // Rule 8. A page with room gains a task, whatever other pages have. A full one fails the start.
+  claim if has_room {
+    @unfinished_in(own_page, own_allowance) == earlier_count + 1
+  } else {
+    @top_failure(id) == :too_many_tasks
+      and every other: TaskId { @is_live(other) == (old self).is_live(other) }
+  }
+
+  // The child is as the script asked, and has its group's deadline, whatever scope it's started in.
+  claim if has_room {
+    (old @tasks)[id].frame.code.children.get(index) is some(asked) and @has_just_started(id, asked)
+  }
+
+  prove @counted_in(own_page, own_allowance) == earlier_count
+  if not @has_room_for_child(id) { return @raise(id, Frozen.of(Reason.too_many_tasks)) }
+
+  prove has_room
+  (page, allowance) = (@tasks[id].page, @tasks[id].allowance_for_child())
+  edit task = @tasks[id]
+  plan = copy task.frame.code.children[index]
+  input = copy task.frame.registers[source]
+  edit scope = task.scopes[plan.depth]
+  if scope.verdict is not none { panic("a child starts in an undecided group") }
+  inherited = scope.deadline
+  edit group = scope.group()
+
+  membership = Membership {
+    parent: id,
+    depth: plan.depth,
+    position: u32(group.results.size),
+    need: plan.need,
+    started_at: @timers.now,
+    slice_level: u32(task.suspended_slices.size),
+  }
+
+  has_turn = group.turns is not some(turns) or turns.is_due(membership.position, @timers.now)
+  deadline = narrowed(inherited, @timers.now, if has_turn { plan.timeout } else { none })
+  group.results.push(:nothing)
+
+  child = @add_task(take plan.code, input, page, allowance, deadline, membership, has_turn)
+  @siblings.append(
+    proof_only(group_name(id, membership.depth)),
+    edit @tasks[id].scopes[membership.depth].group().children,
+    child,
+  )
+
+  var wait_until = deadline
+  if edit @tasks[id].scopes[membership.depth].group().turns is some(turns) {
+    turns.add(Waiter { task: child, timeout: plan.timeout })
+    if has_turn {
+      turns.give(@timers.now)
+    } else if membership.position == turns.given and turns.next_due() is some(due) {
+      wait_until = min(deadline, due)
+    }
+  }
+
+  if has_turn or deadline <= @timers.now {
+    @begin_child(child)
+  } else {
+    @tasks[child].state = :in_line
+    @timers.set(child, wait_until)
+  }
+
+  prove not (old self).is_live(child)
+    and @is_live(child)
+    and @group_of(child) == membership
+    and child != id
+  prove @tasks[child].scopes.size == 1
+    and @lacks_turn(child) == not has_turn
+    and @deadline_of(child, 0) == deadline
+  prove every other: TaskId {
+    other == child
+      or (@group_of(other) == (old self).group_of(other)
+        and @is_live(other) == (old self).is_live(other))
+  }
+
+  prove @has_same_turns_as(old self, child, id, membership.depth)
+  prove @is_newest_child(old self, child, membership)
+  prove every other: Id<Page> {
+    every kind: Allowance {
+      @unfinished_in(other, kind)
+        == (old self).unfinished_in(other, kind) + Int(other == page and kind == allowance)
+    }
+  }
+
+  prove @counts_are_sound()
+  prove @vacancies_are_sound()
+  prove @scopes_are_sound()
+  prove @deadlines_are_nested()
+  prove @waits_are_sound()
+  prove @children_are_sound()
+  prove @chains_are_sound()
+  prove @queue_is_sound()
+  prove @pages_are_sound()
+  prove @promises_are_kept()
+  prove @has_spread()
+  proof starting_keeps_turns(old self, self, child, membership)
+}
+
+fn Scheduler.begin_child(edit self, child: TaskId) {
+  @wake(child)
+
+  // Otherwise nested retry loops would multiply their passes at the deadline, where nothing waits.
+  if @tasks[child].top().deadline <= @timers.now { @tasks[child].fail_top_scope(@timed_out) }
+}
+
+fn Scheduler.finish_child(edit self, id: TaskId, source: Slot, membership: Membership) {
+  proved require @is_sound() and @is_ready(id) and @group_of(id) == membership
+  claim @is_sound() and not @is_live(id)
+
+  // Rule 4. A required task's failure cancels its siblings, and an optional one's cancels nothing.
+  claim if (old self).failure_of(id, source) is not none {
+    match membership.need {
+      :required => every other: TaskId {
+        if @is_child_of(other, membership.parent, membership.depth) { @has_verdict(other, 0) }
+      }
+      :optional => identical(@mailbox, old @mailbox) and every other: TaskId {
+        every depth: Int { other == id or @has_same_verdict_as(old self, other, depth) }
+      }
+    }
+  }
+
+  // Rule 7. A child that has no result adds one omission to its page's, and any other adds none.
+  claim @has_recorded(
+    old self,
+    (old @tasks)[id].page,
+    if (old self).lacks_turn(id) { :turn } else { :task_result },
+    (old self).failure_of(id, source),
+  )
+
+  // Rule 12. A child whose turn never came has no result, so it's reported.
+  claim if (old self).lacks_turn(id) { (old self).failure_of(id, source) is not none }
+
+  value = @remove_task(id, source)
+  prove @counts_are_sound()
+  @leave_group(id, membership.parent, membership.depth, membership.position)
+  prove @has_same_turns_as(old self, id, membership.parent, membership.depth)
+  proof finishing_keeps_turns(old self, self, id, membership)
+  prove @vacancies_are_sound()
+  prove @scopes_are_sound()
+  prove @deadlines_are_nested()
+  prove @waits_are_sound()
+  prove @children_are_sound()
+  prove @chains_are_sound()
+  prove @pages_are_sound()
+  @tell_group(id, membership, value)
+  prove every other: TaskId {
+    if @is_in_line(other) { (old self).is_in_line(other) }
+  }
+
+  if @tasks[membership.parent].scopes[membership.depth].group().turns is not none {
+    @pass_turns(membership.parent, membership.depth)
+  }
+}
+
+fn Scheduler.leave_group(edit self, child: TaskId, parent: TaskId, depth: Int, position: Int) {
+  proved require if @turns_of(parent, depth) is some(listed) { listed.child_at(position) == child }
+  proved require @has_scope(parent, depth) and @siblings.name_of(child) == group_name(parent, depth)
+  proved require @siblings.has_ends(
+    group_name(parent, depth),
+    chain_in(@tasks[parent].scopes[depth]),
+  )
+
+  edit group = @tasks[parent].scopes[depth].group()
+  @siblings.remove(proof_only(group_name(parent, depth)), edit group.children, child)
+  if edit group.turns is some(turns) { turns.release(position) }
+  if @tasks[parent].state is :joining and not @tasks[parent].top().has_children() { @wake(parent) }
+}
+
+// Reports the child if it has no result, and decides its group if that's called for.
+fn Scheduler.tell_group(edit self, child: TaskId, membership: Membership, take value: Value) {
+  proved require @is_sound_except_at(membership.parent, membership.depth) and child < @tasks.size
+  claim @is_sound_except_at(membership.parent, membership.depth)
+  claim every other: TaskId { @is_live(other) == (old self).is_live(other) }
+  claim @has_recorded(
+    old self,
+    (old @tasks)[child].page,
+    (old @tasks)[child].missing(),
+    reason_in(old value),
+  )
+
+  claim every other: TaskId {
+    if @is_in_line(other) { (old self).is_in_line(other) }
+  }
+
+  claim if old value is :omitted(_) and membership.need == :required {
+    @has_verdict(membership.parent, membership.depth)
+  }
+
+  claim if old value is :omitted(_) and membership.need == :optional {
+    identical(@mailbox, old @mailbox) and every id: TaskId {
+      every depth: Int { @has_verdict(id, depth) == (old self).has_verdict(id, depth) }
+    }
+  }
+
+  if value is :omitted(reason) {
+    @record_omission(child, @tasks[child].missing(), reason.value)
+  }
+
+  @charge_for_child(child, membership)
+  Membership { parent, depth, position, need, .. } = membership
+  edit scope = @tasks[parent].scopes[depth]
+  if scope.verdict is none {
+    edit group = scope.group()
+    match ruling(group.policy, need, value is not :omitted(_)) {
+      :carry_on => group.results[position] = value
+      :win => @decide_group(parent, depth, value, :lost_race)
+      :fail_group => @decide_group(parent, depth, value, :sibling_failed)
+    }
+  }
+}
