@@ -37,60 +37,16 @@ fn Scheduler.start_child(edit self, id: TaskId, index: u32, source: Slot) {
   prove @counted_in(own_page, own_allowance) == earlier_count
   if not @has_room_for_child(id) { return @raise(id, Frozen.of(Reason.too_many_tasks)) }
 
+  (child, membership) = @place_child(id, index, source)
+  @seek_turn(child, membership, @tasks[id].frame.code.children[index].timeout)
+
+  // The rest is proof.
   prove has_room
-  (page, allowance) = (@tasks[id].page, @tasks[id].allowance_for_child())
-  edit task = @tasks[id]
-  plan = copy task.frame.code.children[index]
-  input = copy task.frame.registers[source]
-  edit scope = task.scopes[plan.depth]
-  if scope.verdict is not none { panic("a child starts in an undecided group") }
-  inherited = scope.deadline
-  edit group = scope.group()
-
-  membership = Membership {
-    parent: id,
-    depth: plan.depth,
-    position: u32(group.results.size),
-    need: plan.need,
-    started_at: @timers.now,
-    slice_level: u32(task.suspended_slices.size),
-  }
-
-  has_turn = group.turns is not some(turns) or turns.is_due(membership.position, @timers.now)
-  deadline = narrowed(inherited, @timers.now, if has_turn { plan.timeout } else { none })
-  group.results.push(:nothing)
-
-  child = @add_task(take plan.code, input, page, allowance, deadline, membership, has_turn)
-  @siblings.append(
-    proof_only(group_name(id, membership.depth)),
-    edit @tasks[id].scopes[membership.depth].group().children,
-    child,
-  )
-
-  var wait_until = deadline
-  if edit @tasks[id].scopes[membership.depth].group().turns is some(turns) {
-    turns.add(Waiter { task: child, timeout: plan.timeout })
-    if has_turn {
-      turns.give(@timers.now)
-    } else if membership.position == turns.given and turns.next_due() is some(due) {
-      wait_until = min(deadline, due)
-    }
-  }
-
-  if has_turn or deadline <= @timers.now {
-    @begin_child(child)
-  } else {
-    @tasks[child].state = :in_line
-    @timers.set(child, wait_until)
-  }
-
   prove not (old self).is_live(child)
     and @is_live(child)
     and @group_of(child) == membership
     and child != id
   prove @tasks[child].scopes.size == 1
-    and @lacks_turn(child) == not has_turn
-    and @deadline_of(child, 0) == deadline
   prove every other: TaskId {
     other == child
       or (@group_of(other) == (old self).group_of(other)
@@ -102,7 +58,7 @@ fn Scheduler.start_child(edit self, id: TaskId, index: u32, source: Slot) {
   prove every other: Id<Page> {
     every kind: Allowance {
       @unfinished_in(other, kind)
-        == (old self).unfinished_in(other, kind) + Int(other == page and kind == allowance)
+        == (old self).unfinished_in(other, kind) + Int(other == own_page and kind == own_allowance)
     }
   }
 
@@ -120,11 +76,35 @@ fn Scheduler.start_child(edit self, id: TaskId, index: u32, source: Slot) {
   proof starting_keeps_turns(old self, self, child, membership)
 }
 
-fn Scheduler.begin_child(edit self, child: TaskId) {
-  @wake(child)
+// Adds a task at the end of its group, with the group's deadline and no turn. It's inline, as
+// `seek_turn` is, because the scheduler is only sound again once both are done.
+inline fn Scheduler.place_child(
+  edit self,
+  id: TaskId,
+  index: u32,
+  source: Slot,
+) -> (TaskId, Membership) {
+  edit task = @tasks[id]
+  ChildPlan { code, depth, need, .. } = copy task.frame.code.children[index]
+  (page, allowance) = (task.page, task.allowance_for_child())
+  input = copy task.frame.registers[source]
+  edit scope = task.scopes[depth]
+  if scope.verdict is not none { panic("a child starts in an undecided group") }
 
-  // Otherwise nested retry loops would multiply their passes at the deadline, where nothing waits.
-  if @tasks[child].top().deadline <= @timers.now { @tasks[child].fail_top_scope(@timed_out) }
+  membership = Membership {
+    parent: id,
+    depth,
+    position: u32(scope.group().results.size),
+    need,
+    started_at: @timers.now,
+    slice_level: u32(task.suspended_slices.size),
+  }
+
+  scope.group().results.push(:nothing)
+  child = @add_task(code, input, page, allowance, scope.deadline, membership)
+  edit group = @tasks[id].scopes[depth].group()
+  @siblings.append(proof_only(group_name(id, depth)), edit group.children, child)
+  (child, membership)
 }
 
 fn Scheduler.finish_child(edit self, id: TaskId, source: Slot, membership: Membership) {
@@ -156,7 +136,7 @@ fn Scheduler.finish_child(edit self, id: TaskId, source: Slot, membership: Membe
 
   value = @remove_task(id, source)
   prove @counts_are_sound()
-  @leave_group(id, membership.parent, membership.depth, membership.position)
+  takes_turns = @leave_group(id, membership.parent, membership.depth, membership.position)
   prove @has_same_turns_as(old self, id, membership.parent, membership.depth)
   proof finishing_keeps_turns(old self, self, id, membership)
   prove @vacancies_are_sound()
@@ -171,12 +151,17 @@ fn Scheduler.finish_child(edit self, id: TaskId, source: Slot, membership: Membe
     if @is_in_line(other) { (old self).is_in_line(other) }
   }
 
-  if @tasks[membership.parent].scopes[membership.depth].group().turns is not none {
-    @pass_turns(membership.parent, membership.depth)
-  }
+  if takes_turns { @pass_turns(membership.parent, membership.depth) }
 }
 
-fn Scheduler.leave_group(edit self, child: TaskId, parent: TaskId, depth: Int, position: Int) {
+// Returns whether the group takes turns, and so may have one to pass on.
+fn Scheduler.leave_group(
+  edit self,
+  child: TaskId,
+  parent: TaskId,
+  depth: Int,
+  position: Int,
+) -> Bool {
   proved require if @turns_of(parent, depth) is some(listed) { listed.child_at(position) == child }
   proved require @has_scope(parent, depth) and @siblings.name_of(child) == group_name(parent, depth)
   proved require @siblings.has_ends(
@@ -187,7 +172,12 @@ fn Scheduler.leave_group(edit self, child: TaskId, parent: TaskId, depth: Int, p
   edit group = @tasks[parent].scopes[depth].group()
   @siblings.remove(proof_only(group_name(parent, depth)), edit group.children, child)
   if edit group.turns is some(turns) { turns.release(position) }
-  if @tasks[parent].state is :joining and not @tasks[parent].top().has_children() { @wake(parent) }
+  (is_last, takes_turns) = (group.children.is_empty(), group.turns is not none)
+  if is_last and @tasks[parent].state is :joining and depth == @tasks[parent].scopes.size - 1 {
+    @wake(parent)
+  }
+
+  takes_turns
 }
 
 // Reports the child if it has no result, and decides its group if that's called for.

@@ -9,7 +9,7 @@ type Group {
   has_late_body: Bool = false,  // A timeout ended its body, and it carried on.
   children: Chain = Chain {},   // Those that haven't finished.
   results: List<Value> = [],    // A place for each child that it has started.
-  turns: Box<Turns>?,           // Most groups have none, and run every child at once.
+  turns: Box<Turns>? = none,    // Most groups have none, and run every child at once.
 }
 
 fn Scope.group(self) -> edit Group {
@@ -50,8 +50,8 @@ fn Scheduler.open_group(edit self, id: TaskId, index: u32, exit: Address) {
   edit task = @tasks[id]
   GroupPlan { policy, timeout, spare, at_least, pace, required_end } = task.frame.code.groups[index]
   deadline = group_deadline(task.top().deadline, @timers.now, timeout, spare, at_least)
-  turns = if pace is some(chosen) { Box.of(Turns.new(chosen)) } else { none }
-  task.open_scope(:group(Group { policy, required_end, turns }), deadline, exit)
+  task.open_scope(:group(Group { policy, required_end }), deadline, exit)
+  if pace is some(chosen) { task.top().group().turns = Box.of(Turns.new(chosen)) }
   if deadline <= @timers.now { task.begin_inner_slice() }
 }
 
@@ -84,7 +84,7 @@ fn Scheduler.join(edit self, id: TaskId, target: Slot) {
   claim @is_sound()
 
   edit task = @tasks[id]
-  if task.top().has_children() {
+  if not task.top().group().children.is_empty() {
     // The last child wakes this task, which then joins again.
     task.frame.next = task.top().exit
     task.state = :joining

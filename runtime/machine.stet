@@ -7,6 +7,7 @@ part waits
 // Only proofs read these.
 part invariants, lines, rules, spreading
 
+import hint
 import idmap { Id, IdMap }
 
 import ./bytecode { Address, ChildPlan, Code, GroupPlan, Script, Slot, SpanIndex, Trap }

@@ -6,6 +6,23 @@
 
 part of machine
 
+// Begins a child that has just been placed in its group, or puts it in line if its turn isn't due.
+inline fn Scheduler.seek_turn(edit self, child: TaskId, membership: Membership, timeout: Span?) {
+  edit scope = @tasks[membership.parent].scopes[membership.depth]
+  deadline = scope.deadline
+  edit turns = scope.group().turns else return @begin_child(child, timeout)
+  turns.add(Waiter { task: child, timeout })
+  if turns.is_due(membership.position, @timers.now) {
+    turns.give(@timers.now)
+    @begin_child(child, timeout)
+  } else if deadline <= @timers.now {
+    @wake_child(child)
+  } else {
+    @timers.set(child, min(deadline, turns.due_at(membership.position) else deadline))
+    @tasks[child].state = :in_line
+  }
+}
+
 // Begins each of a group's waiting children whose turn is due.
 fn Scheduler.pass_turns(edit self, parent: TaskId, depth: Int) {
   proved require @is_sound_except_at(parent, depth)
@@ -34,7 +51,7 @@ fn Scheduler.pass_turns(edit self, parent: TaskId, depth: Int) {
     turns = scope.group().turns else return
     if scope.verdict is not none or @now() >= scope.deadline { return }
     waiter = turns.first_in_line() else return
-    due = turns.next_due() else return
+    due = turns.due_at(turns.given) else return
     prove @is_in_line(waiter.task) and @is_child_of(waiter.task, parent, depth)
     if @now() < due { return @timers.bring_forward(waiter.task, due) }
     @give_turn(parent, depth, waiter)
@@ -68,16 +85,11 @@ fn Scheduler.give_turn(edit self, parent: TaskId, depth: Int, waiter: Waiter) {
   claim @deadline_of(waiter.task, 0)
     == narrowed(@deadline_of(parent, depth), @now(), waiter.timeout)
 
-  edit scope = @tasks[parent].scopes[depth]
-  edit turns = scope.group().turns else panic("a child only waits in a group that takes turns")
+  edit group = @tasks[parent].scopes[depth].group()
+  edit turns = group.turns else panic("a child only waits in a group that takes turns")
   turns.give(@timers.now)
-  deadline = narrowed(scope.deadline, @timers.now, waiter.timeout)
-
-  edit child = @tasks[waiter.task]
-  child.has_had_turn = true
-  child.top().deadline = deadline
   @timers.clear(waiter.task)
-  @begin_child(waiter.task)
+  @begin_child(waiter.task, waiter.timeout)
 
   prove every id: TaskId { @group_of(id) == (old self).group_of(id) }
   prove @vacancies_are_sound()
@@ -105,5 +117,20 @@ fn Scheduler.end_wait_in_line(edit self, id: TaskId) {
   member = @tasks[id].membership else panic("only a child waits for a turn")
   if @now() < @tasks[id].top().deadline { return @pass_turns(member.parent, member.depth) }
   @timers.clear(id)
-  @begin_child(id)
+  @wake_child(id)
+}
+
+// A child's turn has come, and its timeout counts from now.
+inline fn Scheduler.begin_child(edit self, child: TaskId, timeout: Span?) {
+  edit task = @tasks[child]
+  task.has_had_turn = true
+  task.top().deadline = narrowed(task.top().deadline, @timers.now, timeout)
+  @wake_child(child)
+}
+
+// A child that has no time wakes only to finish. Otherwise nested retry loops would multiply their
+// passes at the deadline, where nothing waits.
+fn Scheduler.wake_child(edit self, child: TaskId) {
+  @wake(child)
+  if @tasks[child].top().deadline <= @timers.now { @tasks[child].fail_top_scope(@timed_out) }
 }

@@ -32,7 +32,7 @@ type Task {
   page: Id<Page>,
   allowance: Allowance = :ordinary,
   membership: Membership? = none,  // A page's root is in no group.
-  has_had_turn: Bool = true,       // Only a child that waits begins without one.
+  has_had_turn: Bool = true,       // A root needs none.
   path: Frozen<TaskPath>? = none,  // For its children to share, once it has opened a group.
   scopes: List<Scope> = [],
   // How many of those are cleanups, so that a `start` needn't search them to find its allowance.
@@ -112,7 +112,6 @@ fn Scheduler.add_task(
   allowance: Allowance,
   deadline: Time,
   membership: Membership?,
-  has_had_turn: Bool = true,
 ) -> TaskId {
   id = @vacant.pop() else {
     if @tasks.size == no_task { panic("a machine has room for {no_task} tasks") }
@@ -126,7 +125,7 @@ fn Scheduler.add_task(
   task.page = page
   task.allowance = allowance
   task.membership = membership
-  task.has_had_turn = has_had_turn
+  task.has_had_turn = membership is none
   task.scopes.push(Scope { kind: :task, deadline, exit: u32(code.instructions.size - 1) })
   task.frame.load(code, input)
   @pages.at(page).unfinished(allowance) += 1

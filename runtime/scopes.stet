@@ -8,10 +8,10 @@ part of machine
 
 type ScopeKind =
   | task
-  | group(Group)
   | attempt
   | guarded  // Work that has a cleanup. It stays open under the cleanup, to keep its verdict.
   | cleanup
+  | group(Group)
 
 type Scope {
   kind: ScopeKind,

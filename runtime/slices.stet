@@ -27,7 +27,10 @@ fn Task.renew_slices(edit self, now: Time) {
   if now == @slice_began { return }
   @slice_began = now
   @frame.passes = 0
-  for edit slice in @suspended_slices { slice.passes = 0 }
+  for edit slice in @suspended_slices {
+    hint.cold_path()  // Few tasks have any, and a vectorized loop would slow down every wake.
+    slice.passes = 0
+  }
 }
 
 fn Scheduler.has_used_slice(self, id: TaskId) -> Bool {

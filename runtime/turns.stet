@@ -62,6 +62,11 @@ internal fn Turns.next_due(self) -> Time? {
   if @pace.at_once is some(limit) and @running >= limit { none } else { @held_until }
 }
 
+// When the turn of the child at `position` is due, or none if more than time holds it back.
+internal fn Turns.due_at(self, position: Int) -> Time? {
+  if position == @given { @next_due() } else { none }
+}
+
 internal fn Turns.is_due(self, position: Int, now: Time) -> Bool {
   // Rule 11. Every earlier child has had its turn, there's room, and the one just before has
   // finished or has had its stagger.
@@ -70,7 +75,7 @@ internal fn Turns.is_due(self, position: Int, now: Time) -> Bool {
       and (@pace.at_once is not some(limit) or @runners.size() < limit)
       and (not @runners.has(position - 1) or now >= @given_at + @pace.stagger))
 
-  position == @given and @next_due() is some(due) and due <= now
+  @due_at(position) is some(due) and due <= now
 }
 
 internal fn Turns.add(edit self, waiter: Waiter) {
