@@ -9,7 +9,7 @@ import ./bytecode {
 import ./deadlines { Span }
 import ./operators { Operator }
 import ./policies { Need, Policy }
-import ./turns { Pace }
+import ./turn_state { Pace }
 import ./values { Value }
 
 // A variable of one script. It holds `:nothing` until the call that made it has run.

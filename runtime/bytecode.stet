@@ -4,7 +4,7 @@
 import ./deadlines { Span }
 import ./operators { Operator }
 import ./policies { Need, Policy }
-import ./turns { Pace }
+import ./turn_state { Pace }
 import ./values { Value }
 
 internal type Slot = u32  // The number of a register.

@@ -162,7 +162,7 @@ fn Scheduler.leave_group(
   depth: Int,
   position: Int,
 ) -> Bool {
-  proved require if @turns_of(parent, depth) is some(listed) { listed.child_at(position) == child }
+  proved require if @turns_of(parent, depth) is some(turns) { turns.child_at(position) == child }
   proved require @has_scope(parent, depth) and @siblings.name_of(child) == group_name(parent, depth)
   proved require @siblings.has_ends(
     group_name(parent, depth),

@@ -1,11 +1,11 @@
 // The machine, as its host sees it.
 
 // The scheduler and its steps.
-part allowances, children, groups, omissions, pacing, pages, recovery, scheduler, scopes, slices
-part waits
+part allowances, children, groups, omissions, pages, recovery, scheduler, scopes, slices
+part turn_steps, waits
 
 // Only proofs read these.
-part invariants, lines, rules, spreading
+part invariants, rules, spreading, step_terms, turn_proofs
 
 import hint
 import idmap { Id, IdMap }
@@ -18,7 +18,7 @@ import ./mailbox { Event, Mailbox, RequestId }
 import ./policies { Need, Policy, ruling, survives_late_body }
 import ./reports { Missing, Omission, Outcome, PageId, ReasonCount, Report, TaskPath }
 import ./timers { Timers }
-import ./turns { Turns, Waiter }
+import ./turn_state { Turns, Waiter }
 import ./values { Reason, Value }
 
 // Computing takes no simulated time, except that a task sleeps for `slice_time` after each slice of

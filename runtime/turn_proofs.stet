@@ -1,12 +1,13 @@
-// What holds of each group's turns between any two steps. Only proofs read this.
+// The proofs about turns: what holds of each group's Turns between any two steps, and why starting,
+// finishing and canceling keep it so.
 
 part of machine
 
 spec fn Scheduler.turns_are_sound(self) -> Bool {
   @waiters_are_inert()
-    and @children_are_listed()
-    and @lists_have_only_children()
-    and @lists_are_whole()
+    and @turns_have_every_child()
+    and @turns_have_only_children()
+    and @turns_count_every_start()
 }
 
 spec fn Scheduler.is_in_line(self, id: TaskId) -> Bool {
@@ -55,7 +56,7 @@ spec fn Scheduler.waiters_are_inert(self) -> Bool {
 }
 
 // A group's Turns has each child at its position, and knows whether it has had its turn.
-spec fn Scheduler.children_are_listed(self) -> Bool {
+spec fn Scheduler.turns_have_every_child(self) -> Bool {
   every id: TaskId {
     if @group_of(id) is some(member) {
       if @turns_of(member.parent, member.depth) is some(turns) {
@@ -69,7 +70,7 @@ spec fn Scheduler.children_are_listed(self) -> Bool {
 }
 
 // It has no other task, except in the line of a group that's no longer open.
-spec fn Scheduler.lists_have_only_children(self) -> Bool {
+spec fn Scheduler.turns_have_only_children(self) -> Bool {
   every parent: TaskId {
     every depth: Int {
       every position: Int {
@@ -98,7 +99,7 @@ spec fn Scheduler.started_in(self, id: TaskId, depth: Int) -> Int {
   }
 }
 
-spec fn Scheduler.lists_are_whole(self) -> Bool {
+spec fn Scheduler.turns_count_every_start(self) -> Bool {
   every parent: TaskId {
     every depth: Int {
       if @turns_of(parent, depth) is some(turns) { turns.started() == @started_in(parent, depth) }
@@ -162,9 +163,9 @@ proof fn cancellation_keeps_turns(first: Scheduler, last: Scheduler, origin: Tas
   }
 
   prove last.waiters_are_inert()
-  prove last.children_are_listed()
-  prove last.lists_have_only_children()
-  prove last.lists_are_whole()
+  prove last.turns_have_every_child()
+  prove last.turns_have_only_children()
+  prove last.turns_count_every_start()
 }
 
 // Nothing that bears on turns has changed since `earlier`, but for one child and its group's Turns.
@@ -247,8 +248,8 @@ proof fn starting_keeps_turns(
   require last.is_newest_child(first, child, member)
   claim last.turns_are_sound() and last.turns_are_prompt()
 
-  prove last.children_are_listed()
-  prove last.lists_have_only_children()
+  prove last.turns_have_every_child()
+  prove last.turns_have_only_children()
 }
 
 proof fn finishing_keeps_turns(
@@ -280,5 +281,5 @@ proof fn finishing_keeps_turns(
   claim every id: TaskId { last.is_child_of(id, parent, depth) or last.is_prompt(id) }
 
   prove first.is_inert_until_turn(child)
-  prove last.lists_have_only_children()
+  prove last.turns_have_only_children()
 }

@@ -1,8 +1,10 @@
-// When the next child of a group may begin, if the group doesn't run them all at once.
+// The data for turns: when the next child of a group may begin, if the group doesn't run them all
+// at once. The scheduler uses it in turn_steps.stet, and turn_proofs.stet says how the two agree.
 
 import ./chains { TaskId }
 import ./deadlines { Span, Time }
 
+// The two settings that make a group's children take turns.
 internal data Pace { at_once: Int?, stagger: Span }
 
 internal data Waiter { task: TaskId, timeout: Span? }

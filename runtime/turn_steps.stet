@@ -1,4 +1,4 @@
-// Children that wait for their turns.
+// The scheduler's steps for turns: putting a child in line, and giving it its turn.
 //
 // A waiting child is a task like any other, in a wait that its group's deadline will end. So it's
 // counted, canceled and timed out as the others are, and then goes straight to its last
@@ -104,9 +104,9 @@ fn Scheduler.give_turn(edit self, parent: TaskId, depth: Int, waiter: Waiter) {
   prove @promises_are_kept()
   prove @has_spread()
   prove @waiters_are_inert()
-  prove @children_are_listed()
-  prove @lists_have_only_children()
-  prove @lists_are_whole()
+  prove @turns_have_every_child()
+  prove @turns_have_only_children()
+  prove @turns_count_every_start()
 }
 
 // A waiting child's timer is due, at the end of a stagger or at its group's deadline.
