@@ -4,6 +4,9 @@ part of builder
 
 type OpenGroup { index: u32, depth: u32 }  // `index` is its place in the code's `groups`.
 
+// A group's settings, as its script gave them.
+type GroupSettings { timeout: Span?, at_once: Int?, stagger: Span?, spare: Span?, at_least: Span? }
+
 // A group that waits for every child, and gives their results as a list, in the order that they
 // were started. Its children are required unless they say otherwise.
 //
@@ -22,7 +25,7 @@ pub fn Builder.all(
   spare: Span? = none,
   at_least: Span? = none,
 ) -> ignorable Register {
-  @add_group(:all, timeout, at_once, stagger else 0s, spare else 0s, at_least else 0s, body)
+  @add_group(:all, GroupSettings { timeout, at_once, stagger, spare, at_least }, body)
 }
 
 // A group that gives its first success, and cancels the other children and the rest of its body. It
@@ -37,7 +40,7 @@ pub fn Builder.first(
   spare: Span? = none,
   at_least: Span? = none,
 ) -> ignorable Register {
-  @add_group(:first, timeout, at_once, stagger else 0s, spare else 0s, at_least else 0s, body)
+  @add_group(:first, GroupSettings { timeout, at_once, stagger, spare, at_least }, body)
 }
 
 // A group that gives a list of whatever has arrived by its deadline, with an omission in the place
@@ -51,7 +54,7 @@ pub fn Builder.gather(
   spare: Span? = none,
   at_least: Span? = none,
 ) -> ignorable Register {
-  @add_group(:gather, timeout, at_once, stagger else 0s, spare else 0s, at_least else 0s, body)
+  @add_group(:gather, GroupSettings { timeout, at_once, stagger, spare, at_least }, body)
 }
 
 // Starts a child in the innermost group. It first runs once its turn has come and its parent
@@ -135,22 +138,29 @@ pub fn Builder.with_cleanup(
 fn Builder.add_group(
   edit self,
   policy: Policy,
-  timeout: Span?,
-  at_once: Int?,
-  stagger: Span,
-  spare: Span,
-  at_least: Span,
+  settings: GroupSettings,
   body: fn(edit Builder),
 ) -> Register {
-  if at_once is some(limit) and limit < 1 { @mistake = :at_once_below_one }
-  pace = if at_once is none and stagger == 0s { none } else { Pace { at_once, stagger } }
+  if settings.at_once is some(limit) and limit < 1 { @mistake = :at_once_below_one }
   (output, index) = (@new_block_result(), u32(@code.groups.size))
-  @code.groups.push(GroupPlan { policy, timeout, spare, at_least, pace })
+  @code.groups.push(settings.plan(policy))
   opening = @leave_gap()
   @nest(1, OpenGroup { index, depth: @depth + 1 }, body)
   @fill_gap(opening, :trap(:open_group(index, @here())))
   @emit(:trap(:join(output.slot)))
   output
+}
+
+// For every span but the timeout, none is the same as zero.
+fn GroupSettings.plan(self, policy: Policy) -> GroupPlan {
+  pace = Pace { at_once: @at_once, stagger: @stagger else 0s }
+  GroupPlan {
+    policy,
+    timeout: @timeout,
+    spare: @spare else 0s,
+    at_least: @at_least else 0s,
+    pace: if pace.at_once is none and pace.stagger == 0s { none } else { pace },
+  }
 }
 
 // Adds a block that runs with more scopes open, and whose children join `group`.
