@@ -1,6 +1,6 @@
-import pagetasks { Machine, Options, Reason, Script, Value, script }
+import pagetasks { Options, Reason, Script, Value, script }
 
-import ./host { Host, fetch, omissions_of, play }
+import ./host { Host, fetch, play }
 
 test "a script can fall back after a refusal or a timeout of its own" {
   (service, ending) = each(("echo", "5 page 5"), ("down", "6 page 1"), ("silent", "21 page 1"))
@@ -9,7 +9,7 @@ test "a script can fall back after a refusal or a timeout of its own" {
     s.choose(s.is_omitted(live), cached => cached.request("echo", cached.number(1)), _ => live)
   })
 
-  expect play(page).last() == ending
+  expect play(page).log.last() == ending
 }
 
 test "a caught failure can be raised again" {
@@ -19,7 +19,7 @@ test "a caught failure can be raised again" {
     input
   })
 
-  expect play(page).last() == "3 page failed (refused: down)"
+  expect play(page).log.last() == "3 page failed (refused: down)"
 }
 
 test "catching a timeout buys no more time" {
@@ -28,7 +28,7 @@ test "catching a timeout buys no more time" {
     s.attempt(a => a.request("echo", a.number(0)))
   })
 
-  expect play(page)
+  expect play(page).log
     == ["0 ask silent 0 by 100", "100 cancel silent 0 (timed out)", "100 page failed (timed out)"]
 }
 
@@ -56,7 +56,7 @@ test "a cancellation can't be caught" {
 test "nested retry loops end at the deadline" {
   var page = fetch("a", "silent")
   for _ in 0..8 { page = retry_forever(page) }
-  expect play(page)
+  expect play(page).log
     == ["0 ask silent 0 by 100", "100 cancel silent 0 (timed out)", "100 page failed (timed out)"]
 }
 
@@ -80,7 +80,7 @@ test "an extra that spins, and catches its own timeout, can't hold up the page" 
     g.start(fetch("price", "echo", 1), input)
   }))
 
-  expect play(page, 2ms) == ["0 ask echo 1 by 2", "2 page [<timed out>, 1]"]
+  expect play(page, 2ms).log == ["0 ask echo 1 by 2", "2 page [<timed out>, 1]"]
 }
 
 test "a child that's started inside an attempt has its group's deadline, and outlives the attempt" {
@@ -94,7 +94,7 @@ test "a child that's started inside an attempt has its group's deadline, and out
     }, timeout: 60ms),
   )
 
-  expect play(page) == [
+  expect play(page).log == [
     "0 ask silent 0 by 10",
     "0 ask echo 30 by 60",
     "10 cancel silent 0 (timed out)",
@@ -113,15 +113,17 @@ test "a caught failure is reported, and a retry loop reports it once" {
     s.number(0)
   })
 
-  expect play(page, 200ms).last() == "50 page 0"
-  expect omissions_of(page)
+  run = play(page, 200ms)
+  expect run.log.last() == "50 page 0"
+  expect run.omission_log()
     == ["0 an attempt in page (refused: down)", "50 an attempt in page (timed out)"]
 }
 
 test "an attempt whose body merely gives an omission reports nothing" {
   page = script("page", (s, _) => s.list([s.attempt(a => a.constant(Value.of_reason(:timed_out)))]))
-  expect play(page) == ["0 page [<timed out>]"]
-  expect omissions_of(page).is_empty()
+  run = play(page)
+  expect run.log == ["0 page [<timed out>]"]
+  expect run.omissions.is_empty()
 }
 
 test "an attempt in a canceled task's cleanup reports what it catches" {
@@ -139,7 +141,7 @@ test "an attempt in a canceled task's cleanup reports what it catches" {
     g.start(fetch("winner", "echo", 5), input)
   }))
 
-  expect omissions_of(page) == [
+  expect play(page).omission_log() == [
     "7 an attempt in page/loser[0] (refused: down)",
     "7 page/loser[0] (canceled: another task succeeded first)",
   ]
@@ -151,7 +153,7 @@ test "an attempt catches a failure after its cleanups, unless it's canceled firs
     input
   })
 
-  expect omissions_of(page) == ["5 an attempt in page (gave up: no)"]
+  expect play(page).omission_log() == ["5 an attempt in page (gave up: no)"]
 
   var host = Host.new()
   host.machine.cancel(host.machine.start(page, :nothing, 1s))
@@ -202,5 +204,5 @@ test "each attempt in each task reports just the failures that differ from its l
     }
   }
 
-  expect omissions_of(page) == expected
+  expect play(page).omission_log() == expected
 }

@@ -3,9 +3,9 @@
 
 import random { Rng }
 
-import pagetasks { Builder, Machine, Options, Register, Script, script }
+import pagetasks { Builder, Options, Register, Script, script }
 
-import ./host { Host, serve }
+import ./host { Host, play }
 
 // Writes random blocks, whose requests all go to `service`. In `holds`, a task counts the cleanups
 // that it has yet to begin.
@@ -82,7 +82,7 @@ fn random_options(edit rng: Rng) -> Options {
 
 // The cancellation comes at a random time, which may be after the page has finished.
 fn run_and_cancel(edit rng: Rng, options: Options, page: Script, timeout: Duration) -> Host {
-  var host = Host { machine: Machine.new(options) }
+  var host = Host.new(options)
   id = host.machine.start(page, :nothing, timeout)
   host.run_until(rng.below(12) * 1ms)
   host.machine.cancel(id)
@@ -112,7 +112,7 @@ test "whatever ran before it, a cleanup does what it would as a page of its own"
     host = run_and_cancel(edit rng, options, page, budget + rng.below(8) * 1ms)
     began = echoes(host).first()?.cut(' ').0.to_int() else panic("the cleanup never ran")
 
-    var alone = Host { machine: Machine.new(options) }
+    var alone = Host.new(options)
     alone.run_until(began * 1ms)
     alone.machine.start(script("alone", (s, _) => tidy_up(edit s, cleanup_seed)), :nothing, budget)
     alone.run_until(1s)
@@ -172,10 +172,8 @@ test "whatever runs in it, a group leaves its spare time, or all that there was"
       input
     })
 
-    var host = Host { machine: Machine.new(random_options(edit rng)) }
-    host.machine.start(page, :nothing, 10ms)
-    host.run_until(10ms)
-    marks = host.omissions.filter(omission => omission.reason == :gave_up("mark"))
+    run = play(page, 10ms, random_options(edit rng))
+    marks = run.omissions.filter(omission => omission.reason == :gave_up("mark"))
     expect marks is [before, after] and 10ms - after.at >= min(spare, 10ms - before.at)
   }
 }
@@ -205,7 +203,7 @@ fn Writer.late_body(edit self, edit g: Builder) {
 
 // The omissions since the mark, without their times.
 fn omissions_after_mark(options: Options, page: Script) -> List<Text> {
-  omissions = serve(page, 1s, options).omissions
+  omissions = play(page, 1s, options).omissions
   mark = omissions.find_where(each => each.reason == :gave_up("mark")) else panic("no mark")
   omissions[mark..].map(omission => "{omission}")
 }

@@ -1,6 +1,6 @@
-import pagetasks { BuildError, Machine, Options, Script, script }
+import pagetasks { BuildError, Options, Script, script }
 
-import ./host { Host, fetch, omissions_of, play }
+import ./host { Host, fetch, play }
 
 // Asks `service` for 5, and then makes a request that takes `release_ms`, with a budget of 10ms.
 fn holder(service: Str, release_ms: Int) -> Script {
@@ -15,12 +15,12 @@ fn holder(service: Str, release_ms: Int) -> Script {
 }
 
 test "a cleanup runs after a success and after a failure" {
-  expect play(holder("echo", 3)) == ["0 ask echo 5 by 90", "5 ask echo 3 by 15", "8 page 5"]
-  expect play(holder("down", 3))[1..] == ["5 ask echo 3 by 15", "8 page failed (refused: down)"]
+  expect play(holder("echo", 3)).log == ["0 ask echo 5 by 90", "5 ask echo 3 by 15", "8 page 5"]
+  expect play(holder("down", 3)).log[1..] == ["5 ask echo 3 by 15", "8 page failed (refused: down)"]
 }
 
 test "work times out early, so that even a stuck cleanup is over by the deadline" {
-  expect play(holder("silent", 500)) == [
+  expect play(holder("silent", 500)).log == [
     "0 ask silent 5 by 90",
     "90 cancel silent 5 (timed out)",
     "90 ask echo 500 by 100",
@@ -30,12 +30,13 @@ test "work times out early, so that even a stuck cleanup is over by the deadline
 }
 
 test "with less time than its budget, a cleanup gets what there is" {
-  expect play(holder("echo", 3), 4ms) == ["0 ask echo 3 by 4", "3 page failed (timed out)"]
+  expect play(holder("echo", 3), 4ms).log == ["0 ask echo 3 by 4", "3 page failed (timed out)"]
 }
 
 test "a cleanup that runs out of time is reported, and the result stands" {
-  expect play(holder("echo", 500)).last() == "15 page 5"
-  expect omissions_of(holder("echo", 500)) == ["15 a cleanup in holder (timed out)"]
+  run = play(holder("echo", 500))
+  expect run.log.last() == "15 page 5"
+  expect run.omission_log() == ["15 a cleanup in holder (timed out)"]
 }
 
 test "a group waits for its canceled child's cleanup" {
@@ -45,7 +46,7 @@ test "a group waits for its canceled child's cleanup" {
     g.start(fetch("winner", "echo", 20), input)
   }))
 
-  expect play(page)[2..] == [
+  expect play(page).log[2..] == [
     "20 cancel silent 5 (canceled: another task succeeded first)",
     "20 ask echo 3 by 30",
     "23 page 20",
@@ -86,7 +87,7 @@ test "children clean up before their parent, each with its whole budget" {
     ),
   )
 
-  expect play(page) == [
+  expect play(page).log == [
     "0 ask silent 5 by 70",
     "70 cancel silent 5 (timed out)",
     "70 ask echo 9 by 80",
@@ -109,7 +110,7 @@ test "a cleanup can undo only after a failure, and can't change the result" {
     ),
   )
 
-  expect play(page).last() == ending
+  expect play(page).log.last() == ending
 }
 
 test "a cleanup is passed the result of the work" {
@@ -122,7 +123,7 @@ test "a cleanup is passed the result of the work" {
     ),
   )
 
-  expect play(page) == ["0 ask echo 5 by 90", "5 ask echo 5 by 15", "10 page 5"]
+  expect play(page).log == ["0 ask echo 5 by 90", "5 ask echo 5 by 15", "10 page 5"]
 }
 
 test "a cleanup can't add a child to a group that may have been canceled" {
@@ -150,7 +151,7 @@ test "a group can start children again once a cleanup's block is over" {
     g.start(fetch("a", "echo", 5), input)
   }))
 
-  expect play(page) == ["0 ask echo 5 by 100", "5 page [5]"]
+  expect play(page).log == ["0 ask echo 5 by 100", "5 page [5]"]
 }
 
 test "work that spins until it times out leaves its cleanup the whole budget" {
@@ -166,7 +167,7 @@ test "work that spins until it times out leaves its cleanup the whole budget" {
     ),
   )
 
-  var host = Host { machine: Machine.new(Options { slice_time: each(1ms, 100us) }) }
+  var host = Host.new(Options { slice_time: each(1ms, 100us) })
   host.machine.start(page, :nothing, 3ms)
   host.run_until(2ms)
   expect host.log.first() == "2 ask echo 0 by 3"

@@ -1,6 +1,6 @@
-import pagetasks { BuildError, Builder, Machine, Need, Options, Register, Script, script }
+import pagetasks { BuildError, Builder, Need, Options, Register, Script, script }
 
-import ./host { Host, fetch, omissions_of, play }
+import ./host { Host, fetch, play }
 
 type Kind = all | first | gather
 
@@ -20,12 +20,12 @@ fn open(edit s: Builder, kind: Kind, timeout: Duration, body: fn(edit Builder)) 
 
 // The log, without the requests.
 fn endings(page: Script, options: Options = Options {}) -> List<Text> {
-  play(page, options: options).filter(line => not line.contains(" ask "))
+  play(page, options: options).log.filter(line => not line.contains(" ask "))
 }
 
 test "all asks at once, and keeps the order of starting" {
   page = group_of("page", :all, [(fetch("a", "echo", 30), none), (fetch("b", "echo", 10), none)])
-  expect play(page) == ["0 ask echo 30 by 100", "0 ask echo 10 by 100", "30 page [30, 10]"]
+  expect play(page).log == ["0 ask echo 30 by 100", "0 ask echo 10 by 100", "30 page [30, 10]"]
 }
 
 test "a required failure cancels its siblings and their children, in any group" {
@@ -97,7 +97,7 @@ test "a child's timeout can shorten its deadline, and can't extend it" {
     }, timeout: 60ms),
   )
 
-  expect play(page) == [
+  expect play(page).log == [
     "0 ask silent 0 by 60",
     "0 ask silent 0 by 15",
     "15 cancel silent 0 (timed out)",
@@ -115,8 +115,8 @@ fn staggered(kind: Kind, primary_ms: Int, pause: Duration) -> Script {
 }
 
 test "a hedged request only asks the backup if the primary is slow" {
-  expect play(staggered(:first, 10, 20ms)) == ["0 ask echo 10 by 100", "10 page 10"]
-  expect play(staggered(:first, 50, 20ms)).last() == "25 page 5"
+  expect play(staggered(:first, 10, 20ms)).log == ["0 ask echo 10 by 100", "10 page 10"]
+  expect play(staggered(:first, 50, 20ms)).log.last() == "25 page 5"
 }
 
 test "a body that times out loses nothing that gather has, and fails all" {
@@ -139,7 +139,7 @@ test "a body's failure cancels the group's children" {
 test "a child that's canceled before it runs asks for nothing" {
   broken = script("broken", (s, _) => s.give_up("no"))
   page = group_of("page", :all, [(broken, none), (fetch("a", "echo", 1), none)])
-  expect play(page) == ["0 page failed (gave up: no)"]
+  expect play(page).log == ["0 page failed (gave up: no)"]
 }
 
 test "canceling a page leaves the others alone" {
@@ -183,7 +183,7 @@ test "each missing result is reported, even if the script drops its group's list
     input
   })
 
-  expect omissions_of(page) == [
+  expect play(page).omission_log() == [
     "5 page/bundle[1]/b[1] (refused: down)",
     "5 page/bundle[1]/a[0] (canceled: a required task failed)",
     "5 page/bundle[1] (refused: down)",
@@ -193,13 +193,14 @@ test "each missing result is reported, even if the script drops its group's list
 }
 
 test "a body that didn't get to start every child is reported" {
-  expect omissions_of(staggered(:gather, 10, 1h)) == ["100 the rest of a group in page (timed out)"]
-  expect omissions_of(staggered(:gather, 10, 1ms)).is_empty()
+  expect play(staggered(:gather, 10, 1h)).omission_log()
+    == ["100 the rest of a group in page (timed out)"]
+  expect play(staggered(:gather, 10, 1ms)).omissions.is_empty()
 }
 
 test "required tasks that share a deadline are each reported as timed out" {
   page = group_of("page", :all, [(fetch("a", "silent"), none), (fetch("b", "silent"), none)])
-  expect omissions_of(page) == ["100 page/a[0] (timed out)", "100 page/b[1] (timed out)"]
+  expect play(page).omission_log() == ["100 page/a[0] (timed out)", "100 page/b[1] (timed out)"]
 }
 
 test "a task whose result is an omission can't win a race" {
@@ -224,8 +225,5 @@ test "loop passes before a wait don't count against the loop that runs at the de
     missing
   })
 
-  var host = Host { machine: Machine.new(Options { passes_per_slice: 10 }) }
-  host.machine.start(page, :nothing, 100ms)
-  host.run_until(100ms)
-  expect host.log.last() == "100 page 6"
+  expect play(page, options: Options { passes_per_slice: 10 }).log.last() == "100 page 6"
 }

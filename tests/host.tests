@@ -7,40 +7,29 @@
 import pagetasks { Machine, Omission, Options, Request, Script, Time, Value }
 
 pub type Host {
-  pub machine: Machine = Machine.new(),
+  pub machine: Machine,
   pub log: List<Text> = [],
   pub omissions: List<Omission> = [],
   pub unlisted: List<Text> = [],  // Each is a count and a reason.
   pub open: List<(Request, Time?)> = [],
 }
 
-pub fn Host.new() -> Host { Host {} }
+pub fn Host.new(options: Options = Options {}) -> Host { Host { machine: Machine.new(options) } }
 
-// Runs one page to its end, and returns the log.
-pub fn play(
-  script: Script,
-  timeout: Duration = 100ms,
-  options: Options = Options {},
-) -> List<Text> {
-  serve(script, timeout, options).log
-}
-
-pub fn omissions_of(
-  script: Script,
-  options: Options = Options {},
-  timeout: Duration = 100ms,
-) -> List<Text> {
-  serve(script, timeout, options).omissions.map(omission => "{omission.at.ms()} {omission}")
-}
-
-pub fn serve(script: Script, timeout: Duration, options: Options) -> Host {
-  var host = Host { machine: Machine.new(options) }
+// Runs one page to its end, and returns the host that saw it.
+pub fn play(script: Script, timeout: Duration = 100ms, options: Options = Options {}) -> Host {
+  var host = Host.new(options)
   host.machine.start(script, :nothing, timeout)
   host.run_until(timeout)
   expect host.machine.task_count() == 0
     and host.machine.next_wake() is none
     and host.open.is_empty()
   host
+}
+
+// Like those of `log`, each line begins with its time in milliseconds.
+pub fn Host.omission_log(self) -> List<Text> {
+  @omissions.map(omission => "{omission.at.ms()} {omission}")
 }
 
 // A script that makes one request.

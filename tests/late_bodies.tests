@@ -4,7 +4,7 @@ import random { Rng }
 
 import pagetasks { Builder, Need, Script, script }
 
-import ./host { fetch, omissions_of, play }
+import ./host { fetch, play }
 
 fn price() -> Script { fetch("price", "prices") }
 
@@ -17,9 +17,10 @@ test "a gather fails if it times out before it starts a required child" {
     }, 50ms),
   )
 
-  expect play(page, 200ms)
+  run = play(page, 200ms)
+  expect run.log
     == ["0 ask cart 0 by 50", "50 cancel cart 0 (timed out)", "50 page failed (timed out)"]
-  expect omissions_of(page).is_empty()
+  expect run.omissions.is_empty()
 }
 
 test "a gather carries on if it has only optional children left to start" {
@@ -32,8 +33,9 @@ test "a gather carries on if it has only optional children left to start" {
     }, 50ms),
   )
 
-  expect play(page, 200ms).last() == "50 page [2400]"
-  expect omissions_of(page) == ["50 the rest of a group in page (timed out)"]
+  run = play(page, 200ms)
+  expect run.log.last() == "50 page [2400]"
+  expect run.omission_log() == ["50 the rest of a group in page (timed out)"]
 }
 
 test "a gather fails if it times out in a loop that starts required children" {
@@ -48,7 +50,8 @@ test "a gather fails if it times out in a loop that starts required children" {
     }, 50ms),
   )
 
-  expect play(page, 200ms) == ["0 ask prices 0 by 50", "30 ask prices 0 by 50", "50 page {ending}"]
+  expect play(page, 200ms).log
+    == ["0 ask prices 0 by 50", "30 ask prices 0 by 50", "50 page {ending}"]
 }
 
 test "a loop is still running from its very first instruction to its very last" {
@@ -65,7 +68,7 @@ test "a loop is still running from its very first instruction to its very last" 
     )
   })
 
-  expect play(page) == ["0 ask prices 0 by 100", "100 page failed (timed out)"]
+  expect play(page).log == ["0 ask prices 0 by 100", "100 page failed (timed out)"]
 }
 
 // A random body has one `stall`, which is where it times out.
@@ -158,16 +161,16 @@ test "a gather whose body times out fails just when it may owe a required child"
     (parts, owes) = random_body(edit rng, rng.below(4))
     stall = Stall.all[round % Stall.all.size]
     page = script("page", (s, _) => s.gather(g => emit(edit g, parts, stall), 100us))
-    log = play(page)
+    run = play(page)
     if owes {
-      strict = script("page", (s, _) => s.all(g => emit(edit g, parts, stall), 100us))
-      expect log.last() == "0 page failed (timed out)"
-      expect log == play(strict) and omissions_of(page) == omissions_of(strict)
+      strict = play(script("page", (s, _) => s.all(g => emit(edit g, parts, stall), 100us)))
+      expect run.log.last() == "0 page failed (timed out)"
+      expect run.log == strict.log and run.omission_log() == strict.omission_log()
     } else {
       prompt = script("page", (s, _) => s.gather(g => emit(edit g, parts, none)))
-      expect log.last() is some(line) and line.starts_with("0 page [")
-      expect prices_asked(log) == prices_asked(play(prompt))
-      expect omissions_of(page).has("0 the rest of a group in page (timed out)")
+      expect run.log.last() is some(line) and line.starts_with("0 page [")
+      expect prices_asked(run.log) == prices_asked(play(prompt).log)
+      expect run.omission_log().has("0 the rest of a group in page (timed out)")
     }
   }
 }

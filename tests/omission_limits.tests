@@ -1,8 +1,8 @@
 // The limit on the omissions that a report lists. Each page has 200ms.
 
-import pagetasks { Machine, Options, Script, script }
+import pagetasks { Options, Script, script }
 
-import ./host { Host, asker, omissions_of, serve }
+import ./host { Host, asker, play }
 
 // Each child retries a hedge over a silent service. In its spare time, every try fails at once.
 fn retries(children: Int, spare: Duration) -> Script {
@@ -31,12 +31,12 @@ fn retries(children: Int, spare: Duration) -> Script {
 }
 
 test "by default, retries in an outage list no more than 100,000 omissions" {
-  expect omissions_of(retries(1, 2ms), timeout: 200ms).size == 100_000
+  expect play(retries(1, 2ms), 200ms).omissions.size == 100_000
 }
 
 test "a report lists the earliest omissions, and counts the rest" {
-  limited = serve(retries(1, 2ms), 200ms, Options {})
-  roomy = serve(retries(1, 2ms), 200ms, Options { omissions_per_page: 10_000_000 })
+  limited = play(retries(1, 2ms), 200ms)
+  roomy = play(retries(1, 2ms), 200ms, Options { omissions_per_page: 10_000_000 })
   expect limited.log == roomy.log and limited.log.last() == "200 page [<timed out>]"
   expect limited.omissions == roomy.omissions[..100_000]
   expect limited.unlisted == ["{roomy.omissions.size - 100_000} timed out"]
@@ -55,7 +55,7 @@ test "each page on a machine has the whole limit, and its own counts" {
     }, 50ms),
   )
 
-  var host = Host { machine: Machine.new(Options { omissions_per_page: limit }) }
+  var host = Host.new(Options { omissions_per_page: limit })
   for _ in 0..2 { host.machine.start(page, :nothing, 200ms) }
   host.run_until(200ms)
 
@@ -74,7 +74,7 @@ test "messages are counted apart, in the order that each was first counted" {
     input
   })
 
-  host = serve(page, 200ms, Options { omissions_per_page: 1 })
+  host = play(page, 200ms, Options { omissions_per_page: 1 })
   expect host.omissions.map(omission => "{omission}") == ["an attempt in page (gave up: a)"]
   expect host.unlisted == ["1 gave up: c", "2 gave up: b", "3 gave up: a"]
 }
@@ -97,7 +97,7 @@ test "a full report counts every kind of omission" {
     )
   })
 
-  var host = Host { machine: Machine.new(Options { omissions_per_page: 1 }) }
+  var host = Host.new(Options { omissions_per_page: 1 })
   id = host.machine.start(page, :nothing, 200ms)
   host.run_until(10ms)
   if should_cancel { expect host.machine.cancel(id) }

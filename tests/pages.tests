@@ -9,22 +9,23 @@ test "an answer resumes the script that asked" {
     s.request("echo", s.add(first, first))
   })
 
-  expect play(page) == ["0 ask echo 10 by 100", "15 ask echo 20 by 100", "35 page 20"]
+  expect play(page).log == ["0 ask echo 10 by 100", "15 ask echo 20 by 100", "35 page 20"]
 }
 
 test "a refusal or a fault fails the page" {
-  expect play(fetch("page", "down", 7)) == ["0 ask down 7 by 100", "7 page failed (refused: down)"]
+  expect play(fetch("page", "down", 7)).log
+    == ["0 ask down 7 by 100", "7 page failed (refused: down)"]
   faulty = script("page", (s, _) => s.divide(s.number(1), s.number(0)))
-  expect play(faulty) == ["0 page failed (script fault: division by zero)"]
+  expect play(faulty).log == ["0 page failed (script fault: division by zero)"]
 }
 
 test "a request is canceled at the deadline, even if its answer is due then" {
-  expect play(fetch("page", "echo", 100))
+  expect play(fetch("page", "echo", 100)).log
     == ["0 ask echo 100 by 100", "100 cancel echo 100 (timed out)", "100 page failed (timed out)"]
 }
 
 test "nothing is asked once the deadline has come" {
-  expect play(fetch("page", "echo"), 0s) == ["0 page failed (timed out)"]
+  expect play(fetch("page", "echo"), 0s).log == ["0 page failed (timed out)"]
 }
 
 test "a sleep may end at the deadline, but no later" {
@@ -34,9 +35,9 @@ test "a sleep may end at the deadline, but no later" {
     input
   })
 
-  expect play(page, 100ms) == ["100 page nothing"]
-  expect play(page, 99ms) == ["99 page failed (timed out)"]
-  expect play(page, 0s) == ["0 page failed (timed out)"]
+  expect play(page, 100ms).log == ["100 page nothing"]
+  expect play(page, 99ms).log == ["99 page failed (timed out)"]
+  expect play(page, 0s).log == ["0 page failed (timed out)"]
 }
 
 test "a stale id can't reach the page that took its place" {
@@ -65,7 +66,7 @@ test "an endless loop times out" {
     input
   })
 
-  expect play(page, 1ms) == ["1 page failed (timed out)"]
+  expect play(page, 1ms).log == ["1 page failed (timed out)"]
 }
 
 test "each slice of a loop takes simulated time" {

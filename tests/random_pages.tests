@@ -1,6 +1,6 @@
 import random { Rng }
 
-import pagetasks { Builder, Machine, Options, Register, Script, script }
+import pagetasks { Builder, Options, Register, Script, script }
 
 import ./host { Host }
 import ./model { Kind, Margin, Pace, Plan, Prediction, Step }
@@ -143,7 +143,7 @@ fn run_round(
   stepper.cancel_first_page()
   stepper.run_until(deadline)
   expect host.log == stepper.log
-  expect host.omissions.map(omission => "{omission.at.ms()} {omission}") == stepper.omissions
+  expect host.omission_log() == stepper.omissions
   expect host.unlisted == stepper.unlisted
   expect host.log.count(line => line.contains(" page ")) == 3
   expect host.machine.task_count() == 0
@@ -173,7 +173,7 @@ test "random pages do what both models say" (seed: u64) {
     shortened_groups += stepper.shortened_groups
     if prediction.actions_tie { continue }
 
-    lines = host.log + host.omissions.map(omission => "{omission.at.ms()} {omission}")
+    lines = host.log + host.omission_log()
     if prediction.reasons_tie {
       expect without_reasons(lines) == without_reasons(prediction.lines)
     } else {
@@ -195,7 +195,7 @@ test "random pages with small limits are refused just the starts that the Steppe
   var rng = random.new(seed), refused_starts = 0
   for limit in 1..=5 {
     options = Options { tasks_per_page: limit }
-    var host = Host { machine: Machine.new(options) }
+    var host = Host.new(options)
     for round in 0..24 {
       style = Style {
         scale: [3, 30, 1000][round % 3],
@@ -216,7 +216,7 @@ test "random pages with small reports list and count just what the Stepper says"
   var rng = random.new(seed), counts = 0
   for limit in 1..=4 {
     options = Options { omissions_per_page: limit }
-    var host = Host { machine: Machine.new(options) }
+    var host = Host.new(options)
     for round in 0..12 {
       style = Style {
         scale: [3, 30, 1000][round % 3],

@@ -2,12 +2,10 @@
 
 import pagetasks { Builder, Script, script }
 
-import ./host { asker, holder, omissions_of, play }
+import ./host { asker, holder, play }
 
 fn start_echo(edit g: Builder, delay_ms: Int) { g.start(asker("echo"), g.number(delay_ms)) }
 fn start_down(edit g: Builder) { g.start(asker("down"), g.number(5)) }
-
-fn ending(page: Script) -> Text { play(page, 200ms).last() else panic("a page reports") }
 
 // A gather that has an extra's result, and whose body then opens a `first`.
 fn extra_and_race(race: fn(edit Builder)) -> Script {
@@ -22,8 +20,9 @@ fn extra_and_race(race: fn(edit Builder)) -> Script {
 
 test "a gather keeps its results when a cleanup makes a first time out early" {
   page = extra_and_race(race => race.start(holder(), race.number(0)))
-  expect ending(page) == "44 page [2]"
-  expect omissions_of(page, timeout: 200ms)
+  run = play(page, 200ms)
+  expect run.log.last() == "44 page [2]"
+  expect run.omission_log()
     == ["44 page/holder[0] (timed out)", "44 the rest of a group in page (timed out)"]
 }
 
@@ -35,7 +34,7 @@ test "one child's timeout is enough, whether it was started first or last" {
     if is_first { start_down(edit race) }
   })
 
-  expect ending(page) == "44 page [2]"
+  expect play(page, 200ms).log.last() == "44 page [2]"
 }
 
 test "a first in which nothing timed out still has no success" {
@@ -43,7 +42,7 @@ test "a first in which nothing timed out still has no success" {
     for _ in 0..2 { start_down(edit race) }
   })
 
-  expect ending(page) == "5 page failed (no alternative succeeded)"
+  expect play(page, 200ms).log.last() == "5 page failed (no alternative succeeded)"
 }
 
 test "a child's own timeout is the reason that a first fails, unless another child succeeds" {
@@ -57,7 +56,7 @@ test "a child's own timeout is the reason that a first fails, unless another chi
     race.start(asker(service), race.number(delay))
   }))
 
-  expect ending(page) == expected
+  expect play(page, 200ms).log.last() == expected
 }
 
 test "a first fails as timed out if its body did, unless an attempt caught that" {
@@ -68,7 +67,7 @@ test "a first fails as timed out if its body did, unless an attempt caught that"
     if not is_caught { race.fail_if_omitted(outcome) }
   }))
 
-  expect ending(page) == "5 page failed ({reason})"
+  expect play(page, 200ms).log.last() == "5 page failed ({reason})"
 }
 
 test "after a child's timeout, a required child's failure and a body's keep their reasons" {
@@ -82,7 +81,7 @@ test "after a child's timeout, a required child's failure and a body's keep thei
     }
   }))
 
-  expect ending(page) == "5 page failed (refused: down)"
+  expect play(page, 200ms).log.last() == "5 page failed (refused: down)"
 }
 
 // Fails the body that it's in as timed out, at 10ms.
@@ -104,11 +103,10 @@ test "a body that times out early cancels a healthy child, and doesn't blame it"
   cancels: List<Text> = ["10 cancel silent 0 (timed out)", "10 cancel echo 30 ({reason})"]
   omissions: List<Text> = ["10 page/silent[0] (timed out)", "10 page/echo[0] ({reason})"]
   is_shared = timeout == 10ms
-  log = play(page, 200ms)
-  expect log[2..4] == if is_shared { cancels.reversed() } else { cancels }
-  expect log[4..] == ["10 page failed (timed out)"]
-  expect omissions_of(page, timeout: 200ms)
-    == if is_shared { omissions.reversed() } else { omissions }
+  run = play(page, 200ms)
+  expect run.log[2..4] == if is_shared { cancels.reversed() } else { cancels }
+  expect run.log[4..] == ["10 page failed (timed out)"]
+  expect run.omission_log() == if is_shared { omissions.reversed() } else { omissions }
 }
 
 test "nor does it blame the queue for a child that's waiting for its turn" {
@@ -121,8 +119,9 @@ test "nor does it blame the queue for a child that's waiting for its turn" {
     }, at_once: 1),
   )
 
-  expect ending(page) == "10 page failed (timed out)"
-  expect omissions_of(page, timeout: 200ms) == [
+  run = play(page, 200ms)
+  expect run.log.last() == "10 page failed (timed out)"
+  expect run.omission_log() == [
     "10 page/silent[0] (timed out)",
     "10 page/echo[0] (canceled: the group's body failed)",
     "10 a turn for page/echo[1] (canceled: the group's body failed)",
@@ -139,7 +138,7 @@ test "at the group's deadline, a child that has yet to end is canceled as timed 
     }, 10ms),
   )
 
-  expect omissions_of(page, timeout: 200ms)
+  expect play(page, 200ms).omission_log()
     == ["10 page/inner[0]/silent[0] (timed out)", "10 page/inner[0] (timed out)"]
 }
 
@@ -149,10 +148,9 @@ test "a first fails as timed out if the host answers a child with a timeout" {
     start_down(edit race)
   }))
 
-  expect play(page, 200ms)
-    == ["0 ask proxy 3 by 200", "0 ask down 5 by 200", "5 page failed (timed out)"]
-  expect omissions_of(page, timeout: 200ms)
-    == ["3 page/proxy[0] (timed out)", "5 page/down[1] (refused: down)"]
+  run = play(page, 200ms)
+  expect run.log == ["0 ask proxy 3 by 200", "0 ask down 5 by 200", "5 page failed (timed out)"]
+  expect run.omission_log() == ["3 page/proxy[0] (timed out)", "5 page/down[1] (refused: down)"]
 }
 
 test "a timeout that the host answers a body with doesn't blame a healthy child" {
@@ -161,7 +159,7 @@ test "a timeout that the host answers a body with doesn't blame a healthy child"
     g.request("proxy", g.number(3))
   }))
 
-  expect play(page, 200ms) == [
+  expect play(page, 200ms).log == [
     "0 ask proxy 3 by 200",
     "0 ask echo 30 by 200",
     "3 cancel echo 30 (canceled: the group's body failed)",
@@ -175,7 +173,8 @@ test "an empty first fails as timed out only if it has no time" {
     (s, _) => s.list([0s, 1ms].map(timeout => s.attempt(a => a.first(_ => {}, timeout)))),
   )
 
-  expect play(page, 200ms) == ["0 page [<timed out>, <no alternative succeeded>]"]
-  expect omissions_of(page, timeout: 200ms)
+  run = play(page, 200ms)
+  expect run.log == ["0 page [<timed out>, <no alternative succeeded>]"]
+  expect run.omission_log()
     == ["0 an attempt in page (timed out)", "0 an attempt in page (no alternative succeeded)"]
 }

@@ -4,6 +4,8 @@ import pagetasks { Builder, Machine, Options, Report, Script, script }
 
 import ./host { Host, fetch, play }
 
+const small_slices = Options { passes_per_slice: 10, slice_time: 1ms }
+
 fn count_to(passes: Int) -> Script {
   script("count", (s, input) => {
     s.repeat(s.number(passes), (_, _) => {})
@@ -18,9 +20,8 @@ fn repeat_child(child: Script, passes: Int) -> Script {
   })
 }
 
-// Here a slice is 10 passes, and takes 1ms.
 fn report_of(page: Script, timeout: Duration = 100ms) -> Report {
-  var machine = Machine.new(Options { passes_per_slice: 10, slice_time: 1ms })
+  var machine = Machine.new(small_slices)
   machine.start(page, :nothing, timeout)
   machine.advance_to(timeout)
   some(:finished(report)) = machine.next_event() else panic("a page finishes by its deadline")
@@ -30,7 +31,7 @@ fn report_of(page: Script, timeout: Duration = 100ms) -> Report {
 test "an endless loop times out promptly, even if its children do the looping" {
   var page = count_to(9000)
   for _ in 0..each(1, 3) { page = repeat_child(page, Int.max_value()) }
-  expect play(page, 1ms) == ["1 page failed (timed out)"]
+  expect play(page, 1ms).log == ["1 page failed (timed out)"]
 }
 
 test "a child that takes no time costs its parent its passes, and one more" {
@@ -57,10 +58,7 @@ test "a group that has to wait for a slice still runs, once" {
     s.all(g => g.start(fetch("a", "echo", 5), input))
   })
 
-  var host = Host { machine: Machine.new(Options { passes_per_slice: 10, slice_time: 1ms }) }
-  host.machine.start(page, :nothing, 100ms)
-  host.run_until(100ms)
-  expect host.log == ["1 ask echo 5 by 100", "6 page [5]"]
+  expect play(page, options: small_slices).log == ["1 ask echo 5 by 100", "6 page [5]"]
 }
 
 test "an extra that spins until the deadline leaves its parent a whole slice there" {
@@ -265,7 +263,7 @@ test "a failed cleanup is reported before its sleep, which a cancellation doesn'
     )
   })
 
-  var host = Host { machine: Machine.new(Options { passes_per_slice: 10, slice_time: 1ms }) }
+  var host = Host.new(small_slices)
   id = host.machine.start(page, :nothing, 200ms)
   host.run_until(500us)
   if should_cancel { expect host.machine.cancel(id) }

@@ -2,7 +2,7 @@
 
 import pagetasks { Builder, Options, Register, Script, script }
 
-import ./host { asker, holder, omissions_of, play, serve }
+import ./host { asker, holder, play }
 
 // Asks for the cart, opens a group, takes 10ms to render, and gives the group's result.
 fn page_with(cart_ms: Int, group: fn(edit Builder) -> Register) -> Script {
@@ -22,7 +22,7 @@ fn start_extras(edit g: Builder) {
 fn start_silent(edit g: Builder) { g.start(asker("silent"), g.number(0)) }
 
 test "the extras have all but the spare time, however long the cart took" {
-  expect play(page_with(20, s => s.gather(start_extras, spare: 20ms)), 200ms) == [
+  expect play(page_with(20, s => s.gather(start_extras, spare: 20ms)), 200ms).log == [
     "0 ask echo 20 by 200",
     "20 ask echo 2 by 180",
     "20 ask echo 90 by 180",
@@ -31,7 +31,7 @@ test "the extras have all but the spare time, however long the cart took" {
     "180 ask echo 10 by 200",
     "190 page [2, 90, <timed out>]",
   ]
-  expect play(page_with(150, s => s.gather(start_extras, spare: 20ms)), 200ms) == [
+  expect play(page_with(150, s => s.gather(start_extras, spare: 20ms)), 200ms).log == [
     "0 ask echo 150 by 200",
     "150 ask echo 2 by 180",
     "150 ask echo 90 by 180",
@@ -46,12 +46,13 @@ test "the extras have all but the spare time, however long the cart took" {
 test "a group that opens in its spare time asks for nothing" {
   spare = each(20ms, 18ms, Duration.from_ms(Int.max_value()))
   page = page_with(182, s => s.gather(start_extras, spare: spare))
-  expect play(page, 200ms) == [
+  run = play(page, 200ms)
+  expect run.log == [
     "0 ask echo 182 by 200",
     "182 ask echo 10 by 200",
     "192 page [<timed out>, <timed out>, <timed out>]",
   ]
-  expect omissions_of(page, timeout: 200ms) == [
+  expect run.omission_log() == [
     "182 page/echo[0] (timed out)",
     "182 page/echo[1] (timed out)",
     "182 page/silent[2] (timed out)",
@@ -61,7 +62,7 @@ test "a group that opens in its spare time asks for nothing" {
 test "a timeout wins over spare if it ends sooner" {
   (cart_ms, end) = each((20, 80), (150, 190))
   page = page_with(cart_ms, s => s.gather(start_extras, 50ms, spare: 20ms))
-  expect play(page, 200ms).last() == "{end} page [2, <timed out>, <timed out>]"
+  expect play(page, 200ms).log.last() == "{end} page [2, <timed out>, <timed out>]"
 }
 
 test "a first with spare ends as soon as it's won" {
@@ -73,7 +74,7 @@ test "a first with spare ends as soon as it's won" {
     }, spare: 20ms),
   )
 
-  expect play(page, 200ms).last() == "32 page 2"
+  expect play(page, 200ms).log.last() == "32 page 2"
 }
 
 test "an all or a first fails as timed out when its spare time begins" {
@@ -84,7 +85,7 @@ test "an all or a first fails as timed out when its spare time begins" {
     s.first(start_silent, spare: 20ms)
   })
 
-  expect play(page, 200ms) == [
+  expect play(page, 200ms).log == [
     "0 ask echo 20 by 200",
     "20 ask silent 0 by 180",
     "180 cancel silent 0 (timed out)",
@@ -97,7 +98,7 @@ test "an inner group's spare counts from the deadline of its own task" {
   timeout = if has_timeout { 100ms } else { none }
   inner = script("inner", (s, _) => s.gather(start_silent, spare: 20ms))
   page = page_with(20, s => s.gather(g => g.start(inner, g.number(0), none, timeout), spare: 20ms))
-  log = play(page, 200ms)
+  log = play(page, 200ms).log
   expect log[1] == "20 ask silent 0 by {deadline}"
   expect log.last() == "{deadline + 10} page [[<timed out>]]"
 }
@@ -111,7 +112,8 @@ test "cleanups and turns are over before the spare time" {
     }, at_once: 1, spare: 20ms),
   )
 
-  expect play(page, 200ms) == [
+  run = play(page, 200ms)
+  expect run.log == [
     "0 ask echo 20 by 200",
     "20 ask silent 0 by 170",
     "170 cancel silent 0 (timed out)",
@@ -121,7 +123,7 @@ test "cleanups and turns are over before the spare time" {
     "180 ask echo 10 by 200",
     "190 page [<timed out>, <timed out>, <timed out>]",
   ]
-  expect omissions_of(page, timeout: 200ms) == [
+  expect run.omission_log() == [
     "174 page/holder[0] (timed out)",
     "180 a turn for page/echo[2] (timed out)",
     "180 page/echo[1] (timed out)",
@@ -136,9 +138,10 @@ test "a group that opens in its spare time still gives the turn that's due" {
     }, at_once: 1, spare: 20ms),
   )
 
-  expect play(page, 200ms)
+  run = play(page, 200ms)
+  expect run.log
     == ["0 ask echo 182 by 200", "182 ask echo 10 by 200", "192 page [<timed out>, <timed out>]"]
-  expect omissions_of(page, timeout: 200ms)
+  expect run.omission_log()
     == ["182 page/echo[0] (timed out)", "182 a turn for page/echo[1] (timed out)"]
 }
 
@@ -156,40 +159,42 @@ test "a group's body is stopped before the spare time too" {
     ),
   )
 
-  expect play(page, 200ms).last() == "190 page []"
-  expect omissions_of(page, timeout: 200ms) == ["180 the rest of a group in page (timed out)"]
+  run = play(page, 200ms)
+  expect run.log.last() == "190 page []"
+  expect run.omission_log() == ["180 the rest of a group in page (timed out)"]
 }
 
 test "a spare or an at_least of zero is the same as none" {
-  log = play(page_with(20, s => s.gather(start_extras, spare: 0s, at_least: 0s)), 200ms)
-  expect log == play(page_with(20, s => s.gather(start_extras)), 200ms)
+  log = play(page_with(20, s => s.gather(start_extras, spare: 0s, at_least: 0s)), 200ms).log
+  expect log == play(page_with(20, s => s.gather(start_extras)), 200ms).log
   expect log.last() == "200 page failed (timed out)"
 }
 
 test "at_least gives the quick extras time after a slow cart, and changes nothing after a fast one" {
-  expect play(page_with(182, s => s.gather(start_extras, spare: 20ms, at_least: 5ms)), 200ms) == [
-    "0 ask echo 182 by 200",
-    "182 ask echo 2 by 187",
-    "182 ask echo 90 by 187",
-    "182 ask silent 0 by 187",
-    "187 cancel echo 90 (timed out)",
-    "187 cancel silent 0 (timed out)",
-    "187 ask echo 10 by 200",
-    "197 page [2, <timed out>, <timed out>]",
-  ]
-  expect play(page_with(20, s => s.gather(start_extras, spare: 20ms, at_least: 5ms)), 200ms)
-    == play(page_with(20, s => s.gather(start_extras, spare: 20ms)), 200ms)
+  expect play(page_with(182, s => s.gather(start_extras, spare: 20ms, at_least: 5ms)), 200ms).log
+    == [
+      "0 ask echo 182 by 200",
+      "182 ask echo 2 by 187",
+      "182 ask echo 90 by 187",
+      "182 ask silent 0 by 187",
+      "187 cancel echo 90 (timed out)",
+      "187 cancel silent 0 (timed out)",
+      "187 ask echo 10 by 200",
+      "197 page [2, <timed out>, <timed out>]",
+    ]
+  expect play(page_with(20, s => s.gather(start_extras, spare: 20ms, at_least: 5ms)), 200ms).log
+    == play(page_with(20, s => s.gather(start_extras, spare: 20ms)), 200ms).log
 }
 
 test "a timeout wins over at_least if it ends sooner" {
   page = page_with(182, s => s.gather(start_extras, 3ms, spare: 20ms, at_least: 5ms))
-  expect play(page, 200ms).last() == "195 page [2, <timed out>, <timed out>]"
+  expect play(page, 200ms).log.last() == "195 page [2, <timed out>, <timed out>]"
 }
 
 test "at_least can take time that the render needs, as README.md warns" {
   (at_least, ending) = each((5ms, "200 page failed (timed out)"), (0s, "196 page [<timed out>]"))
   page = page_with(186, s => s.gather(start_silent, spare: 20ms, at_least: at_least))
-  expect play(page, 200ms).last() == ending
+  expect play(page, 200ms).log.last() == ending
 }
 
 fn start_cached(edit g: Builder) { g.start(asker("echo"), g.number(2)) }
@@ -202,17 +207,18 @@ test "at_least keeps no group open once it's done" {
     else => s.gather(start_cached, spare: 20ms, at_least: 5ms)
   })
 
-  expect play(page, 200ms).last() == "194 page {outcome}"
+  expect play(page, 200ms).log.last() == "194 page {outcome}"
 }
 
 test "at_least never takes a group past its page's deadline" {
   spare = each(0s, 20ms)
-  expect play(page_with(198, s => s.gather(start_silent, spare: spare, at_least: 5ms)), 200ms) == [
-    "0 ask echo 198 by 200",
-    "198 ask silent 0 by 200",
-    "200 cancel silent 0 (timed out)",
-    "200 page failed (timed out)",
-  ]
+  expect play(page_with(198, s => s.gather(start_silent, spare: spare, at_least: 5ms)), 200ms).log
+    == [
+      "0 ask echo 198 by 200",
+      "198 ask silent 0 by 200",
+      "200 cancel silent 0 (timed out)",
+      "200 page failed (timed out)",
+    ]
 }
 
 fn gather_greedily(edit s: Builder) -> Register { s.gather(start_silent, spare: 5ms, at_least: 1h) }
@@ -226,7 +232,7 @@ test "at_least takes no time that was held back outside its group" {
     else => s.attempt(gather_greedily, 160ms)
   })
 
-  expect play(page, 200ms)[1..4]
+  expect play(page, 200ms).log[1..4]
     == ["20 ask silent 0 by 180", "180 cancel silent 0 (timed out)", "180 ask echo 10 by 200"]
 }
 
@@ -267,12 +273,13 @@ test "a loop in a group that has no time starts every extra, whatever was comput
     }
   })
 
-  expect play(page, 200ms) == [
+  run = play(page, 200ms)
+  expect run.log == [
     "0 ask echo 182 by 200",
     "182 ask echo 10 by 200",
     "192 page [<timed out>, <timed out>, <timed out>]",
   ]
-  expect serve(page, 200ms, Options {}).omissions.map(omission => "{omission.at} {omission}")
+  expect run.omissions.map(omission => "{omission.at} {omission}")
     == List.filled_by(3, position => "182ms page/echo[{position}] (timed out)")
 }
 
@@ -291,7 +298,8 @@ test "a group can have every setting at once" {
     )
   })
 
-  expect play(page, 200ms) == [
+  run = play(page, 200ms)
+  expect run.log == [
     "0 ask echo 170 by 200",
     "170 ask echo 20 by 182",
     "174 ask echo 3 by 182",
@@ -300,7 +308,7 @@ test "a group can have every setting at once" {
     "182 cancel echo 20 (timed out)",
     "182 page [<timed out>, 3, <timed out>, <timed out>]",
   ]
-  expect omissions_of(page, timeout: 200ms) == [
+  expect run.omission_log() == [
     "182 a turn for page/echo[3] (timed out)",
     "182 page/echo[0] (timed out)",
     "182 page/echo[2] (timed out)",

@@ -1,6 +1,6 @@
-import pagetasks { Builder, Machine, Options, Script, script }
+import pagetasks { Builder, Options, Script, script }
 
-import ./host { Host, asker, fetch, omissions_of, play }
+import ./host { Host, asker, fetch, play }
 
 const four = Options { tasks_per_page: 4 }
 
@@ -14,7 +14,7 @@ fn prices(name: Str, count: Int) -> Script {
 
 test "a page can have as many tasks as its limit, whatever other pages have" {
   pages = each(1, 2)
-  var host = Host { machine: Machine.new(four) }
+  var host = Host.new(four)
   for _ in 0..pages { host.machine.start(prices("page", 3), :nothing, 200ms) }
   expect host.machine.task_count() == 4 * pages
   host.run_until(200ms)
@@ -29,19 +29,20 @@ test "a finished task leaves room for another" {
   })
 
   expected = List.filled(100, "[2400, 2400, 2400]").join(", ")
-  expect play(page, 200ms, four).last() == "0 page [{expected}]"
+  expect play(page, 200ms, four).log.last() == "0 page [{expected}]"
 }
 
 test "a start that would pass the limit fails its group" {
-  expect play(prices("page", 4), 200ms, four) == ["0 page failed (too many tasks)"]
-  expect omissions_of(prices("page", 4), four)
+  run = play(prices("page", 4), 200ms, four)
+  expect run.log == ["0 page failed (too many tasks)"]
+  expect run.omission_log()
     == List.filled_by(3, place => "0 page/price[{place}] (canceled: the group's body failed)")
 }
 
 test "with a limit of one, a page has only its root" {
   one = Options { tasks_per_page: 1 }
-  expect play(fetch("page", "prices"), 200ms, one).last() == "0 page 2400"
-  expect play(prices("page", 1), 200ms, one) == ["0 page failed (too many tasks)"]
+  expect play(fetch("page", "prices"), 200ms, one).log.last() == "0 page 2400"
+  expect play(prices("page", 1), 200ms, one).log == ["0 page failed (too many tasks)"]
 }
 
 test "by default, a runaway extra fails once its page has 10,000 tasks" {
@@ -59,8 +60,9 @@ test "by default, a runaway extra fails once its page has 10,000 tasks" {
     g.start(runaway, input, :optional)
   }))
 
-  expect play(page, 200ms) == ["0 ask prices 0 by 200", "0 page [2400, <too many tasks>]"]
-  expect omissions_of(page).count(line => line.contains("/sleeper[")) == 9997
+  run = play(page, 200ms)
+  expect run.log == ["0 ask prices 0 by 200", "0 page [2400, <too many tasks>]"]
+  expect run.omission_log().count(line => line.contains("/sleeper[")) == 9997
 }
 
 test "an attempt can catch a refused start, which takes no place in its group" {
@@ -73,8 +75,9 @@ test "an attempt can catch a refused start, which takes no place in its group" {
     })
   }))
 
-  expect play(page, 200ms, four).last() == "0 page [2400, 2400, 2400]"
-  expect omissions_of(page, four) == ["0 an attempt in page (too many tasks)"]
+  run = play(page, 200ms, four)
+  expect run.log.last() == "0 page [2400, 2400, 2400]"
+  expect run.omission_log() == ["0 an attempt in page (too many tasks)"]
 }
 
 // Sleeps 10ms, and then opens an `all` in a cleanup whose budget is 5ms.
@@ -100,30 +103,30 @@ fn full_page(holders: [Script]) -> Script {
   }))
 }
 
-fn asked_prices(page: Script) -> List<Text> {
-  play(page, 200ms, four).filter(line => line.contains(" ask prices "))
-}
+fn asked_prices(run: Host) -> List<Text> { run.log.filter(line => line.contains(" ask prices ")) }
 
 test "a full page's cleanup has an allowance of the same size" {
   fits = full_page([holder(g => start_prices(edit g, 4))])
-  expect asked_prices(fits) == List.filled(4, "10 ask prices 0 by 15")
+  expect asked_prices(play(fits, 200ms, four)) == List.filled(4, "10 ask prices 0 by 15")
 
   overflows = full_page([holder(g => start_prices(edit g, 5))])
-  expect asked_prices(overflows).is_empty()
-  expect play(overflows, 200ms, four).last() == "200 page [nothing, <timed out>, <timed out>]"
-  expect omissions_of(overflows, four).has("10 a cleanup in page/holder[0] (too many tasks)")
+  run = play(overflows, 200ms, four)
+  expect asked_prices(run).is_empty()
+  expect run.log.last() == "200 page [nothing, <timed out>, <timed out>]"
+  expect run.omission_log().has("10 a cleanup in page/holder[0] (too many tasks)")
 }
 
 test "the tasks below a cleanup's children use its allowance too" {
   (count, asked) = each((3, 3), (4, 0))
   page = full_page([holder(g => g.start(prices("release", count), g.number(0)))])
-  expect asked_prices(page).size == asked
+  expect asked_prices(play(page, 200ms, four)).size == asked
 }
 
 test "a page's cleanups share one allowance" {
   page = full_page(List.filled(2, holder(g => start_prices(edit g, 3))))
-  expect asked_prices(page).size == 3
-  expect omissions_of(page, four).has("10 a cleanup in page/holder[1] (too many tasks)")
+  run = play(page, 200ms, four)
+  expect asked_prices(run).size == 3
+  expect run.omission_log().has("10 a cleanup in page/holder[1] (too many tasks)")
 }
 
 test "a canceled task counts until it has finished" {
@@ -141,12 +144,12 @@ test "a canceled task counts until it has finished" {
     start_prices(edit g, 2)
   }))
 
-  expect play(page, 200ms, four).last() == ending
+  expect play(page, 200ms, four).log.last() == ending
 }
 
 test "a group with no time doesn't use the cleanups' allowance" {
   page = script("page", (s, _) => s.gather(g => start_prices(edit g, 4), 0s))
-  expect play(page, 200ms, four) == ["0 page failed (too many tasks)"]
+  expect play(page, 200ms, four).log == ["0 page failed (too many tasks)"]
 }
 
 test "a group with no time does use the cleanups' allowance if it's in a cleanup" {
@@ -167,6 +170,7 @@ test "a group with no time does use the cleanups' allowance if it's in a cleanup
   two = Options { tasks_per_page: 2 }
   var expected: List<Text> = ["0 page/echo[0] (timed out)", "0 page/echo[1] (timed out)"]
   if starts == 3 { expected.push("0 a cleanup in page (too many tasks)") }
-  expect play(page, 200ms, two) == ["0 ask echo 20 by 200", "20 page [20]"]
-  expect omissions_of(page, two, 200ms) == expected
+  run = play(page, 200ms, two)
+  expect run.log == ["0 ask echo 20 by 200", "20 page [20]"]
+  expect run.omission_log() == expected
 }

@@ -1,8 +1,8 @@
 // Groups whose children take turns. Each page has 200ms.
 
-import pagetasks { BuildError, Builder, Machine, Options, Script, Value, script }
+import pagetasks { BuildError, Builder, Options, Script, Value, script }
 
-import ./host { Host, asker, fetch, holder, omissions_of, play }
+import ./host { Host, asker, fetch, holder, play }
 
 fn start_echoes(edit g: Builder, delays: [Int]) {
   g.for_each(g.list(delays.map(delay => g.number(delay))), (pass, delay) => {
@@ -12,7 +12,8 @@ fn start_echoes(edit g: Builder, delays: [Int]) {
 
 test "each child begins as soon as there's room" {
   page = script("page", (s, _) => s.all(g => start_echoes(edit g, [50, 10, 20, 40, 5]), at_once: 2))
-  expect play(page, 200ms) == [
+  run = play(page, 200ms)
+  expect run.log == [
     "0 ask echo 50 by 200",
     "0 ask echo 10 by 200",
     "10 ask echo 20 by 200",
@@ -20,7 +21,7 @@ test "each child begins as soon as there's room" {
     "50 ask echo 5 by 200",
     "70 page [50, 10, 20, 40, 5]",
   ]
-  expect omissions_of(page).is_empty()
+  expect run.omissions.is_empty()
 }
 
 test "a script whose at_once is less than 1 isn't built" {
@@ -46,13 +47,14 @@ test "the children that are still waiting at the deadline time out, and ask for 
     "failed (timed out)"
   }
 
-  expect play(page, 200ms) == [
+  run = play(page, 200ms)
+  expect run.log == [
     "0 ask echo 20 by 50",
     "20 ask echo 40 by 50",
     "50 cancel echo 40 (timed out)",
     "50 page {outcome}",
   ]
-  expect omissions_of(page) == [
+  expect run.omission_log() == [
     "50 a turn for page/echo[2] (timed out)",
     "50 a turn for page/echo[3] (timed out)",
     "50 page/echo[1] (timed out)",
@@ -69,7 +71,7 @@ test "a waiting child times out even if a required sibling does so first" {
     }, 50ms, at_once: 1),
   )
 
-  expect omissions_of(page)
+  expect play(page, 200ms).omission_log()
     == ["50 page/silent[0] (timed out)", "50 a turn for page/echo[1] (timed out)"]
 }
 
@@ -82,7 +84,7 @@ test "a required child whose turn never comes fails a gather" {
     }, 50ms, at_once: 1),
   )
 
-  expect play(page, 200ms).last() == "50 page failed (timed out)"
+  expect play(page, 200ms).log.last() == "50 page failed (timed out)"
 }
 
 test "a child's timeout counts from its turn, which doesn't wait for the body" {
@@ -94,9 +96,10 @@ test "a child's timeout counts from its turn, which doesn't wait for the body" {
     }, 70ms, at_once: 1),
   )
 
-  expect play(page, 200ms).filter(line => line.contains(" ask "))
+  run = play(page, 200ms)
+  expect run.log.filter(line => line.contains(" ask "))
     == ["0 ask silent 0 by 30", "30 ask silent 0 by 60", "60 ask silent 0 by 70"]
-  expect omissions_of(page) == [
+  expect run.omission_log() == [
     "30 page/silent[0] (timed out)",
     "60 page/silent[1] (timed out)",
     "70 page/silent[2] (timed out)",
@@ -113,8 +116,9 @@ test "a child with a timeout of zero waits for its turn, and then passes it on" 
     }, at_once: 1),
   )
 
-  expect play(page, 200ms).last() == "15 page [10, <timed out>, 5]"
-  expect omissions_of(page) == ["10 page/instant[1] (timed out)"]
+  run = play(page, 200ms)
+  expect run.log.last() == "15 page [10, <timed out>, 5]"
+  expect run.omission_log() == ["10 page/instant[1] (timed out)"]
 }
 
 test "a child keeps its turn until its cleanup is over" {
@@ -126,7 +130,7 @@ test "a child keeps its turn until its cleanup is over" {
     }, at_once: 1),
   )
 
-  expect play(page, 200ms) == [
+  expect play(page, 200ms).log == [
     "0 ask silent 0 by 20",
     "20 cancel silent 0 (timed out)",
     "20 ask echo 4 by 30",
@@ -144,14 +148,15 @@ test "a child whose end decides the group passes its turn to nobody" {
     }, at_once: 2),
   )
 
-  expect play(page, 200ms) == [
+  run = play(page, 200ms)
+  expect run.log == [
     "0 ask down 5 by 200",
     "0 ask silent 0 by 190",
     "5 cancel silent 0 (canceled: a required task failed)",
     "5 ask echo 4 by 15",
     "9 page failed (refused: down)",
   ]
-  expect omissions_of(page) == [
+  expect run.omission_log() == [
     "5 page/down[0] (refused: down)",
     "5 a turn for page/holder[2] (canceled: a required task failed)",
     "9 page/holder[1] (canceled: a required task failed)",
@@ -172,7 +177,7 @@ test "the host's cancel ends a waiting child at once, with no cleanup" {
   host.machine.cancel(id)
   host.run_until(200ms)
   expect host.log.count(line => line.contains(" ask ")) == 2
-  expect host.omissions.map(omission => "{omission.at.ms()} {omission}") == [
+  expect host.omission_log() == [
     "5 a turn for page/holder[1] (canceled by the host)",
     "9 page/holder[0] (canceled by the host)",
   ]
@@ -187,11 +192,11 @@ test "only a group's own children take its turns, and a waiting one counts towar
     }, at_once: 1),
   )
 
-  expect play(page, 200ms)
+  expect play(page, 200ms).log
     == List<Text>.filled(2, "0 ask echo 10 by 200")
       + List<Text>.filled(2, "10 ask echo 10 by 200")
       + ["20 page [[10, 10], [10, 10]]"]
-  expect play(page, 200ms, Options { tasks_per_page: 4 }) == ["0 page failed (too many tasks)"]
+  expect play(page, 200ms, Options { tasks_per_page: 4 }).log == ["0 page failed (too many tasks)"]
 }
 
 test "a child that's started at the deadline has a turn, unless an earlier one has missed its own" {
@@ -209,7 +214,7 @@ test "a child that's started at the deadline has a turn, unless an earlier one h
     }, 50ms, at_once: 1),
   )
 
-  expect omissions_of(page).last() == last
+  expect play(page, 200ms).omission_log().last() == last
 }
 
 // Starts `primary`, and then an echo of 15ms.
@@ -224,12 +229,12 @@ fn hedge(primary: Script, stagger: Duration = 30ms) -> Script {
 }
 
 test "a hedge asks its replica as soon as the primary has failed" {
-  expect play(hedge(fetch("down", "down", 2)), 200ms)
+  expect play(hedge(fetch("down", "down", 2)), 200ms).log
     == ["0 ask down 2 by 200", "2 ask echo 15 by 200", "17 page 15"]
 }
 
 test "a hedge asks its replica once the primary has had its stagger" {
-  expect play(hedge(fetch("silent", "silent")), 200ms) == [
+  expect play(hedge(fetch("silent", "silent")), 200ms).log == [
     "0 ask silent 0 by 200",
     "30 ask echo 15 by 200",
     "45 cancel silent 0 (canceled: another task succeeded first)",
@@ -239,23 +244,24 @@ test "a hedge asks its replica once the primary has had its stagger" {
 
 test "a hedge never asks its replica if the primary answers in time" {
   page = hedge(fetch("echo", "echo", 12))
-  expect play(page, 200ms) == ["0 ask echo 12 by 200", "12 page 12"]
-  expect omissions_of(page)
+  run = play(page, 200ms)
+  expect run.log == ["0 ask echo 12 by 200", "12 page 12"]
+  expect run.omission_log()
     == ["12 a turn for page/echo[1] (canceled: another task succeeded first)"]
 }
 
 test "a stagger ends before an answer that comes at the same time" {
-  expect play(hedge(fetch("echo", "echo", 30)), 200ms)[1] == "30 ask echo 15 by 200"
+  expect play(hedge(fetch("echo", "echo", 30)), 200ms).log[1] == "30 ask echo 15 by 200"
 }
 
 test "a stagger of zero is the same as none" {
-  expect play(hedge(fetch("silent", "silent"), 0s), 200ms)[1] == "0 ask echo 15 by 200"
+  expect play(hedge(fetch("silent", "silent"), 0s), 200ms).log[1] == "0 ask echo 15 by 200"
 }
 
 test "a stagger that ends at the deadline or later gives no turn" {
-  stagger = each(100ms, 101ms, Duration.from_ms(Int.max_value()))
-  expect omissions_of(hedge(fetch("silent", "silent"), stagger))
-    == ["100 a turn for page/echo[1] (timed out)", "100 page/silent[0] (timed out)"]
+  stagger = each(200ms, 201ms, Duration.from_ms(Int.max_value()))
+  expect play(hedge(fetch("silent", "silent"), stagger), 200ms).omission_log()
+    == ["200 a turn for page/echo[1] (timed out)", "200 page/silent[0] (timed out)"]
 }
 
 test "a turn needs both room and the end of the stagger" {
@@ -268,7 +274,7 @@ test "a turn needs both room and the end of the stagger" {
     }, at_once: 2, stagger: 10ms),
   )
 
-  log = play(page, 200ms)
+  log = play(page, 200ms).log
   expect log.filter(line => line.contains(" ask "))
     == ["0 ask silent 0 by 50", "10 ask silent 1 by 200", "50 ask echo 5 by 200"]
   expect log.last() == "55 page 5"
@@ -276,7 +282,7 @@ test "a turn needs both room and the end of the stagger" {
 
 test "only the end of the child just before it cuts a stagger short" {
   page = script("page", (s, _) => s.all(g => start_echoes(edit g, [12, 40, 3, 1]), stagger: 10ms))
-  expect play(page, 200ms) == [
+  expect play(page, 200ms).log == [
     "0 ask echo 12 by 200",
     "10 ask echo 40 by 200",
     "20 ask echo 3 by 200",
@@ -296,7 +302,7 @@ test "a stagger counts from the last turn, and not from the next start" {
     }, stagger: 10ms),
   )
 
-  expect play(page, 200ms)[1] == "{turn} ask echo 1 by 200"
+  expect play(page, 200ms).log[1] == "{turn} ask echo 1 by 200"
 }
 
 test "a child that has a fault passes on its turn at once" {
@@ -309,7 +315,7 @@ test "a child that has a fault passes on its turn at once" {
     }, at_once: 1, stagger: 10ms),
   )
 
-  expect play(page, 200ms) == [
+  expect play(page, 200ms).log == [
     "0 ask echo 2 by 200",
     "2 page [<script fault: a list has no such item>, <script fault: a number is out of range>, 2]",
   ]
