@@ -1,6 +1,7 @@
-import pagetasks { Options, Reason, Script, Value, script }
+import pagetasks { Reason, Script, Value, script }
 
-import ./host { Host, fetch, play }
+import ./host { Host, play }
+import ./scripts { ask_with_delay, spin_forever }
 
 test "a script can fall back after a refusal or a timeout of its own" {
   (service, ending) = each(("echo", "5 page 5"), ("down", "6 page 1"), ("silent", "21 page 1"))
@@ -45,7 +46,7 @@ fn retry_forever(child: Script) -> Script {
 
 test "a cancellation can't be caught" {
   var host = Host.new()
-  id = host.machine.start(retry_forever(fetch("a", "silent")), :nothing, 1s)
+  id = host.machine.start(retry_forever(ask_with_delay("a", "silent")), :nothing, 1s)
   host.machine.cancel(id)
   host.run_until(1s)
   expect host.log[1..]
@@ -54,7 +55,7 @@ test "a cancellation can't be caught" {
 }
 
 test "nested retry loops end at the deadline" {
-  var page = fetch("a", "silent")
+  var page = ask_with_delay("a", "silent")
   for _ in 0..8 { page = retry_forever(page) }
   expect play(page).log
     == ["0 ask silent 0 by 100", "100 cancel silent 0 (timed out)", "100 page failed (timed out)"]
@@ -66,7 +67,7 @@ test "an extra that spins, and catches its own timeout, can't hold up the page" 
       top => top.number(1),
       pass => {
         pass.attempt(a => {
-          a.repeat_while(top => top.number(1), _ => {})
+          spin_forever(edit a)
           input
         })
       },
@@ -77,7 +78,7 @@ test "an extra that spins, and catches its own timeout, can't hold up the page" 
 
   page = script("page", (s, input) => s.all(g => {
     g.start(spinner, input, :optional)
-    g.start(fetch("price", "echo", 1), input)
+    g.start(ask_with_delay("price", "echo", 1), input)
   }))
 
   expect play(page, 2ms).log == ["0 ask echo 1 by 2", "2 page [<timed out>, 1]"]
@@ -88,7 +89,7 @@ test "a child that's started inside an attempt has its group's deadline, and out
     "page",
     (s, input) => s.all(g => {
       g.attempt(a => {
-        a.start(fetch("a", "echo", 30), input)
+        a.start(ask_with_delay("a", "echo", 30), input)
         a.request("silent", a.number(0))
       }, timeout: 10ms)
     }, timeout: 60ms),
@@ -138,7 +139,7 @@ test "an attempt in a canceled task's cleanup reports what it catches" {
 
   page = script("page", (s, input) => s.first(g => {
     g.start(loser, input)
-    g.start(fetch("winner", "echo", 5), input)
+    g.start(ask_with_delay("winner", "echo", 5), input)
   }))
 
   expect play(page).omission_log() == [

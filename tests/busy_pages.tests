@@ -6,6 +6,7 @@ import random { Rng }
 import pagetasks { Builder, Options, Register, Script, script }
 
 import ./host { Host, play }
+import ./scripts { count_to, kinds, open_group, spin, spin_forever }
 
 // Writes random blocks, whose requests all go to `service`. In `holds`, a task counts the cleanups
 // that it has yet to begin.
@@ -34,14 +35,25 @@ fn Writer.step(edit self, edit s: Builder, depth: Int) {
 
   match @rng.below(if depth == 0 { 8 } else { 20 }) {
     0..=3 => s.request(@service, s.number(@rng.below(2)))
-    4..=6 => s.repeat(s.number(count), (_, _) => {})
-    7 if count < 3 => s.repeat_while(top => top.number(1), _ => {})
+    4..=6 => spin(edit s, count)
+    7 if count < 3 => spin_forever(edit s)
     7 => s.give_up("no")
     8 | 9 => s.repeat(s.number(count), (pass, _) => { @block(edit pass, depth - 1) })
     10..=12 => s.attempt(inner => @block(edit inner, depth - 1), span)
-    13 => s.all(g => @group(edit g, depth - 1), none, at_once, stagger, spare, at_least)
-    14 => s.first(g => @group(edit g, depth - 1), none, at_once, stagger, spare, at_least)
-    15 => s.gather(g => @group(edit g, depth - 1), span, at_once, stagger, spare, at_least)
+    13..=15 => {
+      kind = kinds[@rng.below(3)]
+      timeout = if kind == :gather { span } else { none }
+      open_group(
+        edit s,
+        kind,
+        g => @group(edit g, depth - 1),
+        timeout,
+        at_once,
+        stagger,
+        spare,
+        at_least,
+      )
+    }
     else => @hold(edit s, depth - 1, span)
   }
 }
@@ -162,11 +174,14 @@ test "whatever runs in it, a group leaves its spare time, or all that there was"
       s.sleep(pause)
       use_passes(edit s, rng.below(13))
       mark_time(edit s)
-      s.attempt(inner => match round % 3 {
-        0 => inner.all(g => worker.group(edit g, 2), spare: spare)
-        1 => inner.first(g => worker.group(edit g, 2), spare: spare)
-        else => inner.gather(g => worker.group(edit g, 2), spare: spare)
-      })
+      s.attempt(
+        inner => open_group(
+          edit inner,
+          kinds[round % 3],
+          g => worker.group(edit g, 2),
+          spare: spare,
+        )
+      )
 
       mark_time(edit s)
       input
@@ -182,14 +197,10 @@ test "whatever runs in it, a group leaves its spare time, or all that there was"
 // that it starts last show how much of its slice was left.
 fn open_late_group(edit s: Builder, seed: u64) -> ignorable Register {
   var writer = Writer { rng: random.new(seed), service: "silent" }
-  (kind, cause) = (writer.rng.below(3), writer.rng.below(3))
+  (kind, cause) = (kinds[writer.rng.below(3)], writer.rng.below(3))
   (timeout, spare, outer_timeout) = [(0s, 0s, 1h), (1h, 1h, 1h), (1h, 0s, 0s)][cause]
   s.attempt(
-    outer => match kind {
-      0 => outer.all(g => writer.late_body(edit g), timeout, spare: spare)
-      1 => outer.first(g => writer.late_body(edit g), timeout, spare: spare)
-      else => outer.gather(g => writer.late_body(edit g), timeout, spare: spare)
-    },
+    outer => open_group(edit outer, kind, g => writer.late_body(edit g), timeout, spare: spare),
     outer_timeout,
   )
 }
@@ -214,14 +225,10 @@ test "whatever ran before it, a group with no time does what it would in a fresh
   for round in 0..100 {
     (options, group_seed) = (random_options(edit rng), seed +% u64(round))
     var worker = Writer { rng: random.new(~group_seed), service: "echo" }
-    sibling = script("sibling", (s, input) => {
-      s.repeat(s.number(rng.below(13)), (_, _) => {})
-      input
-    })
-
+    sibling = count_to(rng.below(13))
     busy = script("page", (s, input) => s.gather(g => {
       g.attempt(inner => worker.block(edit inner, 2), 8ms)
-      g.repeat(g.number(rng.below(13)), (_, _) => {})
+      spin(edit g, rng.below(13))
       use_passes(edit g, rng.below(13))
       g.start(sibling, input)
       mark_time(edit g)

@@ -1,26 +1,17 @@
-import pagetasks { BuildError, Options, Script, script }
+import pagetasks { BuildError, Options, script }
 
-import ./host { Host, fetch, play }
-
-// Asks `service` for 5, and then makes a request that takes `release_ms`, with a budget of 10ms.
-fn holder(service: Str, release_ms: Int) -> Script {
-  script(
-    "holder",
-    (s, _) => s.with_cleanup(
-      10ms,
-      body => body.request(service, body.number(5)),
-      (cleanup, _) => { cleanup.request("echo", cleanup.number(release_ms)) },
-    ),
-  )
-}
+import ./host { Host, play }
+import ./scripts { ask_with_delay, holder, spin_forever }
 
 test "a cleanup runs after a success and after a failure" {
-  expect play(holder("echo", 3)).log == ["0 ask echo 5 by 90", "5 ask echo 3 by 15", "8 page 5"]
-  expect play(holder("down", 3)).log[1..] == ["5 ask echo 3 by 15", "8 page failed (refused: down)"]
+  expect play(holder("echo", 5, release_ms: 3)).log
+    == ["0 ask echo 5 by 90", "5 ask echo 3 by 15", "8 page 5"]
+  expect play(holder("down", 5, release_ms: 3)).log[1..]
+    == ["5 ask echo 3 by 15", "8 page failed (refused: down)"]
 }
 
 test "work times out early, so that even a stuck cleanup is over by the deadline" {
-  expect play(holder("silent", 500)).log == [
+  expect play(holder("silent", 5, release_ms: 500)).log == [
     "0 ask silent 5 by 90",
     "90 cancel silent 5 (timed out)",
     "90 ask echo 500 by 100",
@@ -30,20 +21,21 @@ test "work times out early, so that even a stuck cleanup is over by the deadline
 }
 
 test "with less time than its budget, a cleanup gets what there is" {
-  expect play(holder("echo", 3), 4ms).log == ["0 ask echo 3 by 4", "3 page failed (timed out)"]
+  expect play(holder("echo", 5, release_ms: 3), 4ms).log
+    == ["0 ask echo 3 by 4", "3 page failed (timed out)"]
 }
 
 test "a cleanup that runs out of time is reported, and the result stands" {
-  run = play(holder("echo", 500))
+  run = play(holder("echo", 5, release_ms: 500))
   expect run.log.last() == "15 page 5"
   expect run.omission_log() == ["15 a cleanup in holder (timed out)"]
 }
 
 test "a group waits for its canceled child's cleanup" {
-  loser = holder("silent", 3)
+  loser = holder("silent", 5, release_ms: 3)
   page = script("page", (s, input) => s.first(g => {
     g.start(loser, input)
-    g.start(fetch("winner", "echo", 20), input)
+    g.start(ask_with_delay("winner", "echo", 20), input)
   }))
 
   expect play(page).log[2..] == [
@@ -60,7 +52,7 @@ test "no cancellation interrupts a cleanup or its children" {
       10ms,
       _ => input,
       (cleanup, _) => {
-        cleanup.all(g => g.start(fetch("release", "echo", 8), input))
+        cleanup.all(g => g.start(ask_with_delay("release", "echo", 8), input))
       },
     ),
   )
@@ -77,7 +69,7 @@ test "no cancellation interrupts a cleanup or its children" {
 }
 
 test "children clean up before their parent, each with its whole budget" {
-  child = holder("silent", 9)
+  child = holder("silent", 5, release_ms: 9)
   page = script(
     "page",
     (s, input) => s.with_cleanup(
@@ -128,7 +120,11 @@ test "a cleanup is passed the result of the work" {
 
 test "a cleanup can't add a child to a group that may have been canceled" {
   expect script("page", (s, input) => s.all(g => {
-    g.with_cleanup(1ms, _ => input, (cleanup, _) => cleanup.start(fetch("a", "echo"), input))
+    g.with_cleanup(
+      1ms,
+      _ => input,
+      (cleanup, _) => cleanup.start(ask_with_delay("a", "echo"), input),
+    )
   })) fails BuildError { mistake: :start_outside_group, .. }
 }
 
@@ -137,7 +133,7 @@ test "the work before a cleanup can't start a child that would outlive the clean
     g.with_cleanup(
       1ms,
       body => body.attempt(a => {
-        a.start(fetch("a", "echo"), input)
+        a.start(ask_with_delay("a", "echo"), input)
         input
       }),
       (_, _) => {},
@@ -148,7 +144,7 @@ test "the work before a cleanup can't start a child that would outlive the clean
 test "a group can start children again once a cleanup's block is over" {
   page = script("page", (s, input) => s.all(g => {
     g.with_cleanup(1ms, _ => input, (_, _) => {})
-    g.start(fetch("a", "echo", 5), input)
+    g.start(ask_with_delay("a", "echo", 5), input)
   }))
 
   expect play(page).log == ["0 ask echo 5 by 100", "5 page [5]"]
@@ -160,10 +156,12 @@ test "work that spins until it times out leaves its cleanup the whole budget" {
     (s, input) => s.with_cleanup(
       1ms,
       body => {
-        body.repeat_while(top => top.number(1), _ => {})
+        spin_forever(edit body)
         input
       },
-      (cleanup, _) => { cleanup.all(g => g.start(fetch("release", "echo"), input)) },
+      (cleanup, _) => {
+        cleanup.all(g => g.start(ask_with_delay("release", "echo"), input))
+      },
     ),
   )
 

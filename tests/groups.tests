@@ -1,21 +1,15 @@
-import pagetasks { BuildError, Builder, Need, Options, Register, Script, script }
+import pagetasks { BuildError, Need, Options, Script, script }
 
-import ./host { Host, fetch, play }
-
-type Kind = all | first | gather
+import ./host { Host, play }
+import ./scripts { Kind, ask_with_delay, kinds, open_group }
 
 fn group_of(name: Str, kind: Kind, children: [(Script, Need?)], timeout: Duration = 1h) -> Script {
-  script(name, (s, input) => open(edit s, kind, timeout, g => {
-    for (child, need) in children { g.start(child, input, need) }
-  }))
-}
-
-fn open(edit s: Builder, kind: Kind, timeout: Duration, body: fn(edit Builder)) -> Register {
-  match kind {
-    :all => s.all(body, timeout)
-    :first => s.first(body, timeout)
-    :gather => s.gather(body, timeout)
-  }
+  script(
+    name,
+    (s, input) => open_group(edit s, kind, g => {
+      for (child, need) in children { g.start(child, input, need) }
+    }, timeout),
+  )
 }
 
 // The log, without the requests.
@@ -24,16 +18,19 @@ fn endings(page: Script, options: Options = Options {}) -> List<Text> {
 }
 
 test "all asks at once, and keeps the order of starting" {
-  page = group_of("page", :all, [(fetch("a", "echo", 30), none), (fetch("b", "echo", 10), none)])
+  page = group_of("page", :all, [
+    (ask_with_delay("a", "echo", 30), none),
+    (ask_with_delay("b", "echo", 10), none),
+  ])
   expect play(page).log == ["0 ask echo 30 by 100", "0 ask echo 10 by 100", "30 page [30, 10]"]
 }
 
 test "a required failure cancels its siblings and their children, in any group" {
-  inner = group_of("inner", :gather, [(fetch("c", "echo", 50), none)])
-  page = group_of("page", each(Kind.first, :all, :gather), [
+  inner = group_of("inner", :gather, [(ask_with_delay("c", "echo", 50), none)])
+  page = group_of("page", each(kinds), [
     (inner, :optional),
-    (fetch("a", "down", 5), :required),
-    (fetch("b", "echo", 20), :required),
+    (ask_with_delay("a", "down", 5), :required),
+    (ask_with_delay("b", "echo", 20), :required),
   ])
   expect endings(page) == [
     "5 cancel echo 20 (canceled: a required task failed)",
@@ -43,27 +40,29 @@ test "a required failure cancels its siblings and their children, in any group" 
 }
 
 test "an optional failure cancels nothing, in any group" {
-  kind = each(Kind.first, :all, :gather)
-  page =
-    group_of("page", kind, [(fetch("a", "down", 5), :optional), (fetch("b", "echo", 20), none)])
+  kind = each(kinds)
+  page = group_of("page", kind, [
+    (ask_with_delay("a", "down", 5), :optional),
+    (ask_with_delay("b", "echo", 20), none),
+  ])
   expect endings(page)
     == [if kind == :first { "20 page 20" } else { "20 page [<refused: down>, 20]" }]
 }
 
 test "first cancels the losers" {
   page = group_of("page", :first, [
-    (fetch("a", "echo", 30), :required),
-    (fetch("b", "echo", 10), none),
-    (fetch("c", "down", 1), none),
+    (ask_with_delay("a", "echo", 30), :required),
+    (ask_with_delay("b", "echo", 10), none),
+    (ask_with_delay("c", "down", 1), none),
   ])
   expect endings(page)
     == ["10 cancel echo 30 (canceled: another task succeeded first)", "10 page 10"]
 }
 
 test "first fails if nothing succeeds" {
-  expect endings(group_of("page", :first, [(fetch("a", "down", 3), none)]))
+  expect endings(group_of("page", :first, [(ask_with_delay("a", "down", 3), none)]))
     == ["3 page failed (no alternative succeeded)"]
-  expect endings(group_of("page", :first, [(fetch("a", "silent"), none)])).last()
+  expect endings(group_of("page", :first, [(ask_with_delay("a", "silent"), none)])).last()
     == "100 page failed (timed out)"
 }
 
@@ -73,7 +72,10 @@ test "an empty group ends at once" {
 }
 
 test "at the deadline, gather keeps what has arrived and all fails" {
-  children: List<(Script, Need?)> = [(fetch("a", "silent"), none), (fetch("b", "echo", 10), none)]
+  children: List<(Script, Need?)> = [
+    (ask_with_delay("a", "silent"), none),
+    (ask_with_delay("b", "echo", 10), none),
+  ]
   expect endings(group_of("page", :gather, children, 40ms))
     == ["40 cancel silent 0 (timed out)", "40 page [<timed out>, 10]"]
   expect endings(group_of("page", :all, children, 40ms))
@@ -81,13 +83,16 @@ test "at the deadline, gather keeps what has arrived and all fails" {
 }
 
 test "partial results reach the host through groups that share the page's deadline" {
-  inner = group_of("inner", :gather, [(fetch("a", "silent"), none), (fetch("b", "echo", 10), none)])
+  inner = group_of("inner", :gather, [
+    (ask_with_delay("a", "silent"), none),
+    (ask_with_delay("b", "echo", 10), none),
+  ])
   expect endings(group_of("page", :all, [(inner, :required)])).last()
     == "100 page [[<timed out>, 10]]"
 }
 
 test "a child's timeout can shorten its deadline, and can't extend it" {
-  leaf = fetch("leaf", "silent")
+  leaf = ask_with_delay("leaf", "silent")
   patient = group_of("patient", :all, [(leaf, none)], 1h)
   page = script(
     "page",
@@ -107,10 +112,10 @@ test "a child's timeout can shorten its deadline, and can't extend it" {
 }
 
 fn staggered(kind: Kind, primary_ms: Int, pause: Duration) -> Script {
-  script("page", (s, input) => open(edit s, kind, 1h, g => {
-    g.start(fetch("primary", "echo", primary_ms), input)
+  script("page", (s, input) => open_group(edit s, kind, g => {
+    g.start(ask_with_delay("primary", "echo", primary_ms), input)
     g.sleep(pause)
-    g.start(fetch("backup", "echo", 5), input)
+    g.start(ask_with_delay("backup", "echo", 5), input)
   }))
 }
 
@@ -125,9 +130,9 @@ test "a body that times out loses nothing that gather has, and fails all" {
 }
 
 test "a body's failure cancels the group's children" {
-  kind = each(Kind.first, :all, :gather)
-  page = script("page", (s, input) => open(edit s, kind, 1h, g => {
-    g.start(fetch("a", "silent"), input)
+  kind = each(kinds)
+  page = script("page", (s, input) => open_group(edit s, kind, g => {
+    g.start(ask_with_delay("a", "silent"), input)
     g.sleep(3ms)
     g.give_up("no cart")
   }))
@@ -138,12 +143,12 @@ test "a body's failure cancels the group's children" {
 
 test "a child that's canceled before it runs asks for nothing" {
   broken = script("broken", (s, _) => s.give_up("no"))
-  page = group_of("page", :all, [(broken, none), (fetch("a", "echo", 1), none)])
+  page = group_of("page", :all, [(broken, none), (ask_with_delay("a", "echo", 1), none)])
   expect play(page).log == ["0 page failed (gave up: no)"]
 }
 
 test "canceling a page leaves the others alone" {
-  page = group_of("page", :all, [(fetch("a", "echo", 10), none)])
+  page = group_of("page", :all, [(ask_with_delay("a", "echo", 10), none)])
   var host = Host.new()
   ids = List.filled_by(3, _ => host.machine.start(page, :nothing, 1s))
   host.machine.cancel(ids[1])
@@ -157,9 +162,9 @@ test "canceling a page leaves the others alone" {
 }
 
 test "cancellation reaches the bottom of a deep tree" {
-  var page = fetch("leaf", "silent")
+  var page = ask_with_delay("leaf", "silent")
   for _ in 0..50_000 { page = group_of("level", :all, [(page, none)]) }
-  race = group_of("page", :first, [(page, none), (fetch("quick", "echo", 1), none)])
+  race = group_of("page", :first, [(page, none), (ask_with_delay("quick", "echo", 1), none)])
   expect endings(race, Options { tasks_per_page: 100_000 })
     == ["1 cancel silent 0 (canceled: another task succeeded first)", "1 page 1"]
 }
@@ -167,17 +172,23 @@ test "cancellation reaches the bottom of a deep tree" {
 test "a task can't be started outside a group" {
   expect script("page", (s, input) => {
     s.all(_ => {})
-    s.start(fetch("a", "echo"), input)
+    s.start(ask_with_delay("a", "echo"), input)
     input
   }) fails BuildError { mistake: :start_outside_group, .. }
 }
 
 test "each missing result is reported, even if the script drops its group's list" {
-  bundle = group_of("bundle", :all, [(fetch("a", "silent"), none), (fetch("b", "down", 5), none)])
-  race = group_of("race", :first, [(fetch("c", "echo", 7), none), (fetch("d", "echo", 9), none)])
+  bundle = group_of("bundle", :all, [
+    (ask_with_delay("a", "silent"), none),
+    (ask_with_delay("b", "down", 5), none),
+  ])
+  race = group_of("race", :first, [
+    (ask_with_delay("c", "echo", 7), none),
+    (ask_with_delay("d", "echo", 9), none),
+  ])
   page = script("page", (s, input) => {
     s.gather(g => {
-      for child in [fetch("slow", "silent"), bundle, race] { g.start(child, input) }
+      for child in [ask_with_delay("slow", "silent"), bundle, race] { g.start(child, input) }
     })
 
     input
@@ -199,22 +210,25 @@ test "a body that didn't get to start every child is reported" {
 }
 
 test "required tasks that share a deadline are each reported as timed out" {
-  page = group_of("page", :all, [(fetch("a", "silent"), none), (fetch("b", "silent"), none)])
+  page = group_of("page", :all, [
+    (ask_with_delay("a", "silent"), none),
+    (ask_with_delay("b", "silent"), none),
+  ])
   expect play(page).omission_log() == ["100 page/a[0] (timed out)", "100 page/b[1] (timed out)"]
 }
 
 test "a task whose result is an omission can't win a race" {
   hollow = script("hollow", (s, input) => {
-    results = s.gather(g => g.start(fetch("a", "down", 1), input))
+    results = s.gather(g => g.start(ask_with_delay("a", "down", 1), input))
     s.item(results, s.number(0))
   })
 
-  page = group_of("page", :first, [(hollow, none), (fetch("b", "echo", 9), none)])
+  page = group_of("page", :first, [(hollow, none), (ask_with_delay("b", "echo", 9), none)])
   expect endings(page) == ["9 page 9"]
 }
 
 test "loop passes before a wait don't count against the loop that runs at the deadline" {
-  silent = fetch("a", "silent")
+  silent = ask_with_delay("a", "silent")
   page = script("page", (s, input) => {
     results = s.gather(g => g.repeat(g.number(6), (pass, _) => pass.start(silent, input)))
     missing = s.number(0)

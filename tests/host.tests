@@ -32,28 +32,6 @@ pub fn Host.omission_log(self) -> List<Text> {
   @omissions.map(omission => "{omission.at.ms()} {omission}")
 }
 
-// A script that makes one request.
-pub fn fetch(name: Str, service: Str, delay_ms: Int = 0) -> Script {
-  pagetasks.script(name, (s, _) => s.request(service, s.number(delay_ms))) catch e { panic("{e}") }
-}
-
-// A script that passes its input to a service, and has that service's name.
-pub fn asker(service: Str) -> Script {
-  pagetasks.script(service, (s, input) => s.request(service, input)) catch e { panic("{e}") }
-}
-
-// Asks the silent service, and then takes 4ms to clean up.
-pub fn holder() -> Script {
-  pagetasks.script(
-    "holder",
-    (s, input) => s.with_cleanup(
-      10ms,
-      body => body.request("silent", input),
-      (cleanup, _) => { cleanup.request("echo", cleanup.number(4)) },
-    ),
-  )
-}
-
 pub fn Host.run_until(edit self, end: Time) {
   loop {
     @read_events()

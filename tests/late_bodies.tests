@@ -4,9 +4,10 @@ import random { Rng }
 
 import pagetasks { Builder, Need, Script, script }
 
-import ./host { fetch, play }
+import ./host { play }
+import ./scripts { ask_with_delay, spin, spin_forever }
 
-fn price() -> Script { fetch("price", "prices") }
+fn price() -> Script { ask_with_delay("price", "prices") }
 
 test "a gather fails if it times out before it starts a required child" {
   page = script(
@@ -29,7 +30,7 @@ test "a gather carries on if it has only optional children left to start" {
     (s, input) => s.gather(g => {
       g.start(price(), input, :required)
       g.request("cart", g.number(0))
-      g.start(fetch("similar", "recommendations"), input)
+      g.start(ask_with_delay("similar", "recommendations"), input)
     }, 50ms),
   )
 
@@ -116,8 +117,8 @@ fn has_required(parts: [Part]) -> Bool {
 fn emit(edit s: Builder, parts: [Part], stall: Stall?, service: Str = "prices") {
   for part in parts {
     match part {
-      :required => s.start(fetch("needed", service), s.number(0), :required)
-      :optional => s.start(fetch("extra", "echo"), s.number(0), :optional)
+      :required => s.start(ask_with_delay("needed", service), s.number(0), :required)
+      :optional => s.start(ask_with_delay("extra", "echo"), s.number(0), :optional)
       :stall => if stall is some(kind) { emit_stall(edit s, kind) }
       :inside(:loop_body, inner) =>
         s.repeat(s.number(2), (pass, _) => emit(edit pass, inner, stall, service))
@@ -144,8 +145,8 @@ fn emit_stall(edit s: Builder, stall: Stall) {
   match stall {
     :request => s.request("cart", s.number(0))
     :sleep => s.sleep(1h)
-    :spin => s.repeat_while(top => top.number(1), _ => {})
-    :inner_group => s.all(g => g.start(fetch("cart", "cart"), g.number(0)), 50us)
+    :spin => spin_forever(edit s)
+    :inner_group => s.all(g => g.start(ask_with_delay("cart", "cart"), g.number(0)), 50us)
     :guarded_work =>
       s.with_cleanup(50us, body => body.request("cart", body.number(0)), (_, _) => {})
     :raised_again => s.fail_if_omitted(s.attempt(a => a.request("cart", a.number(0)), 50us))

@@ -1,9 +1,11 @@
 // A slow, plain account of what a page should do, with no bytecode, scheduler or timers.
 //
 // It works out each step's ending by recursion. A group is tried once to find what decides it, and
-// then again with the rest canceled at that time. It borrows only the package's data types.
+// then again with the rest canceled at that time. It borrows only data types.
 
 import pagetasks { Need, Reason, Value }
+
+import ./scripts { Kind }
 
 // Times are in milliseconds.
 pub type Plan =
@@ -14,7 +16,6 @@ pub type Plan =
   | with_cleanup(Plan, Plan, Int)
   | group(Kind, List<Step>, Int, Pace, Margin)
 
-pub type Kind = all | first | gather
 pub type Step = start(Plan, Need, Int) | run(Plan) | attempt(List<Step>, Int)
 pub data Pace { at_once: Int? = none, stagger: Int = 0 }
 pub data Margin { spare: Int = 0, at_least: Int = 0 }

@@ -2,11 +2,12 @@
 
 import pagetasks { Options, Script, script }
 
-import ./host { Host, asker, play }
+import ./host { Host, play }
+import ./scripts { ask_with_input }
 
 // Each child retries a hedge over a silent service. In its spare time, every try fails at once.
 fn retries(children: Int, spare: Duration) -> Script {
-  silent = asker("silent")
+  silent = ask_with_input("silent")
   retry = script("retry", (s, input) => {
     is_missing = s.number(1)
     s.repeat_while(
@@ -49,9 +50,9 @@ test "each page on a machine has the whole limit, and its own counts" {
   page = script(
     "page",
     (s, _) => s.gather(g => {
-      for _ in 0..3 { g.start(asker("down"), g.number(5)) }
-      for _ in 0..2 { g.start(asker("silent"), g.number(0)) }
-      g.start(asker("echo"), g.number(2))
+      for _ in 0..3 { g.start(ask_with_input("down"), g.number(5)) }
+      for _ in 0..2 { g.start(ask_with_input("silent"), g.number(0)) }
+      g.start(ask_with_input("echo"), g.number(2))
     }, 50ms),
   )
 
@@ -90,7 +91,7 @@ test "a full report counts every kind of omission" {
     s.with_cleanup(
       10ms,
       body => body.gather(g => {
-        for _ in 0..2 { g.start(asker("silent"), g.number(0)) }
+        for _ in 0..2 { g.start(ask_with_input("silent"), g.number(0)) }
         g.sleep(1h)
       }, 20ms, at_once: 1),
       (cleanup, _) => { cleanup.request("down", cleanup.number(5)) },

@@ -1,6 +1,7 @@
 import pagetasks { Machine, Options, script }
 
-import ./host { Host, fetch, play }
+import ./host { Host, play }
+import ./scripts { ask_with_delay, count_to, spin_forever }
 
 test "an answer resumes the script that asked" {
   page = script("page", (s, _) => {
@@ -13,19 +14,19 @@ test "an answer resumes the script that asked" {
 }
 
 test "a refusal or a fault fails the page" {
-  expect play(fetch("page", "down", 7)).log
+  expect play(ask_with_delay("page", "down", 7)).log
     == ["0 ask down 7 by 100", "7 page failed (refused: down)"]
   faulty = script("page", (s, _) => s.divide(s.number(1), s.number(0)))
   expect play(faulty).log == ["0 page failed (script fault: division by zero)"]
 }
 
 test "a request is canceled at the deadline, even if its answer is due then" {
-  expect play(fetch("page", "echo", 100)).log
+  expect play(ask_with_delay("page", "echo", 100)).log
     == ["0 ask echo 100 by 100", "100 cancel echo 100 (timed out)", "100 page failed (timed out)"]
 }
 
 test "nothing is asked once the deadline has come" {
-  expect play(fetch("page", "echo"), 0s).log == ["0 page failed (timed out)"]
+  expect play(ask_with_delay("page", "echo"), 0s).log == ["0 page failed (timed out)"]
 }
 
 test "a sleep may end at the deadline, but no later" {
@@ -42,11 +43,11 @@ test "a sleep may end at the deadline, but no later" {
 
 test "a stale id can't reach the page that took its place" {
   var host = Host.new()
-  first = host.machine.start(fetch("first", "silent"), :nothing, 1s)
+  first = host.machine.start(ask_with_delay("first", "silent"), :nothing, 1s)
   host.run_until(5ms)
   stale = host.open[0].0.id
   expect host.machine.cancel(first)
-  host.machine.start(fetch("second", "echo", 10), :nothing, 1s)
+  host.machine.start(ask_with_delay("second", "echo", 10), :nothing, 1s)
   expect not host.machine.answer(stale, :number(1))
   expect not host.machine.refuse(stale, "late")
   expect not host.machine.cancel(first)
@@ -62,7 +63,7 @@ test "a stale id can't reach the page that took its place" {
 
 test "an endless loop times out" {
   page = script("page", (s, input) => {
-    s.repeat_while(top => top.number(1), _ => {})
+    spin_forever(edit s)
     input
   })
 
@@ -70,13 +71,8 @@ test "an endless loop times out" {
 }
 
 test "each slice of a loop takes simulated time" {
-  page = script("page", (s, count) => {
-    s.repeat(count, (_, _) => {})
-    count
-  })
-
   var machine = Machine.new(Options { passes_per_slice: 10, slice_time: 1ms })
-  machine.start(page, :number(35), 1s)
+  machine.start(count_to(35), :nothing, 1s)
   machine.advance_to(1h)
   expect machine.next_event() is some(:finished(report)) and report.finished_at == 3ms
 }
@@ -85,20 +81,15 @@ test "the longest timeout works, even late in the machine's life" {
   longest = Duration.from_ms(Int.max_value())
   var host = Host.new()
   host.run_until(1h)
-  host.machine.start(fetch("page", "silent"), :nothing, longest)
+  host.machine.start(ask_with_delay("page", "silent"), :nothing, longest)
   host.run_until(longest)
   expect host.log.last() == "{longest.ms()} page failed (timed out)"
 }
 
 test "a task doesn't pay for the passes of the one whose place it took" {
-  page = script("page", (s, count) => {
-    s.repeat(count, (_, _) => {})
-    count
-  })
-
   var machine = Machine.new(Options { passes_per_slice: 10, slice_time: 1ms })
   for _ in 0..3 {
-    machine.start(page, :number(9), 1s)
+    machine.start(count_to(9), :nothing, 1s)
     expect machine.next_event() is some(:finished(report)) and report.finished_at == 0s
   }
 }

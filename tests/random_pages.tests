@@ -3,7 +3,8 @@ import random { Rng }
 import pagetasks { Builder, Options, Register, Script, script }
 
 import ./host { Host }
-import ./model { Kind, Margin, Pace, Plan, Prediction, Step }
+import ./model { Margin, Pace, Plan, Prediction, Step }
+import ./scripts { kinds, open_group }
 import ./stepper { Stepper }
 
 // Delays are below `scale`, so a small one makes many ties.
@@ -35,7 +36,7 @@ fn random_group(edit rng: Rng, depth: Int, style: Style, timeout: Int) -> Plan {
   var margin = Margin {}
   if style.leaves_time and rng.below(3) > 0 { margin.spare = rng.below(2 * style.scale) }
   if style.leaves_time and rng.below(2) > 0 { margin.at_least = rng.below(2 * style.scale) }
-  :group([Kind.first, :all, :gather][rng.below(3)], steps, timeout, pace, margin)
+  :group(kinds[rng.below(3)], steps, timeout, pace, margin)
 }
 
 // Groups that take turns are wider, so their pages are less deep.
@@ -78,18 +79,16 @@ fn emit(edit s: Builder, plan: Plan, input: Register) -> Register {
       inner => emit(edit inner, body, input),
       (inner, _) => { _ = emit(edit inner, cleanup, input) },
     )
-    :group(kind, steps, timeout, pace, margin) => {
-      (span, at_once, stagger) = (timeout * 1ms, pace.at_once, pace.stagger * 1ms)
-      (spare, at_least) = (margin.spare * 1ms, margin.at_least * 1ms)
-      match kind {
-        :all =>
-          s.all(g => emit_steps(edit g, steps, input), span, at_once, stagger, spare, at_least)
-        :first =>
-          s.first(g => emit_steps(edit g, steps, input), span, at_once, stagger, spare, at_least)
-        :gather =>
-          s.gather(g => emit_steps(edit g, steps, input), span, at_once, stagger, spare, at_least)
-      }
-    }
+    :group(kind, steps, timeout, pace, margin) => open_group(
+      edit s,
+      kind,
+      g => emit_steps(edit g, steps, input),
+      timeout * 1ms,
+      at_once: pace.at_once,
+      stagger: pace.stagger * 1ms,
+      spare: margin.spare * 1ms,
+      at_least: margin.at_least * 1ms,
+    )
   }
 }
 

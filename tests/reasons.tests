@@ -2,10 +2,14 @@
 
 import pagetasks { Builder, Script, script }
 
-import ./host { asker, holder, play }
+import ./host { play }
+import ./scripts { ask_with_input, holder }
 
-fn start_echo(edit g: Builder, delay_ms: Int) { g.start(asker("echo"), g.number(delay_ms)) }
-fn start_down(edit g: Builder) { g.start(asker("down"), g.number(5)) }
+fn start_echo(edit g: Builder, delay_ms: Int) {
+  g.start(ask_with_input("echo"), g.number(delay_ms))
+}
+
+fn start_down(edit g: Builder) { g.start(ask_with_input("down"), g.number(5)) }
 
 // A gather that has an extra's result, and whose body then opens a `first`.
 fn extra_and_race(race: fn(edit Builder)) -> Script {
@@ -52,8 +56,8 @@ test "a child's own timeout is the reason that a first fails, unless another chi
     ("echo", 30, "30 page 30"),
   )
   page = script("page", (s, _) => s.first(race => {
-    race.start(asker("silent"), race.number(0), timeout: 20ms)
-    race.start(asker(service), race.number(delay))
+    race.start(ask_with_input("silent"), race.number(0), timeout: 20ms)
+    race.start(ask_with_input(service), race.number(delay))
   }))
 
   expect play(page, 200ms).log.last() == expected
@@ -73,11 +77,11 @@ test "a first fails as timed out if its body did, unless an attempt caught that"
 test "after a child's timeout, a required child's failure and a body's keep their reasons" {
   is_in_body = each(false, true)
   page = script("page", (s, _) => s.first(race => {
-    race.start(asker("silent"), race.number(0), timeout: 2ms)
+    race.start(ask_with_input("silent"), race.number(0), timeout: 2ms)
     if is_in_body {
       race.request("down", race.number(5))
     } else {
-      race.start(asker("down"), race.number(5), :required)
+      race.start(ask_with_input("down"), race.number(5), :required)
     }
   }))
 
@@ -86,7 +90,7 @@ test "after a child's timeout, a required child's failure and a body's keep thei
 
 // Fails the body that it's in as timed out, at 10ms.
 fn lose_short_race(edit g: Builder) {
-  g.first(race => race.start(asker("silent"), race.number(0)), 10ms)
+  g.first(race => race.start(ask_with_input("silent"), race.number(0)), 10ms)
 }
 
 test "a body that times out early cancels a healthy child, and doesn't blame it" {
@@ -115,7 +119,7 @@ test "nor does it blame the queue for a child that's waiting for its turn" {
     (s, _) => s.gather(g => {
       for _ in 0..2 { start_echo(edit g, 30) }
       lose_short_race(edit g)
-      g.start(asker("echo"), g.number(1), :required)
+      g.start(ask_with_input("echo"), g.number(1), :required)
     }, at_once: 1),
   )
 
@@ -129,7 +133,7 @@ test "nor does it blame the queue for a child that's waiting for its turn" {
 }
 
 test "at the group's deadline, a child that has yet to end is canceled as timed out" {
-  inner = script("inner", (s, _) => s.gather(g => g.start(asker("silent"), g.number(0))))
+  inner = script("inner", (s, _) => s.gather(g => g.start(ask_with_input("silent"), g.number(0))))
   page = script(
     "page",
     (s, _) => s.all(g => {
@@ -144,7 +148,7 @@ test "at the group's deadline, a child that has yet to end is canceled as timed 
 
 test "a first fails as timed out if the host answers a child with a timeout" {
   page = script("page", (s, _) => s.first(race => {
-    race.start(asker("proxy"), race.number(3))
+    race.start(ask_with_input("proxy"), race.number(3))
     start_down(edit race)
   }))
 

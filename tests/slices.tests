@@ -2,16 +2,10 @@
 
 import pagetasks { Builder, Machine, Options, Report, Script, script }
 
-import ./host { Host, fetch, play }
+import ./host { Host, play }
+import ./scripts { ask_with_delay, count_to, spin }
 
 const small_slices = Options { passes_per_slice: 10, slice_time: 1ms }
-
-fn count_to(passes: Int) -> Script {
-  script("count", (s, input) => {
-    s.repeat(s.number(passes), (_, _) => {})
-    input
-  })
-}
 
 fn repeat_child(child: Script, passes: Int) -> Script {
   script("repeat", (s, input) => {
@@ -55,7 +49,7 @@ test "a tree of tasks that has no loop times out too" {
 test "a group that has to wait for a slice still runs, once" {
   page = script("page", (s, input) => {
     s.all(g => g.start(count_to(9), input))
-    s.all(g => g.start(fetch("a", "echo", 5), input))
+    s.all(g => g.start(ask_with_delay("a", "echo", 5), input))
   })
 
   expect play(page, options: small_slices).log == ["1 ask echo 5 by 100", "6 page [5]"]
@@ -70,7 +64,7 @@ test "an extra that spins until the deadline leaves its parent a whole slice the
       g.sleep(pause)
     })
 
-    s.repeat(s.number(9), (_, _) => {})
+    spin(edit s, 9)
     results
   })
 
@@ -113,8 +107,8 @@ test "a tree of tasks times out even if it grows only in cleanups, and even if t
 test "a cleanup that uses up its task's slice sleeps it off afterward, within its budget" {
   (passes, budget, elapsed) = each((4, 5ms, 0s), (5, 5ms, 1ms), (5, 200us, 200us), (9, 0s, 0s))
   report = report_of(script("page", (s, input) => {
-    s.repeat(s.number(5), (_, _) => {})
-    s.with_cleanup(budget, _ => input, (c, _) => c.repeat(c.number(passes), (_, _) => {}))
+    spin(edit s, 5)
+    s.with_cleanup(budget, _ => input, (c, _) => spin(edit c, passes))
   }))
 
   expect report.finished_at == elapsed
@@ -123,9 +117,9 @@ test "a cleanup that uses up its task's slice sleeps it off afterward, within it
 
 test "passes before a cleanup are forgotten once it has waited" {
   page = script("page", (s, input) => {
-    s.repeat(s.number(9), (_, _) => {})
+    spin(edit s, 9)
     s.with_cleanup(5ms, _ => input, (cleanup, _) => cleanup.sleep(2ms))
-    s.repeat(s.number(9), (_, _) => {})
+    spin(edit s, 9)
     input
   })
 
@@ -188,10 +182,6 @@ test "a tree of tasks times out even if its groups have spare time" {
   }
 
   expect innermost <= report_of(page).finished_at <= outermost
-}
-
-fn spin(edit s: Builder, passes: Int) {
-  s.repeat(s.number(passes), (_, _) => {})
 }
 
 test "a group with no time has one whole slice, and no more" {

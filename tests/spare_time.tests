@@ -1,8 +1,9 @@
 // Groups that leave time for what follows them. Each page has 200ms.
 
-import pagetasks { Builder, Options, Register, Script, script }
+import pagetasks { Builder, Register, Script, script }
 
-import ./host { asker, holder, play }
+import ./host { play }
+import ./scripts { Kind, ask_with_input, count_to, holder, kinds, open_group, spin, spin_forever }
 
 // Asks for the cart, opens a group, takes 10ms to render, and gives the group's result.
 fn page_with(cart_ms: Int, group: fn(edit Builder) -> Register) -> Script {
@@ -15,11 +16,11 @@ fn page_with(cart_ms: Int, group: fn(edit Builder) -> Register) -> Script {
 }
 
 fn start_extras(edit g: Builder) {
-  for delay in [2, 90] { g.start(asker("echo"), g.number(delay)) }
+  for delay in [2, 90] { g.start(ask_with_input("echo"), g.number(delay)) }
   start_silent(edit g)
 }
 
-fn start_silent(edit g: Builder) { g.start(asker("silent"), g.number(0)) }
+fn start_silent(edit g: Builder) { g.start(ask_with_input("silent"), g.number(0)) }
 
 test "the extras have all but the spare time, however long the cart took" {
   expect play(page_with(20, s => s.gather(start_extras, spare: 20ms)), 200ms).log == [
@@ -69,7 +70,7 @@ test "a first with spare ends as soon as it's won" {
   page = page_with(
     20,
     s => s.first(g => {
-      g.start(asker("echo"), g.number(2))
+      g.start(ask_with_input("echo"), g.number(2))
       start_silent(edit g)
     }, spare: 20ms),
   )
@@ -78,13 +79,8 @@ test "a first with spare ends as soon as it's won" {
 }
 
 test "an all or a first fails as timed out when its spare time begins" {
-  is_all = each(true, false)
-  page = page_with(20, s => if is_all {
-    s.all(start_silent, spare: 20ms)
-  } else {
-    s.first(start_silent, spare: 20ms)
-  })
-
+  kind = each(Kind.first, :all)
+  page = page_with(20, s => open_group(edit s, kind, start_silent, spare: 20ms))
   expect play(page, 200ms).log == [
     "0 ask echo 20 by 200",
     "20 ask silent 0 by 180",
@@ -108,7 +104,7 @@ test "cleanups and turns are over before the spare time" {
     20,
     s => s.gather(g => {
       g.start(holder(), g.number(0))
-      for delay in [6, 1] { g.start(asker("echo"), g.number(delay)) }
+      for delay in [6, 1] { g.start(ask_with_input("echo"), g.number(delay)) }
     }, at_once: 1, spare: 20ms),
   )
 
@@ -134,7 +130,7 @@ test "a group that opens in its spare time still gives the turn that's due" {
   page = page_with(
     182,
     s => s.gather(g => {
-      for _ in 0..2 { g.start(asker("echo"), g.number(2)) }
+      for _ in 0..2 { g.start(ask_with_input("echo"), g.number(2)) }
     }, at_once: 1, spare: 20ms),
   )
 
@@ -153,7 +149,7 @@ test "a group's body is stopped before the spare time too" {
       g => match stall {
         0 => { g.request("silent", g.number(0)) }
         1 => g.sleep(1h)
-        else => g.repeat_while(top => top.number(1), _ => {})
+        else => spin_forever(edit g)
       },
       spare: 20ms,
     ),
@@ -197,16 +193,12 @@ test "at_least can take time that the render needs, as README.md warns" {
   expect play(page, 200ms).log.last() == ending
 }
 
-fn start_cached(edit g: Builder) { g.start(asker("echo"), g.number(2)) }
+fn start_cached(edit g: Builder) { g.start(ask_with_input("echo"), g.number(2)) }
 
 test "at_least keeps no group open once it's done" {
-  (kind, outcome) = each((0, "[2]"), (1, "2"), (2, "[2]"))
-  page = page_with(182, s => match kind {
-    0 => s.all(start_cached, spare: 20ms, at_least: 5ms)
-    1 => s.first(start_cached, spare: 20ms, at_least: 5ms)
-    else => s.gather(start_cached, spare: 20ms, at_least: 5ms)
-  })
-
+  kind = each(kinds)
+  outcome = if kind == :first { "2" } else { "[2]" }
+  page = page_with(182, s => open_group(edit s, kind, start_cached, spare: 20ms, at_least: 5ms))
   expect play(page, 200ms).log.last() == "194 page {outcome}"
 }
 
@@ -239,21 +231,15 @@ test "at_least takes no time that was held back outside its group" {
 type Earlier = busy_children | own_passes
 
 fn compute(edit s: Builder, earlier: Earlier) {
-  row = script("row", (r, input) => {
-    r.repeat(r.number(50), (_, _) => {})
-    input
-  }) catch e {
-    panic("{e}")
-  }
-
+  row = count_to(50)
   match earlier {
     :busy_children => s.all(g => g.repeat(g.number(200), (pass, index) => pass.start(row, index)))
-    :own_passes => s.repeat(s.number(9999), (_, _) => {})
+    :own_passes => spin(edit s, 9999)
   }
 }
 
 fn start_extras_in_loop(edit g: Builder) {
-  g.repeat(g.number(3), (pass, _) => pass.start(asker("echo"), pass.number(2), :optional))
+  g.repeat(g.number(3), (pass, _) => pass.start(ask_with_input("echo"), pass.number(2), :optional))
 }
 
 test "a loop in a group that has no time starts every extra, whatever was computed before it" {
@@ -263,14 +249,10 @@ test "a loop in a group that has no time starts every extra, whatever was comput
     (Earlier.own_passes, 0s, 0s),
   )
 
-  is_all = each(true, false)
+  kind = each(Kind.gather, :all)
   page = page_with(182, s => {
     compute(edit s, earlier)
-    if is_all {
-      s.all(start_extras_in_loop, timeout, spare: spare)
-    } else {
-      s.gather(start_extras_in_loop, timeout, spare: spare)
-    }
+    open_group(edit s, kind, start_extras_in_loop, timeout, spare: spare)
   })
 
   run = play(page, 200ms)
@@ -288,7 +270,7 @@ test "a group can have every setting at once" {
     s.request("echo", s.number(170))
     s.gather(
       g => {
-        for delay in [20, 3, 20, 20] { g.start(asker("echo"), g.number(delay)) }
+        for delay in [20, 3, 20, 20] { g.start(ask_with_input("echo"), g.number(delay)) }
       },
       15ms,
       at_once: 2,

@@ -1,10 +1,11 @@
 // A second model, which takes one step of a plan at a time, in the order that NOTES.md gives. So it
 // settles every tie, and says exactly what a Host will log. It searches plain lists, never reuses a
-// task, and borrows only the package's data types.
+// task, and borrows only data types.
 
 import pagetasks { Need, Options, Reason, Value }
 
-import ./model { Kind, Pace, Plan, Step, has_required_start }
+import ./model { Pace, Plan, Step, has_required_start }
+import ./scripts { Kind }
 
 // Times are in milliseconds, and a job is known by its place in `jobs`.
 pub type Stepper {

@@ -1,11 +1,12 @@
 import pagetasks { Builder, Options, Script, script }
 
-import ./host { Host, asker, fetch, play }
+import ./host { Host, play }
+import ./scripts { ask_with_delay, ask_with_input }
 
 const four = Options { tasks_per_page: 4 }
 
 fn start_prices(edit g: Builder, count: Int) {
-  for _ in 0..count { g.start(fetch("price", "prices"), g.number(0)) }
+  for _ in 0..count { g.start(ask_with_delay("price", "prices"), g.number(0)) }
 }
 
 fn prices(name: Str, count: Int) -> Script {
@@ -41,7 +42,7 @@ test "a start that would pass the limit fails its group" {
 
 test "with a limit of one, a page has only its root" {
   one = Options { tasks_per_page: 1 }
-  expect play(fetch("page", "prices"), 200ms, one).log.last() == "0 page 2400"
+  expect play(ask_with_delay("page", "prices"), 200ms, one).log.last() == "0 page 2400"
   expect play(prices("page", 1), 200ms, one).log == ["0 page failed (too many tasks)"]
 }
 
@@ -81,9 +82,9 @@ test "an attempt can catch a refused start, which takes no place in its group" {
 }
 
 // Sleeps 10ms, and then opens an `all` in a cleanup whose budget is 5ms.
-fn holder(release: fn(edit Builder)) -> Script {
+fn releaser(release: fn(edit Builder)) -> Script {
   script(
-    "holder",
+    "releaser",
     (s, input) => s.with_cleanup(
       5ms,
       body => {
@@ -95,38 +96,38 @@ fn holder(release: fn(edit Builder)) -> Script {
   )
 }
 
-// Its children are `holders`, and then enough that never answer to fill a page of four.
-fn full_page(holders: [Script]) -> Script {
+// Its children are `releasers`, and then enough that never answer to fill a page of four.
+fn full_page(releasers: [Script]) -> Script {
   script("page", (s, input) => s.gather(g => {
-    for child in holders { g.start(child, input) }
-    for _ in holders.size..3 { g.start(fetch("similar", "recommendations"), input) }
+    for child in releasers { g.start(child, input) }
+    for _ in releasers.size..3 { g.start(ask_with_delay("similar", "recommendations"), input) }
   }))
 }
 
 fn asked_prices(run: Host) -> List<Text> { run.log.filter(line => line.contains(" ask prices ")) }
 
 test "a full page's cleanup has an allowance of the same size" {
-  fits = full_page([holder(g => start_prices(edit g, 4))])
+  fits = full_page([releaser(g => start_prices(edit g, 4))])
   expect asked_prices(play(fits, 200ms, four)) == List.filled(4, "10 ask prices 0 by 15")
 
-  overflows = full_page([holder(g => start_prices(edit g, 5))])
+  overflows = full_page([releaser(g => start_prices(edit g, 5))])
   run = play(overflows, 200ms, four)
   expect asked_prices(run).is_empty()
   expect run.log.last() == "200 page [nothing, <timed out>, <timed out>]"
-  expect run.omission_log().has("10 a cleanup in page/holder[0] (too many tasks)")
+  expect run.omission_log().has("10 a cleanup in page/releaser[0] (too many tasks)")
 }
 
 test "the tasks below a cleanup's children use its allowance too" {
   (count, asked) = each((3, 3), (4, 0))
-  page = full_page([holder(g => g.start(prices("release", count), g.number(0)))])
+  page = full_page([releaser(g => g.start(prices("release", count), g.number(0)))])
   expect asked_prices(play(page, 200ms, four)).size == asked
 }
 
 test "a page's cleanups share one allowance" {
-  page = full_page(List.filled(2, holder(g => start_prices(edit g, 3))))
+  page = full_page(List.filled(2, releaser(g => start_prices(edit g, 3))))
   run = play(page, 200ms, four)
   expect asked_prices(run).size == 3
-  expect run.omission_log().has("10 a cleanup in page/holder[1] (too many tasks)")
+  expect run.omission_log().has("10 a cleanup in page/releaser[1] (too many tasks)")
 }
 
 test "a canceled task counts until it has finished" {
@@ -134,8 +135,8 @@ test "a canceled task counts until it has finished" {
 
   // The loser is canceled at 1ms, and cleans up until 6ms.
   race = script("race", (s, input) => s.first(g => {
-    g.start(holder(release => release.sleep(5ms)), input)
-    g.start(fetch("winner", "echo", 1), input)
+    g.start(releaser(release => release.sleep(5ms)), input)
+    g.start(ask_with_delay("winner", "echo", 1), input)
   }))
 
   page = script("page", (s, input) => s.all(g => {
@@ -155,13 +156,13 @@ test "a group with no time doesn't use the cleanups' allowance" {
 test "a group with no time does use the cleanups' allowance if it's in a cleanup" {
   starts = each(2, 3)
   page = script("page", (s, input) => s.all(g => {
-    g.start(asker("echo"), g.number(20))
+    g.start(ask_with_input("echo"), g.number(20))
     g.with_cleanup(
       5ms,
       _ => input,
       (cleanup, _) => {
         cleanup.gather(late => {
-          for _ in 0..starts { late.start(asker("echo"), late.number(1)) }
+          for _ in 0..starts { late.start(ask_with_input("echo"), late.number(1)) }
         }, 0s)
       },
     )

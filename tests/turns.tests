@@ -2,11 +2,12 @@
 
 import pagetasks { BuildError, Builder, Options, Script, Value, script }
 
-import ./host { Host, asker, fetch, holder, play }
+import ./host { Host, play }
+import ./scripts { Kind, ask_with_delay, ask_with_input, holder, kinds, open_group }
 
 fn start_echoes(edit g: Builder, delays: [Int]) {
   g.for_each(g.list(delays.map(delay => g.number(delay))), (pass, delay) => {
-    pass.start(asker("echo"), delay)
+    pass.start(ask_with_input("echo"), delay)
   })
 }
 
@@ -25,27 +26,23 @@ test "each child begins as soon as there's room" {
 }
 
 test "a script whose at_once is less than 1 isn't built" {
-  (at_once, kind) = (each(0, -1, Int.min_value()), each(0..3))
-  expect script("page", (s, _) => match kind {
-    0 => s.all(_ => {}, at_once: at_once)
-    1 => s.first(_ => {}, at_once: at_once)
-    else => s.gather(_ => {}, at_once: at_once)
-  }) fails BuildError { mistake: :at_once_below_one, .. }
+  (at_once, kind) = (each(0, -1, Int.min_value()), each(kinds))
+  expect script(
+    "page",
+    (s, _) => open_group(edit s, kind, _ => {}, at_once: at_once),
+  ) fails BuildError { mistake: :at_once_below_one, .. }
 }
 
 test "the children that are still waiting at the deadline time out, and ask for nothing" {
-  is_gather = each(true, false)
-  page = script("page", (s, _) => if is_gather {
-    s.gather(g => start_echoes(edit g, [20, 40, 5, 5]), 50ms, at_once: 1)
-  } else {
-    s.all(g => start_echoes(edit g, [20, 40, 5, 5]), 50ms, at_once: 1)
-  })
+  (kind, outcome) = each(
+    (Kind.gather, "[20, <timed out>, <timed out>, <timed out>]"),
+    (Kind.all, "failed (timed out)"),
+  )
 
-  outcome = if is_gather {
-    "[20, <timed out>, <timed out>, <timed out>]"
-  } else {
-    "failed (timed out)"
-  }
+  page = script(
+    "page",
+    (s, _) => open_group(edit s, kind, g => start_echoes(edit g, [20, 40, 5, 5]), 50ms, at_once: 1),
+  )
 
   run = play(page, 200ms)
   expect run.log == [
@@ -65,9 +62,9 @@ test "a waiting child times out even if a required sibling does so first" {
   page = script(
     "page",
     (s, input) => s.all(g => {
-      g.start(fetch("silent", "silent"), input)
+      g.start(ask_with_delay("silent", "silent"), input)
       g.sleep(1ms)
-      g.start(fetch("echo", "echo"), input)
+      g.start(ask_with_delay("echo", "echo"), input)
     }, 50ms, at_once: 1),
   )
 
@@ -79,8 +76,8 @@ test "a required child whose turn never comes fails a gather" {
   page = script(
     "page",
     (s, input) => s.gather(g => {
-      g.start(fetch("silent", "silent"), input)
-      g.start(fetch("echo", "echo"), input, :required)
+      g.start(ask_with_delay("silent", "silent"), input)
+      g.start(ask_with_delay("echo", "echo"), input, :required)
     }, 50ms, at_once: 1),
   )
 
@@ -91,7 +88,10 @@ test "a child's timeout counts from its turn, which doesn't wait for the body" {
   page = script(
     "page",
     (s, _) => s.gather(g => {
-      for _ in 0..3 { g.start(asker("silent"), g.number(0), timeout: 30ms) }
+      for _ in 0..3 {
+        g.start(ask_with_input("silent"), g.number(0), timeout: 30ms)
+      }
+
       g.sleep(65ms)
     }, 70ms, at_once: 1),
   )
@@ -110,9 +110,9 @@ test "a child with a timeout of zero waits for its turn, and then passes it on" 
   page = script(
     "page",
     (s, _) => s.gather(g => {
-      g.start(asker("echo"), g.number(10))
+      g.start(ask_with_input("echo"), g.number(10))
       g.start(script("instant", (_, input) => input), g.number(1), timeout: 0s)
-      g.start(asker("echo"), g.number(5))
+      g.start(ask_with_input("echo"), g.number(5))
     }, at_once: 1),
   )
 
@@ -126,7 +126,7 @@ test "a child keeps its turn until its cleanup is over" {
     "page",
     (s, _) => s.gather(g => {
       g.start(holder(), g.number(0), timeout: 30ms)
-      g.start(asker("echo"), g.number(5))
+      g.start(ask_with_input("echo"), g.number(5))
     }, at_once: 1),
   )
 
@@ -143,7 +143,7 @@ test "a child whose end decides the group passes its turn to nobody" {
   page = script(
     "page",
     (s, _) => s.all(g => {
-      g.start(asker("down"), g.number(5))
+      g.start(ask_with_input("down"), g.number(5))
       for _ in 0..2 { g.start(holder(), g.number(0)) }
     }, at_once: 2),
   )
@@ -223,18 +223,18 @@ fn hedge(primary: Script, stagger: Duration = 30ms) -> Script {
     "page",
     (s, input) => s.first(g => {
       g.start(primary, input)
-      g.start(asker("echo"), g.number(15))
+      g.start(ask_with_input("echo"), g.number(15))
     }, stagger: stagger),
   )
 }
 
 test "a hedge asks its replica as soon as the primary has failed" {
-  expect play(hedge(fetch("down", "down", 2)), 200ms).log
+  expect play(hedge(ask_with_delay("down", "down", 2)), 200ms).log
     == ["0 ask down 2 by 200", "2 ask echo 15 by 200", "17 page 15"]
 }
 
 test "a hedge asks its replica once the primary has had its stagger" {
-  expect play(hedge(fetch("silent", "silent")), 200ms).log == [
+  expect play(hedge(ask_with_delay("silent", "silent")), 200ms).log == [
     "0 ask silent 0 by 200",
     "30 ask echo 15 by 200",
     "45 cancel silent 0 (canceled: another task succeeded first)",
@@ -243,7 +243,7 @@ test "a hedge asks its replica once the primary has had its stagger" {
 }
 
 test "a hedge never asks its replica if the primary answers in time" {
-  page = hedge(fetch("echo", "echo", 12))
+  page = hedge(ask_with_delay("echo", "echo", 12))
   run = play(page, 200ms)
   expect run.log == ["0 ask echo 12 by 200", "12 page 12"]
   expect run.omission_log()
@@ -251,16 +251,16 @@ test "a hedge never asks its replica if the primary answers in time" {
 }
 
 test "a stagger ends before an answer that comes at the same time" {
-  expect play(hedge(fetch("echo", "echo", 30)), 200ms).log[1] == "30 ask echo 15 by 200"
+  expect play(hedge(ask_with_delay("echo", "echo", 30)), 200ms).log[1] == "30 ask echo 15 by 200"
 }
 
 test "a stagger of zero is the same as none" {
-  expect play(hedge(fetch("silent", "silent"), 0s), 200ms).log[1] == "0 ask echo 15 by 200"
+  expect play(hedge(ask_with_delay("silent", "silent"), 0s), 200ms).log[1] == "0 ask echo 15 by 200"
 }
 
 test "a stagger that ends at the deadline or later gives no turn" {
   stagger = each(200ms, 201ms, Duration.from_ms(Int.max_value()))
-  expect play(hedge(fetch("silent", "silent"), stagger), 200ms).omission_log()
+  expect play(hedge(ask_with_delay("silent", "silent"), stagger), 200ms).omission_log()
     == ["200 a turn for page/echo[1] (timed out)", "200 page/silent[0] (timed out)"]
 }
 
@@ -268,9 +268,9 @@ test "a turn needs both room and the end of the stagger" {
   page = script(
     "page",
     (s, _) => s.first(g => {
-      g.start(asker("silent"), g.number(0), timeout: 50ms)
-      g.start(asker("silent"), g.number(1))
-      g.start(asker("echo"), g.number(5))
+      g.start(ask_with_input("silent"), g.number(0), timeout: 50ms)
+      g.start(ask_with_input("silent"), g.number(1))
+      g.start(ask_with_input("echo"), g.number(5))
     }, at_once: 2, stagger: 10ms),
   )
 
@@ -311,7 +311,7 @@ test "a child that has a fault passes on its turn at once" {
   page = script(
     "page",
     (s, _) => s.gather(g => {
-      for child in [no_item, overflow, asker("echo")] { g.start(child, g.number(2)) }
+      for child in [no_item, overflow, ask_with_input("echo")] { g.start(child, g.number(2)) }
     }, at_once: 1, stagger: 10ms),
   )
 
@@ -322,7 +322,7 @@ test "a child that has a fault passes on its turn at once" {
 }
 
 test "README's grid keeps eight requests busy" {
-  price = asker("echo")
+  price = ask_with_input("echo")
   grid = script(
     "grid",
     (s, products) => s.all(group => {
