@@ -8,7 +8,22 @@ import ./scripts { kinds, open_group }
 import ./stepper { Stepper }
 
 // Delays are below `scale`, so a small one makes many ties.
-data Style { scale: Int, takes_turns: Bool = false, leaves_time: Bool = false }
+data Style { scale: Int, takes_turns: Bool, leaves_time: Bool }
+
+fn styles(count: Int, takes_turns: Bool = false, leaves_time: Bool = false) -> List<Style> {
+  List.filled_by(count, round => Style {
+    scale: [3, 30, 1000][round % 3],
+    takes_turns,
+    leaves_time,
+  })
+}
+
+// Half of them take turns, and half of those leave time too.
+fn mixed_styles(count: Int) -> List<Style> {
+  styles(count / 2)
+    + styles(count / 4, takes_turns: true)
+    + styles(count / 4, takes_turns: true, leaves_time: true)
+}
 
 fn random_plan(edit rng: Rng, depth: Int, style: Style) -> Plan {
   scale = style.scale
@@ -151,6 +166,20 @@ fn run_round(
   (prediction, stepper)
 }
 
+// Runs a round in each style, all on one machine, and shows `inspect` how each went.
+fn run_rounds(
+  edit rng: Rng,
+  options: Options,
+  rounds: [Style],
+  inspect: fn(Host, Prediction, Stepper),
+) {
+  var host = Host.new(options)
+  for style in rounds {
+    (prediction, stepper) = run_round(edit host, options, edit rng, style)
+    inspect(host, prediction, stepper)
+  }
+}
+
 fn without_reasons(lines: [Text]) -> List<Text> {
   lines
     .filter(line => not line.contains(" task") or line.contains(" cancel "))
@@ -160,17 +189,15 @@ fn without_reasons(lines: [Text]) -> List<Text> {
 
 test "random pages do what both models say" (seed: u64) {
   set_time_limit(120s)
-  var rng = random.new(seed), host = Host.new(), exact_rounds = 0, late_turns = 0
-  var shortened_groups = 0
+  var rng = random.new(seed), exact_rounds = 0, late_turns = 0, shortened_groups = 0
   (takes_turns, leaves_time) = (each(false, true), each(false, true))
 
   // Turns make more ties, so it takes more rounds to find as many that have none.
-  for round in 0..if takes_turns { 120 } else { 60 } {
-    style = Style { scale: [3, 30, 1000][round % 3], takes_turns, leaves_time }
-    (prediction, stepper) = run_round(edit host, Options {}, edit rng, style)
+  rounds = styles(if takes_turns { 120 } else { 60 }, takes_turns, leaves_time)
+  run_rounds(edit rng, Options {}, rounds, (host, prediction, stepper) => {
     late_turns += stepper.late_turns
     shortened_groups += stepper.shortened_groups
-    if prediction.actions_tie { continue }
+    if prediction.actions_tie { return }
 
     lines = host.log + host.omission_log()
     if prediction.reasons_tie {
@@ -179,7 +206,7 @@ test "random pages do what both models say" (seed: u64) {
       expect lines.sorted() == prediction.lines.sorted()
       exact_rounds += 1
     }
-  }
+  })
 
   expect exact_rounds >= 10
   expect (late_turns > 0) == takes_turns
@@ -193,18 +220,9 @@ test "random pages with small limits are refused just the starts that the Steppe
   set_time_limit(120s)
   var rng = random.new(seed), refused_starts = 0
   for limit in 1..=5 {
-    options = Options { tasks_per_page: limit }
-    var host = Host.new(options)
-    for round in 0..24 {
-      style = Style {
-        scale: [3, 30, 1000][round % 3],
-        takes_turns: round >= 12,
-        leaves_time: round >= 18,
-      }
-
-      (_, stepper) = run_round(edit host, options, edit rng, style)
+    run_rounds(edit rng, Options { tasks_per_page: limit }, mixed_styles(24), (_, _, stepper) => {
       refused_starts += stepper.refused_starts
-    }
+    })
   }
 
   expect refused_starts > 0
@@ -215,17 +233,9 @@ test "random pages with small reports list and count just what the Stepper says"
   var rng = random.new(seed), counts = 0
   for limit in 1..=4 {
     options = Options { omissions_per_page: limit }
-    var host = Host.new(options)
-    for round in 0..12 {
-      style = Style {
-        scale: [3, 30, 1000][round % 3],
-        takes_turns: round >= 6,
-        leaves_time: round >= 9,
-      }
-
-      (_, stepper) = run_round(edit host, options, edit rng, style)
+    run_rounds(edit rng, options, mixed_styles(12), (_, _, stepper) => {
       counts += stepper.unlisted.size
-    }
+    })
   }
 
   expect counts > 0
