@@ -1,5 +1,6 @@
-// What the machine's work costs. Canceling is counted in the tasks and scopes that it visits, at
-// two sizes.
+// Two costs that are checked by looking inside the machine:
+// - Canceling is counted in the tasks and scopes that it visits, at two sizes.
+// - A push mustn't have to copy its list, so the registers that share the list are counted.
 
 import ./builder { Builder, Register, build }
 

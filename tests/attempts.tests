@@ -1,7 +1,9 @@
+// What an `attempt` catches, and what it reports.
+
 import pagetasks { Reason, Script, Value, script }
 
 import ./host { Host, play }
-import ./scripts { ask_with_delay, spin_forever }
+import ./scripts { ask_with_delay }
 
 test "a script can fall back after a refusal or a timeout of its own" {
   (service, ending) = each(("echo", "5 page 5"), ("down", "6 page 1"), ("silent", "21 page 1"))
@@ -59,29 +61,6 @@ test "nested retry loops end at the deadline" {
   for _ in 0..8 { page = retry_forever(page) }
   expect play(page).log
     == ["0 ask silent 0 by 100", "100 cancel silent 0 (timed out)", "100 page failed (timed out)"]
-}
-
-test "an extra that spins, and catches its own timeout, can't hold up the page" {
-  spinner = script("spinner", (s, input) => {
-    s.repeat_while(
-      top => top.number(1),
-      pass => {
-        pass.attempt(a => {
-          spin_forever(edit a)
-          input
-        })
-      },
-    )
-
-    input
-  })
-
-  page = script("page", (s, input) => s.all(g => {
-    g.start(spinner, input, :optional)
-    g.start(ask_with_delay("price", "echo", 1), input)
-  }))
-
-  expect play(page, 2ms).log == ["0 ask echo 1 by 2", "2 page [<timed out>, 1]"]
 }
 
 test "a child that's started inside an attempt has its group's deadline, and outlives the attempt" {

@@ -1,7 +1,9 @@
-import pagetasks { BuildError, Options, script }
+// Work that has a cleanup.
+
+import pagetasks { BuildError, script }
 
 import ./host { Host, play }
-import ./scripts { ask_with_delay, holder, spin_forever }
+import ./scripts { ask_with_delay, holder }
 
 test "a cleanup runs after a success and after a failure" {
   expect play(holder("echo", 5, release_ms: 3)).log
@@ -148,27 +150,4 @@ test "a group can start children again once a cleanup's block is over" {
   }))
 
   expect play(page).log == ["0 ask echo 5 by 100", "5 page [5]"]
-}
-
-test "work that spins until it times out leaves its cleanup the whole budget" {
-  page = script(
-    "page",
-    (s, input) => s.with_cleanup(
-      1ms,
-      body => {
-        spin_forever(edit body)
-        input
-      },
-      (cleanup, _) => {
-        cleanup.all(g => g.start(ask_with_delay("release", "echo"), input))
-      },
-    ),
-  )
-
-  var host = Host.new(Options { slice_time: each(1ms, 100us) })
-  host.machine.start(page, :nothing, 3ms)
-  host.run_until(2ms)
-  expect host.log.first() == "2 ask echo 0 by 3"
-  host.run_until(3ms)
-  expect host.omissions.is_empty()
 }

@@ -1,3 +1,5 @@
+// What `all`, `first` and `gather` give, cancel and report.
+
 import pagetasks { BuildError, Need, Options, Script, script }
 
 import ./host { Host, play }
@@ -225,19 +227,4 @@ test "a task whose result is an omission can't win a race" {
 
   page = group_of("page", :first, [(hollow, none), (ask_with_delay("b", "echo", 9), none)])
   expect endings(page) == ["9 page 9"]
-}
-
-test "loop passes before a wait don't count against the loop that runs at the deadline" {
-  silent = ask_with_delay("a", "silent")
-  page = script("page", (s, input) => {
-    results = s.gather(g => g.repeat(g.number(6), (pass, _) => pass.start(silent, input)))
-    missing = s.number(0)
-    s.for_each(
-      results,
-      (pass, item) => pass.assign(missing, pass.add(missing, pass.is_omitted(item))),
-    )
-    missing
-  })
-
-  expect play(page, options: Options { passes_per_slice: 10 }).log.last() == "100 page 6"
 }

@@ -1,7 +1,9 @@
-import pagetasks { Machine, Options, script }
+// A page with one task: requests, sleeps, ids and its deadline.
+
+import pagetasks { script }
 
 import ./host { Host, play }
-import ./scripts { ask_with_delay, count_to, spin_forever }
+import ./scripts { ask_with_delay }
 
 test "an answer resumes the script that asked" {
   page = script("page", (s, _) => {
@@ -61,22 +63,6 @@ test "a stale id can't reach the page that took its place" {
   ]
 }
 
-test "an endless loop times out" {
-  page = script("page", (s, input) => {
-    spin_forever(edit s)
-    input
-  })
-
-  expect play(page, 1ms).log == ["1 page failed (timed out)"]
-}
-
-test "each slice of a loop takes simulated time" {
-  var machine = Machine.new(Options { passes_per_slice: 10, slice_time: 1ms })
-  machine.start(count_to(35), :nothing, 1s)
-  machine.advance_to(1h)
-  expect machine.next_event() is some(:finished(report)) and report.finished_at == 3ms
-}
-
 test "the longest timeout works, even late in the machine's life" {
   longest = Duration.from_ms(Int.max_value())
   var host = Host.new()
@@ -84,12 +70,4 @@ test "the longest timeout works, even late in the machine's life" {
   host.machine.start(ask_with_delay("page", "silent"), :nothing, longest)
   host.run_until(longest)
   expect host.log.last() == "{longest.ms()} page failed (timed out)"
-}
-
-test "a task doesn't pay for the passes of the one whose place it took" {
-  var machine = Machine.new(Options { passes_per_slice: 10, slice_time: 1ms })
-  for _ in 0..3 {
-    machine.start(count_to(9), :nothing, 1s)
-    expect machine.next_event() is some(:finished(report)) and report.finished_at == 0s
-  }
 }

@@ -1,3 +1,5 @@
+// Random pages that have no loops, compared with the models in model.tests and stepper.tests.
+
 import random { Rng }
 
 import pagetasks { Builder, Options, Register, Script, script }

@@ -1,4 +1,4 @@
-// The reasons that a group gives when something in it times out early. Each page has 200ms.
+// The reasons that a group gives when something in it times out. Each page has 200ms.
 
 import pagetasks { Builder, Script, script }
 

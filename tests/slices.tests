@@ -1,9 +1,10 @@
-// No script that runs its children one after another can keep the clock from moving.
+// When a task sleeps for its loop passes. No script that runs its children one after another can
+// keep the clock from moving. busy_pages.tests tries the same on random pages.
 
 import pagetasks { Builder, Machine, Options, Report, Script, script }
 
 import ./host { Host, play }
-import ./scripts { ask_with_delay, count_to, spin }
+import ./scripts { Kind, ask_with_delay, ask_with_input, count_to, open_group, spin, spin_forever }
 
 const small_slices = Options { passes_per_slice: 10, slice_time: 1ms }
 
@@ -22,6 +23,45 @@ fn report_of(page: Script, timeout: Duration = 100ms) -> Report {
   report
 }
 
+test "an endless loop times out" {
+  page = script("page", (s, input) => {
+    spin_forever(edit s)
+    input
+  })
+
+  expect play(page, 1ms).log == ["1 page failed (timed out)"]
+}
+
+test "each slice of a loop takes simulated time" {
+  var machine = Machine.new(small_slices)
+  machine.start(count_to(35), :nothing, 1s)
+  machine.advance_to(1h)
+  expect machine.next_event() is some(:finished(report)) and report.finished_at == 3ms
+}
+
+test "a task doesn't pay for the passes of the one whose place it took" {
+  var machine = Machine.new(small_slices)
+  for _ in 0..3 {
+    machine.start(count_to(9), :nothing, 1s)
+    expect machine.next_event() is some(:finished(report)) and report.finished_at == 0s
+  }
+}
+
+test "loop passes before a wait don't count against the loop that runs at the deadline" {
+  silent = ask_with_delay("a", "silent")
+  page = script("page", (s, input) => {
+    results = s.gather(g => g.repeat(g.number(6), (pass, _) => pass.start(silent, input)))
+    missing = s.number(0)
+    s.for_each(
+      results,
+      (pass, item) => pass.assign(missing, pass.add(missing, pass.is_omitted(item))),
+    )
+    missing
+  })
+
+  expect play(page, options: Options { passes_per_slice: 10 }).log.last() == "100 page 6"
+}
+
 test "an endless loop times out promptly, even if its children do the looping" {
   var page = count_to(9000)
   for _ in 0..each(1, 3) { page = repeat_child(page, Int.max_value()) }
@@ -32,6 +72,29 @@ test "a child that takes no time costs its parent its passes, and one more" {
   // With the parent's own pass, 8 makes a slice each time, 3 every second time and 0 every fifth.
   (passes, elapsed) = each((8, 20ms), (3, 10ms), (0, 4ms))
   expect report_of(repeat_child(count_to(passes), 20)).finished_at == elapsed
+}
+
+test "an extra that spins, and catches its own timeout, can't hold up the page" {
+  spinner = script("spinner", (s, input) => {
+    s.repeat_while(
+      top => top.number(1),
+      pass => {
+        pass.attempt(a => {
+          spin_forever(edit a)
+          input
+        })
+      },
+    )
+
+    input
+  })
+
+  page = script("page", (s, input) => s.all(g => {
+    g.start(spinner, input, :optional)
+    g.start(ask_with_delay("price", "echo", 1), input)
+  }))
+
+  expect play(page, 2ms).log == ["0 ask echo 1 by 2", "2 page [<timed out>, 1]"]
 }
 
 test "a tree of tasks that has no loop times out too" {
@@ -104,6 +167,29 @@ test "a tree of tasks times out even if it grows only in cleanups, and even if t
   expect report_of(page).finished_at == 100ms
 }
 
+test "work that spins until it times out leaves its cleanup the whole budget" {
+  page = script(
+    "page",
+    (s, input) => s.with_cleanup(
+      1ms,
+      body => {
+        spin_forever(edit body)
+        input
+      },
+      (cleanup, _) => {
+        cleanup.all(g => g.start(ask_with_delay("release", "echo"), input))
+      },
+    ),
+  )
+
+  var host = Host.new(Options { slice_time: each(1ms, 100us) })
+  host.machine.start(page, :nothing, 3ms)
+  host.run_until(2ms)
+  expect host.log.first() == "2 ask echo 0 by 3"
+  host.run_until(3ms)
+  expect host.omissions.is_empty()
+}
+
 test "a cleanup that uses up its task's slice sleeps it off afterward, within its budget" {
   (passes, budget, elapsed) = each((4, 5ms, 0s), (5, 5ms, 1ms), (5, 200us, 200us), (9, 0s, 0s))
   report = report_of(script("page", (s, input) => {
@@ -136,6 +222,31 @@ test "a cleanup with no loop and no child doesn't sleep off its work's slice" {
     ),
   )
   expect report_of(page).finished_at == 0s
+}
+
+test "a failed cleanup is reported before its sleep, which a cancellation doesn't cut short" {
+  (should_cancel, ending) =
+    each((false, "1 page 7"), (true, "1 page failed (canceled by the host)"))
+  page = script("page", (s, _) => {
+    spin(edit s, 5)
+    s.with_cleanup(
+      5ms,
+      body => body.number(7),
+      (cleanup, _) => {
+        spin(edit cleanup, 5)
+        cleanup.give_up("no")
+      },
+    )
+  })
+
+  var host = Host.new(small_slices)
+  id = host.machine.start(page, :nothing, 200ms)
+  host.run_until(500us)
+  if should_cancel { expect host.machine.cancel(id) }
+  host.run_until(200ms)
+  expect host.log == [ending]
+  expect host.omissions.map(omission => "{omission.at} {omission}")
+    == ["0s a cleanup in page (gave up: no)"]
 }
 
 test "the sleep before a group takes none of its spare time, unless it has an at_least" {
@@ -194,6 +305,46 @@ test "a group with no time has one whole slice, and no more" {
   expect "{report_of(page).outcome}" == outcome
 }
 
+type Earlier = busy_children | own_passes
+
+fn compute(edit s: Builder, earlier: Earlier) {
+  row = count_to(50)
+  match earlier {
+    :busy_children => s.all(g => g.repeat(g.number(200), (pass, index) => pass.start(row, index)))
+    :own_passes => spin(edit s, 9999)
+  }
+}
+
+fn start_extras_in_loop(edit g: Builder) {
+  g.repeat(g.number(3), (pass, _) => pass.start(ask_with_input("echo"), pass.number(2), :optional))
+}
+
+test "a loop in a group that has no time starts every extra, whatever was computed before it" {
+  (earlier, timeout, spare) = each(
+    (Earlier.busy_children, 1h, 20ms),
+    (Earlier.own_passes, 1h, 20ms),
+    (Earlier.own_passes, 0s, 0s),
+  )
+
+  kind = each(Kind.gather, :all)
+  page = script("page", (s, _) => {
+    s.request("echo", s.number(182))
+    compute(edit s, earlier)
+    extras = open_group(edit s, kind, start_extras_in_loop, timeout, spare: spare)
+    s.request("echo", s.number(10))
+    extras
+  })
+
+  run = play(page, 200ms)
+  expect run.log == [
+    "0 ask echo 182 by 200",
+    "182 ask echo 10 by 200",
+    "192 page [<timed out>, <timed out>, <timed out>]",
+  ]
+  expect run.omissions.map(omission => "{omission.at} {omission}")
+    == List.filled_by(3, position => "182ms page/echo[{position}] (timed out)")
+}
+
 test "the passes of a group with no time, and of its children, count toward its task's" {
   // With 4 before the group and 1 after, 3 passes and two children make a slice.
   (passes, elapsed) = each((2, 0s), (3, 1ms))
@@ -236,31 +387,6 @@ test "endless loops time out, even if each is in a group with no time inside ano
   }))
 
   expect report.outcome == :failed(:timed_out) and report.finished_at == 100ms
-}
-
-test "a failed cleanup is reported before its sleep, which a cancellation doesn't cut short" {
-  (should_cancel, ending) =
-    each((false, "1 page 7"), (true, "1 page failed (canceled by the host)"))
-  page = script("page", (s, _) => {
-    spin(edit s, 5)
-    s.with_cleanup(
-      5ms,
-      body => body.number(7),
-      (cleanup, _) => {
-        spin(edit cleanup, 5)
-        cleanup.give_up("no")
-      },
-    )
-  })
-
-  var host = Host.new(small_slices)
-  id = host.machine.start(page, :nothing, 200ms)
-  host.run_until(500us)
-  if should_cancel { expect host.machine.cancel(id) }
-  host.run_until(200ms)
-  expect host.log == [ending]
-  expect host.omissions.map(omission => "{omission.at} {omission}")
-    == ["0s a cleanup in page (gave up: no)"]
 }
 
 test "the passes of a group with no time count toward its cleanup's, and then its task's" {

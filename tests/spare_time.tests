@@ -3,7 +3,7 @@
 import pagetasks { Builder, Register, Script, script }
 
 import ./host { play }
-import ./scripts { Kind, ask_with_input, count_to, holder, kinds, open_group, spin, spin_forever }
+import ./scripts { Kind, ask_with_input, holder, kinds, open_group, spin_forever }
 
 // Asks for the cart, opens a group, takes 10ms to render, and gives the group's result.
 fn page_with(cart_ms: Int, group: fn(edit Builder) -> Register) -> Script {
@@ -226,43 +226,6 @@ test "at_least takes no time that was held back outside its group" {
 
   expect play(page, 200ms).log[1..4]
     == ["20 ask silent 0 by 180", "180 cancel silent 0 (timed out)", "180 ask echo 10 by 200"]
-}
-
-type Earlier = busy_children | own_passes
-
-fn compute(edit s: Builder, earlier: Earlier) {
-  row = count_to(50)
-  match earlier {
-    :busy_children => s.all(g => g.repeat(g.number(200), (pass, index) => pass.start(row, index)))
-    :own_passes => spin(edit s, 9999)
-  }
-}
-
-fn start_extras_in_loop(edit g: Builder) {
-  g.repeat(g.number(3), (pass, _) => pass.start(ask_with_input("echo"), pass.number(2), :optional))
-}
-
-test "a loop in a group that has no time starts every extra, whatever was computed before it" {
-  (earlier, timeout, spare) = each(
-    (Earlier.busy_children, 1h, 20ms),
-    (Earlier.own_passes, 1h, 20ms),
-    (Earlier.own_passes, 0s, 0s),
-  )
-
-  kind = each(Kind.gather, :all)
-  page = page_with(182, s => {
-    compute(edit s, earlier)
-    open_group(edit s, kind, start_extras_in_loop, timeout, spare: spare)
-  })
-
-  run = play(page, 200ms)
-  expect run.log == [
-    "0 ask echo 182 by 200",
-    "182 ask echo 10 by 200",
-    "192 page [<timed out>, <timed out>, <timed out>]",
-  ]
-  expect run.omissions.map(omission => "{omission.at} {omission}")
-    == List.filled_by(3, position => "182ms page/echo[{position}] (timed out)")
 }
 
 test "a group can have every setting at once" {

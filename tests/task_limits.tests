@@ -1,3 +1,5 @@
+// The limit on a page's unfinished tasks, and its second allowance for cleanups.
+
 import pagetasks { Builder, Options, Script, script }
 
 import ./host { Host, play }
