@@ -37,73 +37,86 @@ fn Scheduler.start_child(edit self, id: TaskId, index: u32, source: Slot) {
   prove @counted_in(own_page, own_allowance) == earlier_count
   if not @has_room_for_child(id) { return @raise(id, Frozen.of(Reason.too_many_tasks)) }
 
-  (child, membership) = @place_child(id, index, source)
-  @seek_turn(child, membership, @tasks[id].frame.code.children[index].timeout)
-
-  // The rest is proof.
-  prove has_room
-  prove not (old self).is_live(child)
-    and @is_live(child)
-    and @group_of(child) == membership
-    and child != id
-  prove @tasks[child].scopes.size == 1
-  prove every other: TaskId {
-    other == child
-      or (@group_of(other) == (old self).group_of(other)
-        and @is_live(other) == (old self).is_live(other))
-  }
+  plan = copy @tasks[id].frame.code.children[index]
+  timeout = plan.timeout
+  (child, membership) = @place_child(id, plan, source)
+  @seek_turn(child, membership, timeout)
 
   prove @has_same_turns_as(old self, child, id, membership.depth)
   prove @is_newest_child(old self, child, membership)
-  prove every other: Id<Page> {
-    every kind: Allowance {
-      @unfinished_in(other, kind)
-        == (old self).unfinished_in(other, kind) + Int(other == own_page and kind == own_allowance)
-    }
-  }
-
-  prove @counts_are_sound()
-  prove @vacancies_are_sound()
-  prove @scopes_are_sound()
-  prove @deadlines_are_nested()
-  prove @waits_are_sound()
-  prove @children_are_sound()
-  prove @chains_are_sound()
-  prove @queue_is_sound()
-  prove @pages_are_sound()
-  prove @promises_are_kept()
-  prove @has_spread()
   proof starting_keeps_turns(old self, self, child, membership)
 }
 
-// Adds a task at the end of its group, with the group's deadline and no turn. It's inline, as
-// `seek_turn` is, because the scheduler is only sound again once both are done.
-inline fn Scheduler.place_child(
+// Adds a task at the end of its group. The caller has to seek its turn.
+fn Scheduler.place_child(
   edit self,
   id: TaskId,
-  index: u32,
+  take plan: ChildPlan,
   source: Slot,
 ) -> (TaskId, Membership) {
+  proved require @is_sound() and @is_ready(id) and @has_room_for_child(id)
+
+  spec own_page = (old @tasks)[id].page
+  spec own_allowance = (old @tasks)[id].allowance_for_child()
+
+  claim @is_only_placed(result.0, result.1) and @has_appended(old self, result.0, result.1) by {
+    prove not (old self).is_live(result.0)
+      and @is_live(result.0)
+      and @group_of(result.0) == result.1
+      and result.0 != id
+    prove @tasks[result.0].scopes.size == 1
+    prove every other: TaskId {
+      other == result.0
+        or (@group_of(other) == (old self).group_of(other)
+          and @is_live(other) == (old self).is_live(other))
+    }
+
+    prove every other: Id<Page> {
+      every kind: Allowance {
+        @unfinished_in(other, kind)
+          == (old self).unfinished_in(other, kind)
+            + Int(other == own_page and kind == own_allowance)
+      }
+    }
+
+    prove @has_same_turns_as(old self, result.0, id, result.1.depth)
+    prove @counts_are_sound()
+    prove @vacancies_are_sound()
+    prove @scopes_are_sound()
+    prove @deadlines_are_nested()
+    prove @waits_are_sound()
+    prove @children_are_sound()
+    prove @chains_are_sound()
+    prove @pages_are_sound()
+    prove @promises_are_kept()
+    prove @has_spread()
+  }
+
+  claim result.1.parent == id
+    and result.1.depth == old plan.depth
+    and result.1.need == old plan.need
+  claim @unfinished_in(own_page, own_allowance)
+    == (old self).unfinished_in(own_page, own_allowance) + 1
+
   edit task = @tasks[id]
-  ChildPlan { code, depth, need, .. } = copy task.frame.code.children[index]
   (page, allowance) = (task.page, task.allowance_for_child())
   input = copy task.frame.registers[source]
-  edit scope = task.scopes[depth]
+  edit scope = task.scopes[plan.depth]
   if scope.verdict is not none { panic("a child starts in an undecided group") }
 
   membership = Membership {
     parent: id,
-    depth,
+    depth: plan.depth,
     position: u32(scope.group().results.size),
-    need,
+    need: plan.need,
     started_at: @timers.now,
     slice_level: u32(task.suspended_slices.size),
   }
 
   scope.group().results.push(:nothing)
-  child = @add_task(code, input, page, allowance, scope.deadline, membership)
-  edit group = @tasks[id].scopes[depth].group()
-  @siblings.append(proof_only(group_name(id, depth)), edit group.children, child)
+  child = @add_task(take plan.code, input, page, allowance, scope.deadline, membership)
+  edit group = @tasks[id].scopes[membership.depth].group()
+  @siblings.append(proof_only(group_name(id, membership.depth)), edit group.children, child)
   (child, membership)
 }
 
@@ -134,24 +147,28 @@ fn Scheduler.finish_child(edit self, id: TaskId, source: Slot, membership: Membe
   // Rule 12. A child whose turn never came has no result, so it's reported.
   claim if (old self).lacks_turn(id) { (old self).failure_of(id, source) is not none }
 
+  Membership { parent, depth, position, .. } = membership
   value = @remove_task(id, source)
-  prove @counts_are_sound()
-  takes_turns = @leave_group(id, membership.parent, membership.depth, membership.position)
-  prove @has_same_turns_as(old self, id, membership.parent, membership.depth)
-  proof finishing_keeps_turns(old self, self, id, membership)
-  prove @vacancies_are_sound()
-  prove @scopes_are_sound()
-  prove @deadlines_are_nested()
-  prove @waits_are_sound()
-  prove @children_are_sound()
-  prove @chains_are_sound()
-  prove @pages_are_sound()
+  takes_turns = @leave_group(id, parent, depth, position)
+  prove @is_sound_except_at(parent, depth) by {
+    prove @has_same_turns_as(old self, id, parent, depth)
+    finishing_keeps_turns(old self, self, id, membership)
+    prove @counts_are_sound()
+    prove @vacancies_are_sound()
+    prove @scopes_are_sound()
+    prove @deadlines_are_nested()
+    prove @waits_are_sound()
+    prove @children_are_sound()
+    prove @chains_are_sound()
+    prove @pages_are_sound()
+  }
+
   @tell_group(id, membership, value)
   prove every other: TaskId {
     if @is_in_line(other) { (old self).is_in_line(other) }
   }
 
-  if takes_turns { @pass_turns(membership.parent, membership.depth) }
+  if takes_turns { @pass_turns(parent, depth) }
 }
 
 // Returns whether the group takes turns, and so may have one to pass on.

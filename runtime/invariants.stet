@@ -13,6 +13,11 @@ spec fn Scheduler.is_sound(self) -> Bool {
 
 // This much holds even while a cancellation spreads.
 spec fn Scheduler.is_well_formed(self) -> Bool {
+  @is_well_formed_but_for_queue() and @queue_is_sound()
+}
+
+// And this much while a child is being started.
+spec fn Scheduler.is_well_formed_but_for_queue(self) -> Bool {
   @timers.is_sound()
     and @tasks.size <= no_task
     and @vacancies_are_sound()
@@ -21,7 +26,6 @@ spec fn Scheduler.is_well_formed(self) -> Bool {
     and @waits_are_sound()
     and @children_are_sound()
     and @chains_are_sound()
-    and @queue_is_sound()
     and @pages_are_sound()
     and @counts_are_sound()
     and @omissions_are_within_limit()

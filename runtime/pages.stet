@@ -21,6 +21,18 @@ fn Scheduler.add_page(edit self, script: Script, take input: Value, timeout: Spa
   @wake(root)
   @pages.at(page).root = root
   @promises = proof_only(@promises + [Promise { page, deadline: @now() + timeout }])
+  prove @vacancies_are_sound()
+  prove @scopes_are_sound()
+  prove @deadlines_are_nested()
+  prove @waits_are_sound()
+  prove @children_are_sound()
+  prove @chains_are_sound()
+  prove @queue_is_sound()
+  prove @pages_are_sound()
+  prove @counts_are_sound()
+  prove @promises_are_kept()
+  prove @has_spread()
+  prove @turns_are_sound()
   PageId { number: page.number() }
 }
 

@@ -126,6 +126,7 @@ fn Scheduler.add_task(
   task.allowance = allowance
   task.membership = membership
   task.has_had_turn = membership is none
+  task.state = :ready
   task.scopes.push(Scope { kind: :task, deadline, exit: u32(code.instructions.size - 1) })
   task.frame.load(code, input)
   @pages.at(page).unfinished(allowance) += 1

@@ -206,6 +206,54 @@ spec fn Scheduler.has_same_turns_as(
     }
 }
 
+// A new child is the last of its group, and has that group's deadline. It's not yet in the queue of
+// ready tasks, or in its group's Turns.
+spec fn Scheduler.is_only_placed(self, child: TaskId, member: Membership) -> Bool {
+  Membership { parent, depth, position, .. } = member
+  @is_well_formed_but_for_queue()
+    and @has_spread()
+    and (every id: TaskId {
+      if id != child and @is_ready(id) { @running == id or @ready.items().has(id) }
+    })
+    and @group_of(child) == member
+    and @chain_around(child)?.last == child
+    and @is_ready(child)
+    and @lacks_turn(child)
+    and not @has_scope(child, 1)
+    and not @has_verdict(child, 0)
+    and not @has_verdict(parent, depth)
+    and @deadline_of(child, 0) == @deadline_of(parent, depth)
+    and if @turns_of(parent, depth) is some(turns) { turns.started() == position }
+}
+
+// What placing a child changes.
+spec fn Scheduler.has_appended(
+  self,
+  earlier: Scheduler,
+  child: TaskId,
+  member: Membership,
+) -> Bool {
+  Membership { parent, depth, position, .. } = member
+  not earlier.is_live(child)
+    and @has_same_turns_as(earlier, child, parent, depth)
+    and identical(@turns_of(parent, depth), earlier.turns_of(parent, depth))
+    and position == earlier.started_in(parent, depth)
+    and @started_in(parent, depth) == position + 1
+}
+
+// What seeking its turn changes.
+spec fn Scheduler.has_sought_turn(
+  self,
+  earlier: Scheduler,
+  child: TaskId,
+  member: Membership,
+) -> Bool {
+  @has_same_turns_as(earlier, child, member.parent, member.depth)
+    and @started_in(member.parent, member.depth) == earlier.started_in(member.parent, member.depth)
+    and @chain_around(child) == earlier.chain_around(child)
+    and @is_newest_child(earlier, child, member)
+}
+
 // A child has been added after the last of its group, and has its turn or is in line for it.
 spec fn Scheduler.is_newest_child(
   self,
@@ -217,8 +265,6 @@ spec fn Scheduler.is_newest_child(
   @group_of(child) == member
     and @is_inert_until_turn(child)
     and @is_prompt(child)
-    and position == earlier.started_in(parent, depth)
-    and @started_in(parent, depth) == position + 1
     and if earlier.turns_of(parent, depth) is some(before) {
       @turns_of(parent, depth) is some(after)
         and after.started() == position + 1
@@ -246,6 +292,8 @@ proof fn starting_keeps_turns(
   require not first.is_live(child), not first.has_scope(child, 0), member.parent != child
   require last.has_same_turns_as(first, child, member.parent, member.depth)
   require last.is_newest_child(first, child, member)
+  require first.started_in(member.parent, member.depth) == member.position
+  require last.started_in(member.parent, member.depth) == member.position + 1
   claim last.turns_are_sound() and last.turns_are_prompt()
 
   prove last.turns_have_every_child()

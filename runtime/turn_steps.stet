@@ -7,7 +7,41 @@
 part of machine
 
 // Begins a child that has just been placed in its group, or puts it in line if its turn isn't due.
-inline fn Scheduler.seek_turn(edit self, child: TaskId, membership: Membership, timeout: Span?) {
+fn Scheduler.seek_turn(edit self, child: TaskId, membership: Membership, timeout: Span?) {
+  proved require @is_only_placed(child, membership)
+  claim @is_well_formed() and @has_spread() by {
+    prove every id: TaskId { @group_of(id) == (old self).group_of(id) }
+    prove every id: TaskId {
+      every depth: Int {
+        @has_scope(id, depth) == (old self).has_scope(id, depth)
+          and (id == child
+            or (@deadline_of(id, depth) == (old self).deadline_of(id, depth)
+              and @has_verdict(id, depth) == (old self).has_verdict(id, depth)))
+      }
+    }
+
+    prove @has_same_turns_as(old self, child, membership.parent, membership.depth)
+    prove @vacancies_are_sound()
+    prove @scopes_are_sound()
+    prove @deadlines_are_nested()
+    prove @waits_are_sound()
+    prove @children_are_sound()
+    prove @chains_are_sound()
+    prove @queue_is_sound()
+    prove @pages_are_sound()
+    prove @counts_are_sound()
+    prove @promises_are_kept()
+    prove @has_spread()
+  }
+
+  claim @has_sought_turn(old self, child, membership)
+  claim @deadline_of(child, 0)
+    == if @lacks_turn(child) {
+      @deadline_of(membership.parent, membership.depth)
+    } else {
+      narrowed(@deadline_of(membership.parent, membership.depth), @now(), timeout)
+    }
+
   edit scope = @tasks[membership.parent].scopes[membership.depth]
   deadline = scope.deadline
   edit turns = scope.group().turns else return @begin_child(child, timeout)
@@ -118,6 +152,20 @@ fn Scheduler.end_wait_in_line(edit self, id: TaskId) {
   if @now() < @tasks[id].top().deadline { return @pass_turns(member.parent, member.depth) }
   @timers.clear(id)
   @wake_child(id)
+
+  prove every other: TaskId { @group_of(other) == (old self).group_of(other) }
+  prove @vacancies_are_sound()
+  prove @scopes_are_sound()
+  prove @deadlines_are_nested()
+  prove @waits_are_sound()
+  prove @children_are_sound()
+  prove @chains_are_sound()
+  prove @queue_is_sound()
+  prove @pages_are_sound()
+  prove @counts_are_sound()
+  prove @promises_are_kept()
+  prove @has_spread()
+  prove @turns_are_sound()
 }
 
 // A child's turn has come, and its timeout counts from now.
