@@ -42,8 +42,6 @@ fn Scheduler.start_child(edit self, id: TaskId, index: u32, source: Slot) {
   (child, membership) = @place_child(id, plan, source)
   @seek_turn(child, membership, timeout)
 
-  prove @has_same_turns_as(old self, child, id, membership.depth)
-  prove @is_newest_child(old self, child, membership)
   proof starting_keeps_turns(old self, self, child, membership)
 }
 

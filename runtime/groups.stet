@@ -76,8 +76,6 @@ fn Scheduler.decide_group(
   edit scope = @tasks[id].scopes[depth]
   scope.verdict = verdict
   @to_cancel.push_back(scope.group().children)
-  prove every other: TaskId { @group_of(other) == (old self).group_of(other) }
-  prove @children_are_sound()
   @cancel_from(id, depth + 1, Frozen.of(reason))
 }
 

@@ -127,6 +127,7 @@ pub proof fn no_child_waits_without_cause(machine: Machine, id: TaskId) {
       or (turns.runners.has(member.position - 1)
         and machine.now() < turns.given_at + turns.pace.stagger))
 
+  // It's in line, so if only time held it back, its timer would have given it its turn.
   prove scheduler.is_inert_until_turn(id) and scheduler.is_in_line(id) and scheduler.is_prompt(id)
 }
 

@@ -58,6 +58,9 @@ fn Task.end_inner_slice(edit self) -> ignorable Int {
 // A child that took no time is paid for by the slice that it was started in, or else loops in
 // nested tasks would multiply their slices while the clock stood still.
 fn Scheduler.charge_for_child(edit self, child: TaskId, membership: Membership) {
+  proved require @is_sound_except_at(membership.parent, membership.depth)
+  claim @is_sound_except_at(membership.parent, membership.depth)
+
   if membership.started_at != @now() { return }
 
   cost = @tasks[child].frame.passes + 1

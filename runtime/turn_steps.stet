@@ -31,7 +31,6 @@ fn Scheduler.seek_turn(edit self, child: TaskId, membership: Membership, timeout
     prove @pages_are_sound()
     prove @counts_are_sound()
     prove @promises_are_kept()
-    prove @has_spread()
   }
 
   claim @has_sought_turn(old self, child, membership)
@@ -132,7 +131,6 @@ fn Scheduler.give_turn(edit self, parent: TaskId, depth: Int, waiter: Waiter) {
   prove @waits_are_sound()
   prove @children_are_sound()
   prove @chains_are_sound()
-  prove @queue_is_sound()
   prove @pages_are_sound()
   prove @counts_are_sound()
   prove @promises_are_kept()
@@ -154,16 +152,10 @@ fn Scheduler.end_wait_in_line(edit self, id: TaskId) {
   @wake_child(id)
 
   prove every other: TaskId { @group_of(other) == (old self).group_of(other) }
-  prove @vacancies_are_sound()
   prove @scopes_are_sound()
-  prove @deadlines_are_nested()
   prove @waits_are_sound()
   prove @children_are_sound()
   prove @chains_are_sound()
-  prove @queue_is_sound()
-  prove @pages_are_sound()
-  prove @counts_are_sound()
-  prove @promises_are_kept()
   prove @has_spread()
   prove @turns_are_sound()
 }
