@@ -1,10 +1,11 @@
 # pagetasks
 
-A bytecode runtime with nested task groups, inherited deadlines and orderly cancellation, as a Stet package. A storefront page can ask for prices, stock and recommendations at once, drop the slow extras, and finish on time with no work left running.
+A storefront page asks for prices, stock and recommendations at once, and has to finish on time even if some of them never answer. This Stet package runs such pages. It starts their tasks, gives each one a deadline, drops the slow extras, and cancels whatever is no longer needed, so that no work is left running. It then tells you the page's result, and the reason for each part that's missing.
 
-The machine does no input or output, and its clock is simulated. Your program, the *host*, answers its requests and moves its clock.
+You describe the work as *scripts*, which are built by calls and run as bytecode on a *machine*. A *task* is one run of a script, and a *page* is a root task with all the tasks that it starts. The machine does no input or output, and its clock is simulated. Your program, the *host*, answers its requests and moves its clock.
 
-Add it to a project with `stet add PATH shop/pagetasks`, and then:
+## Running a page
+In your own project, run `stet add PATH shop/pagetasks`, where PATH is this folder. Save the program below as src/main.stet, and run it with `stet run src/main.stet`. Its page needs a price, and waits up to 50ms for recommendations, which never come.
 
 ```stet
 import shop/pagetasks { Machine, Value, script }
@@ -39,23 +40,41 @@ fn main() {
   }
 }
 ```
+
+It prints:
+
 ```text
 stop a request: timed out
 [2400, <timed out>] at 50ms
 omitted page/similar[1] (timed out)
 ```
 
-demo/main.stet adds a hedged request, a cleanup, and a host whose services take time. Build it with `stet build demo/main.stet -o tmp/demo`.
+demo/main.stet adds a hedged request, a cleanup, and a host whose services take time. To try it, run `stet run demo/main.stet` in this folder.
 
-## Scripts
-`script(name, body)` calls `body` once with a Builder, whose calls add instructions and return Registers. A value is nothing, a number, a string, a list, or an *omission*, which holds the reason that a result is missing.
+## What the host does
+One Machine runs any number of pages. The host drives it with these calls:
+- `start(script, input, timeout)` starts a page, and `cancel(page)` cancels one.
+- `answer(request, value)` gives a request its result, and `refuse(request, message)` fails it. An answer that comes too late is ignored, and the call returns false.
+- `advance_to(time)` moves the clock. `next_wake` says when to do that, if no answer comes first.
+
+After each of them, read `next_event` until it gives none. There are three kinds of event:
+- `:request` asks the host to begin some work, and then to answer or refuse it.
+- `:cancel` tells the host to stop a request's work, since nothing is waiting for it.
+- `:finished` is a page's last event. Its report has the page's outcome, and lists its *omissions*, which say what's missing and why.
+
+To follow a real clock, advance to the present before each call, and wait no later than `next_wake`. A negative timeout panics, and so does moving the clock backward.
+
+## Writing scripts
+`script(name, body)` calls `body` once with a Builder, whose calls add instructions and return Registers. When the script runs, each register holds a value. That's nothing, a number, a string, a list, or an omission, which stands in for a missing result and holds the reason.
+
+A task starts its children inside a *group*, which is an `all`, a `first` or a `gather`, and the group doesn't finish until they all have. When a required child fails, its group fails and its siblings are canceled. An optional child's failure only leaves an omission. Each group and child inherits the deadline around it, which its own `timeout` can shorten but never extend.
 
 | Call | What it gives |
 |-|-|
 | `all(body, timeout, at_once, stagger, spare, at_least)` | A list of every child's result. Children are required by default. |
 | `first(body, timeout, at_once, stagger, spare, at_least)` | The first success. The rest are canceled. With no success, it fails as timed out if its body or any child timed out. Children are optional by default. |
 | `gather(body, timeout, at_once, stagger, spare, at_least)` | A list of whatever arrived by the deadline, with omissions for the other children that it started. Children are optional by default. |
-| `start(script, input, need, timeout)` | Starts a child in the innermost group. |
+| `start(script, input, need, timeout)` | Starts a child in the innermost group. Its `need` is `:required` or `:optional`. |
 | `request(service, argument)`, `sleep(span)` | Waits for the host's answer, or for the clock. |
 | `attempt(body, timeout)` | The body's result, or an omission if it fails. The report lists the failure too, unless the last one that this `attempt` caught in this task had an equal reason. It can't catch a cancellation. |
 | `with_cleanup(budget, body, cleanup)` | The body's result. The cleanup runs however the body ends, can't be canceled, and has `budget` to finish. The body times out that much early. |
@@ -64,7 +83,10 @@ demo/main.stet adds a hedged request, a cleanup, and a host whose services take 
 | `add`, `subtract`, `multiply`, `divide`, `less`, `equal`, `is_omitted` | Arithmetic and tests. A fault, such as an overflow, fails only the task. |
 | `when`, `choose`, `repeat`, `repeat_while`, `for_each` | Branches and loops. |
 
-`timeout`, `need`, `at_once`, `stagger`, `spare` and `at_least` can be left out. But give a group `spare` if more work follows it, since at the page's deadline no request or child can begin. If this page has 200ms, its extras have until 180ms. After a cart that takes 182ms, they still have until 187ms.
+You can leave out `timeout`, `need`, `at_once`, `stagger`, `spare` and `at_least`.
+
+## Leaving time for what follows a group
+Give a group `spare` if more work follows it, since at the page's deadline no request or child can begin. If this page has 200ms, its extras have until 180ms. After a cart that takes 182ms, they still have until 187ms.
 
 ```stet
 page = script("page", (s, customer) => {
@@ -82,10 +104,6 @@ page = script("page", (s, customer) => {
 - `at_least` gives the group that long from when it opens, and wins over `spare`. **It never goes past the inherited deadline,** so it does nothing without `spare`.
 
 For both, zero is the same as none, and the group's own `timeout` wins if it ends sooner. The result is the deadline of the group's body, its children and their turns. Neither keeps a group open once it's done.
-
-When a timeout ends a `gather`'s body, the group fails as an `all` would if one of its required `start`s is written later in the body, or inside a loop of the body that was still running. The machine doesn't try to tell which branches or passes would have run. Otherwise the `gather` carries on with the children that it has, as a `first` always does.
-
-Computing takes no simulated time, except that 10,000 loop passes in a row cost a task 100us (see `Options`), so an endless loop times out too. A child that ends at the time of its `start` adds its passes, and one more, to its parent's. But each cleanup gets its own 10,000, as do tasks that run side by side. So does the body of a group that opens with no time, whose passes then count toward its task's.
 
 ## Taking turns
 A group runs all its children at once, unless it has either of these settings:
@@ -115,10 +133,18 @@ hedge = script("hedge", (s, product) => s.first(race => {
 
 A child that's still waiting when its group is decided, is canceled or reaches its deadline never runs. If it's required and times out, it fails the group. Its omission is of the kind `:turn`, as in "a turn for page/price[2] (timed out)", so you can tell a long queue from a slow service. A hedge whose replica wasn't needed reports one too.
 
-## The limit on tasks
-`Options.tasks_per_page` limits each page's unfinished tasks, its root included. It's 10,000 by default, and at least 1. To raise it, write `Machine.new(Options { tasks_per_page: 2_000_000 })`. A child counts while it waits for its turn, and a canceled task until it has finished.
+## When a `gather`'s body times out
+When a timeout ends a `gather`'s body, the group fails as an `all` would if one of its required `start`s is written later in the body, or inside a loop of the body that was still running. The machine doesn't try to tell which branches or passes would have run. Otherwise the `gather` carries on with the children that it has, as a `first` always does.
 
-In a full page, any task's `start` fails where it stands with "too many tasks", whether the child is required or optional. So an extra that fills the page can make a required task's `start` fail too. Such a `start` starts nothing and takes no place in its group. As with a refused request, an `attempt` can catch it, and otherwise the group fails.
+## Loops and slices
+Computing takes no simulated time, except that a task sleeps for 100us after each *slice* of 10,000 loop passes in a row. So an endless loop times out too. `Options.passes_per_slice` and `Options.slice_time` change those two numbers.
+
+A child that ends at the time of its `start` adds its passes, and one more, to its parent's. But each cleanup gets a whole slice of its own, as do tasks that run side by side. So does the body of a group that opens with no time, whose passes then count toward its task's.
+
+## The limit on tasks
+`Options.tasks_per_page` limits each page's unfinished tasks, the root task included. It's 10,000 by default, and at least 1. To raise it, write `Machine.new(Options { tasks_per_page: 2_000_000 })`. A child counts while it waits for its turn, and a canceled task until it has finished.
+
+In a full page, any task's `start` fails where it stands with "too many tasks", whether the child is required or optional, and even at the deadline. So an extra that fills the page can make a required task's `start` fail too. Such a `start` starts nothing and takes no place in its group. As with a refused request, an `attempt` can catch it, and otherwise the group fails.
 
 A full page can still clean up. The tasks that are started inside its cleanups, and all the tasks below those, share a second allowance of the same size.
 
@@ -129,9 +155,6 @@ A full page can still clean up. The tasks that are started inside its cleanups, 
 
 ## The limit on omissions
 `Options.omissions_per_page` limits the omissions that each report lists. It's 100,000 by default, and at least 1. `report.omissions` has the earliest. `report.unlisted` counts the rest by reason, message included, in the order that each reason was first counted. The limit changes no result, and no other event.
-
-## The host
-One Machine runs any number of pages. Call `start`, `answer`, `refuse`, `cancel` or `advance_to`, and then read `next_event` until it gives none. An answer that comes too late is ignored, and the call returns false. To follow a real clock, advance to the present before each call, and wait no later than `next_wake`. A negative timeout, or moving the clock backward, panics.
 
 ## Other limits
 - **`at_least` can take time that the following work needs.** With the settings of its example above, a 186ms cart, a silent extra and a 10ms render fail the page.
@@ -150,33 +173,92 @@ Canceling takes constant time for each task and scope that it affects, and so do
 | Each child that sleeps in its turn, in a line of a hundred or of a million | 0.15 or 0.25 us |
 | An arithmetic instruction | 3 ns |
 
-## What's proved, and what's tested
-The proofs cover any scripts and any series of calls from the host, as long as each call returns. That it does, with no panic and no endless run, is only tested. runtime/rules.stet has the main claims, and the numbers here are those of the rules in NOTES.md.
+## What's proved, and what's only tested
+The proofs cover any scripts and any series of calls from the host, as long as each call returns. It's only tested that every call does return, with no panic and no endless run. The Builder and the interpreter are only tested too.
 
-The proofs about deadlines say that nothing runs past one. That nothing times out before its deadline is only tested, apart from the part of rule 15 below.
+The proofs about deadlines say that nothing runs past one. It's only tested that nothing times out before its deadline, apart from one fact about cancellations, under rule 5.
 
-| Rule | Proved | Only tested |
-|-|-|-|
-| 1. On time | Once the clock reaches a page's deadline, the page has reported, with a time that's no later. `next_wake` is never after an unfinished page's deadline. | That the report has the right result, comes no sooner than it should, and is the page's last event. That loops use up simulated time, and that `next_wake` is after the present. |
-| 2. Nothing left running | While a task is unfinished, its group is open, and its parent and its page's root task are unfinished. | That the Builder refuses a child that could outlive a cleanup. |
-| 3. Deadlines | A child starts with its group's deadline, or its own timeout if that ends sooner. While it waits for its turn, it has its group's deadline. Nothing in a child ever has a later deadline than its group or its parent, and no wait outlasts the block that it's in. The arithmetic honors a timeout exactly, and leaves a cleanup its budget, or all the time that there is. A group opens with the deadline that its timeout, `spare` and `at_least` give it, and never has a later one than it inherits. | That a child or a block keeps the deadline that it was given. That each group, attempt, cleanup and child that waited is given the timeout or budget that its script asked for. |
-| 4. Required and optional | When a required child ends in failure, all of its siblings are canceled. When an optional one does, nothing is, though a sibling that then gets its turn with no time to run ends at once. A cancellation reaches every task and block below it, other than cleanups. | That `cancel`, a win in a `first` and a body's failure each begin a cancellation, and with the right reason. That no other success does. The default needs, and the reason that a `first` fails. |
-| 5. Requests | A request that the host hasn't answered, and that its task no longer waits for, has exactly one cancel event. No other has any. Canceled work has no request open, outside its cleanups. `next_event` gives each event once, in order. An answer is accepted just when a task is waiting for it. | What's in a request, and that its answer reaches the script. |
-| 6. Canceling | As a cancellation spreads, it never cancels a cleanup, or anything that isn't inside a block that has already ended. | That every cleanup runs. The cost: the tasks and blocks that are visited are counted exactly on seven shapes of page, and real times are compared on one. |
-| 7. Omissions | When a child ends without a result, it's added to its page's omissions, once, and the earlier ones are kept. It has its reason, and its time too if it's listed. So is a failure that an `attempt` catches, unless it equals the one that the attempt remembers, and an attempt adds nothing else. The report has all that the page has when it ends. | That no other step loses one, that each names the right task, and the omissions for cleanups and late bodies. That each attempt in each task remembers only its own last failure. |
-| 8. Task limit | No page has more unfinished tasks than `tasks_per_page`, in either allowance. A `start` adds a task if its own page's allowance has room, whatever other pages have. Otherwise it adds none, and fails its block with "too many tasks". | Which allowance a task belongs to, and that a refused `start` takes no place in its group. |
-| 9. Late `gather` | If a `gather`'s body times out before the place where the Builder says that its required starts end, the group is marked as timed out. | That the Builder finds the right place, and that the group then gives that failure. That any other `gather` carries on. |
-| 10. `at_once` | A group never has more than its `at_once` children that have had a turn and not finished, cleanups included. | That a group has the `at_once` and `stagger` that its script asked for. |
-| 11. Turns | A turn is only given when it's due, and never while an earlier sibling waits. Between the host's calls, a child is only waiting if an earlier sibling is, its group is full, or the child just before it is running and hasn't had its stagger. | That a stagger is counted from the time of the last turn. The order of things in one instant. The cost of a turn, which is timed in lines of a hundred and a million. |
-| 12. No turn | A child that has had no turn has no request, group or cleanup open. It's gone once its group is decided, is canceled or reaches its deadline, and rule 1 covers its page. As it ends it adds one omission, of the kind `:turn`, which no other child has. | That its reason is the right one, and that it runs none of its script. |
-| 13. `spare` | With no `at_least`, a group opens with a deadline that leaves its `spare`, or all the time that there was. If its task first has to sleep for earlier loop passes, that sleep leaves the same. A group has closed once the clock reaches its deadline, if the Builder has nested its cleanups correctly. | That the Builder does so, and records the `spare` and `at_least` that the script asked for. That the group keeps its deadline, as in rule 3, and that what follows begins as soon as it closes. |
-| 14. Omission limit | No report lists more than `omissions_per_page`. A child's or an attempt's omission is listed if there's room, and otherwise adds one to its reason's count and to no other. The report has the page's counts. | The same for cleanups and late bodies, and that no other step changes a count. The order of the counts, and that the limit changes nothing else. |
-| 15. No early timeout | A cancellation only has the reason "timed out" if the group that it starts from has reached its deadline. | That a request carries the deadline of its block, that its own timer ends no sooner, and the reason that's given before the deadline. The tests' host checks every cancel event against its request's deadline. |
-| 16. `at_least` | A group never has a later deadline than it inherits, as in rule 3. | |
+The rules below have the same numbers in NOTES.md and in the code's comments, and runtime/rules.stet has the main claims. A *block* here is a group, an `attempt`, or either half of a `with_cleanup`.
 
-The Builder and the interpreter are only tested. So the machine checks these as it runs, and panics if one fails:
+### 1. A page finishes on time
+It's proved that once the clock reaches a page's deadline, the page has reported, with a time that's no later. `next_wake` is never after an unfinished page's deadline.
+
+It's only tested that the report has the right result, comes no sooner than it should, and is the page's last event. It's also only tested that loops use up simulated time, and that `next_wake` is after the present.
+
+### 2. No work is left running
+It's proved that while a task is unfinished, its group is open, and its parent and its page's root task are unfinished.
+
+It's only tested that the Builder refuses a script whose child could outlive a cleanup.
+
+### 3. Nothing extends a deadline
+It's proved that nothing in a child ever has a later deadline than its group or its parent, and that no wait outlasts the block that it's in. A child starts with its group's deadline, or with its own timeout if that ends sooner, and has its group's deadline while it waits for its turn. A group opens with the deadline that its `timeout`, `spare` and `at_least` give it, and never has a later one than it inherits. The arithmetic honors a timeout exactly, and leaves a cleanup its budget, or all the time that there is.
+
+It's only tested that a deadline, once given, stays the same until its child or block ends. It's also only tested that each group, attempt, cleanup and child that waited is given the timeout or budget that its script asked for.
+
+### 4. Only a required child's failure cancels its siblings
+It's proved that when a required child ends in failure, all of its siblings are canceled. When an optional one does, nothing is canceled, though a sibling that then gets its turn with no time to run ends at once. A cancellation reaches every task and block below it, other than cleanups.
+
+It's only tested that the host's `cancel`, a win in a `first` and a body's failure each begin a cancellation, with the right reason, and that no other success does. Whether a child is required by default is only tested, and so is the reason that a `first` fails.
+
+### 5. Each abandoned request is canceled once
+It's proved that a request has exactly one cancel event if the host hasn't answered it and its task no longer waits for it, and that no other request has any. Canceled work has no request open, outside its cleanups. An answer is accepted just when a task is waiting for it, and `next_event` gives each event once, in order. A cancellation only has the reason "timed out" if the group that it starts from has reached its deadline.
+
+It's only tested that a request has the right contents, including the deadline of its block, and that its answer reaches the script. It's also only tested that a request's own timer ends no sooner than that deadline, and that a cancellation before the deadline gives the right reason. The tests' host checks every cancel event against its request's deadline.
+
+### 6. Canceling spares cleanups, and costs only the tasks affected
+It's proved that as a cancellation spreads, it never cancels a cleanup, or anything that isn't inside a block that has already ended.
+
+It's only tested that every cleanup runs. The cost is only tested too. The tasks and blocks that are visited are counted exactly on seven shapes of page, and real times are compared on one.
+
+### 7. Each missing result is reported once
+It's proved that when a child ends without a result, one omission is added to its page's, and the earlier ones are kept. If the report has room, the omission is listed with its reason and its time. Otherwise it adds one to its reason's count, and to no other. The same goes for a failure that an `attempt` catches, unless it equals the last one that the attempt remembers, and an attempt adds nothing else. The report has all the omissions and counts that its page has when it ends, and never lists more than `omissions_per_page`.
+
+The omissions for a failed cleanup and for a group's body that timed out are only tested. It's also only tested that no other step loses an omission or changes a count, that each omission names the right task, and that each attempt in each task remembers only its own last failure. Tests alone check the order of the counts, and that the limit changes nothing else.
+
+### 8. A page stays within its limit on tasks
+It's proved that no page has more unfinished tasks than `tasks_per_page`, in either its ordinary allowance or its cleanups'. A `start` adds a task if its own page's allowance has room, whatever other pages have. Otherwise it adds none, and fails its block with "too many tasks".
+
+It's only tested that each task counts toward the right allowance, and that a refused `start` takes no place in its group.
+
+### 9. A `gather` fails if a timeout keeps it from starting a required child
+The Builder records the place in a `gather`'s body where its required starts end. It's proved that if the body times out before that place, the group is marked as timed out.
+
+It's only tested that the Builder finds the right place, that the group then gives that failure, and that any other `gather` carries on.
+
+### 10. A group runs no more than `at_once` children
+It's proved that a group never has more than its `at_once` children that have had a turn and not finished, counting those that are cleaning up.
+
+It's only tested that a group has the `at_once` and `stagger` that its script asked for.
+
+### 11. Turns come in order, and as soon as they're due
+It's proved that a turn is only given when it's due, and never while an earlier sibling waits. Between the host's calls, a child is only waiting if an earlier sibling is, its group is full, or the child just before it is running and hasn't had its stagger.
+
+It's only tested that a stagger is counted from the time of the last turn, and that things which happen in one instant come in the right order. The cost of a turn is timed, in lines of a hundred and a million.
+
+### 12. A child whose turn never comes does nothing
+It's proved that a child that has had no turn has no request, group or cleanup open. It's gone once its group is decided, is canceled or reaches its deadline, and its page still finishes on time. As it ends it adds one omission, of the kind `:turn`, which no other child has.
+
+It's only tested that the omission has the right reason, and that the child runs none of its script.
+
+### 13. A group leaves its `spare` time
+It's proved that a group with no `at_least` opens with a deadline that leaves its `spare`, or all the time that there was. If its task first has to sleep for earlier loop passes, that sleep leaves the same. A group has closed once the clock reaches its deadline, provided that the Builder has nested its cleanups correctly.
+
+It's only tested that the Builder does so, and that it records the `spare` and `at_least` that the script asked for. It's also only tested that the group's deadline stays the same once it has opened, and that what follows the group begins as soon as it closes.
+
+### What's checked as the machine runs
+The proofs don't trust the Builder or the interpreter. So the machine checks these as it runs, and panics if one fails:
 - A script closes each block that it opens, and none that has an unfinished child.
 - A child is only started in a group that's undecided.
 - A block that has ended doesn't sleep, make a request or open any block but a cleanup. This check also keeps a child that missed its turn from making a request.
 
-Besides examples, random overlapping pages are compared with two plain models, both with and without turns, `spare` and `at_least`. One follows the order in NOTES.md, and has to match every event and omission, in order, in every round. The other knows nothing of that order, and is compared as far as ties allow. The first is also run with limits of one to five tasks, and of one to four omissions. Those pages have no loops. Other random pages do, and check that each cleanup in the page's root task runs once, that a cleanup does just what it would as a page of its own, that a group leaves its spare time, that one with no time does what it would in a fresh page, and that a `gather` whose body times out fails just when it should. How much time slices take is tested only by examples.
+### How it's tested
+Besides examples, the tests compare random overlapping pages with two plain models, both with and without turns, `spare` and `at_least`. One model follows the order of events that NOTES.md gives, and has to match every event and omission, in order, in every round. It's also run with limits of one to five tasks, and of one to four omissions. The other knows nothing of that order, and is compared as far as ties allow.
+
+Those pages have no loops. Other random pages do, and check that:
+- each cleanup in the page's root task runs once
+- a cleanup does just what it would as a page of its own
+- a group leaves its spare time
+- a group with no time does what it would in a fresh page
+- a `gather` whose body times out fails just when it should
+
+How much time slices take is tested only by examples. To run everything, use `stet prove --thorough`, and then `stet test --thorough --scripts`.

@@ -40,8 +40,8 @@ fn Scheduler.finish_root(edit self, id: TaskId, source: Slot) {
   proved require @is_sound() and @is_ready(id) and @group_of(id) is none
   claim @is_sound() and not @is_live(id)
 
-  // Rules 7 and 14. A root's report has all of its page's omissions, lists no more than the limit,
-  // and says whether and why it failed.
+  // Rule 7. A root's report has all of its page's omissions, lists no more than the limit, and
+  // says whether and why it failed.
   claim @mailbox.history().last() is some(:finished(report))
     and report.page.number == (old @tasks)[id].page.number()
     and identical(report.omissions, (old self).omissions_of((old @tasks)[id].page))

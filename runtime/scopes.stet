@@ -105,7 +105,7 @@ fn Scheduler.cancel_from(edit self, id: TaskId, depth: Int, reason: Frozen<Reaso
   proved require @has_spread_except_at(id, depth)
   proved require @turns_are_sound() and @turns_are_prompt() and not @lacks_turn(id)
 
-  // Rule 15. Nothing is canceled as timed out unless the group around it has reached its deadline.
+  // Rule 5. Nothing is canceled as timed out unless the group around it has reached its deadline.
   proved require reason.value != :timed_out or (depth > 0 and @deadline_of(id, depth - 1) <= @now())
 
   claim @is_sound() and @has_reached(id, depth)
