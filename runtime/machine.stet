@@ -7,7 +7,6 @@ part turn_steps, waits
 // Only proofs read these.
 part invariants, rules, spreading, step_terms, turn_proofs
 
-import hint
 import idmap { Id, IdMap }
 
 import ./bytecode { Address, ChildPlan, Code, GroupPlan, Script, Slot, SpanIndex, Trap }

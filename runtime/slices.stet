@@ -19,7 +19,7 @@
 part of machine
 
 // A slice that has an inner one. It goes on once the scope at `depth` has closed.
-type SuspendedSlice { passes: Int, depth: Int }
+type SuspendedSlice { passes: Int, depth: u32 }
 
 // Without a move of the clock, a loop that caught its own timeout could go on forever at the
 // deadline.
@@ -27,10 +27,7 @@ fn Task.renew_slices(edit self, now: Time) {
   if now == @slice_began { return }
   @slice_began = now
   @frame.passes = 0
-  for edit slice in @suspended_slices {
-    hint.cold_path()  // Few tasks have any, and a vectorized loop would slow down every wake.
-    slice.passes = 0
-  }
+  for edit slice in @suspended_slices { slice.passes = 0 }
 }
 
 fn Scheduler.has_used_slice(self, id: TaskId) -> Bool {
@@ -40,7 +37,7 @@ fn Scheduler.has_used_slice(self, id: TaskId) -> Bool {
 // Gives the top scope a slice of its own.
 fn Task.begin_inner_slice(edit self) {
   passes = replace(edit @frame.passes, 0)
-  @suspended_slices.push(SuspendedSlice { passes, depth: @scopes.size - 1 })
+  @suspended_slices.push(SuspendedSlice { passes, depth: u32(@scopes.size - 1) })
 }
 
 // If the scope that has just closed had a slice of its own, adds its passes to the slice around it.
